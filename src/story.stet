@@ -1,0 +1,90 @@
+// The story: its chapters, and how their pages are grouped for release.
+
+// Every number in a plan fits this, which keeps the arithmetic on fractions of a page exact.
+pub const max_count = 1_000_000
+pub type Count = Int where 1 <= it <= max_count
+
+// Chapters are numbered from 1, and so are the pages of each chapter.
+pub data Chapter {
+  pages: Count,
+  title: Text = "",
+  spreads: Set<Int> = Set(),  // The first page of each two-page spread.
+  break_after: Size = 0,      // How many story updates are skipped before the next chapter.
+} where every first in spreads { 1 <= first < pages and not spreads.has(first + 1) }
+
+// What one update adds to the story: a page, or both halves of a spread.
+pub data Installment { chapter: Count, first: Count, last: Count } where first <= last <= first + 1
+
+pub fn Installment.pages(self) -> Int { @last - @first + 1 }
+
+// Returns the installment that begins at this page.
+fn Chapter.installment_at(self, number: Count, first: Count) -> Installment {
+  Installment { chapter: number, first, last: if @spreads.has(first) { first + 1 } else { first } }
+}
+
+// Whether a reader who has just read `earlier` would turn to this page.
+spec fn comes_next(chapters: [Chapter], earlier: Installment, chapter: Int, page: Int) -> Bool {
+  if chapters.get(earlier.chapter - 1)?.pages == earlier.last {
+    chapter == earlier.chapter + 1 and page == 1
+  } else {
+    chapter == earlier.chapter and page == earlier.last + 1
+  }
+}
+
+// Whether these installments run from the story's first page to its last, with no gap or repeat.
+pub spec fn tells_in_order(chapters: [Chapter], told: [Installment]) -> Bool {
+  final = chapters.last() else return told.is_empty()
+  told.first() is some(opening)
+    and opening.chapter == 1
+    and opening.first == 1
+    and (every i in 1..told.size {
+      comes_next(chapters, told[i - 1], told[i].chapter, told[i].first)
+    })
+    and told.last() is some(ending)
+    and ending.chapter == chapters.size
+    and ending.last == final.pages
+}
+
+// Whether this is a whole spread, or else one page that's no half of a spread.
+pub spec fn is_whole(chapters: [Chapter], part: Installment) -> Bool {
+  chapters.get(part.chapter - 1) is some(chapter)
+    and part.last <= chapter.pages
+    and (part.last > part.first) == chapter.spreads.has(part.first)
+    and not chapter.spreads.has(part.first - 1)
+}
+
+pub fn installments(chapters: [Chapter]) -> List<Installment> {
+  claim tells_in_order(chapters, result)
+  claim every part in result { is_whole(chapters, part) }
+
+  var parts = List<Installment>(), number = 1, page = 1
+  while number <= chapters.size {
+    invariant 1 <= number <= chapters.size + 1 and page >= 1
+    invariant if chapters.get(number - 1) is some(current) {
+      page <= current.pages and not current.spreads.has(page - 1)
+    }
+
+    invariant if parts.last() is some(latest) {
+      parts[0].chapter == 1 and parts[0].first == 1 and comes_next(chapters, latest, number, page)
+    } else {
+      number == 1 and page == 1
+    }
+
+    invariant every i in 1..parts.size {
+      comes_next(chapters, parts[i - 1], parts[i].chapter, parts[i].first)
+    }
+
+    invariant every each in parts { is_whole(chapters, each) }
+
+    chapter = chapters[number - 1]
+    part = chapter.installment_at(number, page)
+    parts.push(part)
+    (number, page) = if part.last == chapter.pages {
+      (number + 1, 1)
+    } else {
+      (number, part.last + 1)
+    }
+  }
+
+  parts
+}
