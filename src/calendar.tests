@@ -1,0 +1,62 @@
+import ./helpers { day }
+
+fn twice_a_week() -> Schedule {
+  Schedule { routines: [Routine { start: day("2027-01-04"), weekdays: [:mon, :thu] }] }
+}
+
+// Leaves out the year, as in "01-04 1:1, 01-07 Guest".
+fn outline(dated: [Update]) -> Text {
+  dated
+    .map(update => {
+      name = match update.content {
+        :story(part) => "{part.chapter}:{part.first}"
+        :special(title) => title
+      }
+
+      "{days.label(update.day).last_bytes(5)} {name}"
+    })
+    .join(", ")
+}
+
+test "a spread takes one update" {
+  expect outline(updates([Chapter { pages: 4, spreads: Set.of([2]) }], twice_a_week()))
+    == "01-04 1:1, 01-07 1:2, 01-11 1:4"
+}
+
+test "a new routine takes over on its first day" {
+  var schedule = twice_a_week()
+  schedule.routines.push(Routine { start: day("2027-01-11"), weekdays: [:wed] })
+  expect outline(updates([Chapter { pages: 4 }], schedule))
+    == "01-04 1:1, 01-07 1:2, 01-13 1:3, 01-20 1:4"
+}
+
+test "a dated break includes both of its ends" {
+  var schedule = twice_a_week()
+  schedule.breaks.push(Span { first: day("2027-01-07"), last: day("2027-01-11") })
+  expect outline(updates([Chapter { pages: 2 }], schedule)) == "01-04 1:1, 01-14 1:2"
+}
+
+test "a special keeps its date, and moves the story only if that's a posting day" {
+  var schedule = twice_a_week()
+  for (date, title) in [("06-01", "Late"), ("01-07", "Thu"), ("01-05", "Tue"), ("01-01", "Early")] {
+    schedule.specials[day("2027-{date}")] = Special { title, pages_to_draw: 1 }
+  }
+
+  expect outline(updates([Chapter { pages: 2 }], schedule))
+    == "01-01 Early, 01-04 1:1, 01-05 Tue, 01-07 Thu, 01-11 1:2, 06-01 Late"
+}
+
+test "a break between chapters skips only days that the story could have had" {
+  chapters = [Chapter { pages: 1, break_after: 2 }, Chapter { pages: 1 }]
+  var schedule = twice_a_week()
+  expect outline(updates(chapters, schedule)) == "01-04 1:1, 01-14 2:1"
+
+  schedule.specials[day("2027-01-07")] = Special { title: "Guest", pages_to_draw: 0 }
+  expect outline(updates(chapters, schedule)) == "01-04 1:1, 01-07 Guest, 01-18 2:1"
+}
+
+test "the story may end on the last day of 9999, and no later" {
+  schedule = Schedule { routines: [Routine { start: day("9999-12-24"), weekdays: [:fri] }] }
+  expect outline(updates([Chapter { pages: 2 }], schedule)) == "12-24 1:1, 12-31 1:2"
+  expect updates([Chapter { pages: 3 }], schedule) fails OffCalendar {}
+}

@@ -1,0 +1,39 @@
+// Days, counted from 1970 so that they can be stepped through and compared.
+import time
+
+pub type Day = time.DayNumber
+
+pub table Weekday | label: Str | full_name: Str {
+  mon             | "Mon"      | "monday"
+  tue             | "Tue"      | "tuesday"
+  wed             | "Wed"      | "wednesday"
+  thu             | "Thu"      | "thursday"
+  fri             | "Fri"      | "friday"
+  sat             | "Sat"      | "saturday"
+  sun             | "Sun"      | "sunday"
+}
+
+pub type Weekdays = List<Weekday> where not it.is_empty()
+
+// The days from `first` to `last`, including both.
+pub data Span { first: Day, last: Day } where first <= last
+
+// The work would run past the end of the year 9999.
+pub data OffCalendar {}
+
+pub fn Span.has(self, day: Int) -> Bool { @first <= day <= @last }
+
+// Day 0 was a Thursday.
+pub fn weekday(day: Int) -> Weekday { Weekday.all[(day.floor_mod(7) + 3) % 7] }
+
+pub fn parse(text: Str) -> Day? { (try time.Date.parse(text)).day_number() }
+
+// Returns a text such as "Mon 2027-01-04".
+pub fn label(day: Day) -> Text { "{weekday(day).label} {time.Date.from_day_number(day)}" }
+
+expect parse("2027-01-04").map(day => label(day)) == "Mon 2027-01-04"
+expect parse("2027-02-29") is none
+
+test "weekdays agree with the library's" (day: Day) {
+  expect Int(weekday(day)) + 1 == time.Date.from_day_number(day).weekday()
+}
