@@ -1,0 +1,169 @@
+// Reads the plan, which is the text file that the artist keeps. README.md describes its lines.
+import unicode
+import ./calendar { Routine, Schedule, Special }
+import ./days { Day, Span, Weekday, Weekdays }
+import ./story { Chapter, Count, max_count }
+
+pub data Plan { chapters: List<Chapter>, schedule: Schedule }
+
+// `line` is none if no one line is at fault.
+pub data Mistake { line: Int?, message: Text }
+
+// What's wrong with the line that's being read.
+type BadLine { message: Text }
+
+// What the lines so far have said.
+type Draft {
+  chapters: List<Chapter> = [],
+  story_pages: Int = 0,
+  routines: List<Routine> = [],
+  breaks: List<Span> = [],
+  specials: Map<Day, Special> = Map(),
+}
+
+pub fn parse(text: Str) -> Plan {
+  var draft = Draft {}
+  for index, line in text.trim_prefix("\u{feff}").lines() {
+    draft.add_line(line) catch e { fail Mistake { line: index + 1, message: e.message } }
+  }
+
+  draft.finish()
+}
+
+fn Draft.finish(take self) -> Plan {
+  if @routines.is_empty() { fail missing("post") }
+  if @chapters.is_empty() { fail missing("chapter") }
+
+  @routines.sort_by(routine => routine.start)
+  schedule = Schedule { routines: @routines, breaks: @breaks, specials: @specials }
+  Plan { chapters: @chapters, schedule }
+}
+
+fn Draft.add_line(edit self, line: Str) {
+  (words, title) = split_line(line)
+  match words {
+    [] if title.is_empty() => {}
+    ["chapter", count, "page" | "pages"] => @add_chapter(read_count(count), title)
+    ["special", date, ..] if not title.is_empty() =>
+      @add_special(read_day(date), Special { title, pages_to_draw: read_special_size(words[2..]) })
+    _ if not title.is_empty() => fail malformed(words.first() else "")
+    ["post", .., "from", date] => @add_routine(Routine {
+      start: read_day(date),
+      weekdays: read_weekdays(words[1..words.size - 2]),
+    })
+    ["spread", pages] => @add_spread(pages)
+    ["break", count, "update" | "updates"] => @add_chapter_break(read_count(count))
+    ["break", ..] => @breaks.push(read_span("break", words[1..]))
+    else => fail malformed(words.first() else "")
+  }
+}
+
+// Returns a line's words and its title. A title follows a colon, and may have any character in it.
+// Before that, # begins a comment.
+fn split_line(line: Str) -> (List<Str>, Str) {
+  (head, title) = line.cut(':')
+  (before_comment, comment) = head.cut('#')
+  (
+    unicode.words(before_comment).list(),
+    if comment is none { unicode.trim(title else "") } else { "" },
+  )
+}
+
+fn Draft.add_routine(edit self, routine: Routine) {
+  if @routines.any(other => other.start == routine.start) {
+    fail bad("another `post` line begins on that day")
+  }
+
+  @routines.push(routine)
+}
+
+fn Draft.add_chapter(edit self, pages: Count, title: Str) {
+  @story_pages += pages
+  if @story_pages > max_count {
+    fail bad("the story has over {max_count.with_commas()} pages")
+  }
+
+  @chapters.push(Chapter { pages, title })
+}
+
+fn Draft.add_spread(edit self, pages: Str) {
+  edit chapter = @chapters.last() else fail bad("a spread goes below its chapter")
+  (left, some(right)) = pages.cut('-') else fail malformed("spread")
+  first = read_count(left)
+  last = read_count(right)
+  if last != first + 1 { fail bad("a spread is two pages in a row, such as 5-6") }
+  if last > chapter.pages {
+    fail bad("this chapter has only {chapter.pages.with_noun("page", "pages")}")
+  }
+
+  if [first - 1, first, last].any(page => chapter.spreads.has(page)) {
+    fail bad("this overlaps another spread")
+  }
+
+  chapter.spreads.add(first)
+}
+
+fn Draft.add_chapter_break(edit self, updates: Count) {
+  edit chapter = @chapters.last() else fail bad("this break goes below the chapter that it follows")
+  chapter.break_after += updates
+}
+
+fn Draft.add_special(edit self, day: Day, special: Special) {
+  if @specials.has(day) { fail bad("that day already has a special") }
+  @specials[day] = special
+}
+
+fn read_special_size(words: [Str]) -> Int {
+  match words {
+    [] => 1
+    ["finished"] => 0
+    [count, "page" | "pages"] => read_count(count)
+    else => fail malformed("special")
+  }
+}
+
+fn read_span(keyword: Str, words: [Str]) -> Span {
+  (first, last) = match words {
+    [date] => (read_day(date), read_day(date))
+    [start, "to", end] => (read_day(start), read_day(end))
+    else => fail malformed(keyword)
+  }
+
+  if last < first { fail bad("this ends before it begins") }
+  Span { first, last }
+}
+
+fn read_weekdays(words: [Str]) -> Weekdays {
+  weekdays = words.map(word => {
+    name = word.lower_ascii()
+    Weekday.all.first_where(weekday => name == weekday.name or name == weekday.full_name)
+      else fail bad("`{word}` isn't a weekday, such as mon or monday")
+  })
+
+  Weekdays.of(weekdays) else fail bad("name at least one weekday")
+}
+
+fn read_day(word: Str) -> Day {
+  days.parse(word) else fail bad("`{word}` isn't a date, such as 2027-01-04")
+}
+
+fn read_count(word: Str) -> Count {
+  if word.parse_digits(10) is some(number) and Count.of(number) is some(count) { return count }
+  fail bad("`{word}` isn't a whole number from 1 to {max_count.with_commas()}")
+}
+
+table usage(keyword: Str) -> Str {
+  "post"    => "`post mon thu from 2027-01-04`"
+  "chapter" => "`chapter 12 pages` or `chapter 12 pages: Title`"
+  "spread"  => "`spread 5-6`"
+  "break"   => "`break 2 updates` or `break 2027-07-01 to 2027-07-14`"
+  "special" => "`special 2027-02-14: Title`, which may have `2 pages` or `finished` before its colon"
+  else      => "post, chapter, spread, break or special"
+}
+
+fn bad(message: Str) -> BadLine { BadLine { message } }
+fn malformed(keyword: Str) -> BadLine { bad("expected {usage(keyword)}") }
+
+fn missing(keyword: Str) -> Mistake {
+  Mistake { line: none, message: "the plan needs a line such as {usage(keyword)}" }
+}
