@@ -1,0 +1,108 @@
+// Works out when each piece of drawing will be finished.
+import ./days { Day, OffCalendar, Span, Weekdays }
+import ./story { Count, max_count }
+
+// She draws this many pages in this many working days.
+pub data Pace { pages: Count, days: Count }
+
+// Less than a whole page.
+pub data Fraction { numerator: Size, denominator: Count } where numerator < denominator
+
+// How much of the story she had drawn by the end of a day. `partial` is of the next page.
+pub data Progress {
+  day: Day,
+  pages: Size,
+  partial: Fraction = Fraction { numerator: 0, denominator: 1 },
+}
+
+pub data Artist { pace: Pace, workdays: Weekdays, away: List<Span> = [], progress: Progress }
+
+// Work is counted in a unit that's small enough for a page, a day's drawing and the partly drawn
+// page all to be whole numbers, so nothing is ever rounded.
+pub type Work = Int where 0 <= it <= max_count * max_count * max_count
+
+pub fn Artist.work_per_page(self) -> Work { @pace.days * @progress.partial.denominator }
+
+pub fn Artist.work_per_day(self) -> Work {
+  claim result > 0
+  claim result * @pace.days == @work_per_page() * @pace.pages
+
+  @pace.pages * @progress.partial.denominator
+}
+
+// Returns the work that's left on a page, which is numbered from 1 through the whole story.
+pub fn Artist.work_left_on(self, page: Int) -> Work {
+  // A page that's only partly drawn is never taken for finished.
+  claim (result == 0) == (page <= @progress.pages)
+  claim if page > @progress.pages + 1 { result == @work_per_page() }
+  claim if page == @progress.pages + 1 {
+    (@work_per_page() - result) * @progress.partial.denominator
+      == @work_per_page() * @progress.partial.numerator
+  }
+
+  if page <= @progress.pages { return 0 }
+  head_start = if page == @progress.pages + 1 {
+    @progress.partial.numerator * @pace.days
+  } else {
+    0
+  }
+
+  @work_per_page() - head_start
+}
+
+fn Artist.works_on(self, day: Int) -> Bool {
+  @workdays.has(days.weekday(day)) and not @away.any(span => span.has(day))
+}
+
+// The work that she can do after her progress was counted, and before this day begins.
+pub spec fn Artist.work_before(self, day: Int) -> Int {
+  range_list(@progress.day + 1, day).count(each => @works_on(each)) * @work_per_day()
+}
+
+// Takes her through one job after another. What's left of a day goes to the next job.
+pub type Desk {
+  pub readonly artist: Artist,
+  pub readonly assigned: ProofOnly<Int>,  // The work in all of the jobs so far.
+  morning: Int,                           // The first day that no job has used.
+  spare: Int,                             // What's left of the day before that.
+}
+  claim @morning > @artist.progress.day
+  claim @artist.work_before(@morning) == @assigned + @spare and 0 <= @spare < @artist.work_per_day()
+  claim @assigned == 0 or @artist.work_before(@morning - 1) < @assigned
+
+pub fn Desk.new(artist: Artist) -> Desk {
+  claim result.artist == artist and result.assigned == 0
+
+  Desk { artist, assigned: proof_only(0), morning: artist.progress.day + 1, spare: 0 }
+}
+
+// Does the next job, and returns the first day on which it can be posted, or none if there was
+// nothing to do. An update goes out before that day's drawing.
+pub fn Desk.finish(edit self, work: Work) -> Day? {
+  claim @artist == old @artist
+  claim if succeeds {
+    @assigned == old @assigned + work and (result is none) == (work == 0)
+  }
+
+  claim if succeeds and result is some(ready) {
+    @artist.work_before(ready - 1) < @assigned <= @artist.work_before(ready)
+  }
+
+  if work == 0 { return none }
+
+  var morning = @morning, available = @spare
+  while available < work {
+    invariant morning > @artist.progress.day and available < work + @artist.work_per_day()
+    invariant @artist.work_before(morning) == @assigned + available
+    invariant @artist.work_before(morning - 1) < @assigned + work
+
+    if Day.of(morning) is none { fail OffCalendar {} }
+    if @artist.works_on(morning) { available += @artist.work_per_day() }
+    morning += 1
+  }
+
+  ready = Day.of(morning) else fail OffCalendar {}
+  (@morning, @spare) = (morning, available - work)
+  @assigned = proof_only(@assigned + work)
+  ready
+}
