@@ -7,6 +7,8 @@ const small_plan = """
   spread 2-3
   special 2027-01-10: Birthday
   chapter 2 pages
+  draw 3 pages every 10 days
+  finished 4 pages by 2027-01-03
   """
 
 fn with_comic(scene: fn()) {
@@ -39,7 +41,7 @@ test "show lists past and future updates" with scenarios {
 test "a mistake in the plan exits with 1" with scenarios {
   with_comic(() => {
     write_file("plan.txt", small_plan + "\nspread 2-3")
-    expect run_command("show") == refusal("plan.txt, line 6: this chapter has only 2 pages")
+    expect run_command("show") == refusal("plan.txt, line 8: this chapter has only 2 pages")
 
     write_file("plan.txt", small_plan.replace("2027-01-04", "9999-12-30"))
     expect run_command("show") == refusal("the plan runs past the year 9999")

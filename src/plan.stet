@@ -2,15 +2,18 @@
 import unicode
 import ./calendar { Routine, Schedule, Special }
 import ./days { Day, Span, Weekday, Weekdays }
+import ./drawing { Artist, Fraction, Pace, Progress }
 import ./story { Chapter, Count, max_count }
 
-pub data Plan { chapters: List<Chapter>, schedule: Schedule }
+pub data Plan { chapters: List<Chapter>, schedule: Schedule, artist: Artist }
 
 // `line` is none if no one line is at fault.
 pub data Mistake { line: Int?, message: Text }
 
 // What's wrong with the line that's being read.
 type BadLine { message: Text }
+
+const usual_workdays: Weekdays = [:mon, :tue, :wed, :thu, :fri]
 
 // What the lines so far have said.
 type Draft {
@@ -19,6 +22,10 @@ type Draft {
   routines: List<Routine> = [],
   breaks: List<Span> = [],
   specials: Map<Day, Special> = Map(),
+  pace: Pace? = none,
+  workdays: Weekdays? = none,
+  away: List<Span> = [],
+  progress: Progress? = none,
 }
 
 pub fn parse(text: Str) -> Plan {
@@ -33,10 +40,16 @@ pub fn parse(text: Str) -> Plan {
 fn Draft.finish(take self) -> Plan {
   if @routines.is_empty() { fail missing("post") }
   if @chapters.is_empty() { fail missing("chapter") }
+  pace = @pace else fail missing("draw")
+  progress = @progress else fail missing("finished")
+  if progress.pages + progress.partial.numerator.sign() > @story_pages {
+    fail Mistake { line: none, message: "more pages are finished than the chapters have" }
+  }
 
   @routines.sort_by(routine => routine.start)
   schedule = Schedule { routines: @routines, breaks: @breaks, specials: @specials }
-  Plan { chapters: @chapters, schedule }
+  artist = Artist { pace, workdays: @workdays else usual_workdays, away: @away, progress }
+  Plan { chapters: @chapters, schedule, artist }
 }
 
 fn Draft.add_line(edit self, line: Str) {
@@ -54,6 +67,12 @@ fn Draft.add_line(edit self, line: Str) {
     ["spread", pages] => @add_spread(pages)
     ["break", count, "update" | "updates"] => @add_chapter_break(read_count(count))
     ["break", ..] => @breaks.push(read_span("break", words[1..]))
+    ["draw", pages, "page" | "pages", "every", count, "day" | "days"] =>
+      set_once(edit @pace, "draw", Pace { pages: read_count(pages), days: read_count(count) })
+    ["work", ..] => set_once(edit @workdays, "work", read_weekdays(words[1..]))
+    ["away", ..] => @away.push(read_span("away", words[1..]))
+    ["finished", .., "page" | "pages", "by", date] =>
+      set_once(edit @progress, "finished", read_progress(words[1..words.size - 3], read_day(date)))
     else => fail malformed(words.first() else "")
   }
 }
@@ -113,6 +132,40 @@ fn Draft.add_special(edit self, day: Day, special: Special) {
   @specials[day] = special
 }
 
+fn set_once<T>(edit slot: T?, keyword: Str, take value: T) {
+  if slot is not none { fail bad("a plan has only one `{keyword}` line") }
+  slot = value
+}
+
+fn read_progress(amount: [Str], day: Day) -> Progress {
+  match amount {
+    [partial] if partial.has('/') => Progress { day, pages: 0, partial: read_fraction(partial) }
+    [whole] => Progress { day, pages: read_whole_pages(whole) }
+    [whole, partial] => Progress {
+      day,
+      pages: read_whole_pages(whole),
+      partial: read_fraction(partial),
+    }
+    else => fail malformed("finished")
+  }
+}
+
+fn read_whole_pages(word: Str) -> Size {
+  if word.has('.') {
+    fail bad("write part of a page as a fraction, as in `8 1/2`")
+  }
+
+  if word == "0" { 0 } else { read_count(word) }
+}
+
+fn read_fraction(word: Str) -> Fraction {
+  (top, some(bottom)) = word.cut('/') else fail malformed("finished")
+  numerator = read_count(top)
+  denominator = read_count(bottom)
+  if numerator >= denominator { fail bad("`{word}` isn't less than a page") }
+  Fraction { numerator, denominator }
+}
+
 fn read_special_size(words: [Str]) -> Int {
   match words {
     [] => 1
@@ -153,12 +206,16 @@ fn read_count(word: Str) -> Count {
 }
 
 table usage(keyword: Str) -> Str {
-  "post"    => "`post mon thu from 2027-01-04`"
-  "chapter" => "`chapter 12 pages` or `chapter 12 pages: Title`"
-  "spread"  => "`spread 5-6`"
-  "break"   => "`break 2 updates` or `break 2027-07-01 to 2027-07-14`"
-  "special" => "`special 2027-02-14: Title`, which may have `2 pages` or `finished` before its colon"
-  else      => "post, chapter, spread, break or special"
+  "post"     => "`post mon thu from 2027-01-04`"
+  "chapter"  => "`chapter 12 pages` or `chapter 12 pages: Title`"
+  "spread"   => "`spread 5-6`"
+  "break"    => "`break 2 updates` or `break 2027-07-01 to 2027-07-14`"
+  "special"  => "`special 2027-02-14: Title`, which may have `2 pages` or `finished` before its colon"
+  "draw"     => "`draw 3 pages every 10 days`"
+  "work"     => "`work mon tue wed thu fri`"
+  "away"     => "`away 2027-03-01 to 2027-03-05`"
+  "finished" => "`finished 8 pages by 2027-01-03` or `finished 8 1/2 pages by 2027-01-03`"
+  else       => "post, chapter, spread, break, special, draw, work, away or finished"
 }
 
 fn bad(message: Str) -> BadLine { BadLine { message } }

@@ -15,6 +15,11 @@ const every_line = """
   special 2027-02-14: Valentine
   special 2027-04-01 finished: Guest strip
   special 2027-10-31 3 pages: Halloween
+
+  draw 3 pages every 10 days
+  work tue sat
+  away 2027-03-01 to 2027-03-05
+  finished 2 1/3 pages by 2027-01-03
   """
 
 test "every kind of line is read" {
@@ -36,6 +41,21 @@ test "every kind of line is read" {
     (day("2027-04-01"), Special { title: "Guest strip", pages_to_draw: 0 }),
     (day("2027-10-31"), Special { title: "Halloween", pages_to_draw: 3 }),
   ])
+  expect plan.artist == Artist {
+    pace: Pace { pages: 3, days: 10 },
+    workdays: [:tue, :sat],
+    away: [Span { first: day("2027-03-01"), last: day("2027-03-05") }],
+    progress: Progress {
+      day: day("2027-01-03"),
+      pages: 2,
+      partial: Fraction { numerator: 1, denominator: 3 },
+    },
+  }
+}
+
+test "she works from Monday to Friday unless the plan says otherwise" {
+  expect parse(every_line.replace("work tue sat", "")).artist.workdays
+    == [:mon, :tue, :wed, :thu, :fri]
 }
 
 test "a file from Windows reads the same" {
@@ -83,10 +103,28 @@ test "lines that contradict each other are refused" {
     == "2: the story has over 1,000,000 pages"
 }
 
-test "a plan needs a schedule and a story" {
+test "finished pages have to fit the story" {
+  expect mistake_in(every_line.replace("2 1/3", each("0", "1/2", "6 1/2", "7"))) == "no mistake"
+  expect mistake_in(every_line.replace("2 1/3", each("7 1/2", "8")))
+    == "0: more pages are finished than the chapters have"
+}
+
+test "a pace or a count that makes no sense is refused" {
+  expect mistake_in("draw 0 pages every 1 day") == "1: `0` isn't a whole number from 1 to 1,000,000"
+  expect mistake_in("finished 1 3/3 pages by 2027-01-03") == "1: `3/3` isn't less than a page"
+  expect mistake_in("finished 1.5 pages by 2027-01-03")
+    == "1: write part of a page as a fraction, as in `8 1/2`"
+  expect mistake_in("work mon\nwork tue") == "2: a plan has only one `work` line"
+}
+
+test "a plan needs a schedule, a story, a pace and a count of finished pages" {
   expect mistake_in("").starts_with("0: the plan needs a line such as `post ")
   expect mistake_in("post mon from 2027-01-04")
     .starts_with("0: the plan needs a line such as `chapter ")
+
+  keyword = each("draw", "finished")
+  expect mistake_in(every_line.replace("\n{keyword}", "\n#"))
+    .starts_with("0: the plan needs a line such as `{keyword} ")
 }
 
 test "a damaged plan is read or refused, without a panic" (position: u16, new_byte: u8?) {

@@ -23,6 +23,8 @@ cat > comic/plan.txt <<'END'
 post mon thu from 2027-01-04
 chapter 4 pages
 spread 2-3
+draw 3 pages every 10 days
+finished 3 pages by 2027-01-03
 END
 
 expect_exit 0 "$PROGRAM" show comic --today 2027-01-08
