@@ -1,0 +1,51 @@
+import ./helpers { day }
+
+// She posts twice a week from Monday, January 4, and draws a page in two working days.
+fn forecast_of(lines: Str) -> Forecast {
+  comic = plan.parse("post mon thu from 2027-01-04\ndraw 1 page every 2 days\n{lines}")
+  Forecast(comic, calendar.updates(comic.chapters, comic.schedule))
+}
+
+fn Forecast.missed_day(self) -> Day? { @first_miss()?.update.day }
+
+test "a page that's finished on its posting day is too late" {
+  expect forecast_of("chapter 2 pages\nfinished 1 page by 2027-01-04").missed_day() is none
+  expect forecast_of("chapter 2 pages\nfinished 1 page by 2027-01-05").missed_day()
+    == day("2027-01-07")
+}
+
+test "half a spread counts toward the buffer, but can't be posted" {
+  outlook = forecast_of("chapter 3 pages\nspread 2-3\nfinished 1 page by 2027-01-03")
+  expect outlook.buffer_on(day("2027-01-05")) == 0
+  expect outlook.buffer_on(day("2027-01-06")) == 1
+  expect outlook.missed_day() == day("2027-01-07")
+  expect outlook.rows[1].ready == day("2027-01-08")
+}
+
+test "a page that's nearly finished isn't in the buffer" {
+  outlook = forecast_of("chapter 9 pages\nfinished 3 999/1000 pages by 2027-01-01")
+  expect outlook.buffer_on(day("2026-12-31")) is none
+  expect outlook.buffer_on(day("2027-01-03")) == 3
+  expect outlook.buffer_on(day("2027-01-04")) == 2
+  expect outlook.buffer_on(day("2027-01-05")) == 3
+}
+
+test "work on the story can't stand in for a special" {
+  lines = "chapter 9 pages\nfinished 8 1/2 pages by 2027-01-03\nspecial 2027-01-05"
+  expect forecast_of("{lines}: Card").missed_day() == day("2027-01-05")
+  expect forecast_of("{lines} finished: Card").missed_day() is none
+}
+
+test "a special takes time from the story" {
+  lines = "chapter 2 pages\nfinished 1 page by 2027-01-03"
+  expect forecast_of("{lines}\nspecial 2027-01-06: Card").missed_day() == day("2027-01-07")
+  expect forecast_of("{lines}\nspecial 2027-01-03: Card").missed_day() is none
+}
+
+test "the buffer runs out when an update leaves nothing in hand, unless the story is over" {
+  today = day("2027-01-04")
+  lines = "chapter 3 pages\naway 2027-01-04 to 2027-01-08\nfinished"
+  expect forecast_of("{lines} 2 pages by 2027-01-03").runs_out(today)?.update.day
+    == day("2027-01-07")
+  expect forecast_of("{lines} 3 pages by 2027-01-03").runs_out(today) is none
+}
