@@ -6,13 +6,15 @@ import time
 import zone
 import ./calendar
 import ./days { Day, OffCalendar }
+import ./forecast { Forecast }
 import ./plan { Mistake }
 import ./report
 
 // Dates a webcomic's updates, and shows when its buffer of finished pages runs out.
 // FOLDER holds the comic's plan.txt, and is the current folder if it's left out.
 type Command =
-  | show(folder: cli.File?, View)  // list every past and future update
+  | show(folder: cli.File?, View)    // list every past and future update, and then the status
+  | status(folder: cli.File?, View)  // print the buffer and the first missed update
 
 data View {
   today: time.Date?,  // look from this date, such as 2027-01-08
@@ -29,14 +31,17 @@ fn View.day(self) -> Day { @today?.day_number() else local_today() }
 
 fn folder_path(folder: cli.File?) -> Path { folder?.path() else "." }
 
-fn show(folder: Path, today: Day) -> Text {
+fn show(folder: Path, today: Day, with_listing: Bool) -> Text {
   comic = plan.parse(io.read_text("{folder}/plan.txt"))
-  report.listing(comic.chapters, calendar.updates(comic.chapters, comic.schedule), today)
+  outlook = Forecast(comic, calendar.updates(comic.chapters, comic.schedule))
+  listing = if with_listing { report.listing(comic.chapters, outlook, today) } else { "" }
+  listing + report.summary(outlook, today)
 }
 
 fn run(command: Command) -> Text {
   match command {
-    :show(folder, view) => show(folder_path(folder), view.day())
+    :show(folder, view) => show(folder_path(folder), view.day(), with_listing: true)
+    :status(folder, view) => show(folder_path(folder), view.day(), with_listing: false)
   }
 }
 

@@ -1,7 +1,8 @@
-// Words the calendar for the artist.
+// Words the calendar and the forecast for the artist.
 import unicode
 import ./calendar { Content, Update }
 import ./days { Day }
+import ./forecast { Forecast, Row }
 import ./story { Chapter }
 
 pub fn describe(content: Content) -> Text {
@@ -12,21 +13,38 @@ pub fn describe(content: Content) -> Text {
   }
 }
 
+fn dated(update: Update) -> Text { "{days.label(update.day)} ({describe(update.content)})" }
+
 // Lists the updates before today, and then the rest.
-pub fn listing(chapters: [Chapter], updates: [Update], today: Day) -> Text {
-  past = updates.partition_point(update => update.day < today)
-  section("Archive", chapters, updates[..past]) + section("Coming up", chapters, updates[past..])
+pub fn listing(chapters: [Chapter], outlook: Forecast, today: Day) -> Text {
+  past = outlook.rows.partition_point(row => row.update.day < today)
+  section("Archive", outlook.rows[..past], chapters, outlook)
+    + section("Coming up", outlook.rows[past..], chapters, outlook)
 }
 
-fn section(heading: Str, chapters: [Chapter], updates: [Update]) -> Text {
-  if updates.is_empty() { return "" }
+fn section(heading: Str, rows: [Row], chapters: [Chapter], outlook: Forecast) -> Text {
+  if rows.is_empty() { return "" }
 
-  var lines: List<List<Text>> = [[heading, "Update"]]
-  for update in updates {
-    lines.push([days.label(update.day), titled(chapters, update)])
+  var lines: List<List<Text>> = [[heading, "No.", "Buffer", "Update"]]
+  for row in rows {
+    buffer = outlook.buffer_on(row.update.day).map(pages => "{pages}") else "-"
+    var cells: List<Text> = [
+      days.label(row.update.day),
+      page_numbers(row),
+      buffer,
+      titled(chapters, row.update),
+    ]
+    if row.is_late() { cells.push("LATE: {readiness(row)}") }
+    lines.push(cells)
   }
 
-  unicode.format_table(lines, []) + "\n"
+  unicode.format_table(lines, [:left, :right, :right]) + "\n"
+}
+
+// These count through the whole story, as the plan's `finished` line does.
+fn page_numbers(row: Row) -> Text {
+  part = row.update.installment() else return ""
+  if part.pages() == 1 { "{row.pages_out}" } else { "{row.pages_out - 1}-{row.pages_out}" }
 }
 
 // A chapter's title is shown beside its first page.
@@ -36,3 +54,33 @@ fn titled(chapters: [Chapter], update: Update) -> Text {
   title = chapters[part.chapter - 1].title
   if part.first == 1 and not title.is_empty() { "{text}: {title}" } else { text }
 }
+
+fn readiness(row: Row) -> Text {
+  if row.ready is some(day) { "ready on {days.label(day)}" } else { "finished" }
+}
+
+pub fn summary(outlook: Forecast, today: Day) -> Text {
+  buffer = outlook.buffer_on(today).map(pages => pages.with_noun("page", "pages"))
+    else "not known before {days.label(outlook.counted_on)}"
+  miss = outlook.first_miss()
+  lines: List<List<Text>> = [
+    ["Today", days.label(today)],
+    ["Buffer", buffer],
+    [
+      "Runs out",
+      outlook.runs_out(today).map(row => dated(row.update)) else "not before the story ends",
+    ],
+    ["First miss", miss.map(row => "{dated(row.update)}, {readiness(row)}") else "none"],
+  ]
+
+  var text = unicode.format_table(lines, [])
+  if miss is some(row) and row.update.day < today { text.add(past_miss_help) }
+  text
+}
+
+const past_miss_help = """
+
+  That date has passed. If the update went out, bring the plan's `finished` line up to date.
+  If it didn't, add a `break` line for that date, or move the special.
+
+  """

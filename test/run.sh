@@ -28,7 +28,7 @@ finished 3 pages by 2027-01-03
 END
 
 expect_exit 0 "$PROGRAM" show comic --today 2027-01-08
-expect_text out 'Thu 2027-01-07  chapter 1, pages 2-3'
+expect_text out 'Thu 2027-01-07  2-3       0  chapter 1, pages 2-3'
 (cd comic && expect_exit 0 "$PROGRAM" show)
 
 expect_exit 2 "$PROGRAM" show missing
