@@ -19,6 +19,9 @@ pub data Schedule {
 pub type Content = story(Installment) | special(title: Text)
 pub data Update { day: Day, content: Content }
 
+// The plan would change what was published on this day. None stands for no update.
+pub data Conflict { day: Day, recorded: Content?, planned: Content? }
+
 pub fn Update.installment(self) -> Installment? {
   if @content is :story(part) { part } else { none }
 }
@@ -37,31 +40,56 @@ fn break_after(chapters: [Chapter], part: Installment) -> Size {
   if part.last == chapter.pages { chapter.break_after } else { 0 }
 }
 
-// Returns every update, in order of date.
-pub fn updates(chapters: [Chapter], schedule: Schedule) -> List<Update> {
+// Returns every update, in order of date. The published ones keep their dates, and the schedule
+// takes over after the last page among them.
+pub fn updates(chapters: [Chapter], schedule: Schedule, published: [Update] = []) -> List<Update> {
   parts = story.installments(chapters)
-  special_days = schedule.specials.keys()
-  launch = schedule.routines[0].start
-  last_special = special_days.max() else launch
+  published_parts = published.count(update => update.content is :story(_))
+  fixed = fixed_days(schedule, published)
 
-  var dated = List<Update>(), told = 0, to_skip = 0
-  var cursor: Int = min(launch, special_days.min() else launch)
-  while told < parts.size or cursor <= last_special {
+  var dated = List<Update>(), told = 0, to_skip = 0, cursor: Int = fixed.first
+  while told < parts.size or cursor <= fixed.last {
     day = Day.of(cursor) else fail OffCalendar {}
+    recorded: Content? = if published.get(dated.size) is some(next) and next.day == day {
+      next.content
+    } else {
+      none
+    }
+
+    var planned: Content? = none
     if schedule.specials.get(day) is some(special) {
-      dated.push(Update { day, content: :special(special.title) })
-    } else if parts.get(told) is some(part) and schedule.is_story_day(day) {
-      if to_skip > 0 {
-        to_skip -= 1
-      } else {
-        dated.push(Update { day, content: :story(part) })
-        told += 1
-        to_skip = break_after(chapters, part)
+      planned = :special(special.title)
+    } else if parts.get(told) is some(part) {
+      if told < published_parts {
+        if recorded is some(:story(_)) { planned = :story(part) }
+      } else if schedule.is_story_day(day) {
+        if to_skip > 0 { to_skip -= 1 } else { planned = :story(part) }
       }
+    }
+
+    if dated.size < published.size and planned != recorded {
+      fail Conflict { day, recorded, planned }
+    }
+
+    if planned is some(content) { dated.push(Update { day, content }) }
+    if planned is some(:story(part)) {
+      told += 1
+      to_skip = break_after(chapters, part)
     }
 
     cursor += 1
   }
 
   dated
+}
+
+// Returns the span that has the launch, the specials and the published updates in it.
+fn fixed_days(schedule: Schedule, published: [Update]) -> Span {
+  var first = schedule.routines[0].start, last = first
+  for day, _ in schedule.specials { (first, last) = (min(first, day), max(last, day)) }
+  for update in published {
+    (first, last) = (min(first, update.day), max(last, update.day))
+  }
+
+  Span { first, last }
 }

@@ -60,3 +60,57 @@ test "the story may end on the last day of 9999, and no later" {
   expect outline(updates([Chapter { pages: 2 }], schedule)) == "12-24 1:1, 12-31 1:2"
   expect updates([Chapter { pages: 3 }], schedule) fails OffCalendar {}
 }
+
+fn page(date: Str, number: story.Count) -> Update {
+  Update {
+    day: day(date),
+    content: :story(Installment { chapter: 1, first: number, last: number }),
+  }
+}
+
+test "published pages keep their dates under a new schedule" {
+  published = [page("2026-12-30", 1), page("2027-01-05", 2)]
+  var schedule = twice_a_week()
+  schedule.breaks.push(Span { first: day("2027-01-05"), last: day("2027-01-05") })
+  expect outline(updates([Chapter { pages: 3 }], schedule, published))
+    == "12-30 1:1, 01-05 1:2, 01-07 1:3"
+}
+
+test "a break between chapters counts from the published date" {
+  chapters = [Chapter { pages: 1, break_after: 1 }, Chapter { pages: 1 }]
+  expect outline(updates(chapters, twice_a_week(), [page("2027-01-12", 1)]))
+    == "01-12 1:1, 01-18 2:1"
+}
+
+test "a published page can't be cut, moved to another chapter or made half of a spread" {
+  published = [page("2027-01-04", 1), page("2027-01-07", 2)]
+  chapters: List<Chapter> = match each(0..3) {
+    0 => [Chapter { pages: 1 }]
+    1 => [Chapter { pages: 1 }, Chapter { pages: 2 }]
+    else => [Chapter { pages: 3, spreads: Set.of([2]) }]
+  }
+
+  expect updates(chapters, twice_a_week(), published) fails Conflict { recorded: some(_), .. }
+}
+
+test "a published special can't move" {
+  published = [Update { day: day("2027-01-02"), content: :special("Card") }]
+  var schedule = twice_a_week()
+  schedule.specials[day(each("2027-01-01", "2027-01-03"))] = Special {
+    title: "Card",
+    pages_to_draw: 1,
+  }
+
+  expect updates([Chapter { pages: 1 }], schedule, published) fails Conflict { .. }
+}
+
+test "nothing can be slipped in before the last published update" {
+  var schedule = twice_a_week()
+  schedule.specials[day("2027-01-10")] = Special { title: "Card", pages_to_draw: 1 }
+  published = [page("2027-01-04", 1), Update { day: day("2027-01-10"), content: :special("Card") }]
+  expect updates([Chapter { pages: 2 }], schedule, published) fails Conflict { recorded: none, .. }
+
+  schedule.breaks.push(Span { first: day("2027-01-07"), last: day("2027-01-07") })
+  expect outline(updates([Chapter { pages: 2 }], schedule, published))
+    == "01-04 1:1, 01-10 Card, 01-11 1:2"
+}

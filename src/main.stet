@@ -56,6 +56,7 @@ fn main() -> u8 {
     return match failure {
       Mistake { line: some(line), message } => complain(1, "plan.txt, line {line}: {message}")
       Mistake { line: none, message } => complain(1, message)
+      calendar.Conflict(clash) => complain(1, report.conflict(clash))
       OffCalendar(_) => complain(1, "the plan runs past the year 9999")
       io.Error(e) => complain(2, "{e}")
       zone.UnknownZone(e) => complain(2, "{e}")

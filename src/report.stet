@@ -1,6 +1,6 @@
 // Words the calendar and the forecast for the artist.
 import unicode
-import ./calendar { Content, Update }
+import ./calendar { Conflict, Content, Update }
 import ./days { Day }
 import ./forecast { Forecast, Row }
 import ./story { Chapter }
@@ -84,3 +84,10 @@ const past_miss_help = """
   If it didn't, add a `break` line for that date, or move the special.
 
   """
+
+pub fn conflict(clash: Conflict) -> Text {
+  recorded = clash.recorded.map(content => describe(content)) else "nothing"
+  planned = clash.planned.map(content => describe(content)) else "nothing"
+  "the plan would change what's published: on {days.label(clash.day)} "
+    + "the archive has {recorded}, but the plan has {planned}"
+}
