@@ -1,0 +1,47 @@
+import ./days { Day }
+import ./helpers { day }
+
+test "each update has a row" {
+  updates = [
+    Update {
+      day: day("2027-01-04"),
+      content: :story(Installment { chapter: 2, first: 5, last: 6 }),
+    },
+    Update { day: day("2027-01-05"), content: :special("Hi, \"you\"") },
+  ]
+  expect extended(blank, updates)
+    == blank + "2027-01-04,2,5,6,\n2027-01-05,,,,\"Hi, \"\"you\"\"\"\n"
+}
+
+test "what's added reads back the same" (contents: Map<Day, Content>, batch: u8) {
+  // A plan can't give a special an empty title.
+  updates = contents
+    .map((date, content) => Update { day: date, content })
+    .filter(update => update.content != :special(""))
+    .sorted_by(update => update.day)
+  split = Int(batch) % (updates.size + 1)
+  expect parse(extended(extended(blank, updates[..split]), updates[split..])) == updates
+}
+
+test "an archive that an editor has saved can still be added to" {
+  edited = "\u{feff}{blank.trim()}\r\n2027-01-04,1,1,1,"
+  card = Update { day: day("2027-01-05"), content: :special("Card") }
+  expect parse(extended(edited, [card])) == parse(edited) + [card]
+}
+
+test "a damaged archive is refused" {
+  expect parse(each("", "chapter,date,first_page,last_page,special\n")) fails Damaged { .. }
+}
+
+test "a damaged row is refused" {
+  rows = each(
+    "2027-01-04,1,1",
+    "2027-01-32,1,1,1,",
+    "2027-01-04,0,1,1,",
+    "2027-01-04,1,1,3,",
+    "2027-01-04,1,1,1,Card",
+    "2027-01-04,,,,",
+    "2027-01-04,1,1,1,\n2027-01-04,1,2,2,",
+  )
+  expect parse(blank + rows) fails Damaged { .. }
+}
