@@ -4,24 +4,35 @@ import io
 import system
 import time
 import zone
-import ./calendar
+import ./archive
+import ./calendar { Update }
+import ./comic { Comic }
 import ./days { Day, OffCalendar }
-import ./forecast { Forecast }
 import ./plan { Mistake }
 import ./report
 
 // Dates a webcomic's updates, and shows when its buffer of finished pages runs out.
-// FOLDER holds the comic's plan.txt, and is the current folder if it's left out.
+// FOLDER holds the comic's plan.txt and archive.csv, and is the current folder if it's left out.
 type Command =
   | show(folder: cli.File?, View)    // list every past and future update, and then the status
   | status(folder: cli.File?, View)  // print the buffer and the first missed update
+  // record the updates that have gone out, which fixes their dates
+  | publish(folder: cli.File?, Publish)
 
 data View {
   today: time.Date?,  // look from this date, such as 2027-01-08
 }
 
+data Publish {
+  through: time.Date?,  // stop at this date, and not at today
+}
+
+// Only what has already happened can be published.
+type NotYet { day: Day }
+
 Command is cli.Cli
 View is cli.Cli { today as "--today DATE" }
+Publish is cli.Cli { through as "--through DATE" }
 
 fn local_today() -> Day {
   zone.local(system.time_zone()).to_local(Clock.now()).date.day_number()
@@ -31,17 +42,41 @@ fn View.day(self) -> Day { @today?.day_number() else local_today() }
 
 fn folder_path(folder: cli.File?) -> Path { folder?.path() else "." }
 
+fn read_plan(folder: Path) -> plan.Plan { plan.parse(io.read_text("{folder}/plan.txt")) }
+
 fn show(folder: Path, today: Day, with_listing: Bool) -> Text {
-  comic = plan.parse(io.read_text("{folder}/plan.txt"))
-  outlook = Forecast(comic, calendar.updates(comic.chapters, comic.schedule))
-  listing = if with_listing { report.listing(comic.chapters, outlook, today) } else { "" }
-  listing + report.summary(outlook, today)
+  saved = io.read_text("{folder}/archive.csv") catch io.Error { reason: :missing, .. } {
+    archive.blank
+  }
+
+  webcomic = Comic { plan: read_plan(folder), published: archive.parse(saved) }
+  outlook = webcomic.forecast()
+  listing = if with_listing { report.listing(webcomic, outlook, today) } else { "" }
+  listing + report.summary(webcomic, outlook, today)
+}
+
+fn publish(folder: Path, options: Publish) -> Text {
+  today = local_today()
+  through = options.through?.day_number() else today
+  if through > today { fail NotYet { day: through } }
+
+  current_plan = read_plan(folder)
+  var added = List<Update>()
+  io.update("{folder}/archive.csv", contents => {
+    saved = (contents else archive.blank.bytes).utf8()
+      else fail archive.Damaged { message: "it isn't UTF-8" }
+    added = Comic { plan: current_plan, published: archive.parse(saved) }.unrecorded(through)
+    archive.extended(saved, added).into_bytes()
+  })
+
+  report.receipt(added)
 }
 
 fn run(command: Command) -> Text {
   match command {
     :show(folder, view) => show(folder_path(folder), view.day(), with_listing: true)
     :status(folder, view) => show(folder_path(folder), view.day(), with_listing: false)
+    :publish(folder, options) => publish(folder_path(folder), options)
   }
 }
 
@@ -57,6 +92,9 @@ fn main() -> u8 {
       Mistake { line: some(line), message } => complain(1, "plan.txt, line {line}: {message}")
       Mistake { line: none, message } => complain(1, message)
       calendar.Conflict(clash) => complain(1, report.conflict(clash))
+      comic.Unfinished(update) => complain(1, report.unfinished(update))
+      archive.Damaged { message } => complain(1, "archive.csv is damaged: {message}")
+      NotYet { day } => complain(2, "{days.label(day)} hasn't come yet, so it can't be published")
       OffCalendar(_) => complain(1, "the plan runs past the year 9999")
       io.Error(e) => complain(2, "{e}")
       zone.UnknownZone(e) => complain(2, "{e}")

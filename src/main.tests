@@ -1,5 +1,9 @@
 // These tests run the real main on a simulated machine.
-import server/scenarios { CommandResult, run_command, start_command, write_file }
+import time
+import server/scenarios {
+  CommandResult, check_all_or_nothing, check_concurrent, move_clock, read_file, run_command,
+  start_command, write_file,
+}
 
 const small_plan = """
   post mon thu from 2027-01-04
@@ -11,8 +15,13 @@ const small_plan = """
   finished 4 pages by 2027-01-03
   """
 
+// The scene begins at noon UTC on Sunday, January 10, 2027.
 fn with_comic(scene: fn()) {
-  scenarios.run(main, autostart: false, files: [("plan.txt", small_plan)], scene)
+  scenarios.run(main, autostart: false, files: [("plan.txt", small_plan)], () => {
+    noon = time.parse("2027-01-10T12:00:00Z") else panic("that's a time")
+    move_clock(noon - Clock.now())
+    scene()
+  })
 }
 
 fn refusal(message: Str) -> CommandResult {
@@ -23,6 +32,8 @@ test "show lists past and future updates" with scenarios {
   expected = """
     Archive         No.  Buffer  Update
     Mon 2027-01-04    1       3  chapter 1, page 1: The Lighthouse
+
+    Not recorded    No.  Buffer  Update
     Thu 2027-01-07  2-3       1  chapter 1, pages 2-3
 
     Coming up       No.  Buffer  Update
@@ -33,19 +44,22 @@ test "show lists past and future updates" with scenarios {
     Thu 2027-01-21    7       0  chapter 2, page 3  LATE: ready on Fri 2027-01-22
 
     Today       Sun 2027-01-10
+    Archive     1 update recorded, and 1 waiting for `buffer publish`
     Buffer      1 page
     Runs out    Mon 2027-01-11 (chapter 1, page 4)
     First miss  Thu 2027-01-21 (chapter 2, page 3), ready on Fri 2027-01-22
 
     """
   with_comic(() => {
-    expect run_command("show --today 2027-01-10") == CommandResult { stdout: expected }
+    expect run_command("publish --through 2027-01-04").exit_code == 0
+    expect run_command("show") == CommandResult { stdout: expected }
   })
 }
 
 test "status says when nothing is missed" with scenarios {
   expected = """
     Today       Fri 2027-01-01
+    Archive     0 updates recorded
     Buffer      not known before Sun 2027-01-03
     Runs out    not before the story ends
     First miss  none
@@ -61,6 +75,110 @@ test "a miss in the past comes with advice" with scenarios {
   with_comic(() => {
     expect not run_command("status --today 2027-01-21").stdout.contains("That date has passed.")
     expect run_command("status --today 2027-01-22").stdout.contains("That date has passed.")
+  })
+}
+
+const first_week = """
+  date,chapter,first_page,last_page,special
+  2027-01-04,1,1,1,
+  2027-01-07,1,2,3,
+  2027-01-10,,,,Birthday
+
+  """
+
+test "publish records each update up to today, once" with scenarios {
+  receipt = """
+    Recorded  Thu 2027-01-07  chapter 1, pages 2-3
+    Recorded  Sun 2027-01-10  special: Birthday
+
+    """
+  with_comic(() => {
+    expect run_command("publish --through 2027-01-06").exit_code == 0
+    expect run_command("publish") == CommandResult { stdout: receipt }
+    expect run_command("publish") == CommandResult { stdout: "Nothing new has gone out.\n" }
+    expect read_file("archive.csv") == first_week
+  })
+}
+
+test "today is the date where she is" with scenarios {
+  with_comic(() => {
+    expect run_command("TZ=NZDT-13 status").stdout.starts_with("Today       Mon 2027-01-11\n")
+  })
+}
+
+test "publish refuses the future, and an update that wasn't finished" with scenarios {
+  with_comic(() => {
+    expect run_command("publish --through 2027-01-11") == CommandResult {
+      exit_code: 2,
+      stderr: "buffer: Mon 2027-01-11 hasn't come yet, so it can't be published\n",
+    }
+
+    write_file("plan.txt", small_plan.replace("finished 4", "finished 2"))
+    expect run_command("publish") == refusal(
+      "by the plan, the update for Thu 2027-01-07 (chapter 1, pages 2-3) is only ready on "
+        + "Fri 2027-01-08. Bring the `finished` line up to date, or add a `break` if it didn't go out"
+    )
+    expect read_file("archive.csv") is none
+  })
+}
+
+test "editing the schedule moves only what isn't published" with scenarios {
+  with_comic(() => {
+    write_file("archive.csv", first_week)
+    write_file("plan.txt", small_plan.replace("mon thu", "tue"))
+    listing = run_command("show").stdout
+    expect listing.contains("Thu 2027-01-07  2-3") and listing.contains("Tue 2027-01-12    4")
+  })
+}
+
+test "a plan that contradicts the archive is refused" with scenarios {
+  command = each("show", "publish")
+  with_comic(() => {
+    write_file("archive.csv", first_week)
+    write_file("plan.txt", small_plan.replace("spread 2-3", ""))
+    expect run_command(command) == refusal(
+      "the plan would change what's published: on Thu 2027-01-07 "
+        + "the archive has chapter 1, pages 2-3, but the plan has chapter 1, page 2"
+    )
+
+    write_file("plan.txt", small_plan.replace("finished 4", "finished 0"))
+    expect run_command(command) == refusal(
+      "by the plan, the update for Mon 2027-01-04 (chapter 1, page 1) is only ready on "
+        + "Fri 2027-01-08. It's published, so bring the `finished` line up to date"
+    )
+    expect read_file("archive.csv") == first_week
+  })
+}
+
+test "a damaged archive is reported, and left as it is" with scenarios {
+  command = each("show", "publish")
+  damaged = first_week.replace("1,2,3", "1,2,4")
+  with_comic(() => {
+    write_file("archive.csv", damaged)
+    expect run_command(command) == refusal(
+      "archive.csv is damaged: the row for 2027-01-07 isn't a page, a spread or a special"
+    )
+    expect read_file("archive.csv") == damaged
+  })
+}
+
+table Concurrent | arguments: Str {
+  read           | "show"
+  publish_some   | "publish --through 2027-01-07"
+  publish_all    | "publish"
+}
+
+test "two commands at once act as if one ran after the other" (
+  first: Concurrent,
+  second: Concurrent,
+) with scenarios {
+  with_comic(() => check_concurrent(first.arguments, second.arguments))
+}
+
+test "whatever fails, the archive is the old one or the new one" with scenarios {
+  with_comic(() => {
+    expect run_command("publish --through 2027-01-04").exit_code == 0
+    check_all_or_nothing("publish", reads: ["show"])
   })
 }
 

@@ -1,6 +1,7 @@
 // Words the calendar and the forecast for the artist.
 import unicode
 import ./calendar { Conflict, Content, Update }
+import ./comic { Comic, Unfinished }
 import ./days { Day }
 import ./forecast { Forecast, Row }
 import ./story { Chapter }
@@ -15,10 +16,17 @@ pub fn describe(content: Content) -> Text {
 
 fn dated(update: Update) -> Text { "{days.label(update.day)} ({describe(update.content)})" }
 
-// Lists the updates before today, and then the rest.
-pub fn listing(chapters: [Chapter], outlook: Forecast, today: Day) -> Text {
-  past = outlook.rows.partition_point(row => row.update.day < today)
-  section("Archive", outlook.rows[..past], chapters, outlook)
+// Returns how many updates are behind her: the published ones, and any others before today.
+fn past_updates(comic: Comic, outlook: Forecast, today: Day) -> Int {
+  max(comic.published.size, outlook.rows.partition_point(row => row.update.day < today))
+}
+
+pub fn listing(comic: Comic, outlook: Forecast, today: Day) -> Text {
+  recorded = comic.published.size
+  past = past_updates(comic, outlook, today)
+  chapters = comic.plan.chapters
+  section("Archive", outlook.rows[..recorded], chapters, outlook)
+    + section("Not recorded", outlook.rows[recorded..past], chapters, outlook)
     + section("Coming up", outlook.rows[past..], chapters, outlook)
 }
 
@@ -59,12 +67,13 @@ fn readiness(row: Row) -> Text {
   if row.ready is some(day) { "ready on {days.label(day)}" } else { "finished" }
 }
 
-pub fn summary(outlook: Forecast, today: Day) -> Text {
+pub fn summary(comic: Comic, outlook: Forecast, today: Day) -> Text {
   buffer = outlook.buffer_on(today).map(pages => pages.with_noun("page", "pages"))
     else "not known before {days.label(outlook.counted_on)}"
   miss = outlook.first_miss()
   lines: List<List<Text>> = [
     ["Today", days.label(today)],
+    ["Archive", archive_status(comic, outlook, today)],
     ["Buffer", buffer],
     [
       "Runs out",
@@ -76,6 +85,12 @@ pub fn summary(outlook: Forecast, today: Day) -> Text {
   var text = unicode.format_table(lines, [])
   if miss is some(row) and row.update.day < today { text.add(past_miss_help) }
   text
+}
+
+fn archive_status(comic: Comic, outlook: Forecast, today: Day) -> Text {
+  recorded = "{comic.published.size.with_noun("update", "updates")} recorded"
+  waiting = past_updates(comic, outlook, today) - comic.published.size
+  if waiting == 0 { recorded } else { "{recorded}, and {waiting} waiting for `buffer publish`" }
 }
 
 const past_miss_help = """
@@ -90,4 +105,21 @@ pub fn conflict(clash: Conflict) -> Text {
   planned = clash.planned.map(content => describe(content)) else "nothing"
   "the plan would change what's published: on {days.label(clash.day)} "
     + "the archive has {recorded}, but the plan has {planned}"
+}
+
+pub fn unfinished(problem: Unfinished) -> Text {
+  (row, advice) = match problem {
+    :published(row) => (row, "It's published, so bring the `finished` line up to date")
+    :due(row) => (row, "Bring the `finished` line up to date, or add a `break` if it didn't go out")
+  }
+
+  "by the plan, the update for {dated(row.update)} is only {readiness(row)}. {advice}"
+}
+
+pub fn receipt(added: [Update]) -> Text {
+  if added.is_empty() { return "Nothing new has gone out.\n" }
+  unicode.format_table(
+    added.map(update => ["Recorded", days.label(update.day), describe(update.content)]),
+    [],
+  )
 }

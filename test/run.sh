@@ -20,15 +20,18 @@ expect_text() {
 
 mkdir comic
 cat > comic/plan.txt <<'END'
-post mon thu from 2027-01-04
+post mon thu from 2021-01-04
 chapter 4 pages
 spread 2-3
 draw 3 pages every 10 days
-finished 3 pages by 2027-01-03
+finished 3 pages by 2021-01-03
 END
 
-expect_exit 0 "$PROGRAM" show comic --today 2027-01-08
-expect_text out 'Thu 2027-01-07  2-3       0  chapter 1, pages 2-3'
+expect_exit 0 "$PROGRAM" show comic --today 2021-01-08
+expect_text out 'Thu 2021-01-07  2-3       0  chapter 1, pages 2-3'
+
+expect_exit 0 "$PROGRAM" publish comic --through 2021-01-07
+expect_text comic/archive.csv '2021-01-07,1,2,3,'
 (cd comic && expect_exit 0 "$PROGRAM" show)
 
 expect_exit 2 "$PROGRAM" show missing
