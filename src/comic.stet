@@ -20,6 +20,11 @@ pub fn Comic.forecast(self) -> Forecast {
   outlook
 }
 
+// Returns how many updates are behind her: the published ones, and any others before today.
+pub fn Comic.past_updates(self, outlook: Forecast, today: Day) -> Int {
+  max(@published.size, outlook.rows.partition_point(row => row.update.day < today))
+}
+
 // Returns the updates up to this day that aren't in the archive yet.
 pub fn Comic.unrecorded(self, through: Day) -> List<Update> {
   outlook = @forecast()

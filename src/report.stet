@@ -16,14 +16,9 @@ pub fn describe(content: Content) -> Text {
 
 fn dated(update: Update) -> Text { "{days.label(update.day)} ({describe(update.content)})" }
 
-// Returns how many updates are behind her: the published ones, and any others before today.
-fn past_updates(comic: Comic, outlook: Forecast, today: Day) -> Int {
-  max(comic.published.size, outlook.rows.partition_point(row => row.update.day < today))
-}
-
 pub fn listing(comic: Comic, outlook: Forecast, today: Day) -> Text {
   recorded = comic.published.size
-  past = past_updates(comic, outlook, today)
+  past = comic.past_updates(outlook, today)
   chapters = comic.plan.chapters
   section("Archive", outlook.rows[..recorded], chapters, outlook)
     + section("Not recorded", outlook.rows[recorded..past], chapters, outlook)
@@ -89,7 +84,7 @@ pub fn summary(comic: Comic, outlook: Forecast, today: Day) -> Text {
 
 fn archive_status(comic: Comic, outlook: Forecast, today: Day) -> Text {
   recorded = "{comic.published.size.with_noun("update", "updates")} recorded"
-  waiting = past_updates(comic, outlook, today) - comic.published.size
+  waiting = comic.past_updates(outlook, today) - comic.published.size
   if waiting == 0 { recorded } else { "{recorded}, and {waiting} waiting for `buffer publish`" }
 }
 

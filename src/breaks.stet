@@ -1,0 +1,120 @@
+// Finds the shortest break between chapters that would keep her from missing an update.
+import ./calendar { Schedule, Update }
+import ./comic { Comic }
+import ./days { Day, OffCalendar }
+import ./forecast { Forecast, Row }
+
+// How far she wants to get without a miss. A page is numbered through the whole story.
+pub type Goal = page(Int) | special(Day) | everything
+
+// These updates are skipped on top of any break that the plan already has there.
+pub data Break { after_chapter: Int, updates: Size }
+
+// A break, and what comes of taking it.
+pub data Advice { pause: Break, resumes: Day, next_miss: Update? }
+
+pub fn goal_of_making(row: Row) -> Goal {
+  if row.update.content is :story(_) { :page(row.pages_out) } else { :special(row.update.day) }
+}
+
+// Returns the updates up to the goal, including its own.
+fn Goal.rows(self, outlook: Forecast) -> [Row] {
+  last = match self {
+    :page(number) => outlook.rows.find_where(row => row.pages_out >= number)
+    :special(day) => outlook.rows.find_where(row => row.update.day == day)
+    :everything => return outlook.rows[..]
+  }
+
+  outlook.rows[..(last else panic("a goal is one of the updates")) + 1]
+}
+
+fn Goal.is_met(self, outlook: Forecast) -> Bool { not @rows(outlook).any(row => row.is_late()) }
+
+// Returns none if the break would push the story off the calendar.
+fn forecast_with(comic: Comic, pause: Break) -> Forecast? {
+  var changed = copy comic.plan
+  changed.chapters[pause.after_chapter - 1].break_after += pause.updates
+  updates = calendar.updates(changed.chapters, changed.schedule, comic.published) catch e {
+    match e {
+      OffCalendar(_) => return none
+      calendar.Conflict(_) => panic("a break comes after all that's published")
+    }
+  }
+
+  Forecast(changed, updates) catch _ { return none }
+}
+
+// Returns the chapter that ends just before this update, if one does.
+fn chapter_before(row: Row) -> Int? {
+  part = try row.update.installment()
+  if part.first == 1 and part.chapter > 1 { part.chapter - 1 } else { none }
+}
+
+fn resumption(outlook: Forecast, after_chapter: Int) -> Day {
+  row = outlook.rows.first_where(row => chapter_before(row) == after_chapter)
+    else panic("a chapter follows the break")
+  row.update.day
+}
+
+// Returns the shortest break that meets the goal, in the latest place where one that short does.
+// Returns none if no break can, and for a goal that's met without one.
+pub fn shortest(comic: Comic, outlook: Forecast, today: Day, goal: Goal) -> Advice? {
+  if goal.is_met(outlook) { return none }
+
+  // An earlier break puts off all that a later one would, so the first place needs the fewest
+  // updates, and the places where that's enough all come before those where it isn't.
+  places = outlook.rows[comic.past_updates(outlook, today)..].filter_map(row => chapter_before(row))
+  updates = try shortest_after(comic, outlook, try places.first(), goal)
+  enough = places.partition_point(after_chapter => {
+    forecast_with(comic, Break { after_chapter, updates }) is some(trial) and goal.is_met(trial)
+  })
+
+  pause = Break { after_chapter: places[enough - 1], updates }
+  trial = forecast_with(comic, pause) else panic("that break was just tried")
+  Advice {
+    pause,
+    resumes: resumption(trial, pause.after_chapter),
+    next_miss: trial.first_miss()?.update,
+  }
+}
+
+// A longer break isn't always better, since it can move a page behind a special that then has to
+// be drawn first. So this counts upward, and passes over only the lengths that are sure to fail.
+fn shortest_after(comic: Comic, outlook: Forecast, after_chapter: Int, goal: Goal) -> Size? {
+  var updates: Size = 0, trial = outlook
+  loop {
+    late = goal.rows(trial).filter(row => row.is_late())
+    first = late.first() else return updates
+    if first.update.day < resumption(trial, after_chapter) { return none }
+
+    updates += least_delay(comic.plan.schedule, late, goal)
+    trial = try forecast_with(comic, Break { after_chapter, updates })
+  }
+}
+
+// Returns how much longer the break has to be, at least, for none of these late updates to count
+// against the goal. Each page has to wait until it's ready, or until the goal's special is out.
+fn least_delay(schedule: Schedule, late: [Row], goal: Goal) -> Size {
+  var waits = List<(Day, Int)>()
+  for row in late {
+    if row.update.content is :story(_) and row.ready is some(ready) {
+      waits.push((row.update.day, if goal is :special(day) { min(ready, day) } else { ready }))
+    }
+  }
+
+  (start, _) = waits.first() else return 1
+  end = waits[waits.size - 1].1
+  var story_days = List<Int>()
+  for day in start..end {
+    if schedule.is_story_day(day) { story_days.push(day) }
+  }
+
+  var delay = 1
+  for (due, until) in waits {
+    skipped =
+      story_days.partition_point(day => day < until) - story_days.partition_point(day => day < due)
+    delay = max(delay, skipped)
+  }
+
+  delay
+}

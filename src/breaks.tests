@@ -1,0 +1,56 @@
+import ./helpers { day }
+import ./plan
+
+// She posts on Mondays from January 4, and draws a page in two weeks.
+fn advice_for(lines: Str, today: Str = "2027-01-04", goal: Goal? = none) -> Advice? {
+  comic = Comic { plan: plan.parse("post mon from 2027-01-04\ndraw 1 page every 10 days\n{lines}") }
+  outlook = comic.forecast()
+  miss = outlook.first_miss() else panic("the test's plan has no miss")
+  shortest(comic, outlook, day(today), goal else goal_of_making(miss))
+}
+
+const two_chapters = "chapter 2 pages\nchapter 5 pages\nfinished 2 pages by 2027-01-03"
+
+test "the shortest break saves the first miss, and a longer one saves them all" {
+  advice = advice_for(two_chapters) else panic("there's a break")
+  expect advice.pause == Break { after_chapter: 1, updates: 1 }
+  expect advice.resumes == day("2027-01-25")
+  expect advice.next_miss?.day == day("2027-02-08")
+
+  expect advice_for(two_chapters, goal: :everything) == Advice {
+    pause: Break { after_chapter: 1, updates: 4 },
+    resumes: day("2027-02-15"),
+    next_miss: none,
+  }
+}
+
+test "a break can begin today, but not once the next chapter has begun" {
+  expect advice_for(two_chapters, today: "2027-01-18") is not none
+  expect advice_for(two_chapters, today: "2027-01-19") is none
+}
+
+test "no break helps with a miss in the first chapter" {
+  expect advice_for("chapter 3 pages\nchapter 3 pages\nfinished 1 page by 2027-01-03") is none
+}
+
+test "the break comes as late as it can" {
+  lines = "chapter 1 page\nchapter 1 page\nchapter 2 pages\nchapter 3 pages"
+  expect advice_for("{lines}\nfinished 2 pages by 2027-01-03")?.pause
+    == Break { after_chapter: 2, updates: 1 }
+}
+
+test "a break makes room for a special by putting pages off until after it" {
+  expect advice_for("{two_chapters}\nspecial 2027-01-19: Card")?.pause
+    == Break { after_chapter: 1, updates: 1 }
+  expect advice_for("{two_chapters}\nspecial 2027-01-19 2 pages: Card") is none
+}
+
+test "a page that moves behind a special has to wait for it too" {
+  expect advice_for("{two_chapters}\nspecial 2027-01-29: Card")?.pause
+    == Break { after_chapter: 1, updates: 3 }
+}
+
+test "a break that would run past 9999 isn't offered" {
+  lines = "{two_chapters}\nbreak 2027-02-16 to 9999-12-31"
+  expect advice_for(lines) is none
+}
