@@ -49,6 +49,9 @@ test "show lists past and future updates" with scenarios {
     Runs out    Mon 2027-01-11 (chapter 1, page 4)
     First miss  Thu 2027-01-21 (chapter 2, page 3), ready on Fri 2027-01-22
 
+    Shortest break       Skip      After      Back on         Next miss
+    to make that update  1 update  chapter 1  Mon 2027-01-18  none
+
     """
   with_comic(() => {
     expect run_command("publish --through 2027-01-04").exit_code == 0
@@ -68,6 +71,28 @@ test "status says when nothing is missed" with scenarios {
   with_comic(() => {
     write_file("plan.txt", small_plan.replace("finished 4", "finished 7"))
     expect run_command("status --today 2027-01-01") == CommandResult { stdout: expected }
+  })
+}
+
+test "status gives the break for that update, for its chapter and for the story" with scenarios {
+  with_comic(() => {
+    write_file(
+      "plan.txt",
+      small_plan.replace("chapter 3 pages", "chapter 9 pages\nchapter 9 pages"),
+    )
+    expect run_command("status").stdout.lines().last_items(4) == [
+      "Shortest break       Skip       After      Back on         Next miss",
+      "to make that update  1 update   chapter 1  Mon 2027-01-18  Thu 2027-02-04 (chapter 2, page 6)",
+      "to finish chapter 2  3 updates  chapter 1  Mon 2027-01-25  Thu 2027-03-04 (chapter 3, page 3)",
+      "to miss nothing      6 updates  chapter 1  Thu 2027-02-04  none",
+    ]
+  })
+}
+
+test "status says when it's too late for a break" with scenarios {
+  with_comic(() => {
+    expect run_command("status --today 2027-01-15").stdout.lines().last()
+      == "No break between chapters can prevent it."
   })
 }
 

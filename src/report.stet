@@ -1,5 +1,6 @@
 // Words the calendar and the forecast for the artist.
 import unicode
+import ./breaks { Goal }
 import ./calendar { Conflict, Content, Update }
 import ./comic { Comic, Unfinished }
 import ./days { Day }
@@ -78,7 +79,13 @@ pub fn summary(comic: Comic, outlook: Forecast, today: Day) -> Text {
   ]
 
   var text = unicode.format_table(lines, [])
-  if miss is some(row) and row.update.day < today { text.add(past_miss_help) }
+  if miss is some(row) {
+    text.add("\n")
+    text.add(
+      if row.update.day < today { past_miss_help } else { break_table(comic, outlook, today, row) }
+    )
+  }
+
   text
 }
 
@@ -89,11 +96,42 @@ fn archive_status(comic: Comic, outlook: Forecast, today: Day) -> Text {
 }
 
 const past_miss_help = """
-
   That date has passed. If the update went out, bring the plan's `finished` line up to date.
   If it didn't, add a `break` line for that date, or move the special.
 
   """
+
+// The break that prevents the first miss may only put the trouble off, so two longer ones follow.
+fn break_table(comic: Comic, outlook: Forecast, today: Day, miss: Row) -> Text {
+  var goals: List<(Text, Goal)> = [("to make that update", breaks.goal_of_making(miss))]
+  if miss.update.installment() is some(part) {
+    last_page = comic.plan.chapters[..part.chapter].sum(chapter => chapter.pages)
+    goals.push(("to finish chapter {part.chapter}", :page(last_page)))
+  }
+
+  goals.push(("to miss nothing", :everything))
+
+  var lines: List<List<Text>> = [["Shortest break", "Skip", "After", "Back on", "Next miss"]]
+  for (purpose, goal) in goals {
+    // Each goal includes the one before it, so if one is out of reach, so are the rest.
+    advice = breaks.shortest(comic, outlook, today, goal) else {
+      if lines.size == 1 { return "No break between chapters can prevent it.\n" }
+      lines.push([purpose, "no break is enough"])
+      break
+    }
+
+    lines.push([
+      purpose,
+      advice.pause.updates.with_noun("update", "updates"),
+      "chapter {advice.pause.after_chapter}",
+      days.label(advice.resumes),
+      advice.next_miss.map(update => dated(update)) else "none",
+    ])
+    if advice.next_miss is none { break }
+  }
+
+  unicode.format_table(lines, [])
+}
 
 pub fn conflict(clash: Conflict) -> Text {
   recorded = clash.recorded.map(content => describe(content)) else "nothing"
