@@ -1,0 +1,79 @@
+// These compare the program with the model in model.tests, on generated plans.
+import ./archive
+import ./breaks { Goal }
+import ./model { Offset, Post, Sketch }
+import ./plan
+
+fn day_of(offset: Int) -> Day { model.date(offset).day_number() }
+
+fn Row.post(self) -> Post {
+  day = @update.day - day_of(0)
+  part = @update.installment() else return Post { day, chapter: 0, pages: [] }
+  pages: List<Int> = if part.pages() == 1 { [@pages_out] } else { [@pages_out - 1, @pages_out] }
+  Post { day, chapter: part.chapter, pages }
+}
+
+test "dates, misses and buffers match the model" (sketch: Sketch) {
+  outlook = Comic { plan: plan.parse(sketch.text()) }.forecast()
+  expect sketch.play() == model.Outcome {
+    posts: outlook.rows.map(row => row.post()),
+    late: outlook.rows.map(row => row.is_late()),
+    buffers: outlook.rows.map(row => outlook.buffer_on(row.update.day)),
+  }
+}
+
+test "the shortest break is the one that trying them all finds" (
+  sketch: Sketch,
+  today: Offset,
+  page: Offset,
+) {
+  comic = Comic { plan: plan.parse(sketch.text()) }
+  outlook = comic.forecast()
+  miss = outlook.first_miss() else return
+  later_page = min(miss.pages_out + 1 + page, sketch.pages_through(sketch.story().size))
+
+  for goal in [breaks.goal_of_making(miss), :page(later_page), :everything] {
+    // A special that's missed after the story's end has no page after it.
+    if goal is :page(number) and number <= miss.pages_out and miss.post().chapter == 0 { continue }
+
+    expected = sketch.best_break(today, post => match goal {
+      :page(number) => post.pages.has(number)
+      :special(day) => day_of(post.day) == day
+      :everything => false
+    })
+
+    found = breaks.shortest(comic, outlook, day_of(today), goal)
+    expect found.map(advice => (advice.pause.after_chapter, Int(advice.pause.updates))) == expected
+  }
+}
+
+test "publishing moves no date, and a new schedule moves no published one" (
+  sketch: Sketch,
+  other: Sketch,
+  through: Offset,
+) {
+  draft = Comic { plan: plan.parse(sketch.text()) }
+  due = draft.unrecorded(day_of(through)) catch Unfinished(_) {
+    outcome = sketch.play()
+    expect outcome.late.find(true) is some(miss) and outcome.posts[miss].day <= through
+    return
+  }
+
+  expect due.size == sketch.play().posts.count(post => post.day <= through)
+  published = archive.parse(archive.extended(archive.blank, due))
+  expect Comic { ..draft, published }.forecast().rows == draft.forecast().rows
+
+  edited = plan.parse(
+    Sketch { ..sketch, posting: other.posting, changes: other.changes, pause: other.pause }.text()
+  )
+  dated = calendar.updates(
+    edited.chapters, edited.schedule, published,
+  ) catch calendar.Conflict(clash) {
+    // The new schedule has a page due between the last published one and a published special.
+    expect clash.recorded is none
+      and published.all(update => update.day < clash.day or update.content is :special(_))
+    return
+  }
+
+  expect dated[..due.size] == due
+}

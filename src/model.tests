@@ -1,0 +1,215 @@
+// A slow, plain model of the README's rules, which calls none of the program's code. It lives
+// through the days one at a time. Day 0 is Monday, January 4, 2027.
+import time
+
+pub type Few = Int where 0 <= it <= 3
+pub type Offset = Int where 0 <= it <= 40
+pub type WeekdayBits = Int where 1 <= it <= 127
+
+pub data ChapterSketch {
+  first_is_spread: Bool,
+  others_are_spreads: [Bool; 3],
+  others: Few,
+  pause: Few,
+}
+
+// Every value of this is a valid plan.
+pub data Sketch {
+  opening: ChapterSketch,
+  chapters: [ChapterSketch?; 3],
+  posting: WeekdayBits,
+  changes: [(Offset, WeekdayBits)?; 2],
+  pause: (Offset, Few)?,
+  specials: [(Offset, Few)?; 3],
+  pace: (Few, Few),
+  working: WeekdayBits,
+  away: (Offset, Few)?,
+  counted_on: Few,
+  finished: Offset,
+  quarters: Few,
+}
+
+// A special has no pages, and is in chapter 0.
+pub data Post { day: Int, chapter: Int, pages: List<Int> }
+
+pub data Outcome {
+  posts: List<Post>,
+  late: List<Bool>,
+  buffers: List<Int?>,  // After each post.
+}
+
+pub fn date(day: Int) -> time.Date {
+  time.Date { year: 2027, month: 1, day: 4 }.plus_days(day) else panic("the model stays near 2027")
+}
+
+fn has_day(bits: WeekdayBits, day: Int) -> Bool { ((bits >> (day % 7)) & 1) == 1 }
+
+fn names(bits: WeekdayBits) -> Text {
+  var text = ""
+  for day, name in ["mon", "tue", "wed", "thu", "fri", "sat", "sun"] {
+    if has_day(bits, day) { text.add(" {name}") }
+  }
+
+  text
+}
+
+fn covers(span: (Offset, Few)?, day: Int) -> Bool {
+  span is some((first, more)) and first <= day <= first + more
+}
+
+// Returns the number of pages in each of the chapter's updates.
+fn ChapterSketch.sizes(self) -> List<Int> {
+  var sizes: List<Int> = [1 + Int(@first_is_spread)]
+  for is_spread in @others_are_spreads[..@others] { sizes.push(1 + Int(is_spread)) }
+  sizes
+}
+
+pub fn Sketch.story(self) -> List<ChapterSketch> {
+  var story: List<ChapterSketch> = [@opening]
+  story.append(@chapters.filter_map(chapter => chapter))
+  story
+}
+
+pub fn Sketch.pages_through(self, chapter: Int) -> Int {
+  @story()[..chapter].sum(each => each.sizes().sum())
+}
+
+fn Sketch.finished_pages(self) -> Int { @finished % @pages_through(@story().size) }
+
+fn Sketch.routines(self) -> Map<Int, WeekdayBits> {
+  var routines = Map<Int, WeekdayBits>()
+  routines[0] = @posting
+  for (day, bits) in @changes.filter_map(change => change) { routines[day] = bits }
+  routines
+}
+
+fn Sketch.special_pages(self) -> Map<Int, Int> {
+  var pages = Map<Int, Int>()
+  for (day, count) in @specials.filter_map(special => special) { pages[day] = count }
+  pages
+}
+
+pub fn Sketch.text(self) -> Text {
+  var text = "draw {@pace.0 + 1} pages every {@pace.1 + 1} days\nwork{names(@working)}\n"
+  partial = if @quarters > 0 { "{@quarters}/4" } else { "" }
+  text.add("finished {@finished_pages()} {partial} pages by {date(@counted_on - 1)}\n")
+  for day, bits in @routines() { text.add("post{names(bits)} from {date(day)}\n") }
+  if @pause is some((first, more)) { text.add("break {date(first)} to {date(first + more)}\n") }
+  if @away is some((first, more)) { text.add("away {date(first)} to {date(first + more)}\n") }
+  for day, pages in @special_pages() {
+    text.add("special {date(day)} {if pages == 0 { "finished" } else { "{pages} pages" }}: Card\n")
+  }
+
+  for chapter in @story() {
+    text.add("chapter {chapter.sizes().sum()} pages\n")
+    var page = 1
+    for size in chapter.sizes() {
+      if size == 2 { text.add("spread {page}-{page + 1}\n") }
+      page += size
+    }
+
+    if chapter.pause > 0 { text.add("break {chapter.pause} updates\n") }
+  }
+
+  text
+}
+
+fn Sketch.posts(self, after_chapter: Int, extra: Int) -> List<Post> {
+  // Each story day takes the next of these, and none is a skipped update.
+  var queue = Deque<Post?>(), page = 1
+  for index, chapter in @story() {
+    for size in chapter.sizes() {
+      pages: List<Int> = if size == 1 { [page] } else { [page, page + 1] }
+      queue.push_back(Post { day: 0, chapter: index + 1, pages })
+      page += size
+    }
+
+    for _ in 0..chapter.pause + (if index + 1 == after_chapter { extra } else { 0 }) {
+      queue.push_back(none)
+    }
+  }
+
+  specials = @special_pages()
+  routines = @routines()
+  var posts = List<Post>(), day = 0, posting = @posting
+  while queue.size > 0 or day <= 40 {
+    posting = routines.get(day) else posting
+    if specials.has(day) {
+      posts.push(Post { day, chapter: 0, pages: [] })
+    } else if has_day(posting, day) and not covers(@pause, day) {
+      if queue.pop_front() is some(some(post)) { posts.push(Post { ..post, day }) }
+    }
+
+    day += 1
+  }
+
+  posts
+}
+
+// Plays the plan out, with `extra` more updates skipped after one chapter.
+pub fn Sketch.play(self, after_chapter: Int = 0, extra: Int = 0) -> Outcome {
+  posts = @posts(after_chapter, extra)
+
+  // For each post, the strokes that each of its sheets still needs.
+  quarter = @pace.1 + 1
+  var left = posts.map(post => {
+    if post.chapter > 0 {
+      post.pages.map(page => quarter * (4 * (page - @finished_pages()) - @quarters).clamp(0, 4))
+    } else {
+      List.filled(if post.day < @counted_on { 0 } else { @special_pages()[post.day] }, 4 * quarter)
+    }
+  })
+
+  var late = List<Bool>(), buffers = List<Int?>()
+  for day in 0..=posts[posts.size - 1].day {
+    if posts.find_where(post => post.day == day) is some(at) {
+      late.push(left[at].any(strokes => strokes > 0))
+      var buffer = 0
+      for later in at + 1..posts.size {
+        if posts[later].chapter > 0 { buffer += left[later].count(strokes => strokes == 0) }
+      }
+
+      buffers.push(if day < @counted_on - 1 { none } else { buffer })
+    }
+
+    if day >= @counted_on and has_day(@working, day) and not covers(@away, day) {
+      var energy = 4 * (@pace.0 + 1)
+      for edit sheets in left {
+        for edit strokes in sheets {
+          spent = min(strokes, energy)
+          strokes -= spent
+          energy -= spent
+        }
+      }
+    }
+  }
+
+  Outcome { posts, late, buffers }
+}
+
+// Tries every break in turn, and returns the chapter and length of the first that leaves nothing
+// late up to the post that `is_goal` picks, or nothing at all if it picks none.
+pub fn Sketch.best_break(self, today: Int, is_goal: fn(Post) -> Bool) -> (Int, Int)? {
+  planned = @play().posts
+  open = @story().size - 1
+
+  // The slowest artist needs under 1,200 days for the longest plan.
+  for extra in 1..=1200 {
+    var can_help = false
+    for after_chapter in reverse 1..=open {
+      if planned.any(post => post.chapter == after_chapter + 1 and post.day < today) { continue }
+      outcome = @play(after_chapter, extra)
+      miss = outcome.late.find(true) else return (after_chapter, extra)
+      if outcome.posts.find_where(is_goal) is some(goal) and goal < miss {
+        return (after_chapter, extra)
+      }
+
+      // Once a miss comes before the story is back, a longer break there changes nothing.
+      if outcome.posts[..=miss].any(post => post.chapter > after_chapter) { can_help = true }
+    }
+
+    if not can_help { return none }
+  }
+
+  panic("a break that long is always enough")
+}
