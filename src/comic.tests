@@ -1,4 +1,5 @@
 // These compare the program with the model in model.tests, on generated plans.
+import random
 import ./archive
 import ./breaks { Goal }
 import ./model { Offset, Post, Sketch }
@@ -22,20 +23,20 @@ test "dates, misses and buffers match the model" (sketch: Sketch) {
   }
 }
 
-test "the shortest break is the one that trying them all finds" (
-  sketch: Sketch,
-  today: Offset,
-  page: Offset,
-) {
+fn compare_breaks(sketch: Sketch, today: Int, page: Int) {
   comic = Comic { plan: plan.parse(sketch.text()) }
   outlook = comic.forecast()
   miss = outlook.first_miss() else return
   later_page = min(miss.pages_out + 1 + page, sketch.pages_through(sketch.story().size))
 
-  for goal in [breaks.goal_of_making(miss), :page(later_page), :everything] {
-    // A special that's missed after the story's end has no page after it.
-    if goal is :page(number) and number <= miss.pages_out and miss.post().chapter == 0 { continue }
+  var goals: List<Goal> = [breaks.goal_of_making(miss), :everything]
+  if later_page > miss.pages_out { goals.push(:page(later_page)) }
+  if outlook.rows.last_where(row => row.post().chapter == 0) is some(special)
+      and special.update.day > miss.update.day {
+    goals.push(:special(special.update.day))
+  }
 
+  for goal in goals {
     expected = sketch.best_break(today, post => match goal {
       :page(number) => post.pages.has(number)
       :special(day) => day_of(post.day) == day
@@ -44,6 +45,22 @@ test "the shortest break is the one that trying them all finds" (
 
     found = breaks.shortest(comic, outlook, day_of(today), goal)
     expect found.map(advice => (advice.pause.after_chapter, Int(advice.pause.updates))) == expected
+  }
+}
+
+test "the shortest break is the one that trying them all finds" (
+  sketch: Sketch,
+  today: Offset,
+  page: Offset,
+) {
+  compare_breaks(sketch, today, page)
+}
+
+// Most generated plans miss nothing, or miss in chapter 1, where there's no break to search for.
+test "so it is for plans that start well and then fall behind" {
+  var rng = random.new(2027)
+  for _ in 0..3000 {
+    compare_breaks(model.falling_behind(edit rng), rng.below(4), rng.below(20))
   }
 }
 

@@ -1,5 +1,6 @@
 // A slow, plain model of the README's rules, which calls none of the program's code. It lives
 // through the days one at a time. Day 0 is Monday, January 4, 2027.
+import random
 import time
 
 pub type Few = Int where 0 <= it <= 3
@@ -72,6 +73,34 @@ pub fn Sketch.story(self) -> List<ChapterSketch> {
 
 pub fn Sketch.pages_through(self, chapter: Int) -> Int {
   @story()[..chapter].sum(each => each.sizes().sum())
+}
+
+fn random_chapter(edit rng: random.Rng) -> ChapterSketch {
+  ChapterSketch {
+    first_is_spread: rng.below(4) == 0,
+    others_are_spreads: [rng.below(4) == 0, rng.below(4) == 0, rng.below(4) == 0],
+    others: rng.below(4),
+    pause: rng.below(2),
+  }
+}
+
+// Returns a plan whose first chapter is finished, and whose artist is slow.
+pub fn falling_behind(edit rng: random.Rng) -> Sketch {
+  opening = random_chapter(edit rng)
+  Sketch {
+    opening,
+    chapters: [random_chapter(edit rng), random_chapter(edit rng), random_chapter(edit rng)],
+    posting: 1 + rng.below(127),
+    changes: [(rng.below(41), 1 + rng.below(127)), none],
+    pause: (rng.below(41), rng.below(4)),
+    specials: [(rng.below(41), rng.below(4)), (rng.below(41), rng.below(4)), none],
+    pace: (rng.below(2), 1 + rng.below(3)),
+    working: 1 + rng.below(127),
+    away: (rng.below(41), rng.below(4)),
+    counted_on: rng.below(4),
+    finished: opening.sizes().sum() + rng.below(3),
+    quarters: rng.below(4),
+  }
 }
 
 fn Sketch.finished_pages(self) -> Int { @finished % @pages_through(@story().size) }
