@@ -47,6 +47,8 @@ fn Draft.finish(take self) -> Plan {
   }
 
   @routines.sort_by(routine => routine.start)
+
+  // allow(slow-guard): the order of the routines is checked just once.
   schedule = Schedule { routines: @routines, breaks: @breaks, specials: @specials }
   artist = Artist { pace, workdays: @workdays else usual_workdays, away: @away, progress }
   Plan { chapters: @chapters, schedule, artist }
@@ -115,7 +117,7 @@ fn Draft.add_spread(edit self, pages: Str) {
     fail bad("this chapter has only {chapter.pages.with_noun("page", "pages")}")
   }
 
-  if [first - 1, first, last].any(page => chapter.spreads.has(page)) {
+  if chapter.spreads.has(first - 1) or chapter.spreads.has(first) or chapter.spreads.has(last) {
     fail bad("this overlaps another spread")
   }
 
