@@ -40,15 +40,66 @@ fn break_after(chapters: [Chapter], part: Installment) -> Size {
   if part.last == chapter.pages { chapter.break_after } else { 0 }
 }
 
+// What a reader gets who skips the specials.
+pub spec fn story_in(dated: [Update]) -> [Installment] {
+  dated.filter_map(update => update.installment())
+}
+
+// Whether the schedule has room for this update on its day.
+spec fn is_scheduled(schedule: Schedule, update: Update) -> Bool {
+  match update.content {
+    :story(_) => schedule.is_story_day(update.day)
+    :special(title) => schedule.specials.get(update.day)?.title == title
+  }
+}
+
+spec fn has_special_on(dated: [Update], day: Int) -> Bool {
+  any update in dated { update.day == day and update.content is :special(_) }
+}
+
 // Returns every update, in order of date. The published ones keep their dates, and the schedule
 // takes over after the last page among them.
 pub fn updates(chapters: [Chapter], schedule: Schedule, published: [Update] = []) -> List<Update> {
+  require every i in 1..published.size { published[i - 1].day < published[i].day }
+
+  // Story pages appear once and in order, and both halves of a spread appear together.
+  claim if succeeds { story.tells_in_order(chapters, story_in(result)) }
+  claim if succeeds {
+    every part in story_in(result) { story.is_whole(chapters, part) }
+  }
+
+  claim if succeeds {
+    every i in 1..result.size { result[i - 1].day < result[i].day }
+  }
+
+  // Published dates never change.
+  claim if succeeds {
+    result.size >= published.size and every i, update in published { result[i] == update }
+  }
+
+  // The rest keep to the schedule, and no special is left out.
+  claim if succeeds {
+    every i in published.size..result.size { is_scheduled(schedule, result[i]) }
+  }
+
+  claim if succeeds {
+    every day, _ in schedule.specials { has_special_on(result, day) }
+  }
+
   parts = story.installments(chapters)
   published_parts = published.count(update => update.content is :story(_))
   fixed = fixed_days(schedule, published)
 
   var dated = List<Update>(), told = 0, to_skip = 0, cursor: Int = fixed.first
   while told < parts.size or cursor <= fixed.last {
+    invariant 0 <= told <= parts.size and story_in(dated) == parts[..told]
+    invariant every update in dated { update.day < cursor }
+    invariant every i in 1..dated.size { dated[i - 1].day < dated[i].day }
+    invariant every i in 0..min(dated.size, published.size) { dated[i] == published[i] }
+    invariant dated.size >= published.size or published[dated.size].day >= cursor
+    invariant every i in published.size..dated.size { is_scheduled(schedule, dated[i]) }
+    invariant every date, _ in schedule.specials { date >= cursor or has_special_on(dated, date) }
+
     day = Day.of(cursor) else fail OffCalendar {}
     recorded: Content? = if published.get(dated.size) is some(next) and next.day == day {
       next.content
@@ -85,6 +136,9 @@ pub fn updates(chapters: [Chapter], schedule: Schedule, published: [Update] = []
 
 // Returns the span that has the launch, the specials and the published updates in it.
 fn fixed_days(schedule: Schedule, published: [Update]) -> Span {
+  claim every day, _ in schedule.specials { result.has(day) }
+  claim every update in published { result.has(update.day) }
+
   var first = schedule.routines[0].start, last = first
   for day, _ in schedule.specials { (first, last) = (min(first, day), max(last, day)) }
   for update in published {
