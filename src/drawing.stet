@@ -59,6 +59,14 @@ pub spec fn Artist.work_before(self, day: Int) -> Int {
   range_list(@progress.day + 1, day).count(each => @works_on(each)) * @work_per_day()
 }
 
+pub proof fn work_only_grows(artist: Artist, earlier: Int, later: Int) {
+  require earlier <= later
+  decreases later - earlier
+  claim artist.work_before(earlier) <= artist.work_before(later)
+
+  if earlier < later { work_only_grows(artist, earlier, later - 1) }
+}
+
 // Takes her through one job after another. What's left of a day goes to the next job.
 pub type Desk {
   pub readonly artist: Artist,

@@ -29,18 +29,83 @@ fn special_work(plan: Plan, day: Day) -> Work {
   }
 }
 
+spec fn pages_in(updates: [Update]) -> Int {
+  claim result >= 0
+
+  updates.sum(update => if update.content is :story(part) { part.pages() } else { 0 })
+}
+
+// The work that's left on the story's first so many pages.
+spec fn story_work(plan: Plan, pages: Int) -> Int {
+  if pages <= 0 or pages > Int.max_value() { return 0 }
+  story_work(plan, pages - 1) + plan.artist.work_left_on(pages)
+}
+
+// The work that's left on all of these updates.
+spec fn work_in(plan: Plan, updates: [Update]) -> Int {
+  story_work(plan, pages_in(updates)) + updates.sum(update => if update.content is :special(_) {
+    special_work(plan, update.day)
+  } else {
+    0
+  })
+}
+
+// Whether the last of these has work left, and the days before it are too few for all of them.
+spec fn ends_in_a_miss(plan: Plan, updates: [Update]) -> Bool {
+  updates.last() is some(update)
+    and (match update.content {
+      :story(_) => pages_in(updates) > plan.artist.progress.pages
+      :special(_) => special_work(plan, update.day) > 0
+    })
+    and plan.artist.work_before(update.day) < work_in(plan, updates)
+}
+
 pub fn Forecast.new(plan: Plan, updates: [Update]) -> Forecast {
+  claim if succeeds {
+    result.rows.size == updates.size and every i, row in result.rows {
+      row.update == updates[i] and row.is_late() == ends_in_a_miss(plan, updates[..i + 1])
+    }
+  }
+
   var desk = Desk(plan.artist), rows = List<Row>(), later_pages = List<Day>(), pages_out = 0
-  for update in updates {
+  for at, update in updates {
+    invariant desk.artist == plan.artist and desk.assigned == work_in(plan, updates[..at])
+    invariant rows.size == at and pages_out == pages_in(updates[..at])
+    invariant every i, row in rows {
+      row.update == updates[i] and row.is_late() == ends_in_a_miss(plan, updates[..i + 1])
+    }
+
     var ready: Day? = none
     if update.installment() is some(part) {
-      for _ in 0..part.pages() {
+      spec other_work = desk.assigned - story_work(plan, pages_out)
+      for done in 0..part.pages() {
+        invariant desk.artist == plan.artist and pages_out == pages_in(updates[..at]) + done
+        invariant desk.assigned == other_work + story_work(plan, pages_out)
+        invariant done == 0 or (ready is none) == (pages_out <= plan.artist.progress.pages)
+        invariant if ready is some(day) {
+          plan.artist.work_before(day - 1) < desk.assigned <= plan.artist.work_before(day)
+        }
+
         pages_out += 1
         ready = desk.finish(plan.artist.work_left_on(pages_out))
         if ready is some(day) { later_pages.push(day) }
       }
     } else {
       ready = desk.finish(special_work(plan, update.day))
+    }
+
+    prove pages_out == pages_in(updates[..at + 1])
+    prove desk.assigned == work_in(plan, updates[..at + 1])
+    prove if ready is some(day) {
+      (day > update.day) == (plan.artist.work_before(update.day) < desk.assigned)
+    } by {
+      if ready is some(day) {
+        if day > update.day {
+          drawing.work_only_grows(plan.artist, update.day, day - 1)
+        } else {
+          drawing.work_only_grows(plan.artist, day, update.day)
+        }
+      }
     }
 
     rows.push(Row { update, pages_out, ready })
