@@ -14,10 +14,9 @@ import ./report
 // Dates a webcomic's updates, and shows when its buffer of finished pages runs out.
 // FOLDER holds the comic's plan.txt and archive.csv, and is the current folder if it's left out.
 type Command =
-  | show(folder: cli.File?, View)    // list every past and future update, and then the status
-  | status(folder: cli.File?, View)  // print the buffer and the first missed update
-  // record the updates that have gone out, which fixes their dates
-  | publish(folder: cli.File?, Publish)
+  | show(folder: cli.File?, View)        // list every past and future update, and the status
+  | status(folder: cli.File?, View)      // print the buffer, the first miss and the break
+  | publish(folder: cli.File?, Publish)  // record what has gone out, which fixes its dates
 
 data View {
   today: time.Date?,  // look from this date, such as 2027-01-08
@@ -45,6 +44,8 @@ fn folder_path(folder: cli.File?) -> Path { folder?.path() else "." }
 fn read_plan(folder: Path) -> plan.Plan { plan.parse(io.read_text("{folder}/plan.txt")) }
 
 fn show(folder: Path, today: Day, with_listing: Bool) -> Text {
+  claim never uses files except [files.read]
+
   saved = io.read_text("{folder}/archive.csv") catch io.Error { reason: :missing, .. } {
     archive.blank
   }
