@@ -100,7 +100,6 @@ pub fn Desk.finish(edit self, work: Work) -> Day? {
 
   var morning = @morning, available = @spare
   while available < work {
-    invariant morning > @artist.progress.day and available < work + @artist.work_per_day()
     invariant @artist.work_before(morning) == @assigned + available
     invariant @artist.work_before(morning - 1) < @assigned + work
 

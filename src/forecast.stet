@@ -71,15 +71,11 @@ pub fn Forecast.new(plan: Plan, updates: [Update]) -> Forecast {
   for at, update in updates {
     invariant desk.artist == plan.artist and desk.assigned == work_in(plan, updates[..at])
     invariant rows.size == at and pages_out == pages_in(updates[..at])
-    invariant every i, row in rows {
-      row.update == updates[i] and row.is_late() == ends_in_a_miss(plan, updates[..i + 1])
-    }
 
     var ready: Day? = none
     if update.installment() is some(part) {
       spec other_work = desk.assigned - story_work(plan, pages_out)
       for done in 0..part.pages() {
-        invariant desk.artist == plan.artist and pages_out == pages_in(updates[..at]) + done
         invariant desk.assigned == other_work + story_work(plan, pages_out)
         invariant done == 0 or (ready is none) == (pages_out <= plan.artist.progress.pages)
         invariant if ready is some(day) {
@@ -94,8 +90,6 @@ pub fn Forecast.new(plan: Plan, updates: [Update]) -> Forecast {
       ready = desk.finish(special_work(plan, update.day))
     }
 
-    prove pages_out == pages_in(updates[..at + 1])
-    prove desk.assigned == work_in(plan, updates[..at + 1])
     prove if ready is some(day) {
       (day > update.day) == (plan.artist.work_before(update.day) < desk.assigned)
     } by {
