@@ -15,9 +15,12 @@ type BadLine { message: Text }
 
 const usual_workdays: Weekdays = [:mon, :tue, :wed, :thu, :fri]
 
+// A Chapter checks all of its spreads whenever one is added, so they're gathered here first.
+type ChapterDraft { pages: Count, title: Text, spreads: Set<Int> = Set(), break_after: Size = 0 }
+
 // What the lines so far have said.
 type Draft {
-  chapters: List<Chapter> = [],
+  chapters: List<ChapterDraft> = [],
   story_pages: Int = 0,
   routines: List<Routine> = [],
   breaks: List<Span> = [],
@@ -51,7 +54,12 @@ fn Draft.finish(take self) -> Plan {
   // allow(slow-guard): the order of the routines is checked just once.
   schedule = Schedule { routines: @routines, breaks: @breaks, specials: @specials }
   artist = Artist { pace, workdays: @workdays else usual_workdays, away: @away, progress }
-  Plan { chapters: @chapters, schedule, artist }
+  Plan { chapters: @chapters.map(chapter => chapter.finish()), schedule, artist }
+}
+
+fn ChapterDraft.finish(self) -> Chapter {
+  // allow(slow-guard): each chapter's spreads are checked just once.
+  Chapter { pages: @pages, title: @title, spreads: @spreads, break_after: @break_after }
 }
 
 fn Draft.add_line(edit self, line: Str) {
@@ -104,7 +112,7 @@ fn Draft.add_chapter(edit self, pages: Count, title: Str) {
     fail bad("the story has over {max_count.with_commas()} pages")
   }
 
-  @chapters.push(Chapter { pages, title })
+  @chapters.push(ChapterDraft { pages, title })
 }
 
 fn Draft.add_spread(edit self, pages: Str) {
