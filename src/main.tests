@@ -51,6 +51,7 @@ test "show lists past and future updates" with scenarios {
 
     Shortest break       Skip      After      Back on         Next miss
     to make that update  1 update  chapter 1  Mon 2027-01-18  none
+    To take one, add a line such as `break 2 updates` below that chapter.
 
     """
   with_comic(() => {
@@ -64,7 +65,7 @@ test "status says when nothing is missed" with scenarios {
     Today       Fri 2027-01-01
     Archive     0 updates recorded
     Buffer      not known before Sun 2027-01-03
-    Runs out    not before the story ends
+    Runs out    not in the updates to come
     First miss  none
 
     """
@@ -80,12 +81,20 @@ test "status gives the break for that update, for its chapter and for the story"
       "plan.txt",
       small_plan.replace("chapter 3 pages", "chapter 9 pages\nchapter 9 pages"),
     )
-    expect run_command("status").stdout.lines().last_items(4) == [
+    expect run_command("status").stdout.lines().last_items(5) == [
       "Shortest break       Skip       After      Back on         Next miss",
       "to make that update  1 update   chapter 1  Mon 2027-01-18  Thu 2027-02-04 (chapter 2, page 6)",
       "to finish chapter 2  3 updates  chapter 1  Mon 2027-01-25  Thu 2027-03-04 (chapter 3, page 3)",
       "to miss nothing      6 updates  chapter 1  Thu 2027-02-04  none",
+      "To take one, add a line such as `break 2 updates` below that chapter.",
     ]
+  })
+}
+
+test "taking the suggested break prevents the miss" with scenarios {
+  with_comic(() => {
+    write_file("plan.txt", small_plan.replace("chapter 3 pages", "break 1 update\nchapter 3 pages"))
+    expect run_command("status").stdout.ends_with("First miss  none\n")
   })
 }
 

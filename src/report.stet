@@ -73,7 +73,7 @@ pub fn summary(comic: Comic, outlook: Forecast, today: Day) -> Text {
     ["Buffer", buffer],
     [
       "Runs out",
-      outlook.runs_out(today).map(row => dated(row.update)) else "not before the story ends",
+      outlook.runs_out(today).map(row => dated(row.update)) else "not in the updates to come",
     ],
     ["First miss", miss.map(row => "{dated(row.update)}, {readiness(row)}") else "none"],
   ]
@@ -131,6 +131,7 @@ fn break_table(comic: Comic, outlook: Forecast, today: Day, miss: Row) -> Text {
   }
 
   unicode.format_table(lines, [])
+    + "To take one, add a line such as `break 2 updates` below that chapter.\n"
 }
 
 pub fn conflict(clash: Conflict) -> Text {
