@@ -18,3 +18,24 @@ SPEC.md is a brief, so these were decided here. The owner may want otherwise.
 4. A page counts only when I've wholly finished it, and no part of a day's work is lost or invented.
 5. Story pages go out only on my posting days, and a special only on its own date.
 6. If I take the break that it suggests, I make that update, and no shorter break would do.
+
+## Other rules
+- The buffer on a day is the story pages that are wholly finished as it begins, and are due after it.
+  One finished half of a spread counts. It's shown as `-` before the `finished` line's date.
+- The buffer runs out at the first story update, from today on, that leaves none. The story's last
+  update counts only if it's late.
+- A late update keeps its date in the listing, and so do those after it.
+- Pages in the `finished` line are taken to have been ready in time, and so is a special that's dated
+  on or before that line's date.
+- A special goes out even during a break, and doesn't count as one of a break's skipped updates.
+- A break prevents a miss if nothing is late up to and including that update. It's offered only before
+  a chapter that hasn't begun, never before chapter 1, and in the latest place where it's shortest.
+  Its length is on top of any break that's already there.
+- A miss before today gets advice on mending the plan, in place of a break.
+- Today is the local date. Today's update counts as still to come, until `publish` records it.
+- `publish` refuses a future date, and records nothing if the plan says that a due update was late.
+  Every command refuses a plan by which a published update was late.
+- A published special has to stay in the plan, with its title. No update can be added before the last
+  published one. To correct the record itself, edit archive.csv by hand.
+- A number in the plan is at most 1,000,000, and so is the story's length in pages, so that the
+  arithmetic stays exact. A plan whose posting or drawing runs past the year 9999 is refused.
