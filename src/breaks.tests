@@ -54,3 +54,18 @@ test "a break that would run past 9999 isn't offered" {
   lines = "{two_chapters}\nbreak 2027-02-16 to 9999-12-31"
   expect advice_for(lines) is none
 }
+
+test "a break can follow a published chapter, but can't move a published page" {
+  draft = Comic {
+    plan: plan.parse("post mon from 2027-01-04\ndraw 1 page every 10 days\n{two_chapters}"),
+  }
+
+  today = day("2027-01-18")
+
+  between = Comic { ..draft, published: draft.unrecorded(today - 1) }
+  expect shortest(between, between.forecast(), today, :page(4))?.pause
+    == Break { after_chapter: 1, updates: 1 }
+
+  begun = Comic { ..draft, published: draft.unrecorded(today) }
+  expect shortest(begun, begun.forecast(), today, :page(4)) is none
+}
