@@ -2,7 +2,7 @@
 import random
 import ./archive
 import ./breaks { Goal }
-import ./model { Offset, Post, Sketch }
+import ./model { Offset, Outcome, Post, Sketch }
 import ./plan
 
 fn day_of(offset: Int) -> Day { model.date(offset).day_number() }
@@ -14,13 +14,21 @@ fn Row.post(self) -> Post {
   Post { day, chapter: part.chapter, pages }
 }
 
-test "dates, misses and buffers match the model" (sketch: Sketch) {
-  outlook = Comic { plan: plan.parse(sketch.text()) }.forecast()
-  expect sketch.play() == model.Outcome {
+fn compare_forecast(outlook: Forecast, expected: Outcome) {
+  expect expected == Outcome {
     posts: outlook.rows.map(row => row.post()),
     late: outlook.rows.map(row => row.is_late()),
-    buffers: outlook.rows.map(row => outlook.buffer_on(row.update.day)),
+    ready: outlook.rows.map(row => row.ready.map(day => day - day_of(0))),
+    buffers: List.filled_by(expected.buffers.size, day => outlook.buffer_on(day_of(day))),
   }
+
+  for today in 0..=expected.buffers.size {
+    expect outlook.runs_out(day_of(today)).map(row => row.post()) == expected.runs_out(today)
+  }
+}
+
+test "dates, misses, ready dates and each day's buffer match the model" (sketch: Sketch) {
+  compare_forecast(Comic { plan: plan.parse(sketch.text()) }.forecast(), sketch.play())
 }
 
 fn compare_breaks(sketch: Sketch, today: Int, page: Int) {

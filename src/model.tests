@@ -36,7 +36,8 @@ pub data Post { day: Int, chapter: Int, pages: List<Int> }
 pub data Outcome {
   posts: List<Post>,
   late: List<Bool>,
-  buffers: List<Int?>,  // After each post.
+  ready: List<Int?>,    // The morning after each post's last stroke, if it needs any.
+  buffers: List<Int?>,  // On each day, until all is drawn and posted.
 }
 
 pub fn date(day: Int) -> time.Date {
@@ -189,31 +190,45 @@ pub fn Sketch.play(self, after_chapter: Int = 0, extra: Int = 0) -> Outcome {
     }
   })
 
-  var late = List<Bool>(), buffers = List<Int?>()
-  for day in 0..=posts[posts.size - 1].day {
-    if posts.find_where(post => post.day == day) is some(at) {
-      late.push(left[at].any(strokes => strokes > 0))
-      var buffer = 0
-      for later in at + 1..posts.size {
-        if posts[later].chapter > 0 { buffer += left[later].count(strokes => strokes == 0) }
-      }
+  var late = List<Bool>(), ready = List<Int?>.filled(posts.size, none), buffers = List<Int?>()
+  var day = 0
+  while late.size < posts.size or left.any(sheets => sheets.sum() > 0) {
+    if posts.get(late.size)?.day == day { late.push(left[late.size].sum() > 0) }
 
-      buffers.push(if day < @counted_on - 1 { none } else { buffer })
+    var buffer = 0
+    for later in late.size..posts.size {
+      if posts[later].chapter > 0 { buffer += left[later].count(strokes => strokes == 0) }
     }
+
+    buffers.push(if day < @counted_on - 1 { none } else { buffer })
 
     if day >= @counted_on and has_day(@working, day) and not covers(@away, day) {
       var energy = 4 * (@pace.0 + 1)
-      for edit sheets in left {
+      for at, edit sheets in left {
         for edit strokes in sheets {
           spent = min(strokes, energy)
           strokes -= spent
           energy -= spent
+          if spent > 0 { ready[at] = day + 1 }
         }
       }
     }
+
+    day += 1
   }
 
-  Outcome { posts, late, buffers }
+  Outcome { posts, late, ready, buffers }
+}
+
+// Returns the post that leaves her with nothing in hand.
+pub fn Outcome.runs_out(self, today: Int) -> Post? {
+  for at, post in @posts {
+    is_finale = @posts[at + 1..].all(later => later.chapter == 0)
+    if post.chapter == 0 or post.day < today or (is_finale and not @late[at]) { continue }
+    if @buffers[post.day] == 0 { return post }
+  }
+
+  none
 }
 
 // Tries every break in turn, and returns the chapter and length of the first that leaves nothing
