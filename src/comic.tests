@@ -2,7 +2,7 @@
 import random
 import ./archive
 import ./breaks { Goal }
-import ./model { Offset, Outcome, Post, Sketch }
+import ./model { Edit, Offset, Outcome, Post, Sketch }
 import ./plan
 
 fn day_of(offset: Int) -> Day { model.date(offset).day_number() }
@@ -101,4 +101,61 @@ test "publishing moves no date, and a new schedule moves no published one" (
   }
 
   expect dated[..due.size] == due
+}
+
+// A comic that's under way, as the program and the model each have it.
+data Running { comic: Comic, sketch: Sketch, archive: List<Post> }
+
+// Publishes up to this day or the first miss, and then changes the plan.
+fn running(original: Sketch, through: Int, sketch: Sketch) -> Running {
+  outlook = Comic { plan: plan.parse(original.text()) }.forecast()
+  end = outlook.rows.find_where(row => row.is_late() or row.post().day > through)
+  rows = outlook.rows[..end else outlook.rows.size]
+  Running {
+    comic: Comic { plan: plan.parse(sketch.text()), published: rows.map(row => row.update) },
+    sketch,
+    archive: rows.map(row => row.post()),
+  }
+}
+
+type Verdict = accepted | conflict | unfinished
+
+fn compare_running(state: Running) -> Verdict {
+  if not state.sketch.keeps(state.archive) {
+    expect state.comic.forecast() fails calendar.Conflict { .. }
+    return :conflict
+  }
+
+  expected = state.sketch.play(state.archive)
+  if expected.late[..state.archive.size].has(true) {
+    expect state.comic.forecast() fails Unfinished.published(_)
+    return :unfinished
+  }
+
+  compare_forecast(state.comic.forecast(), expected)
+  :accepted
+}
+
+test "a plan that's edited after publishing is dated or refused as in the model" (
+  sketch: Sketch,
+  through: Offset,
+  part: Edit,
+  other: Sketch,
+) {
+  _ = compare_running(running(sketch, through, sketch.edited(part, other)))
+}
+
+test "so is each kind of edit to a comic that starts well" {
+  part = each(Edit.all)
+  var rng = random.new(2027), verdicts = List<Verdict>()
+  for _ in 0..300 {
+    sketch = model.falling_behind(edit rng)
+    state = running(sketch, rng.below(20), sketch.edited(part, model.falling_behind(edit rng)))
+    if not state.archive.is_empty() { verdicts.push(compare_running(state)) }
+  }
+
+  // The comparison would show little if these plans were all refused, or none were.
+  expect verdicts.count(verdict => verdict == :accepted) >= 50
+  if part is :opening | :later_chapters | :specials { expect verdicts.has(:conflict) }
+  if part is :drawing { expect verdicts.has(:unfinished) }
 }

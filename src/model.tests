@@ -1,5 +1,6 @@
 // A slow, plain model of the README's rules, which calls none of the program's code. It lives
 // through the days one at a time. Day 0 is Monday, January 4, 2027.
+import arrays
 import random
 import time
 
@@ -25,7 +26,7 @@ pub data Sketch {
   pace: (Few, Few),
   working: WeekdayBits,
   away: (Offset, Few)?,
-  counted_on: Few,
+  counted_on: Offset,
   finished: Offset,
   quarters: Few,
 }
@@ -104,6 +105,41 @@ pub fn falling_behind(edit rng: random.Rng) -> Sketch {
   }
 }
 
+// The part of a plan that she rewrites.
+pub type Edit = schedule | chapter_breaks | opening | later_chapters | specials | drawing
+
+// Returns this plan with one part of it taken from the other.
+pub fn Sketch.edited(self, part: Edit, other: Sketch) -> Sketch {
+  match part {
+    :schedule => Sketch {
+      ..self,
+      posting: other.posting,
+      changes: other.changes,
+      pause: other.pause,
+    }
+    :chapter_breaks => Sketch {
+      ..self,
+      opening: ChapterSketch { ..@opening, pause: other.opening.pause },
+      chapters: arrays.map(@chapters, chapter => ChapterSketch {
+        ..try chapter,
+        pause: other.opening.pause,
+      }),
+    }
+    :opening => Sketch { ..self, opening: other.opening }
+    :later_chapters => Sketch { ..self, chapters: other.chapters }
+    :specials => Sketch { ..self, specials: [@specials[0], other.specials[1], other.specials[2]] }
+    :drawing => Sketch {
+      ..self,
+      pace: other.pace,
+      working: other.working,
+      away: other.away,
+      counted_on: other.counted_on,
+      finished: other.finished,
+      quarters: other.quarters,
+    }
+  }
+}
+
 fn Sketch.finished_pages(self) -> Int { @finished % @pages_through(@story().size) }
 
 fn Sketch.routines(self) -> Map<Int, WeekdayBits> {
@@ -144,7 +180,7 @@ pub fn Sketch.text(self) -> Text {
   text
 }
 
-fn Sketch.posts(self, after_chapter: Int, extra: Int) -> List<Post> {
+fn Sketch.posts(self, archive: [Post], after_chapter: Int, extra: Int) -> List<Post> {
   // Each story day takes the next of these, and none is a skipped update.
   var queue = Deque<Post?>(), page = 1
   for index, chapter in @story() {
@@ -159,26 +195,40 @@ fn Sketch.posts(self, after_chapter: Int, extra: Int) -> List<Post> {
     }
   }
 
+  // The first of them have the archive's dates, whatever was skipped between those.
+  var posts = List<Post>(), resumes = 0
+  for recorded in archive.filter(post => post.chapter > 0) {
+    while queue.first() is some(none) { _ = queue.pop_front() }
+    if queue.pop_front() is some(some(post)) { posts.push(Post { ..post, day: recorded.day }) }
+    resumes = recorded.day + 1
+  }
+
   specials = @special_pages()
   routines = @routines()
-  var posts = List<Post>(), day = 0, posting = @posting
+  var day = 0, posting = @posting
   while queue.size > 0 or day <= 40 {
     posting = routines.get(day) else posting
     if specials.has(day) {
       posts.push(Post { day, chapter: 0, pages: [] })
-    } else if has_day(posting, day) and not covers(@pause, day) {
+    } else if day >= resumes and has_day(posting, day) and not covers(@pause, day) {
       if queue.pop_front() is some(some(post)) { posts.push(Post { ..post, day }) }
     }
 
     day += 1
   }
 
-  posts
+  posts.sorted_by(post => post.day)
+}
+
+// Whether the plan has just the archive's posts, up to the last of them.
+pub fn Sketch.keeps(self, archive: [Post]) -> Bool {
+  latest = archive.last() else return true
+  @posts(archive, 0, 0).filter(post => post.day <= latest.day) == archive
 }
 
 // Plays the plan out, with `extra` more updates skipped after one chapter.
-pub fn Sketch.play(self, after_chapter: Int = 0, extra: Int = 0) -> Outcome {
-  posts = @posts(after_chapter, extra)
+pub fn Sketch.play(self, archive: [Post] = [], after_chapter: Int = 0, extra: Int = 0) -> Outcome {
+  posts = @posts(archive, after_chapter, extra)
 
   // For each post, the strokes that each of its sheets still needs.
   quarter = @pace.1 + 1
@@ -242,7 +292,7 @@ pub fn Sketch.best_break(self, today: Int, is_goal: fn(Post) -> Bool) -> (Int, I
     var can_help = false
     for after_chapter in reverse 1..=open {
       if planned.any(post => post.chapter == after_chapter + 1 and post.day < today) { continue }
-      outcome = @play(after_chapter, extra)
+      outcome = @play([], after_chapter, extra)
       miss = outcome.late.find(true) else return (after_chapter, extra)
       if outcome.posts.find_where(is_goal) is some(goal) and goal < miss {
         return (after_chapter, extra)
