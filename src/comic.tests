@@ -14,6 +14,11 @@ fn Row.post(self) -> Post {
   Post { day, chapter: part.chapter, pages }
 }
 
+fn post_of(sketch: Sketch, update: Update) -> Post {
+  pages_out = update.installment().map(part => sketch.pages_through(part.chapter - 1) + part.last)
+  Row { update, pages_out: pages_out else 0, ready: none }.post()
+}
+
 fn compare_forecast(outlook: Forecast, expected: Outcome) {
   expect expected == Outcome {
     posts: outlook.rows.map(row => row.post()),
@@ -31,10 +36,11 @@ test "dates, misses, ready dates and each day's buffer match the model" (sketch:
   compare_forecast(Comic { plan: plan.parse(sketch.text()) }.forecast(), sketch.play())
 }
 
-fn compare_breaks(sketch: Sketch, today: Int, page: Int) {
-  comic = Comic { plan: plan.parse(sketch.text()) }
+// Returns how many of the goals had a break.
+fn compare_breaks(state: Running, today: Int, page: Int) -> Int {
+  Running { comic, sketch, archive: recorded } = state
   outlook = comic.forecast()
-  miss = outlook.first_miss() else return
+  miss = outlook.first_miss() else return 0
   later_page = min(miss.pages_out + 1 + page, sketch.pages_through(sketch.story().size))
 
   var goals: List<Goal> = [breaks.goal_of_making(miss), :everything]
@@ -44,16 +50,26 @@ fn compare_breaks(sketch: Sketch, today: Int, page: Int) {
     goals.push(:special(special.update.day))
   }
 
+  var suggested = 0
   for goal in goals {
-    expected = sketch.best_break(today, post => match goal {
+    expected = sketch.best_break(recorded, today, post => match goal {
       :page(number) => post.pages.has(number)
       :special(day) => day_of(post.day) == day
       :everything => false
     })
 
     found = breaks.shortest(comic, outlook, day_of(today), goal)
-    expect found.map(advice => (advice.pause.after_chapter, Int(advice.pause.updates))) == expected
+    expect expected == found.map(advice => model.Suggestion {
+      after_chapter: advice.pause.after_chapter,
+      extra: advice.pause.updates,
+      resumes: advice.resumes - day_of(0),
+      next_miss: advice.next_miss.map(update => post_of(sketch, update)),
+    })
+
+    suggested += Int(found is not none)
   }
+
+  suggested
 }
 
 test "the shortest break is the one that trying them all finds" (
@@ -61,14 +77,14 @@ test "the shortest break is the one that trying them all finds" (
   today: Offset,
   page: Offset,
 ) {
-  compare_breaks(sketch, today, page)
+  _ = compare_breaks(unpublished(sketch), today, page)
 }
 
 // Most generated plans miss nothing, or miss in chapter 1, where there's no break to search for.
 test "so it is for plans that start well and then fall behind" {
   var rng = random.new(2027)
   for _ in 0..3000 {
-    compare_breaks(model.falling_behind(edit rng), rng.below(4), rng.below(20))
+    _ = compare_breaks(unpublished(model.falling_behind(edit rng)), rng.below(4), rng.below(20))
   }
 }
 
@@ -105,6 +121,10 @@ test "publishing moves no date, and a new schedule moves no published one" (
 
 // A comic that's under way, as the program and the model each have it.
 data Running { comic: Comic, sketch: Sketch, archive: List<Post> }
+
+fn unpublished(sketch: Sketch) -> Running {
+  Running { comic: Comic { plan: plan.parse(sketch.text()) }, sketch, archive: [] }
+}
 
 // Publishes up to this day or the first miss, and then changes the plan.
 fn running(original: Sketch, through: Int, sketch: Sketch) -> Running {
@@ -158,4 +178,18 @@ test "so is each kind of edit to a comic that starts well" {
   expect verdicts.count(verdict => verdict == :accepted) >= 50
   if part is :opening | :later_chapters | :specials { expect verdicts.has(:conflict) }
   if part is :drawing { expect verdicts.has(:unfinished) }
+}
+
+test "the shortest break beside an archive is the one that trying them all finds" (seed: u32) {
+  var rng = random.new(seed), suggested = 0
+  while suggested < 50 {
+    sketch = model.falling_behind(edit rng)
+    edited = sketch.edited(Edit.all[rng.below(Edit.all.size)], model.falling_behind(edit rng))
+    through = 1 + rng.below(20)
+    state = running(sketch, through, edited)
+    if state.archive.is_empty() or compare_running(state) is not :accepted { continue }
+
+    // She may look from before the archive's end, from its last day or from after it.
+    suggested += compare_breaks(state, through - 1 + rng.below(4), rng.below(20))
+  }
 }

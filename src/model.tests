@@ -281,25 +281,42 @@ pub fn Outcome.runs_out(self, today: Int) -> Post? {
   none
 }
 
-// Tries every break in turn, and returns the chapter and length of the first that leaves nothing
-// late up to the post that `is_goal` picks, or nothing at all if it picks none.
-pub fn Sketch.best_break(self, today: Int, is_goal: fn(Post) -> Bool) -> (Int, Int)? {
-  planned = @play().posts
+pub fn Outcome.first_miss(self) -> Post? { @posts[try @late.find(true)] }
+
+// A break, and what comes of taking it.
+pub data Suggestion { after_chapter: Int, extra: Int, resumes: Int, next_miss: Post? }
+
+// Tries every break in turn, and returns the first that leaves nothing late up to the post that
+// `is_goal` picks, or nothing at all if it picks none.
+pub fn Sketch.best_break(
+  self,
+  archive: [Post],
+  today: Int,
+  is_goal: fn(Post) -> Bool,
+) -> Suggestion? {
+  past = @play(archive).posts.filter(post => post.day < today or archive.has(post))
   open = @story().size - 1
 
-  // The slowest artist needs under 1,200 days for the longest plan.
-  for extra in 1..=1200 {
+  // The slowest artist needs under 1,300 days for the longest plan.
+  for extra in 1..=1300 {
     var can_help = false
     for after_chapter in reverse 1..=open {
-      if planned.any(post => post.chapter == after_chapter + 1 and post.day < today) { continue }
-      outcome = @play([], after_chapter, extra)
-      miss = outcome.late.find(true) else return (after_chapter, extra)
-      if outcome.posts.find_where(is_goal) is some(goal) and goal < miss {
-        return (after_chapter, extra)
+      if past.any(post => post.chapter == after_chapter + 1) { continue }
+      outcome = @play(archive, after_chapter, extra)
+      back = outcome.posts.first_where(post => post.chapter > after_chapter)
+        else panic("a chapter follows the break")
+      found = Suggestion {
+        after_chapter,
+        extra,
+        resumes: back.day,
+        next_miss: outcome.first_miss(),
       }
 
+      miss = found.next_miss else return found
+      if outcome.posts.first_where(is_goal) is some(goal) and goal.day < miss.day { return found }
+
       // Once a miss comes before the story is back, a longer break there changes nothing.
-      if outcome.posts[..=miss].any(post => post.chapter > after_chapter) { can_help = true }
+      if miss.day >= back.day { can_help = true }
     }
 
     if not can_help { return none }
