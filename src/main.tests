@@ -1,9 +1,12 @@
 // These tests run the real main on a simulated machine.
+import random
 import time
 import server/scenarios {
   CommandResult, check_all_or_nothing, check_concurrent, move_clock, read_file, run_command,
   start_command, write_file,
 }
+import ./model { Edit, Post, Sketch }
+import ./printout { squeezed }
 
 const small_plan = """
   post mon thu from 2027-01-04
@@ -243,5 +246,91 @@ test "a reader that goes away ends the tool with 141" with scenarios {
     process = start_command("show")
     process.close_output()
     expect process.wait_for_exit(1m) == 141
+  })
+}
+
+// Runs `publish`, and adds what it should have recorded to the model's archive.
+fn check_publish(sketch: Sketch, edit recorded: List<Post>, through: Int, options: Str) {
+  outcome = sketch.play(recorded)
+  due = outcome.posts[recorded.size..].filter(post => post.day <= through)
+  if outcome.first_miss() is some(miss) and due.has(miss) {
+    return check_refused("publish {options}", "Bring the `finished` line up to date")
+  }
+
+  expect printed_by("publish {options}") == printout.receipt(sketch, due)
+  recorded.append(due)
+  expect read_file("archive.csv") == printout.archive_file(sketch, recorded)
+}
+
+fn printed_by(command: Str) -> List<Text> {
+  reply = run_command(command)
+  expect reply.exit_code == 0 and reply.stderr == ""
+  squeezed(reply.stdout)
+}
+
+fn check_refused(command: Str, reason: Str) {
+  saved = read_file("archive.csv")
+  reply = run_command(command)
+  expect reply.exit_code == 1 and reply.stdout == "" and reply.stderr.contains(reason)
+  expect read_file("archive.csv") == saved
+}
+
+// Saves the edited plan, and returns whether it fits the archive.
+fn check_edit(edited: Sketch, recorded: [Post]) -> Bool {
+  write_file("plan.txt", edited.text())
+  reason = if not edited.keeps(recorded) {
+    "the plan would change what's published"
+  } else if edited.play(recorded).late[..recorded.size].has(true) {
+    "It's published, so bring the `finished` line up to date"
+  } else {
+    return true
+  }
+
+  for command in ["show", "status", "publish"] { check_refused(command, reason) }
+  false
+}
+
+// Adds each suggested break to the plan, as the status says to, and looks at what comes of it.
+fn check_suggestions(sketch: Sketch, recorded: [Post], today: Int) {
+  for pause in printout.suggestions(sketch, recorded, today).filter_map(row => row.1) {
+    write_file("plan.txt", sketch.text(pause.after_chapter, pause.extra))
+    outcome = sketch.play(recorded, pause.after_chapter, pause.extra)
+    listing = printout.listing(sketch, recorded, outcome, today)
+    lines = printed_by("show")
+    expect lines.first_items(listing.size) == listing
+    expect lines.any(
+      line => line.starts_with("First miss {printout.dated(sketch, pause.next_miss)}")
+    )
+  }
+}
+
+test "through weeks of posting and replanning, all that's printed and saved matches the model" (
+  seed: u32,
+) with scenarios {
+  with_comic(() => {
+    var rng = random.new(seed), recorded = List<Post>(), today = 0
+    var sketch = model.falling_behind(edit rng)
+    move_clock(24h * -6)  // Back to the model's day 0.
+    for _ in 0..8 {
+      edited = sketch.edited(Edit.all[rng.below(Edit.all.size)], model.falling_behind(edit rng))
+      if check_edit(edited, recorded) { sketch = edited }
+      check_suggestions(sketch, recorded, today)
+
+      write_file("plan.txt", sketch.text())
+      match rng.below(3) {
+        0 => check_publish(sketch, edit recorded, today, "")
+        1 => check_publish(sketch, edit recorded, today - 2, "--through {model.date(today - 2)}")
+        else => {}
+      }
+
+      summary = printout.summary(sketch, recorded, today)
+      listing = printout.listing(sketch, recorded, sketch.play(recorded), today)
+      expect printed_by("status") == summary
+      expect printed_by("show") == listing + summary
+
+      days_passed = rng.below(7)
+      today += days_passed
+      move_clock(24h * days_passed)
+    }
   })
 }

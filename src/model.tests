@@ -155,7 +155,8 @@ fn Sketch.special_pages(self) -> Map<Int, Int> {
   pages
 }
 
-pub fn Sketch.text(self) -> Text {
+// Returns the plan, with a line added for `extra` more updates after one chapter.
+pub fn Sketch.text(self, after_chapter: Int = 0, extra: Int = 0) -> Text {
   var text = "draw {@pace.0 + 1} pages every {@pace.1 + 1} days\nwork{names(@working)}\n"
   partial = if @quarters > 0 { "{@quarters}/4" } else { "" }
   text.add("finished {@finished_pages()} {partial} pages by {date(@counted_on - 1)}\n")
@@ -166,7 +167,7 @@ pub fn Sketch.text(self) -> Text {
     text.add("special {date(day)} {if pages == 0 { "finished" } else { "{pages} pages" }}: Card\n")
   }
 
-  for chapter in @story() {
+  for index, chapter in @story() {
     text.add("chapter {chapter.sizes().sum()} pages\n")
     var page = 1
     for size in chapter.sizes() {
@@ -175,6 +176,7 @@ pub fn Sketch.text(self) -> Text {
     }
 
     if chapter.pause > 0 { text.add("break {chapter.pause} updates\n") }
+    if index + 1 == after_chapter { text.add("break {extra} updates\n") }
   }
 
   text
