@@ -26,12 +26,51 @@ pub fn Update.installment(self) -> Installment? {
   if @content is :story(part) { part } else { none }
 }
 
+// Whether a routine has this weekday, and has begun by this day, while the next one hasn't.
+spec fn Schedule.is_posting_day(self, day: Day) -> Bool {
+  any i, routine in @routines {
+    routine.start <= day
+      and (i + 1 == @routines.size or day < @routines[i + 1].start)
+      and routine.weekdays.has(days.weekday(day))
+  }
+}
+
 // Whether the story can be updated on this day. A special takes its day for itself.
 pub fn Schedule.is_story_day(self, day: Day) -> Bool {
+  claim result
+    == (@is_posting_day(day)
+      and (every span in @breaks { day < span.first or day > span.last })
+      and not @specials.has(day))
+
+  prove every j in 0..@routines.size {
+    every i in 0..j { @routines[i].start < @routines[j].start }
+  }
+
   @routines.last_where(routine => routine.start <= day) is some(current)
     and current.weekdays.has(days.weekday(day))
     and not @breaks.any(span => span.has(day))
     and not @specials.has(day)
+}
+
+// How many story days there have ever been, as this day begins.
+pub spec fn Schedule.story_days_before(self, day: Int) -> Int {
+  decreases day - days.earliest
+  claim result >= 0
+
+  if day <= days.earliest { return 0 }
+  @story_days_before(day - 1) + Int(day - 1 <= days.latest and @is_story_day(day - 1))
+}
+
+proof fn no_story_day_before_launch(schedule: Schedule, day: Int) {
+  require day <= schedule.routines[0].start
+  decreases day - days.earliest
+  claim schedule.story_days_before(day) == 0
+
+  prove every i in 0..schedule.routines.size {
+    schedule.routines[0].start <= schedule.routines[i].start
+  }
+
+  if day > days.earliest { no_story_day_before_launch(schedule, day - 1) }
 }
 
 // Returns how many story days are skipped after this installment.
@@ -43,6 +82,35 @@ fn break_after(chapters: [Chapter], part: Installment) -> Size {
 // What a reader gets who skips the specials.
 pub spec fn story_in(dated: [Update]) -> [Installment] {
   dated.filter_map(update => update.installment())
+}
+
+pub spec fn story_dates(dated: [Update]) -> [Day] {
+  dated.filter_map(update => if update.content is :story(_) { update.day } else { none })
+}
+
+// Whether an installment takes the first story day that it can. That's the first of all, or else
+// the next after the one before it, but for exactly as many as a break between their chapters
+// skips.
+pub spec fn is_prompt(
+  chapters: [Chapter],
+  schedule: Schedule,
+  parts: [Installment],
+  dates: [Day],
+  at: Int,
+) -> Bool {
+  if not (0 <= at < min(parts.size, dates.size) and schedule.is_story_day(dates[at])) {
+    return false
+  }
+
+  if at == 0 { return schedule.story_days_before(dates[at]) == 0 }
+
+  skipped = schedule.story_days_before(dates[at]) - schedule.story_days_before(dates[at - 1] + 1)
+  ended = parts[at - 1].chapter
+  if parts[at].chapter == ended {
+    skipped == 0
+  } else {
+    chapters.get(ended - 1) is some(chapter) and skipped == chapter.break_after
+  }
 }
 
 // Whether the schedule has room for this update on its day.
@@ -86,9 +154,24 @@ pub fn updates(chapters: [Chapter], schedule: Schedule, published: [Update] = []
     every day, _ in schedule.specials { has_special_on(result, day) }
   }
 
+  // No story day is left empty, except by a break between chapters, and each of those is taken.
+  claim if succeeds {
+    story_dates(result).size == story_in(result).size
+      and every i in story_dates(published).size..story_dates(result).size {
+        is_prompt(chapters, schedule, story_in(result), story_dates(result), i)
+      }
+  }
+
+  // A plan is only refused over a day that the archive has reached, and on which the two differ.
+  claim if fails Conflict(clash) {
+    clash.recorded != clash.planned and any update in published { clash.day <= update.day }
+  }
+
   parts = story.installments(chapters)
   published_parts = published.count(update => update.content is :story(_))
   fixed = fixed_days(schedule, published)
+  proof no_story_day_before_launch(schedule, fixed.first)
+  prove published_parts == story_dates(published).size
 
   var dated = List<Update>(), told = 0, to_skip = 0, cursor: Int = fixed.first
   while told < parts.size or cursor <= fixed.last {
@@ -99,6 +182,19 @@ pub fn updates(chapters: [Chapter], schedule: Schedule, published: [Update] = []
     invariant dated.size >= published.size or published[dated.size].day >= cursor
     invariant every i in published.size..dated.size { is_scheduled(schedule, dated[i]) }
     invariant every date, _ in schedule.specials { date >= cursor or has_special_on(dated, date) }
+
+    spec dates = story_dates(dated)
+
+    invariant dates.size == told and to_skip >= 0
+    invariant every i in published_parts..told { is_prompt(chapters, schedule, parts, dates, i) }
+    invariant if told >= published_parts and told < parts.size {
+      schedule.story_days_before(cursor) + to_skip
+        == if told == 0 {
+          0
+        } else {
+          schedule.story_days_before(dates[told - 1] + 1) + break_after(chapters, parts[told - 1])
+        }
+    }
 
     day = Day.of(cursor) else fail OffCalendar {}
     recorded: Content? = if published.get(dated.size) is some(next) and next.day == day {

@@ -3,6 +3,12 @@ import time
 
 pub type Day = time.DayNumber
 
+// January 1 of the year 0, and December 31 of the year 9999.
+pub const earliest = -719_528
+pub const latest = 2_932_896
+
+claim every day: Int { (Day.of(day) is not none) == (earliest <= day <= latest) }
+
 pub table Weekday | label: Str | full_name: Str {
   mon             | "Mon"      | "monday"
   tue             | "Tue"      | "tuesday"
