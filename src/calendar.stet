@@ -79,6 +79,13 @@ fn break_after(chapters: [Chapter], part: Installment) -> Size {
   if part.last == chapter.pages { chapter.break_after } else { 0 }
 }
 
+// Whether the updates are in order of date, with at most one a day.
+pub spec fn is_in_order(dated: [Update]) -> Bool {
+  every j in 0..dated.size {
+    every i in 0..j { dated[i].day < dated[j].day }
+  }
+}
+
 // What a reader gets who skips the specials.
 pub spec fn story_in(dated: [Update]) -> [Installment] {
   dated.filter_map(update => update.installment())
@@ -136,9 +143,7 @@ pub fn updates(chapters: [Chapter], schedule: Schedule, published: [Update] = []
     every part in story_in(result) { story.is_whole(chapters, part) }
   }
 
-  claim if succeeds {
-    every i in 1..result.size { result[i - 1].day < result[i].day }
-  }
+  claim if succeeds { is_in_order(result) }
 
   // Published dates never change.
   claim if succeeds {
@@ -177,7 +182,7 @@ pub fn updates(chapters: [Chapter], schedule: Schedule, published: [Update] = []
   while told < parts.size or cursor <= fixed.last {
     invariant 0 <= told <= parts.size and story_in(dated) == parts[..told]
     invariant every update in dated { update.day < cursor }
-    invariant every i in 1..dated.size { dated[i - 1].day < dated[i].day }
+    invariant is_in_order(dated)
     invariant every i in 0..min(dated.size, published.size) { dated[i] == published[i] }
     invariant dated.size >= published.size or published[dated.size].day >= cursor
     invariant every i in published.size..dated.size { is_scheduled(schedule, dated[i]) }

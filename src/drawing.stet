@@ -59,6 +59,11 @@ pub spec fn Artist.work_before(self, day: Int) -> Int {
   range_list(@progress.day + 1, day).count(each => @works_on(each)) * @work_per_day()
 }
 
+// Whether this is the first day that begins with that much work done.
+pub spec fn Artist.first_has(self, work: Int, day: Int) -> Bool {
+  @work_before(day - 1) < work <= @work_before(day)
+}
+
 pub proof fn work_only_grows(artist: Artist, earlier: Int, later: Int) {
   require earlier <= later
   decreases later - earlier
@@ -92,9 +97,7 @@ pub fn Desk.finish(edit self, work: Work) -> Day? {
     @assigned == old @assigned + work and (result is none) == (work == 0)
   }
 
-  claim if succeeds and result is some(ready) {
-    @artist.work_before(ready - 1) < @assigned <= @artist.work_before(ready)
-  }
+  claim if succeeds and result is some(ready) { @artist.first_has(@assigned, ready) }
 
   if work == 0 { return none }
 

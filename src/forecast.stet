@@ -1,4 +1,6 @@
 // Compares the release dates with the drawing. She draws things in the order that they're due.
+part proofs/forecast
+
 import ./calendar { Update }
 import ./days { Day }
 import ./drawing { Desk, Work }
@@ -13,14 +15,32 @@ pub data Row {
 pub fn Row.is_late(self) -> Bool { @ready is some(ready) and ready > @update.day }
 
 pub type Forecast {
+  pub readonly plan: ProofOnly<Plan>,
+  pub readonly updates: ProofOnly<List<Update>>,
   pub readonly rows: List<Row>,
   pub readonly counted_on: Day,
   counted_pages: Int,
   later_pages: List<Day>,  // When each story page after the counted ones is ready.
 }
+  claim calendar.is_in_order(@updates) and @rows.size == @updates.size
+  // Each row has its update's page number, and says exactly when it's ready and whether it's late.
+  claim every i, row in @rows { row.update == @updates[i] }
+  claim every i, row in @rows { row.pages_out == pages_in(@updates[..i + 1]) }
+  claim every i, row in @rows { row.is_late() == ends_in_a_miss(@plan, @updates[..i + 1]) }
+  claim every i, row in @rows {
+    (row.ready is not none) == ends_in_work(@plan, @updates[..i + 1])
+  }
+  claim every i, row in @rows {
+    if row.ready is some(day) {
+      @plan.artist.first_has(work_in(@plan, @updates[..i + 1]), day)
+    }
+  }
+  claim @counted_on == @plan.artist.progress.day and @counted_pages == @plan.artist.progress.pages
+  claim @later_pages.size == max(pages_in(@updates) - @counted_pages, 0)
+  claim are_ready_on(@plan, @updates, @later_pages)
 
 // A special from before her pages were counted is taken to be finished.
-fn special_work(plan: Plan, day: Day) -> Work {
+pub fn special_work(plan: Plan, day: Day) -> Work {
   special = plan.schedule.specials.get(day) else return 0
   if day <= plan.artist.progress.day {
     0
@@ -29,48 +49,100 @@ fn special_work(plan: Plan, day: Day) -> Work {
   }
 }
 
-spec fn pages_in(updates: [Update]) -> Int {
+pub spec fn pages_in(updates: [Update]) -> Int {
   claim result >= 0
 
   updates.sum(update => if update.content is :story(part) { part.pages() } else { 0 })
 }
 
-// The work that's left on the story's first so many pages.
-spec fn story_work(plan: Plan, pages: Int) -> Int {
-  if pages <= 0 or pages > Int.max_value() { return 0 }
-  story_work(plan, pages - 1) + plan.artist.work_left_on(pages)
+// How many story pages have gone out by the end of this day.
+pub spec fn pages_due(updates: [Update], day: Int) -> Int {
+  updates.sum(update => if update.day <= day and update.content is :story(part) {
+    part.pages()
+  } else {
+    0
+  })
 }
 
-// The work that's left on all of these updates.
-spec fn work_in(plan: Plan, updates: [Update]) -> Int {
-  story_work(plan, pages_in(updates)) + updates.sum(update => if update.content is :special(_) {
+// The work that's left on the story's first so many pages.
+pub spec fn story_work(plan: Plan, pages: Int) -> Int {
+  claim result >= 0 and (result == 0 or pages > plan.artist.progress.pages)
+
+  if pages <= 0 { return 0 }
+  story_work(plan, pages - 1) + plan.artist.work_left_on(min(pages, Int.max_value()))
+}
+
+// The work that's left on the specials among these updates.
+pub spec fn specials_in(plan: Plan, updates: [Update]) -> Int {
+  updates.sum(update => if update.content is :special(_) {
     special_work(plan, update.day)
   } else {
     0
   })
 }
 
+// The work that's left on all of these updates.
+pub spec fn work_in(plan: Plan, updates: [Update]) -> Int {
+  story_work(plan, pages_in(updates)) + specials_in(plan, updates)
+}
+
+// Whether the last of these has work left.
+spec fn ends_in_work(plan: Plan, updates: [Update]) -> Bool {
+  updates.last() is some(update) and match update.content {
+    :story(_) => pages_in(updates) > plan.artist.progress.pages
+    :special(_) => special_work(plan, update.day) > 0
+  }
+}
+
 // Whether the last of these has work left, and the days before it are too few for all of them.
 spec fn ends_in_a_miss(plan: Plan, updates: [Update]) -> Bool {
   updates.last() is some(update)
-    and (match update.content {
-      :story(_) => pages_in(updates) > plan.artist.progress.pages
-      :special(_) => special_work(plan, update.day) > 0
-    })
+    and ends_in_work(plan, updates)
     and plan.artist.work_before(update.day) < work_in(plan, updates)
 }
 
-pub fn Forecast.new(plan: Plan, updates: [Update]) -> Forecast {
-  claim if succeeds {
-    result.rows.size == updates.size and every i, row in result.rows {
-      row.update == updates[i] and row.is_late() == ends_in_a_miss(plan, updates[..i + 1])
-    }
+// The work that's left on the specials that are due before this story page.
+spec fn specials_ahead_of(plan: Plan, updates: [Update], page: Int) -> Int {
+  if updates.is_empty() or pages_in(updates) < page { return specials_in(plan, updates) }
+  specials_ahead_of(plan, updates[..updates.size - 1], page)
+}
+
+// All that she has to draw to get to the very end of this story page.
+spec fn work_through(plan: Plan, updates: [Update], page: Int) -> Int {
+  story_work(plan, page) + specials_ahead_of(plan, updates, page)
+}
+
+// Whether the story pages after the counted ones are first ready on these days.
+spec fn are_ready_on(plan: Plan, updates: [Update], dates: [Day]) -> Bool {
+  every i, day in dates {
+    plan.artist.first_has(work_through(plan, updates, plan.artist.progress.pages + i + 1), day)
   }
+}
+
+// Whether this story page is wholly finished as the day begins.
+spec fn is_finished(plan: Plan, updates: [Update], page: Int, day: Int) -> Bool {
+  page <= plan.artist.progress.pages
+    or work_through(plan, updates, page) <= plan.artist.work_before(day)
+}
+
+// How many story pages are wholly finished as this day begins, and are due after it. That takes the
+// `finished` line at its word, since the parser refuses one with more pages than the story has.
+spec fn buffer(plan: Plan, updates: [Update], day: Int) -> Int {
+  last = max(pages_in(updates), plan.artist.progress.pages)
+  range_list(pages_due(updates, day) + 1, last + 1)
+    .count(page => is_finished(plan, updates, page, day))
+}
+
+pub fn Forecast.new(plan: Plan, updates: [Update]) -> Forecast {
+  proved require calendar.is_in_order(updates)
+  claim if succeeds { identical(result.plan, plan) and result.updates == updates }
 
   var desk = Desk(plan.artist), rows = List<Row>(), later_pages = List<Day>(), pages_out = 0
   for at, update in updates {
     invariant desk.artist == plan.artist and desk.assigned == work_in(plan, updates[..at])
     invariant rows.size == at and pages_out == pages_in(updates[..at])
+    invariant later_pages.size == max(pages_out - plan.artist.progress.pages, 0)
+    invariant are_ready_on(plan, updates, later_pages)
 
     var ready: Day? = none
     if update.installment() is some(part) {
@@ -78,11 +150,13 @@ pub fn Forecast.new(plan: Plan, updates: [Update]) -> Forecast {
       for done in 0..part.pages() {
         invariant desk.assigned == other_work + story_work(plan, pages_out)
         invariant done == 0 or (ready is none) == (pages_out <= plan.artist.progress.pages)
-        invariant if ready is some(day) {
-          plan.artist.work_before(day - 1) < desk.assigned <= plan.artist.work_before(day)
-        }
+        invariant if ready is some(day) { plan.artist.first_has(desk.assigned, day) }
+        invariant pages_out == pages_in(updates[..at]) + done
+        invariant later_pages.size == max(pages_out - plan.artist.progress.pages, 0)
+        invariant are_ready_on(plan, updates, later_pages)
 
         pages_out += 1
+        proof specials_ahead_of_update(plan, updates, at, pages_out)
         ready = desk.finish(plan.artist.work_left_on(pages_out))
         if ready is some(day) { later_pages.push(day) }
       }
@@ -106,25 +180,62 @@ pub fn Forecast.new(plan: Plan, updates: [Update]) -> Forecast {
   }
 
   progress = plan.artist.progress
-  Forecast { rows, counted_on: progress.day, counted_pages: progress.pages, later_pages }
+  Forecast {
+    plan: proof_only(plan),
+    updates: proof_only(updates),
+    rows,
+    counted_on: progress.day,
+    counted_pages: progress.pages,
+    later_pages,
+  }
 }
 
 // Returns the first update that wouldn't be finished in time.
-pub fn Forecast.first_miss(self) -> read Row? { @rows.first_where(row => row.is_late()) }
+pub fn Forecast.first_miss(self) -> read Row? {
+  claim if result is some(miss) { @rows.has(miss) and miss.is_late() }
+  claim every row in @rows {
+    if row.is_late() { result is some(miss) and miss.update.day <= row.update.day }
+  }
+
+  @rows.first_where(row => row.is_late())
+}
 
 // Returns how many story pages are wholly finished as this day begins, and are due after it.
 // That isn't known for a day before her pages were counted.
 pub fn Forecast.buffer_on(self, day: Day) -> Int? {
+  claim (result is none) == (day < @plan.artist.progress.day)
+  claim if result is some(pages) { pages == buffer(@plan, @updates, day) }
+
   if day < @counted_on { return none }
 
-  finished = @counted_pages + @later_pages.partition_point(ready => ready <= day)
-  due = @rows[..@rows.partition_point(row => row.update.day <= day)].last()?.pages_out else 0
-  max(finished - due, 0)
+  drawn = @later_pages.partition_point(ready => ready <= day)
+  posted = @rows.partition_point(row => row.update.day <= day)
+  proof buffer_by_search(self, day, drawn, posted)
+  max(@counted_pages + drawn - (@rows[..posted].last()?.pages_out else 0), 0)
+}
+
+// Whether this is a story update that's known to leave no buffer, and isn't an ending that's on
+// time.
+spec fn Forecast.is_emptied_by(self, row: Row) -> Bool {
+  row.update.content is :story(_)
+    and row.update.day >= @plan.artist.progress.day
+    and buffer(@plan, @updates, row.update.day) == 0
+    and (row.pages_out != pages_in(@updates) or row.is_late())
 }
 
 // Returns the first story update from today on that leaves her with nothing in hand. The story's
 // last update always does, so that counts only if it's late.
 pub fn Forecast.runs_out(self, today: Day) -> read Row? {
+  claim if result is some(end) {
+    @rows.has(end) and end.update.day >= today and @is_emptied_by(end)
+  }
+
+  claim every row in @rows {
+    if row.update.day >= today and @is_emptied_by(row) {
+      result is some(end) and end.update.day <= row.update.day
+    }
+  }
+
   story_pages = @rows.last()?.pages_out
   @rows.first_where(row => {
     row.update.day >= today
@@ -132,4 +243,20 @@ pub fn Forecast.runs_out(self, today: Day) -> read Row? {
       and @buffer_on(row.update.day) == 0
       and (row.pages_out != story_pages or row.is_late())
   })
+}
+
+// She's never told that she has pages in hand on a day when the story's own update is late.
+pub proof fn a_missed_page_leaves_no_buffer(outlook: Forecast, at: Size) {
+  require outlook.rows.get(at) is some(row) and row.update.content is :story(_) and row.is_late()
+  claim buffer(outlook.plan, outlook.updates, outlook.rows[at].update.day) == 0
+
+  (plan, updates) = (outlook.plan, outlook.updates)
+  (day, page) = (updates[at].day, pages_in(updates[..at + 1]))
+  due_up_to(updates, at + 1, day)
+  specials_ahead_of_update(plan, updates, at, page)
+  prove every later in range_list(page + 1, pages_in(updates) + 1) {
+    not is_finished(plan, updates, later, day)
+  } by {
+    finished_in_order(plan, updates, page, later, day)
+  }
 }
