@@ -21,6 +21,8 @@ pub const blank = "date,chapter,first_page,last_page,special\n"
 pub data Damaged { message: Text }
 
 pub fn parse(text: Str) -> List<Update> {
+  claim if succeeds { calendar.is_in_order(result) }
+
   // New rows are written in this order of columns.
   if text.trim_prefix("\u{feff}").lines().first() != blank.trim() {
     fail Damaged { message: "its first line should be {blank.trim()}" }
@@ -51,15 +53,39 @@ fn Entry.content(self) -> Content? {
   }
 }
 
+// An update's line in the archive.
+pub spec fn line_for(update: Update) -> [u8] {
+  date = "{time.Date.from_day_number(update.day)}"
+  cells: List<Text> = match update.content {
+    :story(part) => [date, "{part.chapter}", "{part.first}", "{part.last}", ""]
+    :special(title) => [date, "", "", "", title]
+  }
+
+  csv.format_row(cells, 5, ',') + "\n"
+}
+
+// The text followed by a line for each of these updates. An editor may have left its last line
+// open.
+pub spec fn with_lines(text: [u8], updates: [Update]) -> [u8] {
+  lines = updates.flat_map(update => line_for(update))
+  if updates.is_empty() or text.last() == '\n' { text + lines } else { text + "\n" + lines }
+}
+
 // Returns the archive's text with these updates added.
 pub fn extended(text: Str, updates: [Update]) -> Text {
   // Not a byte of what's already recorded is changed.
   claim result.starts_with(text)
+  claim result == with_lines(text, updates)
 
   if updates.is_empty() { return text }
 
   var rows = csv.Writer.for_programs(',', line_ending: :lf)
-  for update in updates {
+  for at, update in updates {
+    invariant rows.pending_text() == updates[..at].flat_map(each => line_for(each))
+    invariant not rows.escapes_formulas()
+      and rows.separator_byte() == ','
+      and rows.row_ending() == :lf
+
     date = "{time.Date.from_day_number(update.day)}"
     match update.content {
       :story(part) => rows.write_row([date, "{part.chapter}", "{part.first}", "{part.last}", ""])

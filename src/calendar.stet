@@ -235,6 +235,15 @@ pub fn updates(chapters: [Chapter], schedule: Schedule, published: [Update] = []
   dated
 }
 
+pub spec fn is_calendar(
+  chapters: [Chapter],
+  schedule: Schedule,
+  published: [Update],
+  dated: [Update],
+) -> Bool {
+  updates(chapters, schedule, published) returns found and found == dated
+}
+
 // Returns the span that has the launch, the specials and the published updates in it.
 fn fixed_days(schedule: Schedule, published: [Update]) -> Span {
   claim every day, _ in schedule.specials { result.has(day) }

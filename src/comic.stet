@@ -9,7 +9,18 @@ pub data Comic { plan: Plan, published: List<Update> = [] }
 // An update has gone out, or is about to be recorded, though the plan says that it wasn't ready.
 pub type Unfinished = published(Row) | due(Row)
 
+// Whether this is the forecast for the comic's plan, on the calendar that follows from its archive.
+pub spec fn Comic.has_forecast(self, outlook: Forecast) -> Bool {
+  identical(outlook.plan, @plan)
+    and calendar.is_calendar(@plan.chapters, @plan.schedule, @published, outlook.updates)
+}
+
 pub fn Comic.forecast(self) -> Forecast {
+  claim if succeeds { @has_forecast(result) }
+  claim if succeeds {
+    every i in 0..@published.size { not result.rows[i].is_late() }
+  }
+
   outlook = Forecast(@plan, calendar.updates(@plan.chapters, @plan.schedule, @published))
 
   // She must have drawn faster than the plan says, so nothing that follows could be trusted.
@@ -22,13 +33,43 @@ pub fn Comic.forecast(self) -> Forecast {
 
 // Returns how many updates are behind her: the published ones, and any others before today.
 pub fn Comic.past_updates(self, outlook: Forecast, today: Day) -> Int {
+  claim every i, row in outlook.rows {
+    (i < result) == (i < @published.size or row.update.day < today)
+  }
+
   max(@published.size, outlook.rows.partition_point(row => row.update.day < today))
 }
 
 // Returns the updates up to this day that aren't in the archive yet.
 pub fn Comic.unrecorded(self, through: Day) -> List<Update> {
+  // They're exactly the ones that are due, with the dates that `show` gives them.
+  claim if succeeds {
+    result == @forecast().updates[@published.size..].filter(update => update.day <= through)
+  }
+
+  // If `show` takes the plan, only an update that's due and wasn't ready is refused.
+  claim if @forecast() returns outlook {
+    fails == any row in outlook.rows { row.update.day <= through and row.is_late() }
+  }
+
   outlook = @forecast()
   due = outlook.rows[@published.size..].filter(row => row.update.day <= through)
   if due.first_where(row => row.is_late()) is some(row) { fail Unfinished.due(row) }
+  proof same_updates_are_due(
+    outlook.rows[@published.size..],
+    outlook.updates[@published.size..],
+    through,
+  )
   due.map(row => row.update)
+}
+
+proof fn same_updates_are_due(rows: [Row], updates: [Update], through: Day) {
+  require rows.size == updates.size and every i, row in rows { row.update == updates[i] }
+  decreases rows.size
+  claim rows.filter(row => row.update.day <= through).map(row => row.update)
+    == updates.filter(update => update.day <= through)
+
+  if rows.size > 0 {
+    same_updates_are_due(rows[..rows.size - 1], updates[..rows.size - 1], through)
+  }
 }

@@ -33,6 +33,9 @@ Command is cli.Cli
 View is cli.Cli { today as "--today DATE" }
 Publish is cli.Cli { through as "--through DATE" }
 
+// No other command changes a file.
+claim never uses files except [files.read, publish]
+
 fn local_today() -> Day {
   zone.local(system.time_zone()).to_local(Clock.now()).date.day_number()
 }
@@ -57,6 +60,16 @@ fn show(folder: Path, today: Day, with_listing: Bool) -> Text {
 }
 
 fn publish(folder: Path, options: Publish) -> Text {
+  // It records up to the day that was asked for, or else today, and never the future.
+  claim before Comic.unrecorded(_, last_day) {
+    last local_today returned now
+      and last_day <= now
+      and last_day == (options.through?.day_number() else now)
+  }
+
+  claim if succeeds { io.update returned _ }
+  claim never uses files except [files.read, io.update]
+
   today = local_today()
   through = options.through?.day_number() else today
   if through > today { fail NotYet { day: through } }
@@ -64,6 +77,14 @@ fn publish(folder: Path, options: Publish) -> Text {
   current_plan = read_plan(folder)
   var added = List<Update>()
   io.update("{folder}/archive.csv", contents => {
+    // What's saved is the archive that was found, and a line for each update that it lacks.
+    claim if succeeds {
+      (contents else archive.blank.bytes).utf8() is some(text)
+        and added
+          == Comic { plan: current_plan, published: archive.parse(text) }.unrecorded(through)
+        and result == archive.with_lines(text, added)
+    }
+
     saved = (contents else archive.blank.bytes).utf8()
       else fail archive.Damaged { message: "it isn't UTF-8" }
     added = Comic { plan: current_plan, published: archive.parse(saved) }.unrecorded(through)
