@@ -1,11 +1,14 @@
 // Finds the shortest break between chapters that would keep her from missing an update.
+part proofs/breaks
+
 import ./calendar { Schedule, Update }
 import ./comic { Comic }
 import ./days { Day, OffCalendar }
 import ./forecast { Forecast, Row }
+import ./story { Count }
 
 // How far she wants to get without a miss. A page is numbered through the whole story.
-pub type Goal = page(Int) | special(Day) | everything
+pub type Goal = page(Count) | special(Day) | everything
 
 // These updates are skipped on top of any break that the plan already has there.
 pub data Break { after_chapter: Int, updates: Size }
@@ -13,12 +16,59 @@ pub data Break { after_chapter: Int, updates: Size }
 // A break, and what comes of taking it.
 pub data Advice { pause: Break, resumes: Day, next_miss: Update? }
 
+// Whether the goal takes in this day, if that many story pages have gone out before it.
+spec fn Goal.covers(self, day: Int, pages_before: Int) -> Bool {
+  match self {
+    :page(number) => pages_before < number
+    :special(date) => day <= date
+    :everything => true
+  }
+}
+
+spec fn Goal.includes(self, outlook: Forecast, day: Int) -> Bool {
+  @covers(day, forecast.pages_due(outlook.updates, day - 1))
+}
+
+// Whether nothing is late, up to and including the goal's update.
+spec fn Goal.is_reached(self, outlook: Forecast) -> Bool {
+  every row in outlook.rows { not (row.is_late() and @includes(outlook, row.update.day)) }
+}
+
+// Whether this is the forecast that she gets by adding the break to her plan, and nothing else.
+spec fn comes_of(comic: Comic, pause: Break, trial: Forecast) -> Bool {
+  story.adds_break(comic.plan.chapters, trial.plan.chapters, pause.after_chapter, pause.updates)
+    and identical(trial.plan.schedule, comic.plan.schedule)
+    and trial.plan.artist == comic.plan.artist
+    and calendar.is_calendar(
+      trial.plan.chapters, comic.plan.schedule, comic.published, trial.updates,
+    )
+}
+
+// Whether the chapter after this one opens on this row.
+spec fn follows(row: Row, chapter: Int) -> Bool {
+  chapter >= 1
+    and row.update.content is :story(part)
+    and part.chapter == chapter + 1
+    and part.first == 1
+}
+
+// Whether a chapter follows this one, and hasn't begun.
+spec fn is_open(comic: Comic, outlook: Forecast, today: Day, chapter: Int) -> Bool {
+  any i, row in outlook.rows {
+    follows(row, chapter) and i >= comic.published.size and row.update.day >= today
+  }
+}
+
 pub fn goal_of_making(row: Row) -> Goal {
   if row.update.content is :story(_) { :page(row.pages_out) } else { :special(row.update.day) }
 }
 
 // Returns the updates up to the goal, including its own.
 fn Goal.rows(self, outlook: Forecast) -> [Row] {
+  claim result.is_prefix_of(outlook.rows)
+  claim every i, row in outlook.rows { (i < result.size) == @includes(outlook, row.update.day) }
+
+  proof pages_before_each_row(outlook)
   last = match self {
     :page(number) => outlook.rows.find_where(row => row.pages_out >= number)
     :special(day) => outlook.rows.find_where(row => row.update.day == day)
@@ -28,10 +78,16 @@ fn Goal.rows(self, outlook: Forecast) -> [Row] {
   outlook.rows[..(last else panic("a goal is one of the updates")) + 1]
 }
 
-fn Goal.is_met(self, outlook: Forecast) -> Bool { not @rows(outlook).any(row => row.is_late()) }
+fn Goal.is_met(self, outlook: Forecast) -> Bool {
+  claim result == @is_reached(outlook)
+
+  not @rows(outlook).any(row => row.is_late())
+}
 
 // Returns none if the break would push the story off the calendar.
 fn forecast_with(comic: Comic, pause: Break) -> Forecast? {
+  claim if result is some(trial) { comes_of(comic, pause, trial) }
+
   var changed = copy comic.plan
   changed.chapters[pause.after_chapter - 1].break_after += pause.updates
   updates = calendar.updates(changed.chapters, changed.schedule, comic.published) catch e {
@@ -44,6 +100,12 @@ fn forecast_with(comic: Comic, pause: Break) -> Forecast? {
   Forecast(changed, updates) catch _ { return none }
 }
 
+fn is_enough(comic: Comic, pause: Break, goal: Goal) -> Bool {
+  claim result == (forecast_with(comic, pause) is some(trial) and goal.is_reached(trial))
+
+  forecast_with(comic, pause) is some(trial) and goal.is_met(trial)
+}
+
 // Returns the chapter that ends just before this update, if one does.
 fn chapter_before(row: Row) -> Int? {
   part = try row.update.installment()
@@ -51,6 +113,8 @@ fn chapter_before(row: Row) -> Int? {
 }
 
 fn resumption(outlook: Forecast, after_chapter: Int) -> Day {
+  claim any row in outlook.rows { follows(row, after_chapter) and row.update.day == result }
+
   row = outlook.rows.first_where(row => chapter_before(row) == after_chapter)
     else panic("a chapter follows the break")
   row.update.day
@@ -59,17 +123,42 @@ fn resumption(outlook: Forecast, after_chapter: Int) -> Day {
 // Returns the shortest break that meets the goal, in the latest place where one that short does.
 // Returns none if no break can, and for a goal that's met without one.
 pub fn shortest(comic: Comic, outlook: Forecast, today: Day, goal: Goal) -> Advice? {
+  proved require comic.has_forecast(outlook)
+
+  // The break can still be taken.
+  claim if result is some(advice) { is_open(comic, outlook, today, advice.pause.after_chapter) }
+
+  // With it she reaches the goal, is back on the day that it says, and next misses what it says.
+  claim if result is some(advice) {
+    forecast_with(comic, advice.pause) is some(after)
+      and comes_of(comic, advice.pause, after)
+      and goal.is_reached(after)
+      and (any row in after.rows {
+        follows(row, advice.pause.after_chapter) and row.update.day == advice.resumes
+      })
+      and advice.next_miss == after.first_miss()?.update
+  }
+
   if goal.is_met(outlook) { return none }
 
   // An earlier break puts off all that a later one would, so the first place needs the fewest
   // updates, and the places where that's enough all come before those where it isn't.
   places = outlook.rows[comic.past_updates(outlook, today)..].filter_map(row => chapter_before(row))
   updates = try shortest_after(comic, outlook, try places.first(), goal)
-  enough = places.partition_point(after_chapter => {
-    forecast_with(comic, Break { after_chapter, updates }) is some(trial) and goal.is_met(trial)
-  })
+  var enough = 0, too_late = places.size
+  while too_late - enough > 1 {
+    invariant 0 <= enough < too_late <= places.size
+    invariant is_enough(comic, Break { after_chapter: places[enough], updates }, goal)
 
-  pause = Break { after_chapter: places[enough - 1], updates }
+    middle = (enough + too_late) / 2
+    if is_enough(comic, Break { after_chapter: places[middle], updates }, goal) {
+      enough = middle
+    } else {
+      too_late = middle
+    }
+  }
+
+  pause = Break { after_chapter: places[enough], updates }
   trial = forecast_with(comic, pause) else panic("that break was just tried")
   Advice {
     pause,
@@ -81,8 +170,17 @@ pub fn shortest(comic: Comic, outlook: Forecast, today: Day, goal: Goal) -> Advi
 // A longer break isn't always better, since it can move a page behind a special that then has to
 // be drawn first. So this counts upward, and passes over only the lengths that are sure to fail.
 fn shortest_after(comic: Comic, outlook: Forecast, after_chapter: Int, goal: Goal) -> Size? {
+  proved require not goal.is_reached(outlook)
+  claim if result is some(length) {
+    is_enough(comic, Break { after_chapter, updates: length }, goal)
+  }
+
   var updates: Size = 0, trial = outlook
   loop {
+    invariant identical(trial, outlook)
+      or (forecast_with(comic, Break { after_chapter, updates }) is some(same)
+        and identical(same, trial))
+
     late = goal.rows(trial).filter(row => row.is_late())
     first = late.first() else return updates
     if first.update.day < resumption(trial, after_chapter) { return none }

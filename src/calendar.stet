@@ -1,4 +1,6 @@
 // Gives every update its date.
+part proofs/calendar
+
 import ./days { Day, OffCalendar, Span, Weekdays }
 import ./story { Chapter, Installment }
 
@@ -59,18 +61,6 @@ pub spec fn Schedule.story_days_before(self, day: Int) -> Int {
 
   if day <= days.earliest { return 0 }
   @story_days_before(day - 1) + Int(day - 1 <= days.latest and @is_story_day(day - 1))
-}
-
-proof fn no_story_day_before_launch(schedule: Schedule, day: Int) {
-  require day <= schedule.routines[0].start
-  decreases day - days.earliest
-  claim schedule.story_days_before(day) == 0
-
-  prove every i in 0..schedule.routines.size {
-    schedule.routines[0].start <= schedule.routines[i].start
-  }
-
-  if day > days.earliest { no_story_day_before_launch(schedule, day - 1) }
 }
 
 // Returns how many story days are skipped after this installment.
@@ -241,7 +231,9 @@ pub spec fn is_calendar(
   published: [Update],
   dated: [Update],
 ) -> Bool {
-  updates(chapters, schedule, published) returns found and found == dated
+  (every i in 1..published.size { published[i - 1].day < published[i].day })
+    and updates(chapters, schedule, published) returns found
+    and found == dated
 }
 
 // Returns the span that has the launch, the specials and the published updates in it.

@@ -64,6 +64,8 @@ fn readiness(row: Row) -> Text {
 }
 
 pub fn summary(comic: Comic, outlook: Forecast, today: Day) -> Text {
+  proved require comic.has_forecast(outlook)
+
   buffer = outlook.buffer_on(today).map(pages => pages.with_noun("page", "pages"))
     else "not known before {days.label(outlook.counted_on)}"
   miss = outlook.first_miss()
@@ -103,6 +105,8 @@ const past_miss_help = """
 
 // The break that prevents the first miss may only put the trouble off, so two longer ones follow.
 fn break_table(comic: Comic, outlook: Forecast, today: Day, miss: Row) -> Text {
+  proved require comic.has_forecast(outlook)
+
   var goals: List<(Text, Goal)> = [("to make that update", breaks.goal_of_making(miss))]
   if miss.update.installment() is some(part) {
     last_page = comic.plan.chapters[..part.chapter].sum(chapter => chapter.pages)

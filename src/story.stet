@@ -53,6 +53,16 @@ pub spec fn is_whole(chapters: [Chapter], part: Installment) -> Bool {
     and not chapter.spreads.has(part.first - 1)
 }
 
+// Whether the two stories differ only in that the second skips more updates after one chapter.
+pub spec fn adds_break(chapters: [Chapter], changed: [Chapter], after: Int, updates: Int) -> Bool {
+  changed.size == chapters.size and every i, chapter in chapters {
+    changed[i].pages == chapter.pages
+      and changed[i].title == chapter.title
+      and identical(changed[i].spreads, chapter.spreads)
+      and changed[i].break_after == chapter.break_after + (if i + 1 == after { updates } else { 0 })
+  }
+}
+
 pub fn installments(chapters: [Chapter]) -> List<Installment> {
   claim tells_in_order(chapters, result)
   claim every part in result { is_whole(chapters, part) }
