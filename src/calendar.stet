@@ -122,40 +122,36 @@ spec fn has_special_on(dated: [Update], day: Int) -> Bool {
   any update in dated { update.day == day and update.content is :special(_) }
 }
 
+// Whether these updates keep every rule of the calendar.
+pub spec fn is_calendar(
+  chapters: [Chapter],
+  schedule: Schedule,
+  published: [Update],
+  dated: [Update],
+) -> Bool {
+  (parts, dates) = (story_in(dated), story_dates(dated))
+  is_in_order(dated)
+    // Story pages appear once and in order, and both halves of a spread appear together.
+    and story.tells_in_order(chapters, parts)
+    and (every part in parts { story.is_whole(chapters, part) })
+    // Published dates never change.
+    and dated.size >= published.size
+    and (every i, update in published { dated[i] == update })
+    // The rest keep to the schedule, and no special is left out.
+    and (every i in published.size..dated.size { is_scheduled(schedule, dated[i]) })
+    and (every day, _ in schedule.specials { has_special_on(dated, day) })
+    // No story day is left empty, except by a break between chapters, and each of those is taken.
+    and dates.size == parts.size
+    and (every i in story_dates(published).size..dates.size {
+      is_prompt(chapters, schedule, parts, dates, i)
+    })
+}
+
 // Returns every update, in order of date. The published ones keep their dates, and the schedule
 // takes over after the last page among them.
 pub fn updates(chapters: [Chapter], schedule: Schedule, published: [Update] = []) -> List<Update> {
   require every i in 1..published.size { published[i - 1].day < published[i].day }
-
-  // Story pages appear once and in order, and both halves of a spread appear together.
-  claim if succeeds { story.tells_in_order(chapters, story_in(result)) }
-  claim if succeeds {
-    every part in story_in(result) { story.is_whole(chapters, part) }
-  }
-
-  claim if succeeds { is_in_order(result) }
-
-  // Published dates never change.
-  claim if succeeds {
-    result.size >= published.size and every i, update in published { result[i] == update }
-  }
-
-  // The rest keep to the schedule, and no special is left out.
-  claim if succeeds {
-    every i in published.size..result.size { is_scheduled(schedule, result[i]) }
-  }
-
-  claim if succeeds {
-    every day, _ in schedule.specials { has_special_on(result, day) }
-  }
-
-  // No story day is left empty, except by a break between chapters, and each of those is taken.
-  claim if succeeds {
-    story_dates(result).size == story_in(result).size
-      and every i in story_dates(published).size..story_dates(result).size {
-        is_prompt(chapters, schedule, story_in(result), story_dates(result), i)
-      }
-  }
+  claim if succeeds { is_calendar(chapters, schedule, published, result) }
 
   // A plan is only refused over a day that the archive has reached, and on which the two differ.
   claim if fails Conflict(clash) {
@@ -225,15 +221,29 @@ pub fn updates(chapters: [Chapter], schedule: Schedule, published: [Update] = []
   dated
 }
 
-pub spec fn is_calendar(
+// Recording more of the calendar's updates in the archive moves no page, recorded or not.
+pub proof fn publishing_moves_no_page(
   chapters: [Chapter],
   schedule: Schedule,
   published: [Update],
   dated: [Update],
-) -> Bool {
-  (every i in 1..published.size { published[i - 1].day < published[i].day })
-    and updates(chapters, schedule, published) returns found
-    and found == dated
+  count: Size,
+  redated: [Update],
+) {
+  require is_calendar(chapters, schedule, published, dated)
+  require published.size <= count <= dated.size
+    and is_calendar(chapters, schedule, dated[..count], redated)
+  claim story_in(redated) == story_in(dated) and story_dates(redated) == story_dates(dated)
+
+  story.told_one_way(chapters, chapters, story_in(dated), story_in(redated))
+  prove redated[..count] == dated[..count] and dated[..count][..published.size] == published
+  story_of_prefix(dated[..count], published.size)
+  story_of_prefix(dated, count)
+  story_of_prefix(redated, count)
+  (dates, new_dates) = (story_dates(dated), story_dates(redated))
+  prove every i in 0..dates.size { new_dates[i] == dates[i] } by {
+    date_survives_publishing(chapters, schedule, story_in(dated), dates, new_dates, i)
+  }
 }
 
 // Returns the span that has the launch, the specials and the published updates in it.

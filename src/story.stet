@@ -98,3 +98,32 @@ pub fn installments(chapters: [Chapter]) -> List<Installment> {
 
   parts
 }
+
+// A reader is never sent back to an earlier page, however far back it was.
+pub proof fn never_turns_back(chapters: [Chapter], told: [Installment]) {
+  require tells_in_order(chapters, told)
+  claim every j in 0..told.size {
+    every i in 0..j {
+      told[i].chapter < told[j].chapter
+        or (told[i].chapter == told[j].chapter and told[i].last < told[j].first)
+    }
+  }
+}
+
+// There's only one way to tell a story, and a break doesn't change it.
+pub proof fn told_one_way(
+  chapters: [Chapter],
+  changed: [Chapter],
+  told: [Installment],
+  retold: [Installment],
+) {
+  require changed.size == chapters.size and every i, chapter in chapters {
+    changed[i].pages == chapter.pages and identical(changed[i].spreads, chapter.spreads)
+  }
+
+  require tells_in_order(chapters, told) and every part in told { is_whole(chapters, part) }
+  require tells_in_order(changed, retold) and every part in retold { is_whole(changed, part) }
+  claim retold == told
+
+  prove every i in 0..min(told.size, retold.size) { retold[i] == told[i] }
+}

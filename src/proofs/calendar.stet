@@ -12,3 +12,81 @@ proof fn no_story_day_before_launch(schedule: Schedule, day: Int) {
 
   if day > days.earliest { no_story_day_before_launch(schedule, day - 1) }
 }
+
+pub proof fn story_of_prefix(dated: [Update], count: Int) {
+  require 0 <= count <= dated.size
+  decreases dated.size
+  claim story_dates(dated).size == story_in(dated).size
+  claim story_in(dated[..count]).is_prefix_of(story_in(dated))
+  claim story_dates(dated[..count]).is_prefix_of(story_dates(dated))
+
+  if dated.size > 0 {
+    story_of_prefix(dated[..dated.size - 1], min(count, dated.size - 1))
+  }
+}
+
+// A story update's place in the story is the number of them before it.
+pub proof fn place_in_story(dated: [Update], at: Int) {
+  require 0 <= at < dated.size
+  claim if dated[at].content is :story(part) {
+    story_in(dated).get(story_dates(dated[..at]).size) == part
+      and story_dates(dated).get(story_dates(dated[..at]).size) == dated[at].day
+  }
+
+  story_of_prefix(dated, at + 1)
+  story_of_prefix(dated[..at], at)
+}
+
+pub proof fn story_dates_rise(dated: [Update]) {
+  require is_in_order(dated)
+  decreases dated.size
+  claim every j in 0..story_dates(dated).size {
+    every i in 0..j { story_dates(dated)[i] < story_dates(dated)[j] }
+  }
+
+  claim every date in story_dates(dated) { dated.last() is some(latest) and date <= latest.day }
+
+  if dated.size > 0 { story_dates_rise(dated[..dated.size - 1]) }
+}
+
+pub proof fn story_days_only_grow(schedule: Schedule, earlier: Int, later: Int) {
+  decreases later - earlier
+  claim if earlier <= later {
+    schedule.story_days_before(earlier) <= schedule.story_days_before(later)
+  }
+
+  if earlier < later { story_days_only_grow(schedule, earlier, later - 1) }
+}
+
+proof fn count_fixes_story_day(schedule: Schedule, day: Day, other: Day) {
+  require schedule.is_story_day(day) and schedule.is_story_day(other)
+  claim (schedule.story_days_before(day) == schedule.story_days_before(other)) == (day == other)
+
+  story_days_only_grow(schedule, day + 1, other)
+  story_days_only_grow(schedule, other + 1, day)
+}
+
+proof fn date_survives_publishing(
+  chapters: [Chapter],
+  schedule: Schedule,
+  parts: [Installment],
+  dates: [Day],
+  redated: [Day],
+  at: Int,
+) {
+  require 0 <= at < dates.size and redated.size == dates.size
+  require every i in 0..dates.size {
+    redated[i] == dates[i]
+      or (is_prompt(chapters, schedule, parts, dates, i)
+        and is_prompt(chapters, schedule, parts, redated, i))
+  }
+
+  decreases at
+  claim redated[at] == dates[at]
+
+  if at > 0 {
+    date_survives_publishing(chapters, schedule, parts, dates, redated, at - 1)
+  }
+
+  if redated[at] != dates[at] { count_fixes_story_day(schedule, dates[at], redated[at]) }
+}
