@@ -246,6 +246,52 @@ pub proof fn publishing_moves_no_page(
   }
 }
 
+// Whether `later` is the story day that comes this many story days after `date`.
+pub spec fn Schedule.delays(self, date: Day, later: Day, skipped: Int) -> Bool {
+  @is_story_day(later) and @story_days_before(later) == @story_days_before(date) + skipped
+}
+
+// A break after all that's published puts each later page off by its length, and moves no other.
+pub proof fn a_break_delays_the_rest(
+  chapters: [Chapter],
+  changed: [Chapter],
+  schedule: Schedule,
+  published: [Update],
+  dated: [Update],
+  redated: [Update],
+  after: Int,
+  skipped: Int,
+) {
+  require after >= 1 and story.adds_break(chapters, changed, after, skipped)
+  require every part in story_in(published) { part.chapter <= after }
+  require is_calendar(chapters, schedule, published, dated)
+  require is_calendar(changed, schedule, published, redated)
+  claim story_in(redated) == story_in(dated)
+  claim every i, part in story_in(dated) {
+    if part.chapter > after {
+      schedule.delays(story_dates(dated)[i], story_dates(redated)[i], skipped)
+    } else {
+      story_dates(redated)[i] == story_dates(dated)[i]
+    }
+  }
+
+  (parts, dates, new_dates) = (story_in(dated), story_dates(dated), story_dates(redated))
+  story.told_one_way(chapters, changed, parts, story_in(redated))
+  prove dated[..published.size] == published and redated[..published.size] == published
+  story_of_prefix(published, 0)
+  story_of_prefix(dated, published.size)
+  story_of_prefix(redated, published.size)
+  prove every i, part in parts {
+    if part.chapter > after {
+      schedule.delays(dates[i], new_dates[i], skipped)
+    } else {
+      new_dates[i] == dates[i]
+    }
+  } by {
+    date_after_break(chapters, changed, schedule, parts, dates, new_dates, after, skipped, i)
+  }
+}
+
 // Returns the span that has the launch, the specials and the published updates in it.
 fn fixed_days(schedule: Schedule, published: [Update]) -> Span {
   claim every day, _ in schedule.specials { result.has(day) }

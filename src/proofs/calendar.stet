@@ -90,3 +90,37 @@ proof fn date_survives_publishing(
 
   if redated[at] != dates[at] { count_fixes_story_day(schedule, dates[at], redated[at]) }
 }
+
+proof fn date_after_break(
+  chapters: [Chapter],
+  changed: [Chapter],
+  schedule: Schedule,
+  parts: [Installment],
+  dates: [Day],
+  redated: [Day],
+  after: Int,
+  skipped: Int,
+  at: Int,
+) {
+  require after >= 1 and story.adds_break(chapters, changed, after, skipped)
+  require story.tells_in_order(chapters, parts)
+  require 0 <= at < parts.size and dates.size == parts.size and redated.size == parts.size
+  require every i, part in parts {
+    (part.chapter <= after and redated[i] == dates[i])
+      or (is_prompt(chapters, schedule, parts, dates, i)
+        and is_prompt(changed, schedule, parts, redated, i))
+  }
+
+  decreases at
+  claim if parts[at].chapter > after {
+    schedule.delays(dates[at], redated[at], skipped)
+  } else {
+    redated[at] == dates[at]
+  }
+
+  if at > 0 {
+    date_after_break(chapters, changed, schedule, parts, dates, redated, after, skipped, at - 1)
+  }
+
+  if redated[at] != dates[at] { count_fixes_story_day(schedule, dates[at], redated[at]) }
+}
