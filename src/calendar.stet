@@ -118,7 +118,7 @@ spec fn is_scheduled(schedule: Schedule, update: Update) -> Bool {
   }
 }
 
-spec fn has_special_on(dated: [Update], day: Int) -> Bool {
+pub spec fn has_special_on(dated: [Update], day: Int) -> Bool {
   any update in dated { update.day == day and update.content is :special(_) }
 }
 

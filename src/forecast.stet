@@ -1,5 +1,5 @@
 // Compares the release dates with the drawing. She draws things in the order that they're due.
-part proofs/forecast
+part proofs/forecast, proofs/deadlines
 
 import ./calendar { Update }
 import ./days { Day }
