@@ -4,8 +4,9 @@ part proofs/breaks
 import ./calendar { Schedule, Update }
 import ./comic { Comic }
 import ./days { Day, OffCalendar }
+import ./drawing
 import ./forecast { Forecast, Row }
-import ./story { Count }
+import ./story { Count, Installment }
 
 // How far she wants to get without a miss. A page is numbered through the whole story.
 pub type Goal = page(Count) | special(Day) | everything
@@ -59,6 +60,20 @@ spec fn is_open(comic: Comic, outlook: Forecast, today: Day, chapter: Int) -> Bo
   }
 }
 
+// Whether she can still take this break, and it gives her this forecast, which reaches the goal.
+spec fn would_do(
+  comic: Comic,
+  outlook: Forecast,
+  today: Day,
+  goal: Goal,
+  pause: Break,
+  trial: Forecast,
+) -> Bool {
+  is_open(comic, outlook, today, pause.after_chapter)
+    and comes_of(comic, pause, trial)
+    and goal.is_reached(trial)
+}
+
 pub fn goal_of_making(row: Row) -> Goal {
   if row.update.content is :story(_) { :page(row.pages_out) } else { :special(row.update.day) }
 }
@@ -100,6 +115,14 @@ fn forecast_with(comic: Comic, pause: Break) -> Forecast? {
   Forecast(changed, updates) catch _ { return none }
 }
 
+spec fn runs_off_within(comic: Comic, length: Int) -> Bool {
+  any pause: Break {
+    1 <= pause.after_chapter <= comic.plan.chapters.size
+      and pause.updates <= length
+      and forecast_with(comic, pause) is none
+  }
+}
+
 fn is_enough(comic: Comic, pause: Break, goal: Goal) -> Bool {
   claim result == (forecast_with(comic, pause) is some(trial) and goal.is_reached(trial))
 
@@ -110,6 +133,20 @@ fn is_enough(comic: Comic, pause: Break, goal: Goal) -> Bool {
 fn chapter_before(row: Row) -> Int? {
   part = try row.update.installment()
   if part.first == 1 and part.chapter > 1 { part.chapter - 1 } else { none }
+}
+
+// Returns the chapters after which she can still take a break.
+fn open_places(comic: Comic, outlook: Forecast, today: Day) -> List<Int> {
+  proved require comic.has_forecast(outlook)
+  claim every chapter in result { is_open(comic, outlook, today, chapter) }
+  claim every chapter: Int {
+    if is_open(comic, outlook, today, chapter) {
+      result.first() is some(first) and first <= chapter
+    }
+  }
+
+  proof chapters_open_in_order(comic, outlook)
+  outlook.rows[comic.past_updates(outlook, today)..].filter_map(row => chapter_before(row))
 }
 
 fn resumption(outlook: Forecast, after_chapter: Int) -> Day {
@@ -139,12 +176,29 @@ pub fn shortest(comic: Comic, outlook: Forecast, today: Day, goal: Goal) -> Advi
       and advice.next_miss == after.first_miss()?.update
   }
 
+  // No shorter break would do, in any place. And one that's needed and would do isn't overlooked,
+  // unless a break that's no longer runs off the calendar.
+  claim every other: Break {
+    every after: Forecast {
+      if would_do(comic, outlook, today, goal, other, after) {
+        if result is some(advice) {
+          advice.pause.updates <= other.updates
+        } else {
+          goal.is_reached(outlook) or runs_off_within(comic, other.updates)
+        }
+      }
+    }
+  }
+
   if goal.is_met(outlook) { return none }
 
   // An earlier break puts off all that a later one would, so the first place needs the fewest
   // updates, and the places where that's enough all come before those where it isn't.
-  places = outlook.rows[comic.past_updates(outlook, today)..].filter_map(row => chapter_before(row))
-  updates = try shortest_after(comic, outlook, try places.first(), goal)
+  places = open_places(comic, outlook, today)
+  soonest = try places.first()
+  proof open_is_past_archive(comic, outlook, today, soonest)
+  proof soonest_place_is_best(comic, outlook, today, goal, soonest)
+  updates = try shortest_after(comic, outlook, soonest, goal)
   var enough = 0, too_late = places.size
   while too_late - enough > 1 {
     invariant 0 <= enough < too_late <= places.size
@@ -170,7 +224,13 @@ pub fn shortest(comic: Comic, outlook: Forecast, today: Day, goal: Goal) -> Advi
 // A longer break isn't always better, since it can move a page behind a special that then has to
 // be drawn first. So this counts upward, and passes over only the lengths that are sure to fail.
 fn shortest_after(comic: Comic, outlook: Forecast, after_chapter: Int, goal: Goal) -> Size? {
+  proved require comic.has_forecast(outlook) and is_past_archive(comic, after_chapter)
   proved require not goal.is_reached(outlook)
+  claim every length: Size {
+    falls_short(outlook, goal, after_chapter, length)
+      or if result is some(found) { found <= length } else { runs_off_within(comic, length) }
+  }
+
   claim if result is some(length) {
     is_enough(comic, Break { after_chapter, updates: length }, goal)
   }
@@ -181,22 +241,64 @@ fn shortest_after(comic: Comic, outlook: Forecast, after_chapter: Int, goal: Goa
       or (forecast_with(comic, Break { after_chapter, updates }) is some(same)
         and identical(same, trial))
 
+    spec pause = Break { after_chapter, updates }
+
+    invariant comes_of(comic, pause, trial)
+    invariant every length in 0..updates { falls_short(outlook, goal, after_chapter, length) }
+
     late = goal.rows(trial).filter(row => row.is_late())
+    prove every row in late {
+      trial.rows.has(row) and row.is_late() and goal.includes(trial, row.update.day)
+    }
+
     first = late.first() else return updates
-    if first.update.day < resumption(trial, after_chapter) { return none }
+    resumes = resumption(trial, after_chapter)
+    prove every row in late {
+      every longer: Size {
+        if longer >= updates
+            and (row.update.day < resumes
+              or longer - updates < max(wait_of(comic.plan.schedule, row, goal), 1)) {
+          falls_short(outlook, goal, after_chapter, longer)
+        }
+      }
+    } by {
+      late_row_rules_out(comic, outlook, goal, pause, trial, row, resumes, longer)
+    }
+
+    if first.update.day < resumes { return none }
 
     updates += least_delay(comic.plan.schedule, late, goal)
     trial = try forecast_with(comic, Break { after_chapter, updates })
   }
 }
 
+// A late page has to wait until it's ready, or until the goal's special is out.
+fn Goal.end_of_wait(self, ready: Day) -> Day {
+  if self is :special(day) { min(ready, day) } else { ready }
+}
+
+// How many story days that is.
+spec fn wait_of(schedule: Schedule, row: Row, goal: Goal) -> Int {
+  ready = row.ready else return 0
+  schedule.story_days_before(goal.end_of_wait(ready)) - schedule.story_days_before(row.update.day)
+}
+
 // Returns how much longer the break has to be, at least, for none of these late updates to count
-// against the goal. Each page has to wait until it's ready, or until the goal's special is out.
+// against the goal.
 fn least_delay(schedule: Schedule, late: [Row], goal: Goal) -> Size {
-  var waits = List<(Day, Int)>()
+  claim result == 1 or (result > 1 and any row in late { result <= wait_of(schedule, row, goal) })
+
+  var waits = List<(Day, Day)>()
   for row in late {
+    invariant every wait in waits {
+      any each in late {
+        wait_of(schedule, each, goal)
+          == schedule.story_days_before(wait.1) - schedule.story_days_before(wait.0)
+      }
+    }
+
     if row.update.content is :story(_) and row.ready is some(ready) {
-      waits.push((row.update.day, if goal is :special(day) { min(ready, day) } else { ready }))
+      waits.push((row.update.day, goal.end_of_wait(ready)))
     }
   }
 
@@ -204,14 +306,27 @@ fn least_delay(schedule: Schedule, late: [Row], goal: Goal) -> Size {
   end = waits[waits.size - 1].1
   var story_days = List<Int>()
   for day in start..end {
+    invariant schedule.story_days_before(day) == schedule.story_days_before(start) + story_days.size
+    invariant every i, each in story_days { schedule.delays(start, each, i) }
+
     if schedule.is_story_day(day) { story_days.push(day) }
   }
 
   var delay = 1
   for (due, until) in waits {
-    skipped =
-      story_days.partition_point(day => day < until) - story_days.partition_point(day => day < due)
-    delay = max(delay, skipped)
+    invariant delay == 1
+      or (delay > 1 and any row in late { delay <= wait_of(schedule, row, goal) })
+
+    from = story_days.partition_point(day => day < due)
+    to = story_days.partition_point(day => day < until)
+    prove if from < to {
+      to - from <= schedule.story_days_before(until) - schedule.story_days_before(due)
+    } by {
+      calendar.story_days_only_grow(schedule, due, story_days[from])
+      calendar.story_days_only_grow(schedule, story_days[to - 1] + 1, until)
+    }
+
+    delay = max(delay, to - from)
   }
 
   delay
