@@ -201,7 +201,7 @@ pub fn shortest(comic: Comic, outlook: Forecast, today: Day, goal: Goal) -> Advi
   updates = try shortest_after(comic, outlook, soonest, goal)
   var enough = 0, too_late = places.size
   while too_late - enough > 1 {
-    invariant 0 <= enough < too_late <= places.size
+    // The place that the search has settled on so far has been tried, and works.
     invariant is_enough(comic, Break { after_chapter: places[enough], updates }, goal)
 
     middle = (enough + too_late) / 2
@@ -314,9 +314,6 @@ fn least_delay(schedule: Schedule, late: [Row], goal: Goal) -> Size {
 
   var delay = 1
   for (due, until) in waits {
-    invariant delay == 1
-      or (delay > 1 and any row in late { delay <= wait_of(schedule, row, goal) })
-
     from = story_days.partition_point(day => day < due)
     to = story_days.partition_point(day => day < until)
     prove if from < to {

@@ -44,10 +44,6 @@ pub fn Schedule.is_story_day(self, day: Day) -> Bool {
       and (every span in @breaks { day < span.first or day > span.last })
       and not @specials.has(day))
 
-  prove every j in 0..@routines.size {
-    every i in 0..j { @routines[i].start < @routines[j].start }
-  }
-
   @routines.last_where(routine => routine.start <= day) is some(current)
     and current.weekdays.has(days.weekday(day))
     and not @breaks.any(span => span.has(day))
@@ -236,7 +232,6 @@ pub proof fn publishing_moves_no_page(
   claim story_in(redated) == story_in(dated) and story_dates(redated) == story_dates(dated)
 
   story.told_one_way(chapters, chapters, story_in(dated), story_in(redated))
-  prove redated[..count] == dated[..count] and dated[..count][..published.size] == published
   story_of_prefix(dated[..count], published.size)
   story_of_prefix(dated, count)
   story_of_prefix(redated, count)
@@ -277,7 +272,6 @@ pub proof fn a_break_delays_the_rest(
 
   (parts, dates, new_dates) = (story_in(dated), story_dates(dated), story_dates(redated))
   story.told_one_way(chapters, changed, parts, story_in(redated))
-  prove dated[..published.size] == published and redated[..published.size] == published
   story_of_prefix(published, 0)
   story_of_prefix(dated, published.size)
   story_of_prefix(redated, published.size)

@@ -152,7 +152,6 @@ pub fn Forecast.new(plan: Plan, updates: [Update]) -> Forecast {
         invariant done == 0 or (ready is none) == (pages_out <= plan.artist.progress.pages)
         invariant if ready is some(day) { plan.artist.first_has(desk.assigned, day) }
         invariant pages_out == pages_in(updates[..at]) + done
-        invariant later_pages.size == max(pages_out - plan.artist.progress.pages, 0)
         invariant are_ready_on(plan, updates, later_pages)
 
         pages_out += 1

@@ -78,7 +78,6 @@ proof fn trial_has_those_dates(
     (date <= day) == is_out(outlook, pause.after_chapter, pause.updates, i, day)
   } by {
     calendar.story_days_only_grow(schedule, date + 1, day + 1)
-    calendar.story_days_only_grow(schedule, day + 1, date)
   }
 }
 
@@ -97,7 +96,6 @@ proof fn trial_has_that_work(
 
   trial_has_those_dates(comic, outlook, pause, trial, day)
   forecast.pages_due_in_story(trial.updates, day)
-  forecast.work_ignores_chapters(outlook.plan, trial.plan, pages, day)
 }
 
 proof fn late_row_slips(
@@ -141,9 +139,6 @@ proof fn slip_spoils_trial(
   trial_has_that_work(comic, outlook, pause, trial, day - 1)
   trial_has_that_work(comic, outlook, pause, trial, day)
   forecast.behind_means_late(trial, day)
-  prove every row in trial.rows {
-    if row.update.day <= day { goal.includes(trial, row.update.day) }
-  }
 }
 
 // The story is back when the next chapter opens.
@@ -268,7 +263,6 @@ proof fn late_row_rules_out(
   } else if longer > skipped and row.ready is some(ready) {
     trial_has_those_dates(comic, outlook, pause, trial, day - 1)
     until = goal.end_of_wait(ready)
-    calendar.story_days_only_grow(schedule, until, day)
     story_day_numbered(schedule, day, until, schedule.story_days_before(day) + longer - skipped)
     prove every later: Day {
       if day <= later < until and schedule.delays(day, later, longer - skipped) {
@@ -380,7 +374,6 @@ proof fn slip_survives_later_place(
   }
 
   (pages, more) = (pages_by(outlook, earlier, skipped, day), pages_by(outlook, after, skipped, day))
-  prove pages <= more
   forecast.work_due_only_grows(outlook.plan, pages, day, more, day)
 
   rest_waits(comic, outlook, earlier, after, skipped, day - 1)
@@ -388,8 +381,6 @@ proof fn slip_survives_later_place(
     part.chapter > after or is_out(outlook, earlier, skipped, i, day - 1)
   } {
     prove pages_by(outlook, after, skipped, day - 1) <= pages_by(outlook, earlier, skipped, day - 1)
-  } else {
-    prove pages_by(outlook, after, skipped, day - 1) <= pages_through(parts, after)
   }
 }
 
@@ -433,7 +424,6 @@ proof fn open_is_past_archive(comic: Comic, outlook: Forecast, today: Day, after
     at = recorded + ahead
     prove outlook.updates[..at][..recorded] == comic.published
     calendar.story_of_prefix(outlook.updates[..at], recorded)
-    calendar.story_of_prefix(outlook.updates, at)
     calendar.place_in_story(outlook.updates, at)
     story.never_turns_back(comic.plan.chapters, calendar.story_in(outlook.updates))
   }
@@ -451,7 +441,6 @@ proof fn chapters_open_in_order(comic: Comic, outlook: Forecast) {
   } by {
     calendar.place_in_story(outlook.updates, i)
     calendar.place_in_story(outlook.updates, j)
-    calendar.story_dates_rise(outlook.updates)
     story.never_turns_back(comic.plan.chapters, calendar.story_in(outlook.updates))
   }
 }

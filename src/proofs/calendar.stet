@@ -6,10 +6,6 @@ proof fn no_story_day_before_launch(schedule: Schedule, day: Int) {
   decreases day - days.earliest
   claim schedule.story_days_before(day) == 0
 
-  prove every i in 0..schedule.routines.size {
-    schedule.routines[0].start <= schedule.routines[i].start
-  }
-
   if day > days.earliest { no_story_day_before_launch(schedule, day - 1) }
 }
 
@@ -61,9 +57,6 @@ pub proof fn story_days_only_grow(schedule: Schedule, earlier: Int, later: Int) 
 proof fn count_fixes_story_day(schedule: Schedule, day: Day, other: Day) {
   require schedule.is_story_day(day) and schedule.is_story_day(other)
   claim (schedule.story_days_before(day) == schedule.story_days_before(other)) == (day == other)
-
-  story_days_only_grow(schedule, day + 1, other)
-  story_days_only_grow(schedule, other + 1, day)
 }
 
 proof fn date_survives_publishing(
@@ -87,8 +80,6 @@ proof fn date_survives_publishing(
   if at > 0 {
     date_survives_publishing(chapters, schedule, parts, dates, redated, at - 1)
   }
-
-  if redated[at] != dates[at] { count_fixes_story_day(schedule, dates[at], redated[at]) }
 }
 
 proof fn date_after_break(

@@ -18,30 +18,9 @@ pub spec fn Forecast.has_every_special(self) -> Bool {
   every day, _ in @plan.schedule.specials { calendar.has_special_on(@updates, day) }
 }
 
-proof fn specials_only_grow(plan: Plan, day: Int, later: Int) {
-  require day <= later
-  decreases later - day
-  claim specials_by(plan, day) <= specials_by(plan, later)
-
-  if day < later { specials_only_grow(plan, day, later - 1) }
-}
-
 pub proof fn work_due_only_grows(plan: Plan, pages: Int, day: Int, more: Int, later: Int) {
   require pages <= more and day <= later
   claim work_due(plan, pages, day) <= work_due(plan, more, later)
-
-  story_work_only_grows(plan, pages, more)
-  specials_only_grow(plan, day, later)
-}
-
-pub proof fn work_ignores_chapters(plan: Plan, other: Plan, pages: Int, day: Int) {
-  require other.artist == plan.artist and identical(other.schedule, plan.schedule)
-  decreases max(pages, 0) + max(day - days.earliest + 1, 0)
-  claim story_work(other, pages) == story_work(plan, pages)
-  claim specials_by(other, day) == specials_by(plan, day)
-
-  if pages > 0 { work_ignores_chapters(plan, other, pages - 1, day) }
-  if day >= days.earliest { work_ignores_chapters(plan, other, pages, day - 1) }
 }
 
 proof fn specials_up_to(plan: Plan, updates: [Update], count: Int, day: Int) {

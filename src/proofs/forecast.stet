@@ -1,14 +1,6 @@
 // Lemmas about the pages and the work in a list of updates.
 part of forecast
 
-pub proof fn story_work_only_grows(plan: Plan, fewer: Int, more: Int) {
-  require fewer <= more
-  decreases more - fewer
-  claim story_work(plan, fewer) <= story_work(plan, more)
-
-  if fewer < more { story_work_only_grows(plan, fewer, more - 1) }
-}
-
 // The updates that are due by a day are those before the first that's later.
 pub proof fn due_up_to(updates: [Update], count: Int, day: Int) {
   require 0 <= count <= updates.size
@@ -49,10 +41,7 @@ proof fn finished_in_order(plan: Plan, updates: [Update], page: Int, later: Int,
     is_finished(plan, updates, page, day)
   }
 
-  if page <= later {
-    story_work_only_grows(plan, page, later)
-    later_pages_wait_longer(plan, updates, page, later)
-  }
+  if page <= later { later_pages_wait_longer(plan, updates, page, later) }
 }
 
 // So the finished pages can be counted by finding the last of them.
@@ -73,7 +62,6 @@ proof fn count_finished(
   if last > due {
     count_finished(plan, updates, day, due, finished, last - 1)
     finished_in_order(plan, updates, last, finished, day)
-    finished_in_order(plan, updates, finished + 1, last, day)
   }
 }
 
