@@ -78,6 +78,16 @@ pub fn goal_of_making(row: Row) -> Goal {
   if row.update.content is :story(_) { :page(row.pages_out) } else { :special(row.update.day) }
 }
 
+// That goal takes in the update itself and all before it, and nothing later.
+pub proof fn making_an_update_ends_at_it(outlook: Forecast, at: Size) {
+  require at < outlook.rows.size and outlook.rows[at].pages_out <= story.max_count
+  claim every i, row in outlook.rows {
+    goal_of_making(outlook.rows[at]).includes(outlook, row.update.day) == (i <= at)
+  }
+
+  pages_before_each_row(outlook)
+}
+
 // Returns the updates up to the goal, including its own.
 fn Goal.rows(self, outlook: Forecast) -> [Row] {
   claim result.is_prefix_of(outlook.rows)
@@ -115,6 +125,7 @@ fn forecast_with(comic: Comic, pause: Break) -> Forecast? {
   Forecast(changed, updates) catch _ { return none }
 }
 
+// Whether some break of at most this length leaves the story with no forecast.
 spec fn runs_off_within(comic: Comic, length: Int) -> Bool {
   any pause: Break {
     1 <= pause.after_chapter <= comic.plan.chapters.size
