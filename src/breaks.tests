@@ -69,3 +69,12 @@ test "a break can follow a published chapter, but can't move a published page" {
   begun = Comic { ..draft, published: draft.unrecorded(today) }
   expect shortest(begun, begun.forecast(), today, :page(4)) is none
 }
+
+test "a goal that's already met needs no break" {
+  expect advice_for(two_chapters, goal: :page(3)) is none
+}
+
+test "a break is offered if the story then ends on the last posting day of 9999" {
+  expect advice_for("{two_chapters}\nbreak 2027-02-16 to 9999-12-26")?.pause
+    == Break { after_chapter: 1, updates: 1 }
+}

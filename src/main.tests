@@ -199,6 +199,26 @@ test "a damaged archive is reported, and left as it is" with scenarios {
   })
 }
 
+test "publish leaves an archive that isn't UTF-8 as it is" with scenarios {
+  damaged = concat([first_week, [u8(0xe9)]])
+  with_comic(() => {
+    write_file("archive.csv", damaged)
+    expect run_command("publish") == refusal("archive.csv is damaged: it isn't UTF-8")
+    expect scenarios.read_file_bytes("archive.csv") == damaged
+  })
+}
+
+// If a title read back differently, the plan would be refused from then on.
+test "a special's title survives the archive, whatever is in it" with scenarios {
+  title = each("Hi, \"you\"", "=1+1", "#1: a", "a\rb", "\u{feff}é", "\"\"", "none", "0")
+  with_comic(() => {
+    write_file("plan.txt", small_plan.replace("Birthday", title))
+    expect printed_by("publish").size == 3
+    expect printed_by("publish") == ["Nothing new has gone out."]
+    expect printed_by("status").has("Archive 3 updates recorded")
+  })
+}
+
 table Concurrent | arguments: Str {
   read           | "show"
   publish_some   | "publish --through 2027-01-07"
