@@ -21,16 +21,18 @@ SPEC.md is a brief, so these were decided here. The owner may want otherwise.
 
 ## Other rules
 - The buffer on a day is the story pages that are wholly finished as it begins, and are due after it.
-  One finished half of a spread counts. It's shown as `-` before the `finished` line's date.
+  One finished half of a spread counts. It's shown as `-` before the `finished` line's date, and on
+  that date it includes all of that line's whole pages.
 - The buffer runs out at the first story update, from today on, that leaves none. The story's last
-  update counts only if it's late.
+  update counts only if it's late, and one whose buffer is `-` doesn't count.
 - A late update keeps its date in the listing, and so do those after it.
 - Pages in the `finished` line are taken to have been ready in time, and so is a special that's dated
   on or before that line's date.
 - A special goes out even during a break, and doesn't count as one of a break's skipped updates.
 - A break prevents a miss if nothing is late up to and including that update. It's offered only before
   a chapter that hasn't begun, never before chapter 1, and in the latest place where it's shortest.
-  Its length is on top of any break that's already there.
+  Its length is on top of any break that's already there. One that would push the story past the
+  year 9999 isn't offered.
 - A miss before today gets advice on mending the plan, in place of a break.
 - Today is the local date. Today's update counts as still to come, until `publish` records it.
 - `publish` refuses a future date, and records nothing if the plan says that a due update was late.

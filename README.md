@@ -52,20 +52,46 @@ You're taken to draw pages and specials in the order that they're due. An update
 day's drawing, so it has to be finished the day before.
 
 ## What's proved, and what's tested
-Proved, for any plan and archive that are accepted:
-- The calendar has every story page once and in order, with both halves of a spread in one update,
-  and at most one update a day.
-- It begins with the archive's updates, unchanged. Adding to the archive's text keeps every byte that
-  was there, and `show` and `status` change no file.
-- Every special is on its own date, and a page that isn't published yet is on a day that's open to
-  the story. Working out which days are open, and that only a break skips one, is only tested.
+The proofs begin with a plan and an archive that have been read, and end before anything is worded.
+They cover the runs that give an answer, and don't rule out a panic.
+
+**The calendar** (src/calendar.stet)
+- It has every story page once and in order, with both halves of a spread in one update, and at most
+  one update a day. Every special is on its own date.
+- It begins with the archive's updates, unchanged, and recording more of its updates moves no page.
+- A page that isn't published takes the first posting day after the page before it that has no dated
+  break or special. Between chapters, exactly as many of those days are skipped as the plan says.
+- Only tested: which weekday a date is, and that a fair plan isn't refused.
+
+**The forecast** (src/forecast.stet)
 - An update is late exactly when it has work left, and the working days before it are too few for it
-  and all that's due earlier. Nothing is rounded, and a partly drawn page is never taken for finished.
-  Which days are working days, and how much work a special is, are only tested.
+  and all that's due earlier. It's "ready on" the first day when they're enough. Nothing is rounded.
+- An update's page number counts the pages up to it, and the first miss is the earliest late update.
+- On any day from the `finished` line's date on, the buffer is the number of pages that are wholly
+  finished and are due later. It's 0 on such a day if that day's page is late.
+- It runs out at the first story update from today on that's known to leave none, unless that one ends
+  the story on time.
+- Only tested: which days are working days, how much work a special is, and that the `finished` line
+  can't count more pages than the story has.
 
-Tested against a day-by-day model, on generated plans: the dates, the buffer, and that a suggested
-break works and is the shortest.
+**A suggested break** (src/breaks.stet)
+- It comes before a chapter that hasn't begun. With it, nothing is late up to the update that it's for,
+  and "Back on" and "Next miss" are what she then gets.
+- No shorter break before any such chapter would do.
+- If one is needed and none is suggested, none would do, unless the search gave up on a break that has
+  no forecast.
+- Only tested: that it gives up only past the year 9999, that the break is in the latest place that
+  works, and that each row of the table asks about the right update.
 
-Only tested: reading the plan and the archive, what's printed, the day that the buffer runs out, that
-a fair plan isn't refused, and that `publish` records the right updates, even after a crash or beside
-another run.
+**Publishing** (src/comic.stet, src/archive.stet and src/main.stet)
+- `publish` saves every byte that the archive had, and then a line for exactly the updates that are due
+  and not yet recorded, on the dates that the calendar gives them. It records no late update, and none
+  after today.
+- `show` and `status` change no file.
+- Only tested: that those lines read back as they were written, which file they go to, what today's
+  date is, and that the archive survives a crash or a second run at the same time.
+
+Reading the plan and the archive, and all that's printed, are only tested too. Besides examples, the
+tests compare the program with a day-by-day model (src/model.tests) on generated plans, including ones
+that are edited after publishing. One follows a comic through weeks of commands, and compares what
+they print and save.
