@@ -1,6 +1,5 @@
 // A slow, plain model of the README's rules, which calls none of the program's code. It lives
 // through the days one at a time. Day 0 is Monday, January 4, 2027.
-import arrays
 import random
 import time
 
@@ -108,6 +107,15 @@ pub fn falling_behind(edit rng: random.Rng) -> Sketch {
 // The part of a plan that she rewrites.
 pub type Edit = schedule | chapter_breaks | opening | later_chapters | specials | drawing
 
+fn Sketch.with_breaks_of(take self, updates: Few) -> Sketch {
+  @opening.pause = updates
+  for edit slot in @chapters {
+    if edit slot is some(chapter) { chapter.pause = updates }
+  }
+
+  self
+}
+
 // Returns this plan with one part of it taken from the other.
 pub fn Sketch.edited(self, part: Edit, other: Sketch) -> Sketch {
   match part {
@@ -117,14 +125,7 @@ pub fn Sketch.edited(self, part: Edit, other: Sketch) -> Sketch {
       changes: other.changes,
       pause: other.pause,
     }
-    :chapter_breaks => Sketch {
-      ..self,
-      opening: ChapterSketch { ..@opening, pause: other.opening.pause },
-      chapters: arrays.map(@chapters, chapter => ChapterSketch {
-        ..try chapter,
-        pause: other.opening.pause,
-      }),
-    }
+    :chapter_breaks => @with_breaks_of(other.opening.pause)
     :opening => Sketch { ..self, opening: other.opening }
     :later_chapters => Sketch { ..self, chapters: other.chapters }
     :specials => Sketch { ..self, specials: [@specials[0], other.specials[1], other.specials[2]] }
