@@ -49,3 +49,9 @@ test "the buffer runs out when an update leaves nothing in hand, unless the stor
     == day("2027-01-07")
   expect forecast_of("{lines} 3 pages by 2027-01-03").runs_out(today) is none
 }
+
+test "the buffer can run out before the date of the `finished` line" {
+  outlook = forecast_of("chapter 4 pages\nfinished 2 pages by 2027-12-30")
+  expect outlook.missed_day() == day("2027-01-11")
+  expect outlook.runs_out(day("2027-01-04"))?.update.day == day("2027-01-07")
+}
