@@ -235,6 +235,15 @@ pub fn Forecast.runs_out(self, today: Day) -> read Row? {
     }
   }
 
+  // She's never told that her buffer outlasts a page that she'd miss.
+  claim every i, row in @rows {
+    if row.update.day >= today and row.update.content is :story(_) and row.is_late() {
+      result is some(end) and end.update.day <= row.update.day
+    }
+  } by {
+    a_missed_page_leaves_no_buffer(self, i)
+  }
+
   story_pages = @rows.last()?.pages_out
   @rows.first_where(row => {
     row.update.day >= today
