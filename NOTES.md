@@ -21,10 +21,10 @@ SPEC.md is a brief, so these were decided here. The owner may want otherwise.
 
 ## Other rules
 - The buffer on a day is the story pages that are wholly finished as it begins, and are due after it.
-  One finished half of a spread counts. It's shown as `-` before the `finished` line's date, and on
-  that date it includes all of that line's whole pages.
+  One finished half of a spread counts. Before the `finished` line's date it's shown as `-`, or as 0
+  once all of that line's whole pages have gone out. On that date it includes all of them.
 - The buffer runs out at the first story update, from today on, that leaves none. The story's last
-  update counts only if it's late, and one whose buffer is `-` doesn't count.
+  update counts only if it's late.
 - A late update keeps its date in the listing, and so do those after it.
 - Pages in the `finished` line are taken to have been ready in time, and so is a special that's dated
   on or before that line's date.

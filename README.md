@@ -68,9 +68,9 @@ They cover the runs that give an answer, and don't rule out a panic.
   and all that's due earlier. It's "ready on" the first day when they're enough. Nothing is rounded.
 - An update's page number counts the pages up to it, and the first miss is the earliest late update.
 - On any day from the `finished` line's date on, the buffer is the number of pages that are wholly
-  finished and are due later. It's 0 on such a day if that day's page is late.
+  finished and are due later. It's 0 on any day whose page is late.
 - It runs out at the first story update from today on that's known to leave none, unless that one ends
-  the story on time.
+  the story on time. That's never after a page that she has yet to miss.
 - Only tested: which days are working days, how much work a special is, and that the `finished` line
   can't count more pages than the story has.
 

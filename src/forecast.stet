@@ -200,24 +200,21 @@ pub fn Forecast.first_miss(self) -> read Row? {
 }
 
 // Returns how many story pages are wholly finished as this day begins, and are due after it.
-// That isn't known for a day before her pages were counted.
+// Before her pages were counted, that's only known once all of them have gone out.
 pub fn Forecast.buffer_on(self, day: Day) -> Int? {
-  claim (result is none) == (day < @plan.artist.progress.day)
+  claim (result is none) == (day < @plan.artist.progress.day and buffer(@plan, @updates, day) > 0)
   claim if result is some(pages) { pages == buffer(@plan, @updates, day) }
-
-  if day < @counted_on { return none }
 
   drawn = @later_pages.partition_point(ready => ready <= day)
   posted = @rows.partition_point(row => row.update.day <= day)
   proof buffer_by_search(self, day, drawn, posted)
-  max(@counted_pages + drawn - (@rows[..posted].last()?.pages_out else 0), 0)
+  in_hand = max(@counted_pages + drawn - (@rows[..posted].last()?.pages_out else 0), 0)
+  if day < @counted_on and in_hand > 0 { none } else { in_hand }
 }
 
-// Whether this is a story update that's known to leave no buffer, and isn't an ending that's on
-// time.
+// Whether this is a story update that leaves no buffer, and isn't an ending that's on time.
 spec fn Forecast.is_emptied_by(self, row: Row) -> Bool {
   row.update.content is :story(_)
-    and row.update.day >= @plan.artist.progress.day
     and buffer(@plan, @updates, row.update.day) == 0
     and (row.pages_out != pages_in(@updates) or row.is_late())
 }

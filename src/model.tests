@@ -253,7 +253,7 @@ pub fn Sketch.play(self, archive: [Post] = [], after_chapter: Int = 0, extra: In
       if posts[later].chapter > 0 { buffer += left[later].count(strokes => strokes == 0) }
     }
 
-    buffers.push(if day < @counted_on - 1 { none } else { buffer })
+    buffers.push(if day < @counted_on - 1 and buffer > 0 { none } else { buffer })
 
     if day >= @counted_on and has_day(@working, day) and not covers(@away, day) {
       var energy = 4 * (@pace.0 + 1)

@@ -89,7 +89,7 @@ pub fn summary(sketch: Sketch, archive: [Post], today: Int) -> List<Text> {
   waiting = outcome.posts[archive.size..].count(post => post.day < today)
   reminder = if waiting > 0 { ", and {waiting} waiting for `buffer publish`" } else { "" }
   buffer: Int? = if today < outcome.buffers.size { outcome.buffers[today] } else { 0 }
-  in_hand = if today >= sketch.counted_on - 1 and buffer is some(pages) {
+  in_hand = if buffer is some(pages) {
     pages.with_noun("page", "pages")
   } else {
     "not known before {label(sketch.counted_on - 1)}"
