@@ -159,6 +159,20 @@ test "publish refuses the future, and an update that wasn't finished" with scena
   })
 }
 
+test "an unfinished special is refused with advice that fits a special" with scenarios {
+  problem = "by the plan, the update for Sun 2027-01-10 (special: Birthday) is only ready on "
+    + "Fri 2027-01-15."
+  remedy = "the `finished` line up to date and mark the special `finished`"
+  with_comic(() => {
+    write_file("plan.txt", small_plan.replace("by 2027-01-03", "by 2027-01-09"))
+    expect run_command("publish")
+      == refusal("{problem} Bring {remedy}, or move it if it didn't go out")
+
+    write_file("archive.csv", first_week)
+    expect run_command("status") == refusal("{problem} It's published, so bring {remedy}")
+  })
+}
+
 test "editing the schedule moves only what isn't published" with scenarios {
   with_comic(() => {
     write_file("archive.csv", first_week)
