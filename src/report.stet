@@ -146,9 +146,19 @@ pub fn conflict(clash: Conflict) -> Text {
 }
 
 pub fn unfinished(problem: Unfinished) -> Text {
-  (row, advice) = match problem {
-    :published(row) => (row, "It's published, so bring the `finished` line up to date")
-    :due(row) => (row, "Bring the `finished` line up to date, or add a `break` if it didn't go out")
+  row = match problem {
+    :published(late) | :due(late) => late
+  }
+
+  // The `finished` line counts only story pages, and a break doesn't hold back a special.
+  (also, put_off) = match row.update.content {
+    :story(_) => ("", "add a `break`")
+    :special(_) => (" and mark the special `finished`", "move it")
+  }
+
+  advice = match problem {
+    :published(_) => "It's published, so bring the `finished` line up to date{also}"
+    :due(_) => "Bring the `finished` line up to date{also}, or {put_off} if it didn't go out"
   }
 
   "by the plan, the update for {dated(row.update)} is only {readiness(row)}. {advice}"
