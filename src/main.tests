@@ -213,11 +213,12 @@ test "a damaged archive is reported, and left as it is" with scenarios {
   })
 }
 
-test "publish leaves an archive that isn't UTF-8 as it is" with scenarios {
+test "an archive that isn't UTF-8 is reported, and left as it is" with scenarios {
+  command = each("show", "status", "publish")
   damaged = concat([first_week, [u8(0xe9)]])
   with_comic(() => {
     write_file("archive.csv", damaged)
-    expect run_command("publish") == refusal("archive.csv is damaged: it isn't UTF-8")
+    expect run_command(command) == refusal("archive.csv is damaged: it isn't UTF-8")
     expect scenarios.read_file_bytes("archive.csv") == damaged
   })
 }
