@@ -223,6 +223,22 @@ test "an archive that isn't UTF-8 is reported, and left as it is" with scenarios
   })
 }
 
+test "every command takes a damaged archive the same way" (position: u8, new_byte: u8?)
+    with scenarios {
+  var damaged = copy first_week.bytes
+  index = Int(position) % damaged.size
+  if new_byte is some(byte) { damaged[index] = byte } else { damaged.truncate(index) }
+  with_comic(() => {
+    write_file("archive.csv", damaged)
+    verdicts = ["show", "status", "publish"].map(command => {
+      reply = run_command(command)
+      (reply.exit_code, reply.stderr)
+    })
+
+    expect verdicts[0] == verdicts[1] and verdicts[1] == verdicts[2]
+  })
+}
+
 // If a title read back differently, the plan would be refused from then on.
 test "a special's title survives the archive, whatever is in it" with scenarios {
   title = each("Hi, \"you\"", "=1+1", "#1: a", "a\rb", "\u{feff}é", "\"\"", "none", "0")
