@@ -20,6 +20,13 @@ pub const blank = "date,chapter,first_page,last_page,special\n"
 
 pub data Damaged { message: Text }
 
+// The contents are none if there's no archive yet.
+pub fn text_of(contents: [u8]?) -> Str {
+  claim if succeeds { (contents else blank.bytes).utf8() == result }
+
+  (contents else blank.bytes).utf8() else fail Damaged { message: "it isn't UTF-8" }
+}
+
 pub fn parse(text: Str) -> List<Update> {
   claim if succeeds { calendar.is_in_order(result) }
 

@@ -49,11 +49,11 @@ fn read_plan(folder: Path) -> plan.Plan { plan.parse(io.read_text("{folder}/plan
 fn show(folder: Path, today: Day, with_listing: Bool) -> Text {
   claim never uses files except [files.read]
 
-  saved = io.read_text("{folder}/archive.csv") catch io.Error { reason: :missing, .. } {
-    archive.blank
+  saved: List<u8>? = io.read("{folder}/archive.csv") catch io.Error { reason: :missing, .. } {
+    none
   }
 
-  webcomic = Comic { plan: read_plan(folder), published: archive.parse(saved) }
+  webcomic = Comic { plan: read_plan(folder), published: archive.parse(archive.text_of(saved)) }
   outlook = webcomic.forecast()
   listing = if with_listing { report.listing(webcomic, outlook, today) } else { "" }
   listing + report.summary(webcomic, outlook, today)
@@ -85,8 +85,7 @@ fn publish(folder: Path, options: Publish) -> Text {
         and result == archive.with_lines(text, added)
     }
 
-    saved = (contents else archive.blank.bytes).utf8()
-      else fail archive.Damaged { message: "it isn't UTF-8" }
+    saved = archive.text_of(contents)
     added = Comic { plan: current_plan, published: archive.parse(saved) }.unrecorded(through)
     archive.extended(saved, added).into_bytes()
   })
