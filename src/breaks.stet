@@ -140,6 +140,13 @@ fn is_enough(comic: Comic, pause: Break, goal: Goal) -> Bool {
   forecast_with(comic, pause) is some(trial) and goal.is_met(trial)
 }
 
+// Whether her first miss would come once she's back from the break, and no later than this day.
+fn misses_by(comic: Comic, pause: Break, day: Day) -> Bool {
+  forecast_with(comic, pause) is some(trial)
+    and trial.first_miss() is some(miss)
+    and resumption(trial, pause.after_chapter) <= miss.update.day <= day
+}
+
 // Returns the chapter that ends just before this update, if one does.
 fn chapter_before(row: Row) -> Int? {
   part = try row.update.installment()
@@ -278,7 +285,28 @@ fn shortest_after(comic: Comic, outlook: Forecast, after_chapter: Int, goal: Goa
 
     if first.update.day < resumes { return none }
 
-    updates += least_delay(comic.plan.schedule, late, goal)
+    // A break only takes work away from any one day. So if she's still behind by the last of these
+    // days after a longer break, she is after every one in between.
+    last_day = late[late.size - 1].update.day
+    var delay = least_delay(comic.plan.schedule, late, goal)
+    while misses_by(comic, Break { after_chapter, updates: updates + 2 * delay }, last_day) {
+      invariant every length: Size {
+        length >= updates + delay or falls_short(outlook, goal, after_chapter, length)
+      }
+
+      proof lasting_miss_rules_out(
+        comic,
+        outlook,
+        goal,
+        pause,
+        trial,
+        last_day,
+        updates + 2 * delay,
+      )
+      delay *= 2
+    }
+
+    updates += delay
     trial = try forecast_with(comic, Break { after_chapter, updates })
   }
 }

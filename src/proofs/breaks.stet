@@ -275,6 +275,51 @@ proof fn late_row_rules_out(
   }
 }
 
+// A shorter break, or a later day, has at least as many pages out.
+proof fn pages_by_only_grows(
+  outlook: Forecast,
+  after: Int,
+  skipped: Int,
+  day: Int,
+  shorter: Int,
+  later: Int,
+) {
+  require shorter <= skipped and day <= later
+  claim pages_by(outlook, after, skipped, day) <= pages_by(outlook, after, shorter, later)
+
+  calendar.story_days_only_grow(outlook.plan.schedule, day + 1, later + 1)
+}
+
+// If a longer break still has a miss by a day that the goal takes in, those in between do too.
+proof fn lasting_miss_rules_out(
+  comic: Comic,
+  outlook: Forecast,
+  goal: Goal,
+  pause: Break,
+  trial: Forecast,
+  last_day: Day,
+  longer: Size,
+) {
+  require is_trial(comic, outlook, pause, trial) and goal.includes(trial, last_day)
+  require misses_by(comic, Break { ..pause, updates: longer }, last_day)
+  claim every length in pause.updates..longer {
+    falls_short(outlook, goal, pause.after_chapter, length)
+  }
+
+  (after, far) = (pause.after_chapter, Break { ..pause, updates: longer })
+  if forecast_with(comic, far) is some(far_trial) and far_trial.first_miss() is some(miss) {
+    day = miss.update.day
+    late_row_slips(comic, outlook, :everything, far, far_trial, miss)
+    trial_has_that_work(comic, outlook, pause, trial, last_day - 1)
+    prove every length in pause.updates..longer { slips_on(outlook, goal, after, length, day) } by {
+      pages_by_only_grows(outlook, after, length, day - 1, pause.updates, last_day - 1)
+      pages_by_only_grows(outlook, after, longer, day, length, day)
+      (pages, more) = (pages_by(outlook, after, longer, day), pages_by(outlook, after, length, day))
+      forecast.work_due_only_grows(outlook.plan, pages, day, more, day)
+    }
+  }
+}
+
 // Nothing after a break goes out until the day after all that's before it has. It's enough that a
 // break of the same length, there or earlier, would still be holding one of those back.
 proof fn rest_waits(
