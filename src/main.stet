@@ -94,6 +94,8 @@ fn publish(folder: Path, options: Publish) -> Text {
 }
 
 fn run(command: Command) -> Text {
+  claim if command is not :publish(_, _) { publish never called }
+
   match command {
     :show(folder, view) => show(folder_path(folder), view.day(), with_listing: true)
     :status(folder, view) => show(folder_path(folder), view.day(), with_listing: false)
