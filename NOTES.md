@@ -10,6 +10,18 @@ SPEC.md is a brief, so these were decided here. The owner may want otherwise.
   out from the plan, so a typo can still be mended, and an edit can still move it.
 - **Does a special replace the day's story update?** Yes. A day has at most one update.
 - **Do specials count toward the buffer?** No. They take drawing time, but the buffer is story pages.
+- **Should `publish` also fix the days when nothing went out?** It doesn't. If she adds a chapter weeks
+  after the last one ended, with no `break` line, it's dated in those weeks, and the next `publish`
+  records that. The alternative is for the archive to keep the date of the last `publish`.
+- **Should a partly drawn special carry over when she updates the `finished` line?** It doesn't, since
+  that line counts only story pages. The special starts afresh, which can show a miss that isn't real,
+  until she lowers its pages or marks it `finished`. The alternative is a fraction on its line.
+- **Was a page in the `finished` line ready in time?** It's taken to be, even for an update on that
+  line's own date. So if she posts late and adds no `break`, `publish` records the planned date. The
+  alternative is to keep her earlier `finished` lines.
+- **May the `finished` line be dated after today?** Yes, so that `--today` can look back. But with a
+  mistyped year, every special until then is taken as finished, and the only sign may be that the buffer
+  is "not known". The alternative is to refuse it unless `--today` is given.
 
 ## Rules that must always hold
 1. Every page of my story appears once, and in order.

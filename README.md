@@ -27,7 +27,8 @@ Build it with `stet release -o out/buffer`. A comic is a folder with a `plan.txt
 | `buffer publish [FOLDER] [--through DATE]` | Records the updates up to today in the folder's `archive.csv`. |
 
 **Run `publish` before you change the plan.** A recorded date never changes: a new schedule moves only
-the later updates, and a plan that rewrites a published page or special is refused.
+the later updates, and a plan that rewrites a published page or special is refused. Empty days
+aren't recorded, so add a `break` line for any that your change would fill.
 
 The exit code is 0 even if an update would be missed. It's 1 for a mistake in the plan or the archive,
 2 for a wrong option or a file that can't be used, and 3 if output was lost.
@@ -49,11 +50,13 @@ The exit code is 0 even if an update would be missed. It's 1 for a mistake in th
 A plan needs `post`, `chapter`, `draw` and `finished`. `#` begins a comment, except in a title.
 
 You're taken to draw pages and specials in the order that they're due. An update goes out before that
-day's drawing, so it has to be finished the day before.
+day's drawing, so it has to be finished the day before. The `finished` line doesn't count specials, so
+when you edit it, also edit the line of any coming special that you've worked on.
 
 ## What's proved, and what's tested
 The proofs begin with a plan and an archive that have been read, and end before anything is worded.
-They cover the runs that give an answer, and don't rule out a panic.
+They cover the runs that give an answer, and don't rule out a panic. They take the plan at its word,
+so a page that the `finished` line counts is never late.
 
 **The calendar** (src/calendar.stet)
 - It has every story page once and in order, with both halves of a spread in one update, and at most
