@@ -261,6 +261,7 @@ fn shortest_after(comic: Comic, outlook: Forecast, after_chapter: Int, goal: Goa
 
     spec pause = Break { after_chapter, updates }
 
+    // The trial is of this length, and every shorter one has been ruled out.
     invariant comes_of(comic, pause, trial)
     invariant every length in 0..updates { falls_short(outlook, goal, after_chapter, length) }
 
@@ -290,6 +291,7 @@ fn shortest_after(comic: Comic, outlook: Forecast, after_chapter: Int, goal: Goa
     last_day = late[late.size - 1].update.day
     var delay = least_delay(comic.plan.schedule, late, goal)
     while misses_by(comic, Break { after_chapter, updates: updates + 2 * delay }, last_day) {
+      // The delay passes over no length that would do.
       invariant every length: Size {
         length >= updates + delay or falls_short(outlook, goal, after_chapter, length)
       }
