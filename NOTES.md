@@ -3,22 +3,12 @@
 ## Open questions
 SPEC.md is a brief, so these were decided here. The owner may want otherwise.
 
-- **What does a break have to prevent?** Read closely, only the first miss, and a break that short
-  often moves the trouble by a week. So that break is given first, and beside it the shortest ones
-  that get her through that chapter and through the whole story.
-- **When is a date published?** When `publish` has recorded it. Until then a past date is only worked
-  out from the plan, so a typo can still be mended, and an edit can still move it.
-- **Does a special replace the day's story update?** Yes. A day has at most one update.
-- **Do specials count toward the buffer?** No. They take drawing time, but the buffer is story pages.
 - **Should `publish` also fix the days when nothing went out?** It doesn't. If she adds a chapter weeks
   after the last one ended, with no `break` line, it's dated in those weeks, and the next `publish`
   records that. The alternative is for the archive to keep the date of the last `publish`.
 - **Should a partly drawn special carry over when she updates the `finished` line?** It doesn't, since
   that line counts only story pages. The special starts afresh, which can show a miss that isn't real,
   until she lowers its pages or marks it `finished`. The alternative is a fraction on its line.
-- **Was a page in the `finished` line ready in time?** It's taken to be, even for an update on that
-  line's own date. So if she posts late and adds no `break`, `publish` records the planned date. The
-  alternative is to keep her earlier `finished` lines.
 - **May the `finished` line be dated after today?** Yes, so that `--today` can look back. But with a
   mistyped year, every special until then is taken as finished, and the only sign may be that the buffer
   is "not known". The alternative is to refuse it unless `--today` is given.
@@ -32,15 +22,22 @@ SPEC.md is a brief, so these were decided here. The owner may want otherwise.
 6. If I take the break that it suggests, I make that update, and no shorter break would do.
 
 ## Other rules
+- A date is published once `publish` has recorded it. Until then a past date is only worked out from
+  the plan, so a typo can still be mended, and an edit can still move it.
+- A day has at most one update, so a special replaces that day's story update.
+- A special takes drawing time, but doesn't count toward the buffer.
 - The buffer on a day is the story pages that are wholly finished as it begins, and are due after it.
   One finished half of a spread counts. Before the `finished` line's date it's shown as `-`, or as 0
   once all of that line's whole pages have gone out. On that date it includes all of them.
 - The buffer runs out at the first story update, from today on, that leaves none. The story's last
   update counts only if it's late.
 - A late update keeps its date in the listing, and so do those after it.
-- Pages in the `finished` line are taken to have been ready in time, and so is a special that's dated
-  on or before that line's date.
+- Pages in the `finished` line count as on time, even for an update on that line's own date, and so does
+  a special that's dated on or before it. If she posts late and adds no `break`, `publish` records the
+  planned date.
 - A special goes out even during a break, and doesn't count as one of a break's skipped updates.
+- Up to three breaks are suggested: the shortest that prevents the first miss, the shortest that gets her
+  through that chapter, and the shortest that gets her through the whole story.
 - A break prevents a miss if nothing is late up to and including that update. It's offered only before
   a chapter that hasn't begun, never before chapter 1, and in the latest place where it's shortest.
   Its length is on top of any break that's already there. One that would push the story past the
