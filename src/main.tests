@@ -201,6 +201,45 @@ test "a plan that contradicts the archive is refused" with scenarios {
   })
 }
 
+// She posts from Monday, January 1, 2024.
+fn write_plan(lines: Str) {
+  write_file("plan.txt", "post mon thu from 2024-01-01\ndraw 3 pages every 10 days\n{lines}\n")
+}
+
+// Her only chapter ended on January 4, and she has published through February 1.
+fn after_weeks_off(scene: fn()) {
+  with_comic(() => {
+    write_plan("chapter 2 pages\nfinished 2 pages by 2023-12-31")
+    expect printed_by("publish --through 2024-02-01")
+      == ["Recorded Mon 2024-01-01 chapter 1, page 1", "Recorded Thu 2024-01-04 chapter 1, page 2"]
+    scene()
+  })
+}
+
+test "a chapter that's added after weeks off begins on the first open day" with scenarios {
+  expected = """
+    Archive         No.  Buffer  Update
+    Mon 2024-01-01    1       -  chapter 1, page 1
+    Thu 2024-01-04    2       -  chapter 1, page 2
+
+    Coming up       No.  Buffer  Update
+    Thu 2024-02-01    3       2  chapter 2, page 1
+    Mon 2024-02-05    4       1  chapter 2, page 2
+    Thu 2024-02-08    5       0  chapter 2, page 3
+
+    Today       Thu 2024-02-01
+    Archive     2 updates recorded
+    Buffer      2 pages
+    Runs out    not in the updates to come
+    First miss  none
+
+    """
+  after_weeks_off(() => {
+    write_plan("chapter 2 pages\nchapter 3 pages\nfinished 5 pages by 2024-01-31")
+    expect run_command("show --today 2024-02-01") == CommandResult { stdout: expected }
+  })
+}
+
 test "a damaged archive is reported, and left as it is" with scenarios {
   command = each("show", "publish")
   damaged = first_week.replace("1,2,3", "1,2,4")
