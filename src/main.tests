@@ -339,6 +339,43 @@ test "a reader that goes away ends the tool with 141" with scenarios {
   })
 }
 
+// Returns the date and the name of each update that `show` lists, or none if it refuses the plan.
+fn shown_updates() -> List<(time.Date, Text)>? {
+  reply = run_command("show")
+  if reply.exit_code == 1 { return none }
+  expect reply.exit_code == 0
+  squeezed(reply.stdout).filter_map(line => {
+    date = try time.Date.parse(try line.words().get(1))
+    start = try (line.find_bytes("chapter") else line.find_bytes("special"))
+    (date, "{line[start..].cut_text(" LATE").0}")
+  })
+}
+
+test "no edit changes a closed day, even an empty one, and publishing moves nothing" (seed: u32)
+    with scenarios {
+  with_comic(() => {
+    var rng = random.new(seed), sketch = model.falling_behind(edit rng)
+    var gone_out = List<(time.Date, Text)>(), open_from = 0
+    move_clock(24h * 60)
+    for _ in 0..8 {
+      edited = sketch.edited(Edit.all[rng.below(Edit.all.size)], model.falling_behind(edit rng))
+      write_file("plan.txt", edited.text())
+      dated = shown_updates() else continue
+      sketch = edited
+      expect dated.first_items(gone_out.size) == gone_out
+      expect dated[gone_out.size..].all(update => update.0 >= model.date(open_from))
+
+      through = open_from - 3 + rng.below(10)
+      reply = run_command("publish --through {model.date(through)}")
+      expect shown_updates() == dated
+      due = dated.filter(update => update.0 <= model.date(through))
+      if reply.exit_code == 0 and not due.is_empty() and through >= open_from {
+        (gone_out, open_from) = (due, through)
+      }
+    }
+  })
+}
+
 // Runs `publish`, and adds what it should have recorded to the model's archive.
 fn check_publish(sketch: Sketch, edit recorded: List<Post>, through: Int, options: Str) {
   outcome = sketch.play(recorded)
