@@ -1,7 +1,7 @@
 // The record of what has been published, as a CSV file with a row for each update.
 import csv
 import time
-import ./calendar { Content, Update }
+import ./calendar { Content, History, Update }
 import ./story { Count, Installment }
 
 // A story update has the three numbers, and a special has only its title.
@@ -27,8 +27,8 @@ pub fn text_of(contents: [u8]?) -> Str {
   (contents else blank.bytes).utf8() else fail Damaged { message: "it isn't UTF-8" }
 }
 
-pub fn parse(text: Str) -> List<Update> {
-  claim if succeeds { calendar.is_in_order(result) }
+pub fn parse(text: Str) -> History {
+  claim if succeeds { calendar.is_in_order(result.published) }
 
   // New rows are written in this order of columns.
   if text.trim_prefix("\u{feff}").lines().first() != blank.trim() {
@@ -48,7 +48,8 @@ pub fn parse(text: Str) -> List<Update> {
     updates.push(Update { day, content })
   }
 
-  updates
+  latest = updates.last()?.day else return History {}
+  History { published: updates, open_from: latest + 1 }
 }
 
 fn Entry.content(self) -> Content? {

@@ -20,13 +20,13 @@ test "what's added reads back the same" (contents: Map<Day, Content>, batch: u8)
     .filter(update => update.content != :special(""))
     .sorted_by(update => update.day)
   split = Int(batch) % (updates.size + 1)
-  expect parse(extended(extended(blank, updates[..split]), updates[split..])) == updates
+  expect parse(extended(extended(blank, updates[..split]), updates[split..])).published == updates
 }
 
 test "an archive that an editor has saved can still be added to" {
   edited = "\u{feff}{blank.trim()}\r\n2027-01-04,1,1,1,"
   card = Update { day: day("2027-01-05"), content: :special("Card") }
-  expect parse(extended(edited, [card])) == parse(edited) + [card]
+  expect parse(extended(edited, [card])).published == parse(edited).published + [card]
 }
 
 test "a damaged archive is refused" {

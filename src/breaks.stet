@@ -11,7 +11,7 @@ import ./story { Count, Installment }
 // How far she wants to get without a miss. A page is numbered through the whole story.
 pub type Goal = page(Count) | special(Day) | everything
 
-// These updates are skipped on top of any break that the plan already has there.
+// A line for her to add to the plan, on top of any break that it already has there.
 pub data Break { after_chapter: Int, updates: Size }
 
 // A break, and what comes of taking it.
@@ -40,9 +40,28 @@ spec fn comes_of(comic: Comic, pause: Break, trial: Forecast) -> Bool {
   story.adds_break(comic.plan.chapters, trial.plan.chapters, pause.after_chapter, pause.updates)
     and identical(trial.plan.schedule, comic.plan.schedule)
     and trial.plan.artist == comic.plan.artist
-    and calendar.is_calendar(
-      trial.plan.chapters, comic.plan.schedule, comic.published, trial.updates,
-    )
+    and calendar.is_calendar(trial.plan.chapters, comic.plan.schedule, comic.history, trial.updates)
+}
+
+spec fn days_off(comic: Comic, after_chapter: Int) -> Int {
+  calendar.days_off_after(comic.plan.chapters, comic.plan.schedule, comic.history, after_chapter)
+}
+
+// By how many story days a break puts the story off. Those that she has had off count toward it.
+spec fn delay_of(comic: Comic, pause: Break) -> Int {
+  max(pause.updates - days_off(comic, pause.after_chapter), 0)
+}
+
+// Returns the shortest break that puts the story off by this many story days.
+fn break_for(comic: Comic, after_chapter: Int, delay: Size) -> Break {
+  claim result.after_chapter == after_chapter
+  claim result.updates == if delay == 0 { 0 } else { days_off(comic, after_chapter) + delay }
+
+  if delay == 0 { return Break { after_chapter, updates: 0 } }
+
+  taken =
+    calendar.count_days_off(comic.plan.chapters, comic.plan.schedule, comic.history, after_chapter)
+  Break { after_chapter, updates: taken + delay }
 }
 
 // Whether the chapter after this one opens on this row.
@@ -56,7 +75,7 @@ spec fn follows(row: Row, chapter: Int) -> Bool {
 // Whether a chapter follows this one, and hasn't begun.
 spec fn is_open(comic: Comic, outlook: Forecast, today: Day, chapter: Int) -> Bool {
   any i, row in outlook.rows {
-    follows(row, chapter) and i >= comic.published.size and row.update.day >= today
+    follows(row, chapter) and i >= comic.history.published.size and row.update.day >= today
   }
 }
 
@@ -115,7 +134,7 @@ fn forecast_with(comic: Comic, pause: Break) -> Forecast? {
 
   var changed = copy comic.plan
   changed.chapters[pause.after_chapter - 1].break_after += pause.updates
-  updates = calendar.updates(changed.chapters, changed.schedule, comic.published) catch e {
+  updates = calendar.updates(changed.chapters, changed.schedule, comic.history) catch e {
     match e {
       OffCalendar(_) => return none
       calendar.Conflict(_) => panic("a break comes after all that's published")
@@ -125,19 +144,17 @@ fn forecast_with(comic: Comic, pause: Break) -> Forecast? {
   Forecast(changed, updates) catch _ { return none }
 }
 
-// Whether some break of at most this length leaves the story with no forecast.
-spec fn runs_off_within(comic: Comic, length: Int) -> Bool {
+// Whether some break with at most this delay leaves the story with no forecast.
+spec fn runs_off_within(comic: Comic, delay: Int) -> Bool {
   any pause: Break {
     1 <= pause.after_chapter <= comic.plan.chapters.size
-      and pause.updates <= length
+      and delay_of(comic, pause) <= delay
       and forecast_with(comic, pause) is none
   }
 }
 
-fn is_enough(comic: Comic, pause: Break, goal: Goal) -> Bool {
-  claim result == (forecast_with(comic, pause) is some(trial) and goal.is_reached(trial))
-
-  forecast_with(comic, pause) is some(trial) and goal.is_met(trial)
+spec fn is_enough(comic: Comic, pause: Break, goal: Goal) -> Bool {
+  forecast_with(comic, pause) is some(trial) and goal.is_reached(trial)
 }
 
 // Whether her first miss would come once she's back from the break, and no later than this day.
@@ -158,9 +175,11 @@ fn open_places(comic: Comic, outlook: Forecast, today: Day) -> List<Int> {
   proved require comic.has_forecast(outlook)
   claim every chapter in result { is_open(comic, outlook, today, chapter) }
   claim every chapter: Int {
-    if is_open(comic, outlook, today, chapter) {
-      result.first() is some(first) and first <= chapter
-    }
+    if is_open(comic, outlook, today, chapter) { result.has(chapter) }
+  }
+
+  claim every j in 0..result.size {
+    every i in 0..j { result[i] < result[j] }
   }
 
   proof chapters_open_in_order(comic, outlook)
@@ -195,14 +214,14 @@ pub fn shortest(comic: Comic, outlook: Forecast, today: Day, goal: Goal) -> Advi
   }
 
   // No shorter break would do, in any place. And one that's needed and would do isn't overlooked,
-  // unless a break that's no longer runs off the calendar.
+  // unless one that puts the story off no further runs off the calendar.
   claim every other: Break {
     every after: Forecast {
       if would_do(comic, outlook, today, goal, other, after) {
         if result is some(advice) {
           advice.pause.updates <= other.updates
         } else {
-          goal.is_reached(outlook) or runs_off_within(comic, other.updates)
+          goal.is_reached(outlook) or runs_off_within(comic, delay_of(comic, other))
         }
       }
     }
@@ -210,28 +229,38 @@ pub fn shortest(comic: Comic, outlook: Forecast, today: Day, goal: Goal) -> Advi
 
   if goal.is_met(outlook) { return none }
 
-  // An earlier break puts off all that a later one would, so the first place needs the fewest
-  // updates, and the places where that's enough all come before those where it isn't.
+  // An earlier break puts off all that a later one would, so the first place needs the least
+  // delay, and the places where that's enough all come before those where none is.
   places = open_places(comic, outlook, today)
   soonest = try places.first()
   proof open_is_past_archive(comic, outlook, today, soonest)
   proof soonest_place_is_best(comic, outlook, today, goal, soonest)
-  updates = try shortest_after(comic, outlook, soonest, goal)
+  delay = try shortest_after(comic, outlook, soonest, goal)
   var enough = 0, too_late = places.size
   while too_late - enough > 1 {
     // The place that the search has settled on so far has been tried, and works.
-    invariant is_enough(comic, Break { after_chapter: places[enough], updates }, goal)
+    invariant is_enough(comic, break_for(comic, places[enough], delay), goal)
+    invariant 0 <= enough < too_late <= places.size
+    invariant too_late == places.size or falls_short(outlook, goal, places[too_late], delay)
 
     middle = (enough + too_late) / 2
-    if is_enough(comic, Break { after_chapter: places[middle], updates }, goal) {
-      enough = middle
-    } else {
-      too_late = middle
-    }
+    later = break_for(comic, places[middle], delay)
+    attempt = forecast_with(comic, later)
+      else panic("a delay ends the story on the same day, wherever it comes")
+    proof trial_settles_it(comic, outlook, goal, later, attempt)
+    if goal.is_met(attempt) { enough = middle } else { too_late = middle }
   }
 
-  pause = Break { after_chapter: places[enough], updates }
+  pause = break_for(comic, places[enough], delay)
   trial = forecast_with(comic, pause) else panic("that break was just tried")
+
+  // Days off lengthen only the first place's break, and that's chosen only if no other would do.
+  prove if enough > 0 { days_off(comic, places[enough]) == 0 }
+  if enough == 0 and places.size > 1 {
+    proof trial_settles_it(comic, outlook, goal, pause, trial)
+    proof only_the_soonest_helps(comic, outlook, goal, soonest, places[1], delay)
+  }
+
   Advice {
     pause,
     resumes: resumption(trial, pause.after_chapter),
@@ -239,8 +268,9 @@ pub fn shortest(comic: Comic, outlook: Forecast, today: Day, goal: Goal) -> Advi
   }
 }
 
-// A longer break isn't always better, since it can move a page behind a special that then has to
-// be drawn first. So this counts upward, and passes over only the lengths that are sure to fail.
+// Returns the least delay after this chapter that meets the goal. A longer one isn't always better,
+// since it can move a page behind a special that then has to be drawn first. So this counts upward,
+// and passes over only the lengths that are sure to fail.
 fn shortest_after(comic: Comic, outlook: Forecast, after_chapter: Int, goal: Goal) -> Size? {
   proved require comic.has_forecast(outlook) and is_past_archive(comic, after_chapter)
   proved require not goal.is_reached(outlook)
@@ -250,33 +280,33 @@ fn shortest_after(comic: Comic, outlook: Forecast, after_chapter: Int, goal: Goa
   }
 
   claim if result is some(length) {
-    is_enough(comic, Break { after_chapter, updates: length }, goal)
+    is_enough(comic, break_for(comic, after_chapter, length), goal)
   }
 
-  var updates: Size = 0, trial = outlook
+  var delay: Size = 0, trial = outlook
   loop {
     invariant identical(trial, outlook)
-      or (forecast_with(comic, Break { after_chapter, updates }) is some(same)
+      or (forecast_with(comic, break_for(comic, after_chapter, delay)) is some(same)
         and identical(same, trial))
 
-    spec pause = Break { after_chapter, updates }
+    spec pause = break_for(comic, after_chapter, delay)
 
     // The trial is of this length, and every shorter one has been ruled out.
     invariant comes_of(comic, pause, trial)
-    invariant every length in 0..updates { falls_short(outlook, goal, after_chapter, length) }
+    invariant every length in 0..delay { falls_short(outlook, goal, after_chapter, length) }
 
     late = goal.rows(trial).filter(row => row.is_late())
     prove every row in late {
       trial.rows.has(row) and row.is_late() and goal.includes(trial, row.update.day)
     }
 
-    first = late.first() else return updates
+    first = late.first() else return delay
     resumes = resumption(trial, after_chapter)
     prove every row in late {
       every longer: Size {
-        if longer >= updates
+        if longer >= delay
             and (row.update.day < resumes
-              or longer - updates < max(wait_of(comic.plan.schedule, row, goal), 1)) {
+              or longer - delay < max(wait_of(comic.plan.schedule, row, goal), 1)) {
           falls_short(outlook, goal, after_chapter, longer)
         }
       }
@@ -289,27 +319,19 @@ fn shortest_after(comic: Comic, outlook: Forecast, after_chapter: Int, goal: Goa
     // A break only takes work away from any one day. So if she's still behind by the last of these
     // days after a longer break, she is after every one in between.
     last_day = late[late.size - 1].update.day
-    var delay = least_delay(comic.plan.schedule, late, goal)
-    while misses_by(comic, Break { after_chapter, updates: updates + 2 * delay }, last_day) {
-      // The delay passes over no length that would do.
+    var stride = least_delay(comic.plan.schedule, late, goal)
+    while misses_by(comic, break_for(comic, after_chapter, delay + 2 * stride), last_day) {
+      // The stride passes over no length that would do.
       invariant every length: Size {
-        length >= updates + delay or falls_short(outlook, goal, after_chapter, length)
+        length >= delay + stride or falls_short(outlook, goal, after_chapter, length)
       }
 
-      proof lasting_miss_rules_out(
-        comic,
-        outlook,
-        goal,
-        pause,
-        trial,
-        last_day,
-        updates + 2 * delay,
-      )
-      delay *= 2
+      proof lasting_miss_rules_out(comic, outlook, goal, pause, trial, last_day, delay + 2 * stride)
+      stride *= 2
     }
 
-    updates += delay
-    trial = try forecast_with(comic, Break { after_chapter, updates })
+    delay += stride
+    trial = try forecast_with(comic, break_for(comic, after_chapter, delay))
   }
 }
 

@@ -1,3 +1,4 @@
+import ./calendar { History }
 import ./helpers { day }
 import ./plan
 
@@ -62,11 +63,19 @@ test "a break can follow a published chapter, but can't move a published page" {
 
   today = day("2027-01-18")
 
-  between = Comic { ..draft, published: draft.unrecorded(today - 1) }
+  between = Comic {
+    ..draft,
+    history: History { published: draft.unrecorded(today - 1), open_from: today - 1 },
+  }
+
   expect shortest(between, between.forecast(), today, :page(4))?.pause
     == Break { after_chapter: 1, updates: 1 }
 
-  begun = Comic { ..draft, published: draft.unrecorded(today) }
+  begun = Comic {
+    ..draft,
+    history: History { published: draft.unrecorded(today), open_from: today + 1 },
+  }
+
   expect shortest(begun, begun.forecast(), today, :page(4)) is none
 }
 
@@ -77,4 +86,26 @@ test "a goal that's already met needs no break" {
 test "a break is offered if the story then ends on the last posting day of 9999" {
   expect advice_for("{two_chapters}\nbreak 2027-02-16 to 9999-12-26")?.pause
     == Break { after_chapter: 1, updates: 1 }
+}
+
+// Chapter 1 ended on January 4, and the next three Mondays are closed.
+fn advice_after_weeks_off(lines: Str) -> Advice? {
+  start = "post mon from 2027-01-04\ndraw 1 page every 10 days\nchapter 1 page"
+  draft = Comic { plan: plan.parse("{start}\n{lines} pages by 2027-01-31") }
+  today = day("2027-02-01")
+  history = History { published: draft.unrecorded(day("2027-01-04")), open_from: today }
+  comic = Comic { ..draft, history }
+  shortest(comic, comic.forecast(), today, :everything)
+}
+
+test "a break's length takes in the closed days that no break covers yet" {
+  expect advice_after_weeks_off("chapter 1 page\nfinished 1")?.pause
+    == Break { after_chapter: 1, updates: 5 }
+  expect advice_after_weeks_off("break 2 updates\nchapter 1 page\nfinished 1")?.pause
+    == Break { after_chapter: 1, updates: 3 }
+}
+
+test "closed days don't lengthen a break after a later chapter" {
+  expect advice_after_weeks_off("chapter 1 page\nchapter 1 page\nfinished 2")?.pause
+    == Break { after_chapter: 2, updates: 1 }
 }

@@ -21,6 +21,11 @@ pub data Schedule {
 pub type Content = story(Installment) | special(title: Text)
 pub data Update { day: Day, content: Content }
 
+// What has gone out. Every day before `open_from` is closed, whether it had an update or not.
+pub data History { published: List<Update> = [], open_from: Int = days.earliest }
+  where days.earliest <= open_from <= days.latest + 1,
+    every update in published { update.day < open_from }
+
 // The plan would change what was published on this day. None stands for no update.
 pub data Conflict { day: Day, recorded: Content?, planned: Content? }
 
@@ -65,6 +70,47 @@ fn break_after(chapters: [Chapter], part: Installment) -> Size {
   if part.last == chapter.pages { chapter.break_after } else { 0 }
 }
 
+// How many closed story days follow this chapter, beyond those that its break skips. Only the
+// chapter that ends with the last published page can have any.
+pub spec fn days_off_after(
+  chapters: [Chapter],
+  schedule: Schedule,
+  history: History,
+  after: Int,
+) -> Int {
+  part = story_in(history.published).last() else return 0
+  date = story_dates(history.published).last() else return 0
+  chapter = chapters.get(part.chapter - 1) else return 0
+  if part.chapter != after or part.last != chapter.pages { return 0 }
+
+  closed = schedule.story_days_before(history.open_from) - schedule.story_days_before(date + 1)
+  max(closed - chapter.break_after, 0)
+}
+
+pub fn count_days_off(
+  chapters: [Chapter],
+  schedule: Schedule,
+  history: History,
+  after: Int,
+) -> Size {
+  claim result == days_off_after(chapters, schedule, history, after)
+
+  proof last_of_story(history.published)
+  latest = history.published.last_where(update => update.content is :story(_))
+  some(Update { day, content: :story(part) }) = latest else return 0
+  chapter = chapters[part.chapter - 1]
+  if part.chapter != after or part.last != chapter.pages { return 0 }
+
+  var closed = 0
+  for later in day + 1..history.open_from {
+    invariant closed == schedule.story_days_before(later) - schedule.story_days_before(day + 1)
+
+    if schedule.is_story_day(later) { closed += 1 }
+  }
+
+  max(closed - chapter.break_after, 0)
+}
+
 // Whether the updates are in order of date, with at most one a day.
 pub spec fn is_in_order(dated: [Update]) -> Bool {
   every j in 0..dated.size {
@@ -81,29 +127,35 @@ pub spec fn story_dates(dated: [Update]) -> [Day] {
   dated.filter_map(update => if update.content is :story(_) { update.day } else { none })
 }
 
-// Whether an installment takes the first story day that it can. That's the first of all, or else
-// the next after the one before it, but for exactly as many as a break between their chapters
-// skips.
-pub spec fn is_prompt(
+// How many story days go by before an installment's turn comes. That's none for the first. For
+// the rest it's all up to the one before it, and exactly as many as a break between them skips.
+spec fn turn_of(
   chapters: [Chapter],
   schedule: Schedule,
   parts: [Installment],
   dates: [Day],
   at: Int,
-) -> Bool {
-  if not (0 <= at < min(parts.size, dates.size) and schedule.is_story_day(dates[at])) {
-    return false
-  }
+) -> Int {
+  if not (1 <= at < min(parts.size, dates.size)) { return 0 }
 
-  if at == 0 { return schedule.story_days_before(dates[at]) == 0 }
-
-  skipped = schedule.story_days_before(dates[at]) - schedule.story_days_before(dates[at - 1] + 1)
   ended = parts[at - 1].chapter
-  if parts[at].chapter == ended {
-    skipped == 0
-  } else {
-    chapters.get(ended - 1) is some(chapter) and skipped == chapter.break_after
-  }
+  skipped = if parts[at].chapter == ended { 0 } else { chapters.get(ended - 1)?.break_after else 0 }
+  schedule.story_days_before(dates[at - 1] + 1) + skipped
+}
+
+// Whether an installment takes the first open story day, once its turn has come.
+pub spec fn is_prompt(
+  chapters: [Chapter],
+  schedule: Schedule,
+  open_from: Int,
+  parts: [Installment],
+  dates: [Day],
+  at: Int,
+) -> Bool {
+  0 <= at < min(parts.size, dates.size)
+    and schedule.is_story_day(dates[at])
+    and schedule.story_days_before(dates[at])
+      == max(turn_of(chapters, schedule, parts, dates, at), schedule.story_days_before(open_from))
 }
 
 // Whether the schedule has room for this update on its day.
@@ -122,9 +174,10 @@ pub spec fn has_special_on(dated: [Update], day: Int) -> Bool {
 pub spec fn is_calendar(
   chapters: [Chapter],
   schedule: Schedule,
-  published: [Update],
+  history: History,
   dated: [Update],
 ) -> Bool {
+  published = history.published
   (parts, dates) = (story_in(dated), story_dates(dated))
   is_in_order(dated)
     // Story pages appear once and in order, and both halves of a spread appear together.
@@ -133,27 +186,40 @@ pub spec fn is_calendar(
     // Published dates never change.
     and dated.size >= published.size
     and (every i, update in published { dated[i] == update })
+    // Nothing else goes out on a closed day.
+    and (every i in published.size..dated.size { dated[i].day >= history.open_from })
     // The rest keep to the schedule, and no special is left out.
     and (every i in published.size..dated.size { is_scheduled(schedule, dated[i]) })
     and (every day, _ in schedule.specials { has_special_on(dated, day) })
-    // No story day is left empty, except by a break between chapters, and each of those is taken.
+    // No open story day is left empty, except by a break between chapters, and each is taken.
     and dates.size == parts.size
     and (every i in story_dates(published).size..dates.size {
-      is_prompt(chapters, schedule, parts, dates, i)
+      is_prompt(chapters, schedule, history.open_from, parts, dates, i)
     })
 }
 
 // Returns every update, in order of date. The published ones keep their dates, and the schedule
-// takes over after the last page among them.
-pub fn updates(chapters: [Chapter], schedule: Schedule, published: [Update] = []) -> List<Update> {
-  require every i in 1..published.size { published[i - 1].day < published[i].day }
-  claim if succeeds { is_calendar(chapters, schedule, published, result) }
-
-  // A plan is only refused over a day that the archive has reached, and on which the two differ.
-  claim if fails Conflict(clash) {
-    clash.recorded != clash.planned and any update in published { clash.day <= update.day }
+// takes over on the first open day.
+pub fn updates(
+  chapters: [Chapter],
+  schedule: Schedule,
+  history: History = History {},
+) -> List<Update> {
+  require every i in 1..history.published.size {
+    history.published[i - 1].day < history.published[i].day
   }
 
+  claim if succeeds { is_calendar(chapters, schedule, history, result) }
+
+  // A plan is only refused over a closed day on which it differs from the archive, and never over a
+  // page that could wait for an open one.
+  claim if fails Conflict(clash) {
+    clash.day < history.open_from
+      and clash.recorded != clash.planned
+      and (clash.recorded is not none or clash.planned is some(:special(_)))
+  }
+
+  published = history.published
   parts = story.installments(chapters)
   published_parts = published.count(update => update.content is :story(_))
   fixed = fixed_days(schedule, published)
@@ -168,22 +234,29 @@ pub fn updates(chapters: [Chapter], schedule: Schedule, published: [Update] = []
     invariant every i in 0..min(dated.size, published.size) { dated[i] == published[i] }
     invariant dated.size >= published.size or published[dated.size].day >= cursor
     invariant every i in published.size..dated.size { is_scheduled(schedule, dated[i]) }
+    invariant every i in published.size..dated.size { dated[i].day >= history.open_from }
     invariant every date, _ in schedule.specials { date >= cursor or has_special_on(dated, date) }
 
     spec dates = story_dates(dated)
 
     invariant dates.size == told and to_skip >= 0
-    invariant every i in published_parts..told { is_prompt(chapters, schedule, parts, dates, i) }
+    invariant every i in published_parts..told {
+      is_prompt(chapters, schedule, history.open_from, parts, dates, i)
+    }
+
     invariant if told >= published_parts and told < parts.size {
-      schedule.story_days_before(cursor) + to_skip
-        == if told == 0 {
+      schedule.story_days_before(cursor) + to_skip == max(
+        schedule.story_days_before(min(cursor, history.open_from)),
+        if told == 0 {
           0
         } else {
           schedule.story_days_before(dates[told - 1] + 1) + break_after(chapters, parts[told - 1])
-        }
+        },
+      )
     }
 
     day = Day.of(cursor) else fail OffCalendar {}
+    is_closed = day < history.open_from
     recorded: Content? = if published.get(dated.size) is some(next) and next.day == day {
       next.content
     } else {
@@ -197,13 +270,11 @@ pub fn updates(chapters: [Chapter], schedule: Schedule, published: [Update] = []
       if told < published_parts {
         if recorded is some(:story(_)) { planned = :story(part) }
       } else if schedule.is_story_day(day) {
-        if to_skip > 0 { to_skip -= 1 } else { planned = :story(part) }
+        if to_skip > 0 { to_skip -= 1 } else if not is_closed { planned = :story(part) }
       }
     }
 
-    if dated.size < published.size and planned != recorded {
-      fail Conflict { day, recorded, planned }
-    }
+    if is_closed and planned != recorded { fail Conflict { day, recorded, planned } }
 
     if planned is some(content) { dated.push(Update { day, content }) }
     if planned is some(:story(part)) {
@@ -217,27 +288,42 @@ pub fn updates(chapters: [Chapter], schedule: Schedule, published: [Update] = []
   dated
 }
 
-// Recording more of the calendar's updates in the archive moves no page, recorded or not.
+// Closing more days, and recording the calendar's updates on them, moves no page, recorded or not.
 pub proof fn publishing_moves_no_page(
   chapters: [Chapter],
   schedule: Schedule,
-  published: [Update],
+  history: History,
   dated: [Update],
-  count: Size,
+  later: History,
   redated: [Update],
 ) {
-  require is_calendar(chapters, schedule, published, dated)
-  require published.size <= count <= dated.size
-    and is_calendar(chapters, schedule, dated[..count], redated)
+  spec count = later.published.size
+
+  require is_calendar(chapters, schedule, history, dated)
+  require later.open_from >= history.open_from and later.published.is_prefix_of(dated)
+  require every i in count..dated.size { dated[i].day >= later.open_from }
+  require is_calendar(chapters, schedule, later, redated)
+
   claim story_in(redated) == story_in(dated) and story_dates(redated) == story_dates(dated)
 
   story.told_one_way(chapters, chapters, story_in(dated), story_in(redated))
-  story_of_prefix(dated[..count], published.size)
+  prove history.published.size <= count
+  story_of_prefix(dated[..count], history.published.size)
   story_of_prefix(dated, count)
   story_of_prefix(redated, count)
+  rest_of_story_is_open(dated, count, later.open_from)
   (dates, new_dates) = (story_dates(dated), story_dates(redated))
   prove every i in 0..dates.size { new_dates[i] == dates[i] } by {
-    date_survives_publishing(chapters, schedule, story_in(dated), dates, new_dates, i)
+    date_survives_publishing(
+      chapters,
+      schedule,
+      history.open_from,
+      later.open_from,
+      story_in(dated),
+      dates,
+      new_dates,
+      i,
+    )
   }
 }
 
@@ -246,21 +332,25 @@ pub spec fn Schedule.delays(self, date: Day, later: Day, skipped: Int) -> Bool {
   @is_story_day(later) and @story_days_before(later) == @story_days_before(date) + skipped
 }
 
-// A break after all that's published puts each later page off by its length, and moves no other.
+// A break after all that's published puts each later page off by its length, less the days that
+// she has already had off, and moves no other.
 pub proof fn a_break_delays_the_rest(
   chapters: [Chapter],
   changed: [Chapter],
   schedule: Schedule,
-  published: [Update],
+  history: History,
   dated: [Update],
   redated: [Update],
   after: Int,
-  skipped: Int,
+  length: Size,
 ) {
-  require after >= 1 and story.adds_break(chapters, changed, after, skipped)
-  require every part in story_in(published) { part.chapter <= after }
-  require is_calendar(chapters, schedule, published, dated)
-  require is_calendar(changed, schedule, published, redated)
+  spec skipped = max(length - days_off_after(chapters, schedule, history, after), 0)
+
+  require after >= 1 and story.adds_break(chapters, changed, after, length)
+  require every part in story_in(history.published) { part.chapter <= after }
+  require is_calendar(chapters, schedule, history, dated)
+  require is_calendar(changed, schedule, history, redated)
+
   claim story_in(redated) == story_in(dated)
   claim every i, part in story_in(dated) {
     if part.chapter > after {
@@ -272,9 +362,9 @@ pub proof fn a_break_delays_the_rest(
 
   (parts, dates, new_dates) = (story_in(dated), story_dates(dated), story_dates(redated))
   story.told_one_way(chapters, changed, parts, story_in(redated))
-  story_of_prefix(published, 0)
-  story_of_prefix(dated, published.size)
-  story_of_prefix(redated, published.size)
+  story_of_prefix(history.published, 0)
+  story_of_prefix(dated, history.published.size)
+  story_of_prefix(redated, history.published.size)
   prove every i, part in parts {
     if part.chapter > after {
       schedule.delays(dates[i], new_dates[i], skipped)
@@ -282,7 +372,9 @@ pub proof fn a_break_delays_the_rest(
       new_dates[i] == dates[i]
     }
   } by {
-    date_after_break(chapters, changed, schedule, parts, dates, new_dates, after, skipped, i)
+    date_after_break(
+      chapters, changed, schedule, history, parts, dates, new_dates, after, length, i,
+    )
   }
 }
 

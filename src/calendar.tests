@@ -68,17 +68,25 @@ fn page(date: Str, number: story.Count) -> Update {
   }
 }
 
+// With no date, the days are closed up to the last of the updates.
+fn closed(published: [Update], before: Str? = none) -> History {
+  History {
+    published,
+    open_from: before.map(date => day(date)) else (published[published.size - 1].day + 1),
+  }
+}
+
 test "published pages keep their dates under a new schedule" {
   published = [page("2026-12-30", 1), page("2027-01-05", 2)]
   var schedule = twice_a_week()
   schedule.breaks.push(Span { first: day("2027-01-05"), last: day("2027-01-05") })
-  expect outline(updates([Chapter { pages: 3 }], schedule, published))
+  expect outline(updates([Chapter { pages: 3 }], schedule, closed(published)))
     == "12-30 1:1, 01-05 1:2, 01-07 1:3"
 }
 
 test "a break between chapters counts from the published date" {
   chapters = [Chapter { pages: 1, break_after: 1 }, Chapter { pages: 1 }]
-  expect outline(updates(chapters, twice_a_week(), [page("2027-01-12", 1)]))
+  expect outline(updates(chapters, twice_a_week(), closed([page("2027-01-12", 1)])))
     == "01-12 1:1, 01-18 2:1"
 }
 
@@ -90,7 +98,10 @@ test "a published page can't be cut, moved to another chapter or made half of a 
     else => [Chapter { pages: 3, spreads: Set.of([2]) }]
   }
 
-  expect updates(chapters, twice_a_week(), published) fails Conflict { recorded: some(_), .. }
+  expect updates(chapters, twice_a_week(), closed(published)) fails Conflict {
+    recorded: some(_),
+    ..,
+  }
 }
 
 test "a published special can't move" {
@@ -101,16 +112,42 @@ test "a published special can't move" {
     pages_to_draw: 1,
   }
 
-  expect updates([Chapter { pages: 1 }], schedule, published) fails Conflict { .. }
+  expect updates([Chapter { pages: 1 }], schedule, closed(published)) fails Conflict { .. }
 }
 
 test "nothing can be slipped in before the last published update" {
   var schedule = twice_a_week()
   schedule.specials[day("2027-01-10")] = Special { title: "Card", pages_to_draw: 1 }
   published = [page("2027-01-04", 1), Update { day: day("2027-01-10"), content: :special("Card") }]
-  expect updates([Chapter { pages: 2 }], schedule, published) fails Conflict { recorded: none, .. }
+  expect outline(updates([Chapter { pages: 2 }], schedule, closed(published)))
+    == "01-04 1:1, 01-10 Card, 01-11 1:2"
 
   schedule.breaks.push(Span { first: day("2027-01-07"), last: day("2027-01-07") })
-  expect outline(updates([Chapter { pages: 2 }], schedule, published))
+  expect outline(updates([Chapter { pages: 2 }], schedule, closed(published)))
     == "01-04 1:1, 01-10 Card, 01-11 1:2"
+}
+
+test "a page waits for the first open story day, and the rest follow" {
+  history = closed([page("2027-01-04", 1)], before: each("2027-01-12", "2027-01-14"))
+  chapters = [Chapter { pages: 2, break_after: 1 }, Chapter { pages: 1 }]
+  expect outline(updates(chapters, twice_a_week(), history)) == "01-04 1:1, 01-14 1:2, 01-21 2:1"
+}
+
+test "closed story days count toward a break between chapters" {
+  (length, back_on) = each((0, "01-14"), (1, "01-14"), (2, "01-14"), (3, "01-18"))
+  history = closed([page("2027-01-04", 1)], before: "2027-01-14")
+  chapters = [Chapter { pages: 1, break_after: length }, Chapter { pages: 1 }]
+  expect outline(updates(chapters, twice_a_week(), history)) == "01-04 1:1, {back_on} 2:1"
+}
+
+test "a new special can take the first open day, but not a closed one" {
+  var schedule = twice_a_week()
+  schedule.specials[day("2027-01-10")] = Special { title: "Card", pages_to_draw: 1 }
+  (chapters, published) = ([Chapter { pages: 1 }], [page("2027-01-04", 1)])
+  expect outline(updates(chapters, schedule, closed(published, before: "2027-01-10")))
+    == "01-04 1:1, 01-10 Card"
+  expect updates(chapters, schedule, closed(published, before: "2027-01-11")) fails Conflict {
+    recorded: none,
+    ..,
+  }
 }

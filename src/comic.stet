@@ -1,10 +1,10 @@
 // A plan together with its archive.
-import ./calendar { Update }
+import ./calendar { History, Update }
 import ./days { Day }
 import ./forecast { Forecast, Row }
 import ./plan { Plan }
 
-pub data Comic { plan: Plan, published: List<Update> = [] }
+pub data Comic { plan: Plan, history: History = History {} }
 
 // An update has gone out, or is about to be recorded, though the plan says that it wasn't ready.
 pub type Unfinished = published(Row) | due(Row)
@@ -12,19 +12,19 @@ pub type Unfinished = published(Row) | due(Row)
 // Whether this is the forecast for the comic's plan, on the calendar that follows from its archive.
 pub spec fn Comic.has_forecast(self, outlook: Forecast) -> Bool {
   identical(outlook.plan, @plan)
-    and calendar.is_calendar(@plan.chapters, @plan.schedule, @published, outlook.updates)
+    and calendar.is_calendar(@plan.chapters, @plan.schedule, @history, outlook.updates)
 }
 
 pub fn Comic.forecast(self) -> Forecast {
   claim if succeeds { @has_forecast(result) }
   claim if succeeds {
-    every i in 0..@published.size { not result.rows[i].is_late() }
+    every i in 0..@history.published.size { not result.rows[i].is_late() }
   }
 
-  outlook = Forecast(@plan, calendar.updates(@plan.chapters, @plan.schedule, @published))
+  outlook = Forecast(@plan, calendar.updates(@plan.chapters, @plan.schedule, @history))
 
   // She must have drawn faster than the plan says, so nothing that follows could be trusted.
-  if outlook.rows[..@published.size].first_where(row => row.is_late()) is some(row) {
+  if outlook.rows[..@history.published.size].first_where(row => row.is_late()) is some(row) {
     fail Unfinished.published(row)
   }
 
@@ -34,17 +34,17 @@ pub fn Comic.forecast(self) -> Forecast {
 // Returns how many updates are behind her: the published ones, and any others before today.
 pub fn Comic.past_updates(self, outlook: Forecast, today: Day) -> Int {
   claim every i, row in outlook.rows {
-    (i < result) == (i < @published.size or row.update.day < today)
+    (i < result) == (i < @history.published.size or row.update.day < today)
   }
 
-  max(@published.size, outlook.rows.partition_point(row => row.update.day < today))
+  max(@history.published.size, outlook.rows.partition_point(row => row.update.day < today))
 }
 
 // Returns the updates up to this day that aren't in the archive yet.
 pub fn Comic.unrecorded(self, through: Day) -> List<Update> {
   // They're exactly the ones that are due, with the dates that `show` gives them.
   claim if succeeds {
-    result == @forecast().updates[@published.size..].filter(update => update.day <= through)
+    result == @forecast().updates[@history.published.size..].filter(update => update.day <= through)
   }
 
   // If `show` takes the plan, only an update that's due and wasn't ready is refused.
@@ -53,11 +53,11 @@ pub fn Comic.unrecorded(self, through: Day) -> List<Update> {
   }
 
   outlook = @forecast()
-  due = outlook.rows[@published.size..].filter(row => row.update.day <= through)
+  due = outlook.rows[@history.published.size..].filter(row => row.update.day <= through)
   if due.first_where(row => row.is_late()) is some(row) { fail Unfinished.due(row) }
   proof same_updates_are_due(
-    outlook.rows[@published.size..],
-    outlook.updates[@published.size..],
+    outlook.rows[@history.published.size..],
+    outlook.updates[@history.published.size..],
     through,
   )
   due.map(row => row.update)

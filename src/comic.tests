@@ -2,7 +2,7 @@
 import random
 import ./archive
 import ./breaks { Goal }
-import ./model { Edit, Offset, Outcome, Post, Sketch }
+import ./model { Archive, Edit, Offset, Outcome, Post, Sketch }
 import ./plan
 
 fn day_of(offset: Int) -> Day { model.date(offset).day_number() }
@@ -101,29 +101,21 @@ test "publishing moves no date, and a new schedule moves no published one" (
   }
 
   expect due.size == sketch.play().posts.count(post => post.day <= through)
-  published = archive.parse(archive.extended(archive.blank, due))
-  expect Comic { ..draft, published }.forecast().rows == draft.forecast().rows
+  history = archive.parse(archive.extended(archive.blank, due))
+  expect Comic { ..draft, history }.forecast().rows == draft.forecast().rows
 
   edited = plan.parse(
     Sketch { ..sketch, posting: other.posting, changes: other.changes, pause: other.pause }.text()
   )
-  dated = calendar.updates(
-    edited.chapters, edited.schedule, published,
-  ) catch calendar.Conflict(clash) {
-    // The new schedule has a page due between the last published one and a published special.
-    expect clash.recorded is none
-      and published.all(update => update.day < clash.day or update.content is :special(_))
-    return
-  }
-
+  dated = calendar.updates(edited.chapters, edited.schedule, history)
   expect dated[..due.size] == due
 }
 
 // A comic that's under way, as the program and the model each have it.
-data Running { comic: Comic, sketch: Sketch, archive: List<Post> }
+data Running { comic: Comic, sketch: Sketch, archive: Archive }
 
 fn unpublished(sketch: Sketch) -> Running {
-  Running { comic: Comic { plan: plan.parse(sketch.text()) }, sketch, archive: [] }
+  Running { comic: Comic { plan: plan.parse(sketch.text()) }, sketch, archive: Archive {} }
 }
 
 // Publishes up to this day or the first miss, and then changes the plan.
@@ -131,10 +123,22 @@ fn running(original: Sketch, through: Int, sketch: Sketch) -> Running {
   outlook = Comic { plan: plan.parse(original.text()) }.forecast()
   end = outlook.rows.find_where(row => row.is_late() or row.post().day > through)
   rows = outlook.rows[..end else outlook.rows.size]
+  latest = rows.last() else return unpublished(sketch)
+  last_day = if outlook.first_miss() is some(miss) {
+    min(through, miss.post().day - 1)
+  } else {
+    through
+  }
+
+  history = History {
+    published: rows.map(row => row.update),
+    open_from: max(latest.update.day + 1, day_of(last_day)),
+  }
+
   Running {
-    comic: Comic { plan: plan.parse(sketch.text()), published: rows.map(row => row.update) },
+    comic: Comic { plan: plan.parse(sketch.text()), history },
     sketch,
-    archive: rows.map(row => row.post()),
+    archive: Archive { posts: rows.map(row => row.post()), through: last_day },
   }
 }
 
@@ -147,7 +151,7 @@ fn compare_running(state: Running) -> Verdict {
   }
 
   expected = state.sketch.play(state.archive)
-  if expected.late[..state.archive.size].has(true) {
+  if expected.late[..state.archive.posts.size].has(true) {
     expect state.comic.forecast() fails Unfinished.published(_)
     return :unfinished
   }
@@ -171,7 +175,7 @@ test "so is each kind of edit to a comic that starts well" {
   for _ in 0..300 {
     sketch = model.falling_behind(edit rng)
     state = running(sketch, rng.below(20), sketch.edited(part, model.falling_behind(edit rng)))
-    if not state.archive.is_empty() { verdicts.push(compare_running(state)) }
+    if not state.archive.posts.is_empty() { verdicts.push(compare_running(state)) }
   }
 
   // The comparison would show little if these plans were all refused, or none were.
@@ -187,7 +191,7 @@ test "the shortest break beside an archive is the one that trying them all finds
     edited = sketch.edited(Edit.all[rng.below(Edit.all.size)], model.falling_behind(edit rng))
     through = 1 + rng.below(20)
     state = running(sketch, through, edited)
-    if state.archive.is_empty() or compare_running(state) is not :accepted { continue }
+    if state.archive.posts.is_empty() or compare_running(state) is not :accepted { continue }
 
     // She may look from before the archive's end, from its last day or from after it.
     suggested += compare_breaks(state, through - 1 + rng.below(4), rng.below(20))

@@ -53,7 +53,7 @@ fn show(folder: Path, today: Day, with_listing: Bool) -> Text {
     none
   }
 
-  webcomic = Comic { plan: read_plan(folder), published: archive.parse(archive.text_of(saved)) }
+  webcomic = Comic { plan: read_plan(folder), history: archive.parse(archive.text_of(saved)) }
   outlook = webcomic.forecast()
   listing = if with_listing { report.listing(webcomic, outlook, today) } else { "" }
   listing + report.summary(webcomic, outlook, today)
@@ -80,13 +80,12 @@ fn publish(folder: Path, options: Publish) -> Text {
     // What's saved is the archive that was found, and a line for each update that it lacks.
     claim if succeeds {
       (contents else archive.blank.bytes).utf8() is some(text)
-        and added
-          == Comic { plan: current_plan, published: archive.parse(text) }.unrecorded(through)
+        and added == Comic { plan: current_plan, history: archive.parse(text) }.unrecorded(through)
         and result == archive.with_lines(text, added)
     }
 
     saved = archive.text_of(contents)
-    added = Comic { plan: current_plan, published: archive.parse(saved) }.unrecorded(through)
+    added = Comic { plan: current_plan, history: archive.parse(saved) }.unrecorded(through)
     archive.extended(saved, added).into_bytes()
   })
 

@@ -5,7 +5,7 @@ import server/scenarios {
   CommandResult, check_all_or_nothing, check_concurrent, move_clock, read_file, run_command,
   start_command, write_file,
 }
-import ./model { Edit, Post, Sketch }
+import ./model { Archive, Edit, Sketch }
 import ./printout { squeezed }
 
 const small_plan = """
@@ -377,15 +377,15 @@ test "no edit changes a closed day, even an empty one, and publishing moves noth
 }
 
 // Runs `publish`, and adds what it should have recorded to the model's archive.
-fn check_publish(sketch: Sketch, edit recorded: List<Post>, through: Int, options: Str) {
+fn check_publish(sketch: Sketch, edit recorded: Archive, through: Int, options: Str) {
   outcome = sketch.play(recorded)
-  due = outcome.posts[recorded.size..].filter(post => post.day <= through)
+  due = outcome.posts[recorded.posts.size..].filter(post => post.day <= through)
   if outcome.first_miss() is some(miss) and due.has(miss) {
     return check_refused("publish {options}", "Bring the `finished` line up to date")
   }
 
   expect printed_by("publish {options}") == printout.receipt(sketch, due)
-  recorded.append(due)
+  recorded.posts.append(due)
   expect read_file("archive.csv") == printout.archive_file(sketch, recorded)
 }
 
@@ -403,11 +403,11 @@ fn check_refused(command: Str, reason: Str) {
 }
 
 // Saves the edited plan, and returns whether it fits the archive.
-fn check_edit(edited: Sketch, recorded: [Post]) -> Bool {
+fn check_edit(edited: Sketch, recorded: Archive) -> Bool {
   write_file("plan.txt", edited.text())
   reason = if not edited.keeps(recorded) {
     "the plan would change what's published"
-  } else if edited.play(recorded).late[..recorded.size].has(true) {
+  } else if edited.play(recorded).late[..recorded.posts.size].has(true) {
     "It's published, so bring the `finished` line up to date"
   } else {
     return true
@@ -418,7 +418,7 @@ fn check_edit(edited: Sketch, recorded: [Post]) -> Bool {
 }
 
 // Adds each suggested break to the plan, as the status says to, and looks at what comes of it.
-fn check_suggestions(sketch: Sketch, recorded: [Post], today: Int) {
+fn check_suggestions(sketch: Sketch, recorded: Archive, today: Int) {
   for pause in printout.suggestions(sketch, recorded, today).filter_map(row => row.1) {
     write_file("plan.txt", sketch.text(pause.after_chapter, pause.extra))
     outcome = sketch.play(recorded, pause.after_chapter, pause.extra)
@@ -435,7 +435,7 @@ test "through weeks of posting and replanning, all that's printed and saved matc
   seed: u32,
 ) with scenarios {
   with_comic(() => {
-    var rng = random.new(seed), recorded = List<Post>(), today = 0
+    var rng = random.new(seed), recorded = Archive {}, today = 0
     var sketch = model.falling_behind(edit rng)
     move_clock(24h * -6)  // Back to the model's day 0.
     for _ in 0..8 {

@@ -33,6 +33,13 @@ pub data Sketch {
 // A special has no pages, and is in chapter 0.
 pub data Post { day: Int, chapter: Int, pages: List<Int> }
 
+// What has been recorded, and the latest day that `publish` has run through since the first post.
+pub data Archive { posts: List<Post> = [], through: Int = 0 }
+
+fn Archive.is_closed(self, day: Int) -> Bool {
+  day < @through or @posts.any(post => day <= post.day)
+}
+
 pub data Outcome {
   posts: List<Post>,
   late: List<Bool>,
@@ -183,7 +190,7 @@ pub fn Sketch.text(self, after_chapter: Int = 0, extra: Int = 0) -> Text {
   text
 }
 
-fn Sketch.posts(self, archive: [Post], after_chapter: Int, extra: Int) -> List<Post> {
+fn Sketch.posts(self, archive: Archive, after_chapter: Int, extra: Int) -> List<Post> {
   // Each story day takes the next of these, and none is a skipped update.
   var queue = Deque<Post?>(), page = 1
   for index, chapter in @story() {
@@ -200,7 +207,7 @@ fn Sketch.posts(self, archive: [Post], after_chapter: Int, extra: Int) -> List<P
 
   // The first of them have the archive's dates, whatever was skipped between those.
   var posts = List<Post>(), resumes = 0
-  for recorded in archive.filter(post => post.chapter > 0) {
+  for recorded in archive.posts.filter(post => post.chapter > 0) {
     while queue.first() is some(none) { _ = queue.pop_front() }
     if queue.pop_front() is some(some(post)) { posts.push(Post { ..post, day: recorded.day }) }
     resumes = recorded.day + 1
@@ -214,7 +221,10 @@ fn Sketch.posts(self, archive: [Post], after_chapter: Int, extra: Int) -> List<P
     if specials.has(day) {
       posts.push(Post { day, chapter: 0, pages: [] })
     } else if day >= resumes and has_day(posting, day) and not covers(@pause, day) {
-      if queue.pop_front() is some(some(post)) { posts.push(Post { ..post, day }) }
+      has_to_wait = archive.is_closed(day) and queue.first() is some(some(_))
+      if not has_to_wait and queue.pop_front() is some(some(post)) {
+        posts.push(Post { ..post, day })
+      }
     }
 
     day += 1
@@ -223,14 +233,18 @@ fn Sketch.posts(self, archive: [Post], after_chapter: Int, extra: Int) -> List<P
   posts.sorted_by(post => post.day)
 }
 
-// Whether the plan has just the archive's posts, up to the last of them.
-pub fn Sketch.keeps(self, archive: [Post]) -> Bool {
-  latest = archive.last() else return true
-  @posts(archive, 0, 0).filter(post => post.day <= latest.day) == archive
+// Whether the plan has just the archive's posts, on the closed days.
+pub fn Sketch.keeps(self, archive: Archive) -> Bool {
+  @posts(archive, 0, 0).filter(post => archive.is_closed(post.day)) == archive.posts
 }
 
 // Plays the plan out, with `extra` more updates skipped after one chapter.
-pub fn Sketch.play(self, archive: [Post] = [], after_chapter: Int = 0, extra: Int = 0) -> Outcome {
+pub fn Sketch.play(
+  self,
+  archive: Archive = Archive {},
+  after_chapter: Int = 0,
+  extra: Int = 0,
+) -> Outcome {
   posts = @posts(archive, after_chapter, extra)
 
   // For each post, the strokes that each of its sheets still needs.
@@ -293,11 +307,11 @@ pub data Suggestion { after_chapter: Int, extra: Int, resumes: Int, next_miss: P
 // `is_goal` picks, or nothing at all if it picks none.
 pub fn Sketch.best_break(
   self,
-  archive: [Post],
+  archive: Archive,
   today: Int,
   is_goal: fn(Post) -> Bool,
 ) -> Suggestion? {
-  past = @play(archive).posts.filter(post => post.day < today or archive.has(post))
+  past = @play(archive).posts.filter(post => post.day < today or archive.posts.has(post))
   open = @story().size - 1
 
   // The slowest artist needs under 1,300 days for the longest plan.

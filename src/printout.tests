@@ -1,5 +1,5 @@
 // What the commands should print and save, by the model in model.tests. Columns aren't lined up.
-import ./model { Outcome, Post, Sketch, Suggestion }
+import ./model { Archive, Outcome, Post, Sketch, Suggestion }
 
 // Returns the lines that aren't blank, with one space between words.
 pub fn squeezed(text: Str) -> List<Text> {
@@ -24,9 +24,9 @@ pub fn dated(sketch: Sketch, post: Post?, otherwise: Str = "none") -> Text {
   if post is some(found) { "{label(found.day)} ({describe(sketch, found)})" } else { otherwise }
 }
 
-pub fn archive_file(sketch: Sketch, archive: [Post]) -> Text {
+pub fn archive_file(sketch: Sketch, archive: Archive) -> Text {
   var text = "date,chapter,first_page,last_page,special\n"
-  for post in archive {
+  for post in archive.posts {
     pages = pages_in_chapter(sketch, post)
     cells = if pages.last() is some(last) { "{post.chapter},{pages[0]},{last}," } else { ",,,Card" }
     text.add("{model.date(post.day)},{cells}\n")
@@ -40,11 +40,11 @@ pub fn receipt(sketch: Sketch, added: [Post]) -> List<Text> {
   added.map(post => "Recorded {label(post.day)} {describe(sketch, post)}")
 }
 
-pub fn listing(sketch: Sketch, archive: [Post], outcome: Outcome, today: Int) -> List<Text> {
+pub fn listing(sketch: Sketch, archive: Archive, outcome: Outcome, today: Int) -> List<Text> {
   var lines = List<Text>()
   for at, post in outcome.posts {
     unrecorded = if post.day < today { "Not recorded" } else { "Coming up" }
-    heading = if at < archive.size { "Archive" } else { unrecorded }
+    heading = if at < archive.posts.size { "Archive" } else { unrecorded }
     lines.push_unique("{heading} No. Buffer Update")
 
     numbers = post.pages.map(page => "{page}").join("-")
@@ -63,7 +63,7 @@ fn readiness(outcome: Outcome, at: Int) -> Text {
 }
 
 // Returns each row of the table of breaks, which ends when a break is enough for all, or none is.
-pub fn suggestions(sketch: Sketch, archive: [Post], today: Int) -> List<(Text, Suggestion?)> {
+pub fn suggestions(sketch: Sketch, archive: Archive, today: Int) -> List<(Text, Suggestion?)> {
   miss = sketch.play(archive).first_miss() else return []
   if miss.day < today { return [] }
 
@@ -84,9 +84,9 @@ pub fn suggestions(sketch: Sketch, archive: [Post], today: Int) -> List<(Text, S
   rows
 }
 
-pub fn summary(sketch: Sketch, archive: [Post], today: Int) -> List<Text> {
+pub fn summary(sketch: Sketch, archive: Archive, today: Int) -> List<Text> {
   outcome = sketch.play(archive)
-  waiting = outcome.posts[archive.size..].count(post => post.day < today)
+  waiting = outcome.posts[archive.posts.size..].count(post => post.day < today)
   reminder = if waiting > 0 { ", and {waiting} waiting for `buffer publish`" } else { "" }
   buffer: Int? = if today < outcome.buffers.size { outcome.buffers[today] } else { 0 }
   in_hand = if buffer is some(pages) {
@@ -98,7 +98,7 @@ pub fn summary(sketch: Sketch, archive: [Post], today: Int) -> List<Text> {
   ready = outcome.late.find(true).map(at => ", {readiness(outcome, at)}") else ""
   lines: List<Text> = [
     "Today {label(today)}",
-    "Archive {archive.size.with_noun("update", "updates")} recorded{reminder}",
+    "Archive {archive.posts.size.with_noun("update", "updates")} recorded{reminder}",
     "Buffer {in_hand}",
     "Runs out {dated(sketch, outcome.runs_out(today), "not in the updates to come")}",
     "First miss {dated(sketch, outcome.first_miss())}{ready}",
@@ -107,7 +107,7 @@ pub fn summary(sketch: Sketch, archive: [Post], today: Int) -> List<Text> {
   if outcome.first_miss() is none { lines } else { lines + advice(sketch, archive, today) }
 }
 
-fn advice(sketch: Sketch, archive: [Post], today: Int) -> List<Text> {
+fn advice(sketch: Sketch, archive: Archive, today: Int) -> List<Text> {
   rows = suggestions(sketch, archive, today)
   (_, first) = rows.first() else return [
     "That date has passed. If the update went out, bring the plan's `finished` line up to date.",

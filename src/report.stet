@@ -18,7 +18,7 @@ pub fn describe(content: Content) -> Text {
 fn dated(update: Update) -> Text { "{days.label(update.day)} ({describe(update.content)})" }
 
 pub fn listing(comic: Comic, outlook: Forecast, today: Day) -> Text {
-  recorded = comic.published.size
+  recorded = comic.history.published.size
   past = comic.past_updates(outlook, today)
   chapters = comic.plan.chapters
   section("Archive", outlook.rows[..recorded], chapters, outlook)
@@ -92,8 +92,8 @@ pub fn summary(comic: Comic, outlook: Forecast, today: Day) -> Text {
 }
 
 fn archive_status(comic: Comic, outlook: Forecast, today: Day) -> Text {
-  recorded = "{comic.published.size.with_noun("update", "updates")} recorded"
-  waiting = comic.past_updates(outlook, today) - comic.published.size
+  recorded = "{comic.history.published.size.with_noun("update", "updates")} recorded"
+  waiting = comic.past_updates(outlook, today) - comic.history.published.size
   if waiting == 0 { recorded } else { "{recorded}, and {waiting} waiting for `buffer publish`" }
 }
 

@@ -47,7 +47,7 @@ spec fn falls_short(outlook: Forecast, goal: Goal, after: Int, skipped: Int) -> 
 }
 
 spec fn is_past_archive(comic: Comic, after: Int) -> Bool {
-  after >= 1 and every part in calendar.story_in(comic.published) { part.chapter <= after }
+  after >= 1 and every part in calendar.story_in(comic.history.published) { part.chapter <= after }
 }
 
 spec fn is_trial(comic: Comic, outlook: Forecast, pause: Break, trial: Forecast) -> Bool {
@@ -66,16 +66,16 @@ proof fn trial_has_those_dates(
   require is_trial(comic, outlook, pause, trial)
   claim calendar.story_in(trial.updates) == calendar.story_in(outlook.updates)
   claim every i, date in calendar.story_dates(trial.updates) {
-    (date <= day) == is_out(outlook, pause.after_chapter, pause.updates, i, day)
+    (date <= day) == is_out(outlook, pause.after_chapter, delay_of(comic, pause), i, day)
   }
 
   schedule = comic.plan.schedule
   calendar.a_break_delays_the_rest(
-    comic.plan.chapters, trial.plan.chapters, schedule, comic.published, outlook.updates,
+    comic.plan.chapters, trial.plan.chapters, schedule, comic.history, outlook.updates,
     trial.updates, pause.after_chapter, pause.updates,
   )
   prove every i, date in calendar.story_dates(trial.updates) {
-    (date <= day) == is_out(outlook, pause.after_chapter, pause.updates, i, day)
+    (date <= day) == is_out(outlook, pause.after_chapter, delay_of(comic, pause), i, day)
   } by {
     calendar.story_days_only_grow(schedule, date + 1, day + 1)
   }
@@ -90,7 +90,7 @@ proof fn trial_has_that_work(
 ) {
   require is_trial(comic, outlook, pause, trial)
 
-  spec pages = pages_by(outlook, pause.after_chapter, pause.updates, day)
+  spec pages = pages_by(outlook, pause.after_chapter, delay_of(comic, pause), day)
   claim forecast.pages_due(trial.updates, day) == pages
   claim forecast.work_due(trial.plan, pages, day) == forecast.work_due(outlook.plan, pages, day)
 
@@ -110,11 +110,11 @@ proof fn late_row_slips(
   require trial.rows.has(row) and row.is_late() and goal.includes(trial, row.update.day)
 
   spec day = row.update.day
-  claim slips_on(outlook, goal, pause.after_chapter, pause.updates, day)
+  claim slips_on(outlook, goal, pause.after_chapter, delay_of(comic, pause), day)
   claim row.ready is some(ready)
     and outlook.plan.artist.work_before(ready - 1) < forecast.work_due(
       outlook.plan,
-      pages_by(outlook, pause.after_chapter, pause.updates, day),
+      pages_by(outlook, pause.after_chapter, delay_of(comic, pause), day),
       day,
     )
 
@@ -133,12 +133,37 @@ proof fn slip_spoils_trial(
   day: Day,
 ) {
   require is_trial(comic, outlook, pause, trial)
-  require slips_on(outlook, goal, pause.after_chapter, pause.updates, day)
+  require slips_on(outlook, goal, pause.after_chapter, delay_of(comic, pause), day)
   claim not goal.is_reached(trial)
 
   trial_has_that_work(comic, outlook, pause, trial, day - 1)
   trial_has_that_work(comic, outlook, pause, trial, day)
   forecast.behind_means_late(trial, day)
+}
+
+proof fn trial_settles_it(
+  comic: Comic,
+  outlook: Forecast,
+  goal: Goal,
+  pause: Break,
+  trial: Forecast,
+) {
+  spec delay = delay_of(comic, pause)
+
+  require is_trial(comic, outlook, pause, trial)
+
+  claim goal.is_reached(trial) == not falls_short(outlook, goal, pause.after_chapter, delay)
+
+  if trial.rows.first_where(row => row.is_late() and goal.includes(trial, row.update.day))
+      is some(miss) {
+    late_row_slips(comic, outlook, goal, pause, trial, miss)
+  }
+
+  prove every day: Day {
+    if slips_on(outlook, goal, pause.after_chapter, delay, day) { not goal.is_reached(trial) }
+  } by {
+    slip_spoils_trial(comic, outlook, goal, pause, trial, day)
+  }
 }
 
 // The story is back when the next chapter opens.
@@ -249,12 +274,13 @@ proof fn late_row_rules_out(
     follows(opening, pause.after_chapter) and opening.update.day == resumes
   }
 
-  require longer >= pause.updates
-  require row.update.day < resumes or longer - pause.updates < max(wait_of(schedule, row, goal), 1)
+  require longer >= delay_of(comic, pause)
+  require row.update.day < resumes
+    or longer - delay_of(comic, pause) < max(wait_of(schedule, row, goal), 1)
 
   claim falls_short(outlook, goal, pause.after_chapter, longer)
 
-  (after, skipped, day) = (pause.after_chapter, pause.updates, row.update.day)
+  (after, skipped, day) = (pause.after_chapter, delay_of(comic, pause), row.update.day)
   late_row_slips(comic, outlook, goal, pause, trial, row)
   opening_splits_story(comic, outlook, pause, trial, resumes)
   if day < resumes {
@@ -301,18 +327,20 @@ proof fn lasting_miss_rules_out(
   longer: Size,
 ) {
   require is_trial(comic, outlook, pause, trial) and goal.includes(trial, last_day)
-  require misses_by(comic, Break { ..pause, updates: longer }, last_day)
-  claim every length in pause.updates..longer {
+  require misses_by(comic, break_for(comic, pause.after_chapter, longer), last_day)
+  claim every length in delay_of(comic, pause)..longer {
     falls_short(outlook, goal, pause.after_chapter, length)
   }
 
-  (after, far) = (pause.after_chapter, Break { ..pause, updates: longer })
+  (after, far) = (pause.after_chapter, break_for(comic, pause.after_chapter, longer))
   if forecast_with(comic, far) is some(far_trial) and far_trial.first_miss() is some(miss) {
     day = miss.update.day
     late_row_slips(comic, outlook, :everything, far, far_trial, miss)
     trial_has_that_work(comic, outlook, pause, trial, last_day - 1)
-    prove every length in pause.updates..longer { slips_on(outlook, goal, after, length, day) } by {
-      pages_by_only_grows(outlook, after, length, day - 1, pause.updates, last_day - 1)
+    prove every length in delay_of(comic, pause)..longer {
+      slips_on(outlook, goal, after, length, day)
+    } by {
+      pages_by_only_grows(outlook, after, length, day - 1, delay_of(comic, pause), last_day - 1)
       pages_by_only_grows(outlook, after, longer, day, length, day)
       (pages, more) = (pages_by(outlook, after, longer, day), pages_by(outlook, after, length, day))
       forecast.work_due_only_grows(outlook.plan, pages, day, more, day)
@@ -439,10 +467,11 @@ proof fn later_place_is_no_better(
   trial: Forecast,
 ) {
   require is_trial(comic, outlook, pause, trial) and not goal.is_reached(outlook)
-  require earlier <= pause.after_chapter and falls_short(outlook, goal, earlier, pause.updates)
+  require earlier <= pause.after_chapter
+    and falls_short(outlook, goal, earlier, delay_of(comic, pause))
   claim not goal.is_reached(trial)
 
-  (after, skipped) = (pause.after_chapter, pause.updates)
+  (after, skipped) = (pause.after_chapter, delay_of(comic, pause))
   if goal is :page(page) and page <= pages_through(calendar.story_in(outlook.updates), after) {
     if outlook.rows.first_where(row => row.is_late() and goal.includes(outlook, row.update.day))
         is some(miss) {
@@ -464,10 +493,10 @@ proof fn open_is_past_archive(comic: Comic, outlook: Forecast, today: Day, after
   require comic.has_forecast(outlook) and is_open(comic, outlook, today, after)
   claim is_past_archive(comic, after)
 
-  recorded = comic.published.size
+  recorded = comic.history.published.size
   if outlook.rows[recorded..].find_where(row => follows(row, after)) is some(ahead) {
     at = recorded + ahead
-    prove outlook.updates[..at][..recorded] == comic.published
+    prove outlook.updates[..at][..recorded] == comic.history.published
     calendar.story_of_prefix(outlook.updates[..at], recorded)
     calendar.place_in_story(outlook.updates, at)
     story.never_turns_back(comic.plan.chapters, calendar.story_in(outlook.updates))
@@ -480,7 +509,7 @@ proof fn chapters_open_in_order(comic: Comic, outlook: Forecast) {
     every i in 0..j {
       if chapter_before(outlook.rows[i]) is some(first)
           and chapter_before(outlook.rows[j]) is some(second) {
-        first <= second
+        first < second
       }
     }
   } by {
@@ -505,13 +534,83 @@ proof fn soonest_place_is_best(
   claim every other: Break {
     every after: Forecast {
       if would_do(comic, outlook, today, goal, other, after) {
-        not falls_short(outlook, goal, soonest, other.updates)
+        not falls_short(outlook, goal, soonest, delay_of(comic, other))
       }
     }
   } by {
     open_is_past_archive(comic, outlook, today, other.after_chapter)
-    if falls_short(outlook, goal, soonest, other.updates) {
+    if falls_short(outlook, goal, soonest, delay_of(comic, other)) {
       later_place_is_no_better(comic, outlook, goal, soonest, other, after)
     }
+  }
+}
+
+// If a delay is enough in one place and not in a later one, the slip comes before the story is back
+// from that one, so no longer delay there mends it.
+proof fn slip_outlasts_later_break(
+  comic: Comic,
+  outlook: Forecast,
+  goal: Goal,
+  earlier: Int,
+  after: Int,
+  skipped: Int,
+  longer: Int,
+  day: Day,
+) {
+  require comic.has_forecast(outlook) and earlier <= after and 0 <= skipped <= longer
+  require slips_on(outlook, goal, after, skipped, day)
+  require not slips_on(outlook, goal, earlier, skipped, day)
+  claim slips_on(outlook, goal, after, longer, day)
+
+  rest_waits(comic, outlook, earlier, after, skipped, day)
+  if every i, part in calendar.story_in(outlook.updates) {
+    part.chapter > after or is_out(outlook, earlier, skipped, i, day)
+  } {
+    prove every i, date in calendar.story_dates(outlook.updates) {
+      if is_out(outlook, earlier, skipped, i, day - 1) {
+        is_out(outlook, after, skipped, i, day - 1)
+      }
+    } by {
+      calendar.story_days_only_grow(comic.plan.schedule, day, date)
+    }
+
+    prove pages_by(outlook, earlier, skipped, day - 1) <= pages_by(outlook, after, skipped, day - 1)
+    (pages, more) =
+      (pages_by(outlook, after, skipped, day), pages_by(outlook, earlier, skipped, day))
+    forecast.work_due_only_grows(outlook.plan, pages, day, more, day)
+  } else {
+    slip_stays(outlook, goal, after, skipped, longer, day)
+  }
+}
+
+// So no longer delay helps in any place from that one on.
+proof fn only_the_soonest_helps(
+  comic: Comic,
+  outlook: Forecast,
+  goal: Goal,
+  soonest: Int,
+  next: Int,
+  delay: Size,
+) {
+  require comic.has_forecast(outlook) and not goal.is_reached(outlook)
+  require soonest < next and is_past_archive(comic, soonest)
+  require falls_short(outlook, goal, next, delay) and not falls_short(outlook, goal, soonest, delay)
+  claim every other: Break {
+    every after: Forecast {
+      if other.after_chapter >= next
+          and delay_of(comic, other) >= delay
+          and comes_of(comic, other, after) {
+        not goal.is_reached(after)
+      }
+    }
+  } by {
+    longer = delay_of(comic, other)
+    prove every day: Day {
+      if slips_on(outlook, goal, next, delay, day) { slips_on(outlook, goal, next, longer, day) }
+    } by {
+      slip_outlasts_later_break(comic, outlook, goal, soonest, next, delay, longer, day)
+    }
+
+    later_place_is_no_better(comic, outlook, goal, next, other, after)
   }
 }

@@ -21,6 +21,28 @@ pub proof fn story_of_prefix(dated: [Update], count: Int) {
   }
 }
 
+proof fn last_of_story(dated: [Update]) {
+  decreases dated.size
+
+  spec latest = dated.last_where(update => update.content is :story(_))
+  claim story_dates(dated).last() == latest?.day
+  claim story_in(dated).last() == if latest is some(update) { update.installment() } else { none }
+
+  if dated.size > 0 { last_of_story(dated[..dated.size - 1]) }
+}
+
+proof fn rest_of_story_is_open(dated: [Update], count: Int, open_from: Int) {
+  require 0 <= count <= dated.size and every i in count..dated.size { dated[i].day >= open_from }
+  decreases dated.size
+  claim every i in story_dates(dated[..count]).size..story_dates(dated).size {
+    story_dates(dated)[i] >= open_from
+  }
+
+  if count < dated.size {
+    rest_of_story_is_open(dated[..dated.size - 1], count, open_from)
+  }
+}
+
 // A story update's place in the story is the number of them before it.
 pub proof fn place_in_story(dated: [Update], at: Int) {
   require 0 <= at < dated.size
@@ -62,47 +84,61 @@ proof fn count_fixes_story_day(schedule: Schedule, day: Day, other: Day) {
 proof fn date_survives_publishing(
   chapters: [Chapter],
   schedule: Schedule,
+  open_from: Int,
+  later: Int,
   parts: [Installment],
   dates: [Day],
   redated: [Day],
   at: Int,
 ) {
-  require 0 <= at < dates.size and redated.size == dates.size
+  require 0 <= at < dates.size and redated.size == dates.size and open_from <= later
   require every i in 0..dates.size {
     redated[i] == dates[i]
-      or (is_prompt(chapters, schedule, parts, dates, i)
-        and is_prompt(chapters, schedule, parts, redated, i))
+      or (dates[i] >= later
+        and is_prompt(chapters, schedule, open_from, parts, dates, i)
+        and is_prompt(chapters, schedule, later, parts, redated, i))
   }
 
   decreases at
   claim redated[at] == dates[at]
 
+  story_days_only_grow(schedule, open_from, later)
+  story_days_only_grow(schedule, later, dates[at])
   if at > 0 {
-    date_survives_publishing(chapters, schedule, parts, dates, redated, at - 1)
+    date_survives_publishing(chapters, schedule, open_from, later, parts, dates, redated, at - 1)
   }
+
+  if redated[at] != dates[at] { count_fixes_story_day(schedule, dates[at], redated[at]) }
 }
 
 proof fn date_after_break(
   chapters: [Chapter],
   changed: [Chapter],
   schedule: Schedule,
+  history: History,
   parts: [Installment],
   dates: [Day],
   redated: [Day],
   after: Int,
-  skipped: Int,
+  length: Size,
   at: Int,
 ) {
-  require after >= 1 and story.adds_break(chapters, changed, after, skipped)
+  spec told = story_in(history.published).size
+  spec skipped = max(length - days_off_after(chapters, schedule, history, after), 0)
+
+  require after >= 1 and story.adds_break(chapters, changed, after, length)
   require story.tells_in_order(chapters, parts)
   require 0 <= at < parts.size and dates.size == parts.size and redated.size == parts.size
-  require every i, part in parts {
-    (part.chapter <= after and redated[i] == dates[i])
-      or (is_prompt(chapters, schedule, parts, dates, i)
-        and is_prompt(changed, schedule, parts, redated, i))
+  require story_in(history.published).is_prefix_of(parts)
+    and story_dates(history.published) == dates[..told]
+  require every i in 0..told { parts[i].chapter <= after and redated[i] == dates[i] }
+  require every i in told..parts.size {
+    is_prompt(chapters, schedule, history.open_from, parts, dates, i)
+      and is_prompt(changed, schedule, history.open_from, parts, redated, i)
   }
 
   decreases at
+
   claim if parts[at].chapter > after {
     schedule.delays(dates[at], redated[at], skipped)
   } else {
@@ -110,7 +146,31 @@ proof fn date_after_break(
   }
 
   if at > 0 {
-    date_after_break(chapters, changed, schedule, parts, dates, redated, after, skipped, at - 1)
+    date_after_break(
+      chapters,
+      changed,
+      schedule,
+      history,
+      parts,
+      dates,
+      redated,
+      after,
+      length,
+      at - 1,
+    )
+  }
+
+  if at >= told and at > 0 and parts[at].chapter > after {
+    prove is_prompt(chapters, schedule, history.open_from, parts, dates, at)
+    prove is_prompt(changed, schedule, history.open_from, parts, redated, at)
+    if at > told {
+      // The page before is on an open day, so no closed one is left to count.
+      prove is_prompt(chapters, schedule, history.open_from, parts, dates, at - 1)
+      prove if parts[at - 1].chapter == after { skipped == length } by {
+        story.never_turns_back(chapters, parts)
+        prove parts[told].chapter <= after
+      }
+    }
   }
 
   if redated[at] != dates[at] { count_fixes_story_day(schedule, dates[at], redated[at]) }
