@@ -3,9 +3,6 @@
 ## Open questions
 SPEC.md is a brief, so these were decided here. The owner may want otherwise.
 
-- **Should `publish` also fix the days when nothing went out?** It doesn't. If she adds a chapter weeks
-  after the last one ended, with no `break` line, it's dated in those weeks, and the next `publish`
-  records that. The alternative is for the archive to keep the date of the last `publish`.
 - **Should a partly drawn special carry over when she updates the `finished` line?** It doesn't, since
   that line counts only story pages. The special starts afresh, which can show a miss that isn't real,
   until she lowers its pages or marks it `finished`. The alternative is a fraction on its line.
@@ -16,10 +13,12 @@ SPEC.md is a brief, so these were decided here. The owner may want otherwise.
 ## Rules that must always hold
 1. Every page of my story appears once, and in order.
 2. Both halves of a spread appear in the same update.
-3. A date that I've published never changes, whatever I do to the plan afterward.
+3. Once a day is closed, what went out on it never changes, even if that was nothing, whatever I do to
+   the plan. So a date that I've published never changes.
 4. A page counts only when I've wholly finished it, and no part of a day's work is lost or invented.
 5. Story pages go out only on my posting days, and a special only on its own date.
 6. If I take the break that it suggests, I make that update, and no shorter break would do.
+7. Running `publish` never moves an update that `show` had dated, even in the middle of a break.
 
 ## Other rules
 - A date is published once `publish` has recorded it. Until then a past date is only worked out from
@@ -40,13 +39,15 @@ SPEC.md is a brief, so these were decided here. The owner may want otherwise.
   through that chapter, and the shortest that gets her through the whole story.
 - A break prevents a miss if nothing is late up to and including that update. It's offered only before
   a chapter that hasn't begun, never before chapter 1, and in the latest place where it's shortest.
-  Its length is on top of any break that's already there. One that would push the story past the
-  year 9999 isn't offered.
+  One that would push the story past the year 9999 isn't offered.
+- "Skip" is the number for the line that she'd add. It's on top of any break that's already there, and
+  takes in the closed posting days that no break covers yet. Which closed days were posting days is
+  worked out from the plan as it is now, leaving out those with a dated break or a special.
 - A miss before today gets advice on mending the plan, in place of a break.
 - Today is the local date. Today's update counts as still to come, until `publish` records it.
 - `publish` refuses a future date, and records nothing if the plan says that a due update was late.
   Every command refuses a plan by which a published update was late.
-- A published special has to stay in the plan, with its title. No update can be added before the last
-  published one. To correct the record itself, edit archive.csv by hand.
+- A published special has to stay in the plan, with its title. To correct the record itself, edit
+  archive.csv by hand. An empty day's row with no update above it makes the archive damaged.
 - A number in the plan is at most 1,000,000, and so is the story's length in pages, so that the
   arithmetic stays exact. A plan whose posting or drawing runs past the year 9999 is refused.

@@ -24,14 +24,28 @@ Build it with `stet release -o out/buffer`. A comic is a folder with a `plan.txt
 |-|-|
 | `buffer status [FOLDER] [--today DATE]` | Prints the above. |
 | `buffer show [FOLDER] [--today DATE]` | First lists every past and future update, with the buffer that it leaves. |
-| `buffer publish [FOLDER] [--through DATE]` | Records the updates up to today in the folder's `archive.csv`. |
+| `buffer publish [FOLDER] [--through DATE]` | Records the updates up to today in the folder's `archive.csv`, and closes the days before today. |
 
 **Run `publish` before you change the plan.** A recorded date never changes: a new schedule moves only
-the later updates, and a plan that rewrites a published page or special is refused. Empty days
-aren't recorded, so add a `break` line for any that your change would fill.
+the later updates, and a plan that rewrites a published page or special is refused.
 
 The exit code is 0 even if an update would be missed. It's 1 for a mistake in the plan or the archive,
 2 for a wrong option or a file that can't be used, and 3 if output was lost.
+
+## Closed days
+`publish` closes every day before the one that it runs through, even if it has nothing new to record,
+and all days up to the last recorded update. Nothing is closed until a first update is recorded. A page
+that would fall on a closed day moves to the first open day that can take it, and the rest follow. A new
+special on a closed day is refused.
+
+**Days off stay open if you don't run `publish`.** So run it before you add a chapter after time off, or
+that chapter will be dated in the weeks that you took off.
+
+**To reopen days by hand,** edit the end of `archive.csv`. Every day up to its last row is closed, and a
+row with only a date, such as `2024-01-31,,,,`, is a day when nothing went out. Delete the rows from
+the first day that you want back. That opens every day after the last row that's left, so to keep some
+of those closed, add such a row for the last of them. The next `publish` closes the days again, so
+change the plan first. An earlier `--through` reopens nothing.
 
 ## The plan
 | Line | Meaning |
@@ -39,7 +53,7 @@ The exit code is 0 even if an update would be missed. It's 1 for a mistake in th
 | `post mon thu from 2027-01-04` | Your posting days, until the next `post` line begins. The earliest is the launch. |
 | `chapter 12 pages: Title` | The next chapter. The title is optional. |
 | `spread 5-6` | These pages of the chapter above go out together, as one update. |
-| `break 2 updates` | Skip this many story updates after the chapter above. Several lines add up. |
+| `break 2 updates` | Skip this many story updates after the last page of the chapter above, counting closed posting days. Several lines add up. |
 | `break 2027-07-01 to 2027-07-14` | No story updates on these days, or on a single date. You keep drawing. |
 | `special 2027-02-14: Title` | A one-page extra that goes out on this date, in place of any story update. Write `3 pages` or `finished` before the colon if it takes more drawing, or none. |
 | `draw 3 pages every 10 days` | Your pace, in working days. |
@@ -61,9 +75,11 @@ so a page that the `finished` line counts is never late.
 **The calendar** (src/calendar.stet)
 - It has every story page once and in order, with both halves of a spread in one update, and at most
   one update a day. Every special is on its own date.
-- It begins with the archive's updates, unchanged, and recording more of its updates moves no page.
-- A page that isn't published takes the first posting day after the page before it that has no dated
-  break or special. Between chapters, exactly as many of those days are skipped as the plan says.
+- On closed days it has the archive's updates, unchanged, and nothing else. Recording its updates and
+  closing days as `publish` does moves no page, even in the middle of a break.
+- A page that isn't published takes the first open posting day after the page before it that has no
+  dated break or special. Between chapters, it first waits for exactly as many such days, open or
+  closed, as the plan says to skip.
 - Only tested: which weekday a date is, and that a fair plan isn't refused.
 
 **The forecast** (src/forecast.stet)
@@ -89,10 +105,12 @@ so a page that the `finished` line counts is never late.
 **Publishing** (src/comic.stet, src/archive.stet and src/main.stet)
 - `publish` saves every byte that the archive had, and then a line for exactly the updates that are due
   and not yet recorded, on the dates that the calendar gives them. It records no late update, and none
-  after today.
+  after today. It then adds an empty day's line just when that's needed to close the days before the
+  one that it runs through, and never before a first update.
 - `show` and `status` change no file.
-- Only tested: that those lines read back as they were written, which file they go to, what today's
-  date is, and that the archive survives a crash or a second run at the same time.
+- Only tested: that those lines read back as they were written and close the days up to the last of
+  them, which file they go to, what today's date is, and that the archive survives a crash or a second
+  run at the same time.
 
 Reading the plan and the archive, and all that's printed, are only tested too. Besides examples, the
 tests compare the program with a day-by-day model (src/model.tests) on generated plans, including ones

@@ -1,10 +1,13 @@
-// The record of what has been published, as a CSV file with a row for each update.
+// The record of what has been published, as a CSV file with a row for each update. Every day up to
+// its last row is closed.
 import csv
 import time
 import ./calendar { Content, History, Update }
+import ./days { Day }
 import ./story { Count, Installment }
 
-// A story update has the three numbers, and a special has only its title.
+// A story update has the three numbers, and a special has only its title. A row with neither is
+// an empty day.
 data Entry {
   date: time.Date,
   chapter: Count?,
@@ -29,6 +32,7 @@ pub fn text_of(contents: [u8]?) -> Str {
 
 pub fn parse(text: Str) -> History {
   claim if succeeds { calendar.is_in_order(result.published) }
+  claim if succeeds and result.published.is_empty() { result.open_from == days.earliest }
 
   // New rows are written in this order of columns.
   if text.trim_prefix("\u{feff}").lines().first() != blank.trim() {
@@ -36,20 +40,31 @@ pub fn parse(text: Str) -> History {
   }
 
   entries = csv.decode<Entry>(text, ',') catch e { fail Damaged { message: "{e}" } }
-  var updates = List<Update>()
+  var published = List<Update>(), open_from = days.earliest
   for entry in entries {
+    invariant every update in published { update.day < open_from }
+
     day = entry.date.day_number()
-    content = entry.content()
-      else fail Damaged { message: "the row for {entry.date} isn't a page, a spread or a special" }
-    if updates.last() is some(previous) and previous.day >= day {
+    if entry.content() is some(content) {
+      published.push(Update { day, content })
+    } else if not entry.is_empty_day() {
+      fail Damaged { message: "the row for {entry.date} isn't a page, a spread or a special" }
+    } else if published.is_empty() {
+      fail Damaged { message: "the row for {entry.date} is empty, and no update is above it" }
+    }
+
+    if day < open_from {
       fail Damaged { message: "the row for {entry.date} isn't later than the one above it" }
     }
 
-    updates.push(Update { day, content })
+    open_from = day + 1
   }
 
-  latest = updates.last()?.day else return History {}
-  History { published: updates, open_from: latest + 1 }
+  History { published, open_from }
+}
+
+fn Entry.is_empty_day(self) -> Bool {
+  (@chapter, @first_page, @last_page, @special) is (none, none, none, none)
 }
 
 fn Entry.content(self) -> Content? {
@@ -72,20 +87,28 @@ pub spec fn line_for(update: Update) -> [u8] {
   csv.format_row(cells, 5, ',') + "\n"
 }
 
-// The text followed by a line for each of these updates. An editor may have left its last line
-// open.
-pub spec fn with_lines(text: [u8], updates: [Update]) -> [u8] {
-  lines = updates.flat_map(update => line_for(update))
-  if updates.is_empty() or text.last() == '\n' { text + lines } else { text + "\n" + lines }
+spec fn line_for_empty(day: Day) -> [u8] {
+  cells: List<Text> = ["{time.Date.from_day_number(day)}", "", "", "", ""]
+  csv.format_row(cells, 5, ',') + "\n"
 }
 
-// Returns the archive's text with these updates added.
-pub fn extended(text: Str, updates: [Update]) -> Text {
+// The text followed by a line for each of these updates, and one for any empty day. An editor may
+// have left its last line open.
+pub spec fn with_lines(text: [u8], updates: [Update], empty_day: Day?) -> [u8] {
+  if updates.is_empty() and empty_day is none { return text }
+
+  ended = if text.last() == '\n' { text } else { text + "\n" }
+  lines = updates.flat_map(update => line_for(update))
+  if empty_day is some(day) { ended + (lines + line_for_empty(day)) } else { ended + lines }
+}
+
+// Returns the archive's text with these updates added, and then any empty day.
+pub fn extended(text: Str, updates: [Update], empty_day: Day? = none) -> Text {
   // Not a byte of what's already recorded is changed.
   claim result.starts_with(text)
-  claim result == with_lines(text, updates)
+  claim result == with_lines(text, updates, empty_day)
 
-  if updates.is_empty() { return text }
+  if updates.is_empty() and empty_day is none { return text }
 
   var rows = csv.Writer.for_programs(',', line_ending: :lf)
   for at, update in updates {
@@ -99,6 +122,10 @@ pub fn extended(text: Str, updates: [Update]) -> Text {
       :story(part) => rows.write_row([date, "{part.chapter}", "{part.first}", "{part.last}", ""])
       :special(title) => rows.write_row([date, "", "", "", title])
     }
+  }
+
+  if empty_day is some(day) {
+    rows.write_row(["{time.Date.from_day_number(day)}", "", "", "", ""])
   }
 
   line_end = if text.ends_with("\n") { "" } else { "\n" }

@@ -23,6 +23,13 @@ test "what's added reads back the same" (contents: Map<Day, Content>, batch: u8)
   expect parse(extended(extended(blank, updates[..split]), updates[split..])).published == updates
 }
 
+test "days are closed up to the last row, whether that's an update or an empty day" {
+  text = blank + "2027-01-04,1,1,1,"
+  expect parse(text).open_from == day("2027-01-05")
+  expect parse(extended(text, [], day("2027-01-20")))
+    == History { ..parse(text), open_from: day("2027-01-21") }
+}
+
 test "an archive that an editor has saved can still be added to" {
   edited = "\u{feff}{blank.trim()}\r\n2027-01-04,1,1,1,"
   card = Update { day: day("2027-01-05"), content: :special("Card") }
@@ -42,6 +49,8 @@ test "a damaged row is refused" {
     "2027-01-04,1,1,1,Card",
     "2027-01-04,,,,",
     "2027-01-04,1,1,1,\n2027-01-04,1,2,2,",
+    "2027-01-04,1,1,1,\n2027-01-04,,,,",
+    "2027-01-04,1,1,1,\n2027-01-08,,,,\n2027-01-07,1,2,2,",
   )
   expect parse(blank + rows) fails Damaged { .. }
 }

@@ -33,6 +33,30 @@ pub fn Update.installment(self) -> Installment? {
   if @content is :story(part) { part } else { none }
 }
 
+// The first open day, once `publish` has run through a day and added these updates.
+pub spec fn History.open_after(self, added: [Update], through: Day) -> Int {
+  if added.last() is some(latest) { return max(@open_from, max(through, latest.day + 1)) }
+  if @published.is_empty() { @open_from } else { max(@open_from, through) }
+}
+
+// Returns the last day that such a run closes, unless it has an update or was closed already.
+pub fn History.empty_day_to_close(self, added: [Update], through: Day) -> Day? {
+  claim @open_after(added, through)
+    == if (result else added.last()?.day) is some(day) {
+      max(@open_from, day + 1)
+    } else {
+      @open_from
+    }
+
+  // Its row comes after all the others, and is never the first.
+  claim if result is some(day) {
+    day >= @open_from and (added.last() else @published.last()) is some(latest) and latest.day < day
+  }
+
+  latest = try (added.last() else @published.last())
+  if through > max(@open_from, latest.day + 1) { through - 1 } else { none }
+}
+
 // Whether a routine has this weekday, and has begun by this day, while the next one hasn't.
 spec fn Schedule.is_posting_day(self, day: Day) -> Bool {
   any i, routine in @routines {
@@ -288,26 +312,27 @@ pub fn updates(
   dated
 }
 
-// Closing more days, and recording the calendar's updates on them, moves no page, recorded or not.
+// Running `publish` moves no page, recorded or not, even in the middle of a break.
 pub proof fn publishing_moves_no_page(
   chapters: [Chapter],
   schedule: Schedule,
   history: History,
   dated: [Update],
+  through: Day,
   later: History,
   redated: [Update],
 ) {
   spec count = later.published.size
 
   require is_calendar(chapters, schedule, history, dated)
-  require later.open_from >= history.open_from and later.published.is_prefix_of(dated)
-  require every i in count..dated.size { dated[i].day >= later.open_from }
+  require history.published.size <= count and later.published.is_prefix_of(dated)
+  require every i in count..dated.size { dated[i].day > through }
+  require later.open_from == history.open_after(dated[history.published.size..count], through)
   require is_calendar(chapters, schedule, later, redated)
 
   claim story_in(redated) == story_in(dated) and story_dates(redated) == story_dates(dated)
 
   story.told_one_way(chapters, chapters, story_in(dated), story_in(redated))
-  prove history.published.size <= count
   story_of_prefix(dated[..count], history.published.size)
   story_of_prefix(dated, count)
   story_of_prefix(redated, count)

@@ -101,7 +101,8 @@ test "publishing moves no date, and a new schedule moves no published one" (
   }
 
   expect due.size == sketch.play().posts.count(post => post.day <= through)
-  history = archive.parse(archive.extended(archive.blank, due))
+  empty_day = draft.history.empty_day_to_close(due, day_of(through))
+  history = archive.parse(archive.extended(archive.blank, due, empty_day))
   expect Comic { ..draft, history }.forecast().rows == draft.forecast().rows
 
   edited = plan.parse(
@@ -195,5 +196,16 @@ test "the shortest break beside an archive is the one that trying them all finds
 
     // She may look from before the archive's end, from its last day or from after it.
     suggested += compare_breaks(state, through - 1 + rng.below(4), rng.below(20))
+  }
+}
+
+test "so it is when she adds chapters after days off" (seed: u32) {
+  var rng = random.new(seed), suggested = 0
+  while suggested < 20 {
+    sketch = model.falling_behind(edit rng)
+    through = 10 + rng.below(20)
+    state = running(Sketch { ..sketch, chapters: [none, none, none] }, through, sketch)
+    expect compare_running(state) == :accepted
+    suggested += compare_breaks(state, through, rng.below(20))
   }
 }

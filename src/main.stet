@@ -77,16 +77,19 @@ fn publish(folder: Path, options: Publish) -> Text {
   current_plan = read_plan(folder)
   var added = List<Update>()
   io.update("{folder}/archive.csv", contents => {
-    // What's saved is the archive that was found, and a line for each update that it lacks.
+    // What's saved is the archive that was found, a line for each update that it lacks, and one
+    // that closes the empty days after those.
     claim if succeeds {
       (contents else archive.blank.bytes).utf8() is some(text)
         and added == Comic { plan: current_plan, history: archive.parse(text) }.unrecorded(through)
-        and result == archive.with_lines(text, added)
+        and result
+          == archive.with_lines(text, added, archive.parse(text).empty_day_to_close(added, through))
     }
 
     saved = archive.text_of(contents)
-    added = Comic { plan: current_plan, history: archive.parse(saved) }.unrecorded(through)
-    archive.extended(saved, added).into_bytes()
+    webcomic = Comic { plan: current_plan, history: archive.parse(saved) }
+    added = webcomic.unrecorded(through)
+    archive.extended(saved, added, webcomic.history.empty_day_to_close(added, through)).into_bytes()
   })
 
   report.receipt(added)

@@ -133,7 +133,9 @@ test "publish records each update up to today, once" with scenarios {
     expect run_command("publish --through 2027-01-06").exit_code == 0
     expect run_command("publish") == CommandResult { stdout: receipt }
     expect run_command("publish") == CommandResult { stdout: "Nothing new has gone out.\n" }
-    expect read_file("archive.csv") == first_week
+
+    // The first run closed the empty day after its update.
+    expect read_file("archive.csv") == first_week.replace("1,1,1,\n", "1,1,1,\n2027-01-05,,,,\n")
   })
 }
 
@@ -240,6 +242,71 @@ test "a chapter that's added after weeks off begins on the first open day" with 
   })
 }
 
+test "every command refuses a new special on a closed day" with scenarios {
+  after_weeks_off(() => {
+    write_plan(
+      "chapter 2 pages\nspecial 2024-01-20 finished: Sketch\nfinished 2 pages by 2024-01-31"
+    )
+    for command in [
+      "show",
+      "status --today 2024-02-01",
+      "publish",
+      "publish --through 2024-01-05",
+    ] {
+      check_refused(command, "2024-01-20")
+    }
+  })
+}
+
+test "the break to add counts the closed posting days" with scenarios {
+  expected = """
+    Today       Thu 2024-02-01
+    Archive     2 updates recorded
+    Buffer      0 pages
+    Runs out    Thu 2024-02-01 (chapter 2, page 1)
+    First miss  Thu 2024-02-01 (chapter 2, page 1), ready on Wed 2024-02-07
+
+    Shortest break       Skip       After      Back on         Next miss
+    to make that update  9 updates  chapter 1  Thu 2024-02-08  none
+    To take one, add a line such as `break 2 updates` below that chapter.
+
+    """
+  after_weeks_off(() => {
+    write_plan("chapter 2 pages\nchapter 3 pages\nfinished 2 pages by 2024-01-31")
+    expect run_command("status --today 2024-02-01") == CommandResult { stdout: expected }
+
+    write_plan("chapter 2 pages\nbreak 8 updates\nchapter 3 pages\nfinished 5 pages by 2024-01-31")
+    expect run_command("publish --through 2024-02-05")
+      == CommandResult { stdout: "Recorded  Mon 2024-02-05  chapter 2, page 1\n" }
+  })
+}
+
+test "publish closes days with nothing to record, and only deleting their rows reopens them"
+    with scenarios {
+  after_weeks_off(() => {
+    for date in ["2024-02-06", "2024-02-06", "2024-01-10"] {
+      expect printed_by("publish --through {date}") == ["Nothing new has gone out."]
+    }
+
+    saved = read_file("archive.csv") else panic("she has published")
+    expect saved.ends_with("2024-01-04,1,2,2,\n2024-01-31,,,,\n2024-02-05,,,,\n")
+
+    write_plan("chapter 3 pages\nfinished 3 pages by 2023-12-31")
+    expect printed_by("show").has("Thu 2024-02-08 3 0 chapter 1, page 3")
+
+    write_file("archive.csv", saved.trim_suffix("2024-02-05,,,,\n"))
+    expect printed_by("show").has("Thu 2024-02-01 3 0 chapter 1, page 3")
+  })
+}
+
+test "nothing is closed until a first update is recorded" with scenarios {
+  with_comic(() => {
+    expect printed_by("publish --through 2027-01-03") == ["Nothing new has gone out."]
+    write_plan("chapter 1 page\nfinished 1 page by 2023-12-31")
+    expect printed_by("publish") == ["Recorded Mon 2024-01-01 chapter 1, page 1"]
+  })
+}
+
 test "a damaged archive is reported, and left as it is" with scenarios {
   command = each("show", "publish")
   damaged = first_week.replace("1,2,3", "1,2,4")
@@ -292,6 +359,7 @@ test "a special's title survives the archive, whatever is in it" with scenarios 
 table Concurrent | arguments: Str {
   read           | "show"
   publish_some   | "publish --through 2027-01-07"
+  close_days     | "publish --through 2027-01-09"
   publish_all    | "publish"
 }
 
@@ -303,9 +371,10 @@ test "two commands at once act as if one ran after the other" (
 }
 
 test "whatever fails, the archive is the old one or the new one" with scenarios {
+  command = each("publish", "publish --through 2027-01-09")
   with_comic(() => {
     expect run_command("publish --through 2027-01-04").exit_code == 0
-    check_all_or_nothing("publish", reads: ["show"])
+    check_all_or_nothing(command, reads: ["show"])
   })
 }
 
@@ -384,9 +453,16 @@ fn check_publish(sketch: Sketch, edit recorded: Archive, through: Int, options: 
     return check_refused("publish {options}", "Bring the `finished` line up to date")
   }
 
-  expect printed_by("publish {options}") == printout.receipt(sketch, due)
+  var expected = read_file("archive.csv") else "date,chapter,first_page,last_page,special\n"
+  expected.add(printout.archive_rows(sketch, due))
   recorded.posts.append(due)
-  expect read_file("archive.csv") == printout.archive_file(sketch, recorded)
+  if not recorded.posts.is_empty() and not recorded.is_closed(through - 1) {
+    expected.add("{model.date(through - 1)},,,,\n")
+    recorded.through = through
+  }
+
+  expect printed_by("publish {options}") == printout.receipt(sketch, due)
+  expect read_file("archive.csv") == expected
 }
 
 fn printed_by(command: Str) -> List<Text> {

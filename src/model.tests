@@ -36,7 +36,7 @@ pub data Post { day: Int, chapter: Int, pages: List<Int> }
 // What has been recorded, and the latest day that `publish` has run through since the first post.
 pub data Archive { posts: List<Post> = [], through: Int = 0 }
 
-fn Archive.is_closed(self, day: Int) -> Bool {
+pub fn Archive.is_closed(self, day: Int) -> Bool {
   day < @through or @posts.any(post => day <= post.day)
 }
 

@@ -24,9 +24,9 @@ pub fn dated(sketch: Sketch, post: Post?, otherwise: Str = "none") -> Text {
   if post is some(found) { "{label(found.day)} ({describe(sketch, found)})" } else { otherwise }
 }
 
-pub fn archive_file(sketch: Sketch, archive: Archive) -> Text {
-  var text = "date,chapter,first_page,last_page,special\n"
-  for post in archive.posts {
+pub fn archive_rows(sketch: Sketch, added: [Post]) -> Text {
+  var text = ""
+  for post in added {
     pages = pages_in_chapter(sketch, post)
     cells = if pages.last() is some(last) { "{post.chapter},{pages[0]},{last}," } else { ",,,Card" }
     text.add("{model.date(post.day)},{cells}\n")
