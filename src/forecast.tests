@@ -55,3 +55,42 @@ test "the buffer can run out before the date of the `finished` line" {
   expect outlook.missed_day() == day("2027-01-11")
   expect outlook.runs_out(day("2027-01-04"))?.update.day == day("2027-01-07")
 }
+
+type UpToTwelve = Int where 1 <= it <= 12
+
+// Returns a text such as "2 pages", "1/3 pages" or "2 1/3 pages".
+fn pages_text(parts: Int, per_page: Int) -> Text {
+  (whole, rest) = (parts / per_page, parts % per_page)
+  if rest == 0 { return "{whole} pages" }
+  if whole == 0 { "{rest}/{per_page} pages" } else { "{whole} {rest}/{per_page} pages" }
+}
+
+test "writing down what's left, on any day, moves no ready date" (
+  pages: UpToTwelve,
+  per_days: UpToTwelve,
+  size: UpToTwelve,
+) {
+  // She draws every day: page 1, then the poster, and then pages 2 and 3.
+  start = "post mon from 2028-01-03\nchapter 3 pages\nwork mon tue wed thu fri sat sun\n"
+    + "draw {pages} pages every {per_days} days\n"
+  var expected = List<Day?>()
+  for worked in 0..=(size + 3) * per_days / pages {
+    (today, drawn) = (day("2027-01-03") + worked, worked * pages)
+    on_poster = (drawn - per_days).clamp(0, size * per_days)
+    left = size * per_days - on_poster
+    comic = plan.parse(
+      start
+        + "special 2028-01-04 {if left == 0 { "finished" } else { pages_text(left, per_days) }}: Poster\n"
+        + "finished {pages_text(drawn - on_poster, per_days)} by {days.label(today).last_bytes(10)}"
+    )
+
+    outlook = Forecast(comic, calendar.updates(comic.chapters, comic.schedule))
+    ready = outlook.rows.map(row => row.ready)
+    if worked == 0 { expected = copy ready }
+    for edit date in expected {
+      if date == today + 1 { date = none }
+    }
+
+    expect ready == expected
+  }
+}
