@@ -3,9 +3,6 @@
 ## Open questions
 SPEC.md is a brief, so these were decided here. The owner may want otherwise.
 
-- **Should a partly drawn special carry over when she updates the `finished` line?** It doesn't, since
-  that line counts only story pages. The special starts afresh, which can show a miss that isn't real,
-  until she lowers its pages or marks it `finished`. The alternative is a fraction on its line.
 - **May the `finished` line be dated after today?** Yes, so that `--today` can look back. But with a
   mistyped year, every special until then is taken as finished, and the only sign may be that the buffer
   is "not known". The alternative is to refuse it unless `--today` is given.
@@ -15,7 +12,8 @@ SPEC.md is a brief, so these were decided here. The owner may want otherwise.
 2. Both halves of a spread appear in the same update.
 3. Once a day is closed, what went out on it never changes, even if that was nothing, whatever I do to
    the plan. So a date that I've published never changes.
-4. A page counts only when I've wholly finished it, and no part of a day's work is lost or invented.
+4. A page counts only when I've wholly finished it, and no part of my work is lost or invented, on a
+   page or on a special.
 5. Story pages go out only on my posting days, and a special only on its own date.
 6. If I take the break that it suggests, I make that update, and no shorter break would do.
 7. Running `publish` never moves an update that `show` had dated, even in the middle of a break.
@@ -34,6 +32,8 @@ SPEC.md is a brief, so these were decided here. The owner may want otherwise.
 - Pages in the `finished` line count as on time, even for an update on that line's own date, and so does
   a special that's dated on or before it. If she posts late and adds no `break`, `publish` records the
   planned date.
+- A special's fraction is judged as it's written, so `2/24` is a mistake. `0 1/2 pages` will do, as in
+  the `finished` line, but `0 pages` has to be written `finished`.
 - A special goes out even during a break, and doesn't count as one of a break's skipped updates.
 - Up to three breaks are suggested: the shortest that prevents the first miss, the shortest that gets her
   through that chapter, and the shortest that gets her through the whole story.

@@ -55,7 +55,7 @@ change the plan first. An earlier `--through` reopens nothing.
 | `spread 5-6` | These pages of the chapter above go out together, as one update. |
 | `break 2 updates` | Skip this many story updates after the last page of the chapter above, counting closed posting days. Several lines add up. |
 | `break 2027-07-01 to 2027-07-14` | No story updates on these days, or on a single date. You keep drawing. |
-| `special 2027-02-14: Title` | A one-page extra that goes out on this date, in place of any story update. Write `3 pages` or `finished` before the colon if it takes more drawing, or none. |
+| `special 2027-02-14: Title` | A one-page extra that goes out on this date, in place of any story update. Before the colon you can write what's left to draw after the `finished` line's date: `3 pages`, `1 1/2 pages`, `1/2 page` or `finished`. A fraction here is more than 0 and less than 1, and its bottom is at most 12. |
 | `draw 3 pages every 10 days` | Your pace, in working days. |
 | `work mon tue wed thu fri` | Your working days. It's these five if you leave the line out. |
 | `away 2027-03-01 to 2027-03-05` | No drawing on these days, or on a single date. Updates keep going out. |
@@ -65,7 +65,7 @@ A plan needs `post`, `chapter`, `draw` and `finished`. `#` begins a comment, exc
 
 You're taken to draw pages and specials in the order that they're due. An update goes out before that
 day's drawing, so it has to be finished the day before. The `finished` line doesn't count specials, so
-when you edit it, also edit the line of any coming special that you've worked on.
+when you edit it, also write what's left of any coming special that you've worked on.
 
 ## What's proved, and what's tested
 The proofs begin with a plan and an archive that have been read, and end before anything is worded.
@@ -85,13 +85,14 @@ so a page that the `finished` line counts is never late.
 **The forecast** (src/forecast.stet)
 - An update is late exactly when it has work left, and the working days before it are too few for it
   and all that's due earlier. It's "ready on" the first day when they're enough. Nothing is rounded.
+- A special's size, with its fraction, comes to exactly that many pages' work.
 - An update's page number counts the pages up to it, and the first miss is the earliest late update.
 - On any day from the `finished` line's date on, the buffer is the number of pages that are wholly
   finished and are due later. It's 0 on any day whose page is late.
 - It runs out at the first story update from today on that's known to leave none, unless that one ends
   the story on time. That's never after a page that she has yet to miss.
-- Only tested: which days are working days, how much work a special is, and that the `finished` line
-  can't count more pages than the story has.
+- Only tested: which days are working days, that a special dated on or before the `finished` line has
+  no work left, and that this line can't count more pages than the story has.
 
 **A suggested break** (src/breaks.stet)
 - It comes before a chapter that hasn't begun. With it, nothing is late up to the update that it's for,

@@ -2,13 +2,13 @@
 part proofs/calendar
 
 import ./days { Day, OffCalendar, Span, Weekdays }
+import ./drawing { SpecialSize }
 import ./story { Chapter, Installment }
 
 // The weekdays on which she posts, from a day until the next routine begins.
 pub data Routine { start: Day, weekdays: Weekdays }
 
-// A special that's already finished has no pages to draw.
-pub data Special { title: Text, pages_to_draw: Int } where 0 <= pages_to_draw <= story.max_count
+pub data Special { title: Text, size: SpecialSize }
 
 pub data Schedule {
   routines: List<Routine>,

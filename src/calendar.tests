@@ -39,7 +39,7 @@ test "a dated break includes both of its ends" {
 test "a special keeps its date, and moves the story only if that's a posting day" {
   var schedule = twice_a_week()
   for (date, title) in [("06-01", "Late"), ("01-07", "Thu"), ("01-05", "Tue"), ("01-01", "Early")] {
-    schedule.specials[day("2027-{date}")] = Special { title, pages_to_draw: 1 }
+    schedule.specials[day("2027-{date}")] = Special { title, size: SpecialSize { pages: 1 } }
   }
 
   expect outline(updates([Chapter { pages: 2 }], schedule))
@@ -51,7 +51,7 @@ test "a break between chapters skips only days that the story could have had" {
   var schedule = twice_a_week()
   expect outline(updates(chapters, schedule)) == "01-04 1:1, 01-14 2:1"
 
-  schedule.specials[day("2027-01-07")] = Special { title: "Guest", pages_to_draw: 0 }
+  schedule.specials[day("2027-01-07")] = Special { title: "Guest", size: SpecialSize { pages: 0 } }
   expect outline(updates(chapters, schedule)) == "01-04 1:1, 01-07 Guest, 01-18 2:1"
 }
 
@@ -109,7 +109,7 @@ test "a published special can't move" {
   var schedule = twice_a_week()
   schedule.specials[day(each("2027-01-01", "2027-01-03"))] = Special {
     title: "Card",
-    pages_to_draw: 1,
+    size: SpecialSize { pages: 1 },
   }
 
   expect updates([Chapter { pages: 1 }], schedule, closed(published)) fails Conflict { .. }
@@ -117,7 +117,7 @@ test "a published special can't move" {
 
 test "nothing can be slipped in before the last published update" {
   var schedule = twice_a_week()
-  schedule.specials[day("2027-01-10")] = Special { title: "Card", pages_to_draw: 1 }
+  schedule.specials[day("2027-01-10")] = Special { title: "Card", size: SpecialSize { pages: 1 } }
   published = [page("2027-01-04", 1), Update { day: day("2027-01-10"), content: :special("Card") }]
   expect outline(updates([Chapter { pages: 2 }], schedule, closed(published)))
     == "01-04 1:1, 01-10 Card, 01-11 1:2"
@@ -142,7 +142,7 @@ test "closed story days count toward a break between chapters" {
 
 test "a new special can take the first open day, but not a closed one" {
   var schedule = twice_a_week()
-  schedule.specials[day("2027-01-10")] = Special { title: "Card", pages_to_draw: 1 }
+  schedule.specials[day("2027-01-10")] = Special { title: "Card", size: SpecialSize { pages: 1 } }
   (chapters, published) = ([Chapter { pages: 1 }], [page("2027-01-04", 1)])
   expect outline(updates(chapters, schedule, closed(published, before: "2027-01-10")))
     == "01-04 1:1, 01-10 Card"

@@ -8,26 +8,45 @@ pub data Pace { pages: Count, days: Count }
 // Less than a whole page.
 pub data Fraction { numerator: Size, denominator: Count } where numerator < denominator
 
+pub const no_fraction = Fraction { numerator: 0, denominator: 1 }
+
+// The limit on the bottom of a special's fraction, and a number that each such bottom divides.
+pub const max_special_denominator = 12
+const special_parts = 27_720
+
+// What's left to draw of a special, after the day on which her progress was counted.
+pub data SpecialSize { pages: Size, partial: Fraction = no_fraction }
+  where pages <= max_count, partial.denominator <= max_special_denominator
+
 // How much of the story she had drawn by the end of a day. `partial` is of the next page.
-pub data Progress {
-  day: Day,
-  pages: Size,
-  partial: Fraction = Fraction { numerator: 0, denominator: 1 },
-}
+pub data Progress { day: Day, pages: Size, partial: Fraction = no_fraction }
 
 pub data Artist { pace: Pace, workdays: Weekdays, away: List<Span> = [], progress: Progress }
 
-// Work is counted in a unit that's small enough for a page, a day's drawing and the partly drawn
-// page all to be whole numbers, so nothing is ever rounded.
-pub type Work = Int where 0 <= it <= max_count * max_count * max_count
+// Work is counted in a unit that's small enough for a page, a day's drawing, the partly drawn page
+// and any special all to be whole numbers, so nothing is ever rounded.
+pub type Work = i128 where it >= 0
 
-pub fn Artist.work_per_page(self) -> Work { @pace.days * @progress.partial.denominator }
+// How finely a page is divided by the plan's fractions.
+fn Artist.parts_per_page(self) -> Int { @progress.partial.denominator * special_parts }
+
+pub fn Artist.work_per_page(self) -> Work { @pace.days * @parts_per_page() }
 
 pub fn Artist.work_per_day(self) -> Work {
   claim result > 0
   claim result * @pace.days == @work_per_page() * @pace.pages
 
-  @pace.pages * @progress.partial.denominator
+  @pace.pages * @parts_per_page()
+}
+
+pub fn Artist.work_on_special(self, size: SpecialSize) -> Work {
+  // It's exactly that many pages' work, and that fraction of another's.
+  claim (result - size.pages * @work_per_page()) * size.partial.denominator
+    == @work_per_page() * size.partial.numerator
+
+  parts =
+    size.pages * special_parts + size.partial.numerator * (special_parts / size.partial.denominator)
+  i128(parts) * (@pace.days * @progress.partial.denominator)
 }
 
 // Returns the work that's left on a page, which is numbered from 1 through the whole story.
@@ -42,7 +61,7 @@ pub fn Artist.work_left_on(self, page: Int) -> Work {
 
   if page <= @progress.pages { return 0 }
   head_start = if page == @progress.pages + 1 {
-    @progress.partial.numerator * @pace.days
+    @progress.partial.numerator * @pace.days * special_parts
   } else {
     0
   }
@@ -75,9 +94,9 @@ pub proof fn work_only_grows(artist: Artist, earlier: Int, later: Int) {
 // Takes her through one job after another. What's left of a day goes to the next job.
 pub type Desk {
   pub readonly artist: Artist,
-  pub readonly assigned: ProofOnly<Int>,  // The work in all of the jobs so far.
-  morning: Int,                           // The first day that no job has used.
-  spare: Int,                             // What's left of the day before that.
+  pub readonly assigned: ProofOnly<i128>,  // The work in all of the jobs so far.
+  morning: Int,                            // The first day that no job has used.
+  spare: i128,                             // What's left of the day before that.
 }
   claim @morning > @artist.progress.day
   claim @artist.work_before(@morning) == @assigned + @spare and 0 <= @spare < @artist.work_per_day()

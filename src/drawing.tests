@@ -52,5 +52,6 @@ test "the largest job at the slowest pace runs off the calendar, and doesn't ove
   var who = Artist { ..artist(), pace: Pace { pages: 1, days: max_count } }
   who.progress.partial = Fraction { numerator: 1, denominator: max_count }
   var desk = Desk(who)
-  expect desk.finish(max_count * who.work_per_page()) fails OffCalendar {}
+  largest = SpecialSize { pages: max_count, partial: Fraction { numerator: 11, denominator: 12 } }
+  expect desk.finish(who.work_on_special(largest)) fails OffCalendar {}
 }

@@ -42,11 +42,7 @@ pub type Forecast {
 // A special from before her pages were counted is taken to be finished.
 pub fn special_work(plan: Plan, day: Day) -> Work {
   special = plan.schedule.specials.get(day) else return 0
-  if day <= plan.artist.progress.day {
-    0
-  } else {
-    special.pages_to_draw * plan.artist.work_per_page()
-  }
+  if day <= plan.artist.progress.day { 0 } else { plan.artist.work_on_special(special.size) }
 }
 
 pub spec fn pages_in(updates: [Update]) -> Int {

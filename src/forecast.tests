@@ -42,6 +42,15 @@ test "a special takes time from the story" {
   expect forecast_of("{lines}\nspecial 2027-01-03: Card").missed_day() is none
 }
 
+test "specials' fractions add up exactly with each other, and with the `finished` line's" {
+  // One working day is half a page, and 1/7 + 1/11 + 41/154 is exactly that.
+  lines = "chapter 2 pages\nspecial 2027-01-05 1/7 page: A\nspecial 2027-01-06 1/11 page: B"
+  expect forecast_of("{lines}\nfinished 1 113/154 pages by 2027-01-03").rows[3].ready
+    == day("2027-01-05")
+  expect forecast_of("{lines}\nfinished 1 733766/1000000 pages by 2027-01-03").rows[3].ready
+    == day("2027-01-06")
+}
+
 test "the buffer runs out when an update leaves nothing in hand, unless the story is over" {
   today = day("2027-01-04")
   lines = "chapter 3 pages\naway 2027-01-04 to 2027-01-08\nfinished"

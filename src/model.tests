@@ -14,6 +14,11 @@ pub data ChapterSketch {
   pause: Few,
 }
 
+pub type Bottom = Int where 1 <= it <= 12
+
+// Its fraction of a page is `top % bottom` over `bottom`.
+pub data SpecialSketch { day: Offset, pages: Few, top: Offset, bottom: Bottom }
+
 // Every value of this is a valid plan.
 pub data Sketch {
   opening: ChapterSketch,
@@ -21,7 +26,7 @@ pub data Sketch {
   posting: WeekdayBits,
   changes: [(Offset, WeekdayBits)?; 2],
   pause: (Offset, Few)?,
-  specials: [(Offset, Few)?; 3],
+  specials: [SpecialSketch?; 3],
   pace: (Few, Few),
   working: WeekdayBits,
   away: (Offset, Few)?,
@@ -92,6 +97,11 @@ fn random_chapter(edit rng: random.Rng) -> ChapterSketch {
   }
 }
 
+fn random_special(edit rng: random.Rng) -> SpecialSketch {
+  bottom = if rng.below(2) == 0 { 1 } else { 2 + rng.below(11) }
+  SpecialSketch { day: rng.below(41), pages: rng.below(4), top: rng.below(bottom), bottom }
+}
+
 // Returns a plan whose first chapter is finished, and whose artist is slow.
 pub fn falling_behind(edit rng: random.Rng) -> Sketch {
   opening = random_chapter(edit rng)
@@ -101,7 +111,7 @@ pub fn falling_behind(edit rng: random.Rng) -> Sketch {
     posting: 1 + rng.below(127),
     changes: [(rng.below(41), 1 + rng.below(127)), none],
     pause: (rng.below(41), rng.below(4)),
-    specials: [(rng.below(41), rng.below(4)), (rng.below(41), rng.below(4)), none],
+    specials: [random_special(edit rng), random_special(edit rng), none],
     pace: (rng.below(2), 1 + rng.below(3)),
     working: 1 + rng.below(127),
     away: (rng.below(41), rng.below(4)),
@@ -157,10 +167,16 @@ fn Sketch.routines(self) -> Map<Int, WeekdayBits> {
   routines
 }
 
-fn Sketch.special_pages(self) -> Map<Int, Int> {
-  var pages = Map<Int, Int>()
-  for (day, count) in @specials.filter_map(special => special) { pages[day] = count }
-  pages
+fn Sketch.specials_by_day(self) -> Map<Int, SpecialSketch> {
+  var specials = Map<Int, SpecialSketch>()
+  for special in @specials.filter_map(slot => slot) { specials[special.day] = special }
+  specials
+}
+
+fn SpecialSketch.size_text(self) -> Text {
+  whole = if @pages > 0 { "{@pages} " } else { "" }
+  partial = if @top % @bottom > 0 { "{@top % @bottom}/{@bottom} " } else { "" }
+  if whole.is_empty() and partial.is_empty() { "finished" } else { "{whole}{partial}pages" }
 }
 
 // Returns the plan, with a line added for `extra` more updates after one chapter.
@@ -171,8 +187,8 @@ pub fn Sketch.text(self, after_chapter: Int = 0, extra: Int = 0) -> Text {
   for day, bits in @routines() { text.add("post{names(bits)} from {date(day)}\n") }
   if @pause is some((first, more)) { text.add("break {date(first)} to {date(first + more)}\n") }
   if @away is some((first, more)) { text.add("away {date(first)} to {date(first + more)}\n") }
-  for day, pages in @special_pages() {
-    text.add("special {date(day)} {if pages == 0 { "finished" } else { "{pages} pages" }}: Card\n")
+  for day, special in @specials_by_day() {
+    text.add("special {date(day)} {special.size_text()}: Card\n")
   }
 
   for index, chapter in @story() {
@@ -213,7 +229,7 @@ fn Sketch.posts(self, archive: Archive, after_chapter: Int, extra: Int) -> List<
     resumes = recorded.day + 1
   }
 
-  specials = @special_pages()
+  specials = @specials_by_day()
   routines = @routines()
   var day = 0, posting = @posting
   while queue.size > 0 or day <= 40 {
@@ -248,12 +264,17 @@ pub fn Sketch.play(
   posts = @posts(archive, after_chapter, extra)
 
   // For each post, the strokes that each of its sheets still needs.
-  quarter = @pace.1 + 1
+  var fineness = 1
+  for _, special in @specials_by_day() { fineness *= special.bottom }
+  quarter = (@pace.1 + 1) * fineness
   var left = posts.map(post => {
     if post.chapter > 0 {
       post.pages.map(page => quarter * (4 * (page - @finished_pages()) - @quarters).clamp(0, 4))
+    } else if post.day < @counted_on {
+      List<Int>()
     } else {
-      List.filled(if post.day < @counted_on { 0 } else { @special_pages()[post.day] }, 4 * quarter)
+      SpecialSketch { pages, top, bottom, .. } = @specials_by_day()[post.day]
+      List.filled(pages, 4 * quarter) + [4 * quarter * (top % bottom) / bottom]
     }
   })
 
@@ -270,7 +291,7 @@ pub fn Sketch.play(
     buffers.push(if day < @counted_on - 1 and buffer > 0 { none } else { buffer })
 
     if day >= @counted_on and has_day(@working, day) and not covers(@away, day) {
-      var energy = 4 * (@pace.0 + 1)
+      var energy = 4 * (@pace.0 + 1) * fineness
       for at, edit sheets in left {
         for edit strokes in sheets {
           spent = min(strokes, energy)

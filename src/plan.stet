@@ -2,7 +2,9 @@
 import unicode
 import ./calendar { Routine, Schedule, Special }
 import ./days { Day, Span, Weekday, Weekdays }
-import ./drawing { Artist, Fraction, Pace, Progress }
+import ./drawing {
+  Artist, Fraction, Pace, Progress, SpecialSize, max_special_denominator, no_fraction,
+}
 import ./story { Chapter, Count, max_count }
 
 pub data Plan { chapters: List<Chapter>, schedule: Schedule, artist: Artist }
@@ -68,7 +70,7 @@ fn Draft.add_line(edit self, line: Str) {
     [] if title.is_empty() => {}
     ["chapter", count, "page" | "pages"] => @add_chapter(read_count(count), title)
     ["special", date, ..] if not title.is_empty() =>
-      @add_special(read_day(date), Special { title, pages_to_draw: read_special_size(words[2..]) })
+      @add_special(read_day(date), Special { title, size: read_special_size(words[2..]) })
     _ if not title.is_empty() => fail malformed(words.first() else "")
     ["post", .., "from", date] => @add_routine(Routine {
       start: read_day(date),
@@ -148,15 +150,17 @@ fn set_once<T>(edit slot: T?, keyword: Str, take value: T) {
 }
 
 fn read_progress(amount: [Str], day: Day) -> Progress {
-  match amount {
-    [partial] if partial.has('/') => Progress { day, pages: 0, partial: read_fraction(partial) }
-    [whole] => Progress { day, pages: read_whole_pages(whole) }
-    [whole, partial] => Progress {
-      day,
-      pages: read_whole_pages(whole),
-      partial: read_fraction(partial),
-    }
-    else => fail malformed("finished")
+  (pages, partial) = read_amount("finished", amount)
+  Progress { day, pages, partial }
+}
+
+// Reads whole pages, a fraction of one, or both.
+fn read_amount(keyword: Str, words: [Str]) -> (Size, Fraction) {
+  match words {
+    [partial] if partial.has('/') => (0, read_fraction(keyword, partial))
+    [whole] => (read_whole_pages(whole), no_fraction)
+    [whole, partial] => (read_whole_pages(whole), read_fraction(keyword, partial))
+    else => fail malformed(keyword)
   }
 }
 
@@ -168,21 +172,31 @@ fn read_whole_pages(word: Str) -> Size {
   if word == "0" { 0 } else { read_count(word) }
 }
 
-fn read_fraction(word: Str) -> Fraction {
-  (top, some(bottom)) = word.cut('/') else fail malformed("finished")
+fn read_fraction(keyword: Str, word: Str) -> Fraction {
+  (top, some(bottom)) = word.cut('/') else fail malformed(keyword)
   numerator = read_count(top)
   denominator = read_count(bottom)
   if numerator >= denominator { fail bad("`{word}` isn't less than a page") }
   Fraction { numerator, denominator }
 }
 
-fn read_special_size(words: [Str]) -> Int {
-  match words {
-    [] => 1
-    ["finished"] => 0
-    [count, "page" | "pages"] => read_count(count)
+fn read_special_size(words: [Str]) -> SpecialSize {
+  (pages, partial) = match words {
+    [] => return SpecialSize { pages: 1 }
+    ["finished"] => return SpecialSize { pages: 0 }
+    [.., "page" | "pages"] => read_amount("special", words[..words.size - 1])
     else => fail malformed("special")
   }
+
+  if pages == 0 and partial == no_fraction {
+    fail bad("write `finished` if nothing is left to draw")
+  }
+
+  if partial.denominator > max_special_denominator {
+    fail bad("the bottom of a special's fraction is at most {max_special_denominator}")
+  }
+
+  SpecialSize { pages, partial }
 }
 
 fn read_span(keyword: Str, words: [Str]) -> Span {
@@ -220,7 +234,7 @@ table usage(keyword: Str) -> Str {
   "chapter"  => "`chapter 12 pages` or `chapter 12 pages: Title`"
   "spread"   => "`spread 5-6`"
   "break"    => "`break 2 updates` or `break 2027-07-01 to 2027-07-14`"
-  "special"  => "`special 2027-02-14: Title`, which may have `2 pages` or `finished` before its colon"
+  "special"  => "`special 2027-02-14: Title`, which may have `2 pages`, `1 1/2 pages` or `finished` before its colon"
   "draw"     => "`draw 3 pages every 10 days`"
   "work"     => "`work mon tue wed thu fri`"
   "away"     => "`away 2027-03-01 to 2027-03-05`"

@@ -37,9 +37,9 @@ test "every kind of line is read" {
     Span { first: day("2027-08-02"), last: day("2027-08-02") },
   ]
   expect plan.schedule.specials == Map.of_pairs([
-    (day("2027-02-14"), Special { title: "Valentine", pages_to_draw: 1 }),
-    (day("2027-04-01"), Special { title: "Guest strip", pages_to_draw: 0 }),
-    (day("2027-10-31"), Special { title: "Halloween", pages_to_draw: 3 }),
+    (day("2027-02-14"), Special { title: "Valentine", size: SpecialSize { pages: 1 } }),
+    (day("2027-04-01"), Special { title: "Guest strip", size: SpecialSize { pages: 0 } }),
+    (day("2027-10-31"), Special { title: "Halloween", size: SpecialSize { pages: 3 } }),
   ])
   expect plan.artist == Artist {
     pace: Pace { pages: 3, days: 10 },
@@ -107,6 +107,27 @@ test "finished pages have to fit the story" {
   expect mistake_in(every_line.replace("2 1/3", each("0", "1/2", "6 1/2", "7"))) == "no mistake"
   expect mistake_in(every_line.replace("2 1/3", each("7 1/2", "8")))
     == "0: more pages are finished than the chapters have"
+}
+
+test "a special's fraction is between 0 and 1, and its bottom is at most 12" {
+  (whole, pages) = each(("", 0), ("0 ", 0), ("1000000 ", max_count))
+  noun = each("page", "pages")
+  for numerator in 0..=14 {
+    for denominator in 0..=14 {
+      text = every_line.replace("3 pages:", "{whole}{numerator}/{denominator} {noun}:")
+      if 0 < numerator < denominator <= 12 {
+        expect parse(text).schedule.specials[day("2027-10-31")].size
+          == SpecialSize { pages, partial: Fraction { numerator, denominator } }
+      } else {
+        expect mistake_in(text).starts_with("14: ")
+      }
+    }
+  }
+}
+
+test "a special's size that makes no sense is refused" {
+  size = each("", "0", "1.5", "-1/2", "1/", "1/2/3", "1 2", "1/2 1/3", "1 1 1/2", "1000001 1/2")
+  expect mistake_in("special 2027-02-14 {size} pages: Card").starts_with("1: ")
 }
 
 test "a pace or a count that makes no sense is refused" {
