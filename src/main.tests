@@ -337,6 +337,13 @@ test "a special may have only part of a page left" with scenarios {
   })
 }
 
+test "a mistyped year in the `finished` line is a mistake" with scenarios {
+  with_comic(() => {
+    write_plan("chapter 6 pages\nfinished 2 pages by 2204-01-31")
+    expect run_command("status") == refusal("plan.txt, line 4: Tue 2204-01-31 hasn't come yet")
+  })
+}
+
 test "a damaged archive is reported, and left as it is" with scenarios {
   command = each("show", "publish")
   damaged = first_week.replace("1,2,3", "1,2,4")
