@@ -98,6 +98,12 @@ fn publish(folder: Path, options: Publish) -> Text {
 fn run(command: Command) -> Text {
   claim if command is not :publish(_, _) { publish never called }
 
+  // Nothing rests on drawing that she can't have done yet, unless she chose the day to look from.
+  claim before Comic.forecast(webcomic) {
+    (command is :show(_, view) | :status(_, view) and view.today is not none)
+      or (last local_today returned now and webcomic.plan.artist.progress.day <= now)
+  }
+
   match command {
     :show(folder, view) => show(folder_path(folder), view.day(), with_listing: true)
     :status(folder, view) => show(folder_path(folder), view.day(), with_listing: false)
