@@ -1,11 +1,7 @@
 # Notes
 
 ## Open questions
-SPEC.md is a brief, so these were decided here. The owner may want otherwise.
-
-- **May the `finished` line be dated after today?** Yes, so that `--today` can look back. But with a
-  mistyped year, every special until then is taken as finished, and the only sign may be that the buffer
-  is "not known". The alternative is to refuse it unless `--today` is given.
+None.
 
 ## Rules that must always hold
 1. Every page of my story appears once, and in order.
@@ -45,6 +41,7 @@ SPEC.md is a brief, so these were decided here. The owner may want otherwise.
   worked out from the plan as it is now, leaving out those with a dated break or a special.
 - A miss before today gets advice on mending the plan, in place of a break.
 - Today is the local date. Today's update counts as still to come, until `publish` records it.
+- `publish` compares the `finished` line's date with the real today, and not with `--through`.
 - `publish` refuses a future date, and records nothing if the plan says that a due update was late.
   Every command refuses a plan by which a published update was late.
 - A published special has to stay in the plan, with its title. To correct the record itself, edit

@@ -59,7 +59,7 @@ change the plan first. An earlier `--through` reopens nothing.
 | `draw 3 pages every 10 days` | Your pace, in working days. |
 | `work mon tue wed thu fri` | Your working days. It's these five if you leave the line out. |
 | `away 2027-03-01 to 2027-03-05` | No drawing on these days, or on a single date. Updates keep going out. |
-| `finished 8 1/2 pages by 2027-01-03` | The story pages that you'd drawn by the end of that day, counting published ones. The fraction is optional. Edit this line as you go. |
+| `finished 8 1/2 pages by 2027-01-03` | The story pages that you'd drawn by the end of that day, counting published ones. The fraction is optional. Edit this line as you go. A date after the real today is a mistake, unless you give `show` or `status` a `--today`. |
 
 A plan needs `post`, `chapter`, `draw` and `finished`. `#` begins a comment, except in a title.
 
@@ -91,6 +91,7 @@ so a page that the `finished` line counts is never late.
   finished and are due later. It's 0 on any day whose page is late.
 - It runs out at the first story update from today on that's known to leave none, unless that one ends
   the story on time. That's never after a page that she has yet to miss.
+- Without `--today`, no command uses a `finished` line that's dated after today.
 - Only tested: which days are working days, that a special dated on or before the `finished` line has
   no work left, and that this line can't count more pages than the story has.
 

@@ -44,16 +44,20 @@ fn View.day(self) -> Day { @today?.day_number() else local_today() }
 
 fn folder_path(folder: cli.File?) -> Path { folder?.path() else "." }
 
-fn read_plan(folder: Path) -> plan.Plan { plan.parse(io.read_text("{folder}/plan.txt")) }
+fn read_plan(folder: Path, real_today: Day?) -> plan.Plan {
+  plan.parse(io.read_text("{folder}/plan.txt"), real_today)
+}
 
-fn show(folder: Path, today: Day, with_listing: Bool) -> Text {
+fn show(folder: Path, view: View, with_listing: Bool) -> Text {
   claim never uses files except [files.read]
 
+  today = view.day()
   saved: List<u8>? = io.read("{folder}/archive.csv") catch io.Error { reason: :missing, .. } {
     none
   }
 
-  webcomic = Comic { plan: read_plan(folder), history: archive.parse(archive.text_of(saved)) }
+  current_plan = read_plan(folder, if view.today is none { today } else { none })
+  webcomic = Comic { plan: current_plan, history: archive.parse(archive.text_of(saved)) }
   outlook = webcomic.forecast()
   listing = if with_listing { report.listing(webcomic, outlook, today) } else { "" }
   listing + report.summary(webcomic, outlook, today)
@@ -74,7 +78,7 @@ fn publish(folder: Path, options: Publish) -> Text {
   through = options.through?.day_number() else today
   if through > today { fail NotYet { day: through } }
 
-  current_plan = read_plan(folder)
+  current_plan = read_plan(folder, today)
   var added = List<Update>()
   io.update("{folder}/archive.csv", contents => {
     // What's saved is the archive that was found, a line for each update that it lacks, and one
@@ -105,8 +109,8 @@ fn run(command: Command) -> Text {
   }
 
   match command {
-    :show(folder, view) => show(folder_path(folder), view.day(), with_listing: true)
-    :status(folder, view) => show(folder_path(folder), view.day(), with_listing: false)
+    :show(folder, view) => show(folder_path(folder), view, with_listing: true)
+    :status(folder, view) => show(folder_path(folder), view, with_listing: false)
     :publish(folder, options) => publish(folder_path(folder), options)
   }
 }

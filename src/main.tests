@@ -344,6 +344,20 @@ test "a mistyped year in the `finished` line is a mistake" with scenarios {
   })
 }
 
+test "the `finished` line can be dated the real today, and later only with --today" with scenarios {
+  commands = ["show", "status", "publish", "publish --through 2024-01-01"]
+  with_comic(() => {
+    write_plan("chapter 2 pages\nfinished 2 pages by 2027-01-11")
+    for command in commands { check_refused(command, "2027-01-11") }
+    for command in ["show --today 2024-01-01", "status --today 2027-01-10", "TZ=NZDT-13 status"] {
+      expect printed_by(command).has("First miss none")
+    }
+
+    write_plan("chapter 2 pages\nfinished 2 pages by 2027-01-10")
+    for command in commands { expect run_command(command).exit_code == 0 }
+  })
+}
+
 test "a damaged archive is reported, and left as it is" with scenarios {
   command = each("show", "publish")
   damaged = first_week.replace("1,2,3", "1,2,4")
@@ -515,9 +529,22 @@ fn check_refused(command: Str, reason: Str) {
   expect read_file("archive.csv") == saved
 }
 
+fn is_counted_after(sketch: Sketch, today: Int) -> Bool { sketch.counted_on - 1 > today }
+
+// Returns `show` or `status`, with `--today` if the plan needs it.
+fn viewing(command: Str, sketch: Sketch, today: Int) -> Text {
+  if is_counted_after(sketch, today) { "{command} --today {model.date(today)}" } else { command }
+}
+
 // Saves the edited plan, and returns whether it fits the archive.
-fn check_edit(edited: Sketch, recorded: Archive) -> Bool {
+fn check_edit(edited: Sketch, recorded: Archive, today: Int) -> Bool {
   write_file("plan.txt", edited.text())
+  if is_counted_after(edited, today) {
+    for command in ["show", "status", "publish"] {
+      check_refused(command, "{model.date(edited.counted_on - 1)} hasn't come yet")
+    }
+  }
+
   reason = if not edited.keeps(recorded) {
     "the plan would change what's published"
   } else if edited.play(recorded).late[..recorded.posts.size].has(true) {
@@ -526,7 +553,8 @@ fn check_edit(edited: Sketch, recorded: Archive) -> Bool {
     return true
   }
 
-  for command in ["show", "status", "publish"] { check_refused(command, reason) }
+  for command in ["show", "status"] { check_refused(viewing(command, edited, today), reason) }
+  if not is_counted_after(edited, today) { check_refused("publish", reason) }
   false
 }
 
@@ -536,7 +564,7 @@ fn check_suggestions(sketch: Sketch, recorded: Archive, today: Int) {
     write_file("plan.txt", sketch.text(pause.after_chapter, pause.extra))
     outcome = sketch.play(recorded, pause.after_chapter, pause.extra)
     listing = printout.listing(sketch, recorded, outcome, today)
-    lines = printed_by("show")
+    lines = printed_by(viewing("show", sketch, today))
     expect lines.first_items(listing.size) == listing
     expect lines.any(
       line => line.starts_with("First miss {printout.dated(sketch, pause.next_miss)}")
@@ -553,11 +581,12 @@ test "through weeks of posting and replanning, all that's printed and saved matc
     move_clock(24h * -6)  // Back to the model's day 0.
     for _ in 0..8 {
       edited = sketch.edited(Edit.all[rng.below(Edit.all.size)], model.falling_behind(edit rng))
-      if check_edit(edited, recorded) { sketch = edited }
+      if check_edit(edited, recorded, today) { sketch = edited }
       check_suggestions(sketch, recorded, today)
 
       write_file("plan.txt", sketch.text())
       match rng.below(3) {
+        _ if is_counted_after(sketch, today) => check_refused("publish", "hasn't come yet")
         0 => check_publish(sketch, edit recorded, today, "")
         1 => check_publish(sketch, edit recorded, today - 2, "--through {model.date(today - 2)}")
         else => {}
@@ -565,8 +594,8 @@ test "through weeks of posting and replanning, all that's printed and saved matc
 
       summary = printout.summary(sketch, recorded, today)
       listing = printout.listing(sketch, recorded, sketch.play(recorded), today)
-      expect printed_by("status") == summary
-      expect printed_by("show") == listing + summary
+      expect printed_by(viewing("status", sketch, today)) == summary
+      expect printed_by(viewing("show", sketch, today)) == listing + summary
 
       days_passed = rng.below(7)
       today += days_passed

@@ -33,10 +33,16 @@ type Draft {
   progress: Progress? = none,
 }
 
-pub fn parse(text: Str) -> Plan {
+// The `finished` line can't be dated after today, if that's given.
+pub fn parse(text: Str, today: Day? = none) -> Plan {
+  claim if succeeds and today is some(day) { result.artist.progress.day <= day }
+
   var draft = Draft {}
   for index, line in text.trim_prefix("\u{feff}").lines() {
     draft.add_line(line) catch e { fail Mistake { line: index + 1, message: e.message } }
+    if draft.progress?.day is some(counted_on) and today is some(day) and counted_on > day {
+      fail Mistake { line: index + 1, message: "{days.label(counted_on)} hasn't come yet" }
+    }
   }
 
   draft.finish()
