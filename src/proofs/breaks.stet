@@ -570,8 +570,6 @@ proof fn slip_outlasts_later_break(
       if is_out(outlook, earlier, skipped, i, day - 1) {
         is_out(outlook, after, skipped, i, day - 1)
       }
-    } by {
-      calendar.story_days_only_grow(comic.plan.schedule, day, date)
     }
 
     prove pages_by(outlook, earlier, skipped, day - 1) <= pages_by(outlook, after, skipped, day - 1)

@@ -102,13 +102,14 @@ proof fn date_survives_publishing(
   decreases at
   claim redated[at] == dates[at]
 
+  // The newly closed days come after the old ones.
   story_days_only_grow(schedule, open_from, later)
+
+  // And they come before this page, so they don't hold it back.
   story_days_only_grow(schedule, later, dates[at])
   if at > 0 {
     date_survives_publishing(chapters, schedule, open_from, later, parts, dates, redated, at - 1)
   }
-
-  if redated[at] != dates[at] { count_fixes_story_day(schedule, dates[at], redated[at]) }
 }
 
 proof fn date_after_break(
