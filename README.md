@@ -80,7 +80,7 @@ so a page that the `finished` line counts is never late.
 - A page that isn't published takes the first open posting day after the page before it that has no
   dated break or special. Between chapters, it first waits for exactly as many such days, open or
   closed, as the plan says to skip.
-- Only tested: which weekday a date is, and that a fair plan isn't refused.
+- Only tested: which weekday a date is, and that a fair plan isn't refused, before or after publishing.
 
 **The forecast** (src/forecast.stet)
 - An update is late exactly when it has work left, and the working days before it are too few for it
@@ -92,8 +92,8 @@ so a page that the `finished` line counts is never late.
 - It runs out at the first story update from today on that's known to leave none, unless that one ends
   the story on time. That's never after a page that she has yet to miss.
 - Without `--today`, no command uses a `finished` line that's dated after today.
-- Only tested: which days are working days, that a special dated on or before the `finished` line has
-  no work left, and that this line can't count more pages than the story has.
+- Only tested: which days are working days, that a special's size counts just when it's dated after the
+  `finished` line, and that this line can't count more pages than the story has.
 
 **A suggested break** (src/breaks.stet)
 - It comes before a chapter that hasn't begun. With it, nothing is late up to the update that it's for,
