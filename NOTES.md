@@ -13,6 +13,10 @@ None.
 5. Story pages go out only on my posting days, and a special only on its own date.
 6. If I take the break that it suggests, I make that update, and no shorter break would do.
 7. Running `publish` never moves an update that `show` had dated, even in the middle of a break.
+8. If I take the `draw` line that `recover` gives, or add all of its `break` lines, my plan is accepted,
+   nothing is tight or late, and no recorded or past update moves.
+9. No break that `recover` lists could be one update shorter, and its pace wouldn't do with one page
+   fewer or one day more.
 
 ## Other rules
 - A date is published once `publish` has recorded it. Until then a past date is only worked out from
@@ -31,15 +35,23 @@ None.
 - A special's fraction is judged as it's written, so `2/24` is a mistake. `0 1/2 pages` will do, as in
   the `finished` line, but `0 pages` has to be written `finished`.
 - A special goes out even during a break, and doesn't count as one of a break's skipped updates.
-- Up to three breaks are suggested: the shortest that prevents the first miss, the shortest that gets her
-  through that chapter, and the shortest that gets her through the whole story.
-- A break prevents a miss if nothing is late up to and including that update. It's offered only before
-  a chapter that hasn't begun, never before chapter 1, and in the latest place where it's shortest.
+- `status` suggests up to three breaks: the shortest that prevents the first miss, the shortest that gets
+  her through that chapter, and the shortest that gets her through the whole story.
+- A break prevents a miss if nothing is late up to and including that update. `status` offers one only
+  before a chapter that hasn't begun, never before chapter 1, and in the latest place where it's shortest.
   One that would push the story past the year 9999 isn't offered.
 - "Skip" is the number for the line that she'd add. It's on top of any break that's already there, and
   takes in the closed posting days that no break covers yet. Which closed days were posting days is
   worked out from the plan as it is now, leaving out those with a dated break or a special.
-- A miss before today gets advice on mending the plan, in place of a break.
+- A miss before today gets advice on mending the plan, in place of a break or a pace.
+- An update is tight if it's unrecorded, is dated today or later, has work left, and is late or ready
+  fewer than `--spare` calendar days before its date. That includes specials.
+- `recover`'s pace has the fewest pages that work with her number of days, and then the most days that
+  work with those pages, up to the 1,000,000 that a plan takes.
+- `recover` gives each chapter in turn the shortest break with which nothing would be tight if the story
+  ended there, counting every special. In a chapter that has begun, it's the latest such dated break.
+- `recover`'s lines can be copied into the plan as they are. So their numbers have no commas, and a
+  break of over 1,000,000 updates takes several rows, which add up.
 - Today is the local date. Today's update counts as still to come, until `publish` records it.
 - `publish` compares the `finished` line's date with the real today, and not with `--through`.
 - `publish` refuses a future date, and records nothing if the plan says that a due update was late.
