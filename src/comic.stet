@@ -1,7 +1,7 @@
 // A plan together with its archive.
 import ./calendar { History, Update }
 import ./days { Day }
-import ./forecast { Forecast, Row }
+import ./forecast { Forecast, Row, Spare }
 import ./plan { Plan }
 
 pub data Comic { plan: Plan, history: History = History {} }
@@ -38,6 +38,30 @@ pub fn Comic.past_updates(self, outlook: Forecast, today: Day) -> Int {
   }
 
   max(@history.published.size, outlook.rows.partition_point(row => row.update.day < today))
+}
+
+// Whether the update at this index is still to come, has work left, and is late or has too few days
+// to spare.
+pub spec fn Comic.is_tight(self, outlook: Forecast, today: Day, spare: Spare, at: Int) -> Bool {
+  at >= @history.published.size
+    and outlook.rows.get(at) is some(row)
+    and row.update.day >= today
+    and row.ready is some(ready)
+    and (row.is_late() or ready + spare > row.update.day)
+}
+
+pub fn Comic.first_tight(self, outlook: Forecast, today: Day, spare: Spare) -> Row? {
+  claim if result is some(first) {
+    any i, row in outlook.rows { row == first and @is_tight(outlook, today, spare, i) }
+  }
+
+  claim every i, row in outlook.rows {
+    if @is_tight(outlook, today, spare, i) {
+      result is some(first) and first.update.day <= row.update.day
+    }
+  }
+
+  outlook.rows[@past_updates(outlook, today)..].first_where(row => row.lacks(spare))
 }
 
 // Returns the updates up to this day that aren't in the archive yet.

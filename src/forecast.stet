@@ -14,6 +14,13 @@ pub data Row {
 
 pub fn Row.is_late(self) -> Bool { @ready is some(ready) and ready > @update.day }
 
+// How many calendar days ahead of its date she wants each update to be ready.
+pub type Spare = Int where 0 <= it <= 365
+
+pub fn Row.lacks(self, spare: Spare) -> Bool {
+  @ready is some(ready) and @update.day - ready < spare
+}
+
 pub type Forecast {
   pub readonly plan: ProofOnly<Plan>,
   pub readonly updates: ProofOnly<List<Update>>,

@@ -8,6 +8,7 @@ import ./archive
 import ./calendar { Update }
 import ./comic { Comic }
 import ./days { Day, OffCalendar }
+import ./forecast { Spare }
 import ./plan { Mistake }
 import ./report
 
@@ -16,10 +17,16 @@ import ./report
 type Command =
   | show(folder: cli.File?, View)        // list every past and future update, and the status
   | status(folder: cli.File?, View)      // print the buffer, the first miss and the break
+  | recover(folder: cli.File?, Recover)  // find the pace or the breaks that get through the story
   | publish(folder: cli.File?, Publish)  // record what has gone out, which fixes its dates
 
 data View {
   today: time.Date?,  // look from this date, such as 2027-01-08
+}
+
+data Recover {
+  today: time.Date?,  // look from this date, such as 2027-01-08
+  spare: Spare = 0,   // have each update ready this many days before its date
 }
 
 data Publish {
@@ -31,6 +38,7 @@ type NotYet { day: Day }
 
 Command is cli.Cli
 View is cli.Cli { today as "--today DATE" }
+Recover is cli.Cli { today as "--today DATE", spare as "--spare DAYS" }
 Publish is cli.Cli { through as "--through DATE" }
 
 // No other command changes a file.
@@ -48,19 +56,31 @@ fn read_plan(folder: Path, real_today: Day?) -> plan.Plan {
   plan.parse(io.read_text("{folder}/plan.txt"), real_today)
 }
 
-fn show(folder: Path, view: View, with_listing: Bool) -> Text {
-  claim never uses files except [files.read]
-
+// Returns the comic, and the day to look at it from.
+fn read_comic(folder: Path, view: View) -> (Comic, Day) {
   today = view.day()
   saved: List<u8>? = io.read("{folder}/archive.csv") catch io.Error { reason: :missing, .. } {
     none
   }
 
   current_plan = read_plan(folder, if view.today is none { today } else { none })
-  webcomic = Comic { plan: current_plan, history: archive.parse(archive.text_of(saved)) }
+  (Comic { plan: current_plan, history: archive.parse(archive.text_of(saved)) }, today)
+}
+
+fn show(folder: Path, view: View, with_listing: Bool) -> Text {
+  claim never uses files except [files.read]
+
+  (webcomic, today) = read_comic(folder, view)
   outlook = webcomic.forecast()
   listing = if with_listing { report.listing(webcomic, outlook, today) } else { "" }
   listing + report.summary(webcomic, outlook, today)
+}
+
+fn recover(folder: Path, options: Recover) -> Text {
+  claim never uses files except [files.read]
+
+  (webcomic, today) = read_comic(folder, View { today: options.today })
+  report.ways_to_recover(webcomic, webcomic.forecast(), today, options.spare)
 }
 
 fn publish(folder: Path, options: Publish) -> Text {
@@ -105,12 +125,14 @@ fn run(command: Command) -> Text {
   // Nothing rests on drawing that she can't have done yet, unless she chose the day to look from.
   claim before Comic.forecast(webcomic) {
     (command is :show(_, view) | :status(_, view) and view.today is not none)
+      or (command is :recover(_, options) and options.today is not none)
       or (last local_today returned now and webcomic.plan.artist.progress.day <= now)
   }
 
   match command {
     :show(folder, view) => show(folder_path(folder), view, with_listing: true)
     :status(folder, view) => show(folder_path(folder), view, with_listing: false)
+    :recover(folder, options) => recover(folder_path(folder), options)
     :publish(folder, options) => publish(folder_path(folder), options)
   }
 }

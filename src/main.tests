@@ -185,7 +185,7 @@ test "editing the schedule moves only what isn't published" with scenarios {
 }
 
 test "a plan that contradicts the archive is refused" with scenarios {
-  command = each("show", "publish")
+  command = each("show", "recover", "publish")
   with_comic(() => {
     write_file("archive.csv", first_week)
     write_file("plan.txt", small_plan.replace("spread 2-3", ""))
@@ -250,6 +250,7 @@ test "every command refuses a new special on a closed day" with scenarios {
     for command in [
       "show",
       "status --today 2024-02-01",
+      "recover",
       "publish",
       "publish --through 2024-01-05",
     ] {
@@ -337,6 +338,59 @@ test "a special may have only part of a page left" with scenarios {
   })
 }
 
+test "an update is tight once it's ready fewer days ahead than she asks for" with scenarios {
+  with_comic(() => {
+    write_plan("chapter 6 pages\nfinished 4 pages by 2023-12-31")
+    expect run_command("recover --today 2024-01-01 --spare 8")
+      == CommandResult { stdout: "Nothing is tight.\n" }
+
+    expected = """
+      First tight  Thu 2024-01-18 (chapter 1, page 6), ready on Wed 2024-01-10
+
+      """
+    expect run_command("recover --today 2024-01-01 --spare 9") == CommandResult { stdout: expected }
+  })
+}
+
+test "an update that's past, recorded or finished isn't tight" with scenarios {
+  with_comic(() => {
+    write_plan("chapter 6 pages\nfinished 6 pages by 2023-12-31")
+    expect printed_by("recover --today 2024-01-01 --spare 365") == ["Nothing is tight."]
+
+    write_plan("chapter 6 pages\nfinished 4 pages by 2023-12-31")
+    expect printed_by("recover --today 2024-01-18 --spare 365").first()
+      == "First tight Thu 2024-01-18 (chapter 1, page 6), ready on Wed 2024-01-10"
+    expect printed_by("recover --today 2024-01-19 --spare 365") == ["Nothing is tight."]
+
+    expect printed_by("publish --through 2024-01-18").size == 6
+    expect printed_by("recover --today 2024-01-18 --spare 365") == ["Nothing is tight."]
+  })
+}
+
+test "recover gives the advice that status does for a miss in the past" with scenarios {
+  expected = """
+    First miss  Thu 2024-01-04 (chapter 1, page 2), ready on Fri 2024-01-05
+
+    That date has passed. If the update went out, bring the plan's `finished` line up to date.
+    If it didn't, add a `break` line for that date, or move the special.
+
+    """
+  with_comic(() => {
+    write_plan("chapter 6 pages\nfinished 1 page by 2023-12-31")
+    expect run_command("recover --today 2024-01-08") == CommandResult { stdout: expected }
+  })
+}
+
+test "the days to spare are a whole number from 0 to 365" with scenarios {
+  with_comic(() => {
+    write_plan("chapter 6 pages\nfinished 4 pages by 2023-12-31")
+    for spare in ["366", "-1", "1.5", "week"] {
+      reply = run_command("recover --today 2024-01-01 --spare {spare}")
+      expect reply.exit_code == 2 and reply.stdout == "" and reply.stderr.contains("spare")
+    }
+  })
+}
+
 test "a mistyped year in the `finished` line is a mistake" with scenarios {
   with_comic(() => {
     write_plan("chapter 6 pages\nfinished 2 pages by 2204-01-31")
@@ -345,7 +399,7 @@ test "a mistyped year in the `finished` line is a mistake" with scenarios {
 }
 
 test "the `finished` line can be dated the real today, and later only with --today" with scenarios {
-  commands = ["show", "status", "publish", "publish --through 2024-01-01"]
+  commands = ["show", "status", "recover", "publish", "publish --through 2024-01-01"]
   with_comic(() => {
     write_plan("chapter 2 pages\nfinished 2 pages by 2027-01-11")
     for command in commands { check_refused(command, "2027-01-11") }
@@ -353,13 +407,15 @@ test "the `finished` line can be dated the real today, and later only with --tod
       expect printed_by(command).has("First miss none")
     }
 
+    expect printed_by("recover --today 2027-01-10") == ["Nothing is tight."]
+
     write_plan("chapter 2 pages\nfinished 2 pages by 2027-01-10")
     for command in commands { expect run_command(command).exit_code == 0 }
   })
 }
 
 test "a damaged archive is reported, and left as it is" with scenarios {
-  command = each("show", "publish")
+  command = each("show", "recover", "publish")
   damaged = first_week.replace("1,2,3", "1,2,4")
   with_comic(() => {
     write_file("archive.csv", damaged)
@@ -371,7 +427,7 @@ test "a damaged archive is reported, and left as it is" with scenarios {
 }
 
 test "an archive that isn't UTF-8 is reported, and left as it is" with scenarios {
-  command = each("show", "status", "publish")
+  command = each("show", "status", "recover", "publish")
   damaged = concat([first_week, [u8(0xe9)]])
   with_comic(() => {
     write_file("archive.csv", damaged)
@@ -387,12 +443,12 @@ test "every command takes a damaged archive the same way" (position: u8, new_byt
   if new_byte is some(byte) { damaged[index] = byte } else { damaged.truncate(index) }
   with_comic(() => {
     write_file("archive.csv", damaged)
-    verdicts = ["show", "status", "publish"].map(command => {
+    verdicts = ["show", "status", "recover", "publish"].map(command => {
       reply = run_command(command)
       (reply.exit_code, reply.stderr)
     })
 
-    expect verdicts[0] == verdicts[1] and verdicts[1] == verdicts[2]
+    expect verdicts.all(verdict => verdict == verdicts[0])
   })
 }
 
@@ -531,7 +587,7 @@ fn check_refused(command: Str, reason: Str) {
 
 fn is_counted_after(sketch: Sketch, today: Int) -> Bool { sketch.counted_on - 1 > today }
 
-// Returns `show` or `status`, with `--today` if the plan needs it.
+// Returns a command that only reads, with `--today` if the plan needs it.
 fn viewing(command: Str, sketch: Sketch, today: Int) -> Text {
   if is_counted_after(sketch, today) { "{command} --today {model.date(today)}" } else { command }
 }
@@ -540,7 +596,7 @@ fn viewing(command: Str, sketch: Sketch, today: Int) -> Text {
 fn check_edit(edited: Sketch, recorded: Archive, today: Int) -> Bool {
   write_file("plan.txt", edited.text())
   if is_counted_after(edited, today) {
-    for command in ["show", "status", "publish"] {
+    for command in ["show", "status", "recover", "publish"] {
       check_refused(command, "{model.date(edited.counted_on - 1)} hasn't come yet")
     }
   }
@@ -553,7 +609,10 @@ fn check_edit(edited: Sketch, recorded: Archive, today: Int) -> Bool {
     return true
   }
 
-  for command in ["show", "status"] { check_refused(viewing(command, edited, today), reason) }
+  for command in ["show", "status", "recover"] {
+    check_refused(viewing(command, edited, today), reason)
+  }
+
   if not is_counted_after(edited, today) { check_refused("publish", reason) }
   false
 }

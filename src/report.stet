@@ -4,7 +4,7 @@ import ./breaks { Goal }
 import ./calendar { Conflict, Content, Update }
 import ./comic { Comic, Unfinished }
 import ./days { Day }
-import ./forecast { Forecast, Row }
+import ./forecast { Forecast, Row, Spare }
 import ./story { Chapter }
 
 pub fn describe(content: Content) -> Text {
@@ -63,6 +63,8 @@ fn readiness(row: Row) -> Text {
   if row.ready is some(day) { "ready on {days.label(day)}" } else { "finished" }
 }
 
+fn due_and_ready(row: Row) -> Text { "{dated(row.update)}, {readiness(row)}" }
+
 pub fn summary(comic: Comic, outlook: Forecast, today: Day) -> Text {
   proved require comic.has_forecast(outlook)
 
@@ -77,7 +79,7 @@ pub fn summary(comic: Comic, outlook: Forecast, today: Day) -> Text {
       "Runs out",
       outlook.runs_out(today).map(row => dated(row.update)) else "not in the updates to come",
     ],
-    ["First miss", miss.map(row => "{dated(row.update)}, {readiness(row)}") else "none"],
+    ["First miss", miss.map(row => due_and_ready(row)) else "none"],
   ]
 
   var text = unicode.format_table(lines, [])
@@ -136,6 +138,15 @@ fn break_table(comic: Comic, outlook: Forecast, today: Day, miss: Row) -> Text {
 
   unicode.format_table(lines, [])
     + "To take one, add a line such as `break 2 updates` below that chapter.\n"
+}
+
+pub fn ways_to_recover(comic: Comic, outlook: Forecast, today: Day, spare: Spare) -> Text {
+  if outlook.first_miss() is some(miss) and miss.update.day < today {
+    return "First miss  {due_and_ready(miss)}\n\n{past_miss_help}"
+  }
+
+  tight = comic.first_tight(outlook, today, spare) else return "Nothing is tight.\n"
+  "First tight  {due_and_ready(tight)}\n"
 }
 
 pub fn conflict(clash: Conflict) -> Text {
