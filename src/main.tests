@@ -347,6 +347,8 @@ test "an update is tight once it's ready fewer days ahead than she asks for" wit
     expected = """
       First tight  Thu 2024-01-18 (chapter 1, page 6), ready on Wed 2024-01-10
 
+      Draw faster from Mon 2024-01-01: draw 4 pages every 12 days
+
       """
     expect run_command("recover --today 2024-01-01 --spare 9") == CommandResult { stdout: expected }
   })

@@ -5,6 +5,7 @@ import ./calendar { Conflict, Content, Update }
 import ./comic { Comic, Unfinished }
 import ./days { Day }
 import ./forecast { Forecast, Row, Spare }
+import ./pace
 import ./story { Chapter }
 
 pub fn describe(content: Content) -> Text {
@@ -141,12 +142,24 @@ fn break_table(comic: Comic, outlook: Forecast, today: Day, miss: Row) -> Text {
 }
 
 pub fn ways_to_recover(comic: Comic, outlook: Forecast, today: Day, spare: Spare) -> Text {
+  proved require comic.has_forecast(outlook)
+
   if outlook.first_miss() is some(miss) and miss.update.day < today {
     return "First miss  {due_and_ready(miss)}\n\n{past_miss_help}"
   }
 
   tight = comic.first_tight(outlook, today, spare) else return "Nothing is tight.\n"
-  "First tight  {due_and_ready(tight)}\n"
+  faster = pace.needed(comic, outlook, today, spare).map(found => {
+    "Draw faster from {days.label(outlook.counted_on + 1)}: "
+      + "draw {as_in_plan(found.pages, "page")} every {as_in_plan(found.days, "day")}"
+  })
+
+  "First tight  {due_and_ready(tight)}\n\n{faster else "No pace is enough."}\n"
+}
+
+// The plan takes no commas in a number.
+fn as_in_plan(count: Int, noun: Str) -> Text {
+  if count == 1 { "1 {noun}" } else { "{count} {noun}s" }
 }
 
 pub fn conflict(clash: Conflict) -> Text {
