@@ -73,6 +73,11 @@ fn Artist.works_on(self, day: Int) -> Bool {
   @workdays.has(days.weekday(day)) and not @away.any(span => span.has(day))
 }
 
+// Returns the work that she does on this day, beyond her counted progress.
+pub fn Artist.work_on(self, day: Int) -> Work {
+  if day > @progress.day and @works_on(day) { @work_per_day() } else { 0 }
+}
+
 // The work that she can do after her progress was counted, and before this day begins.
 pub spec fn Artist.work_before(self, day: Int) -> Int {
   range_list(@progress.day + 1, day).count(each => @works_on(each)) * @work_per_day()
