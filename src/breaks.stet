@@ -53,7 +53,7 @@ spec fn delay_of(comic: Comic, pause: Break) -> Int {
 }
 
 // Returns the shortest break that puts the story off by this many story days.
-fn break_for(comic: Comic, after_chapter: Int, delay: Size) -> Break {
+pub fn break_for(comic: Comic, after_chapter: Int, delay: Size) -> Break {
   claim result.after_chapter == after_chapter
   claim result.updates == if delay == 0 { 0 } else { days_off(comic, after_chapter) + delay }
 

@@ -338,6 +338,110 @@ test "a special may have only part of a page left" with scenarios {
   })
 }
 
+test "recover gives a pace, and a break for each chapter that needs one" with scenarios {
+  plan_text = """
+    post mon thu from 2026-09-07
+    draw 3 pages every 10 days
+    chapter 24 pages
+    chapter 30 pages
+    chapter 28 pages
+    chapter 12 pages
+    finished 40 pages by 2027-01-07
+    """
+  expected = """
+    First tight  Mon 2027-03-01 (chapter 2, page 27), ready on Tue 2027-03-02
+
+    Draw faster from Fri 2027-01-08: draw 4 pages every 10 days
+
+    Take breaks instead             Where            Back on
+    break 2027-03-01 to 2027-03-04  in chapter 2     Mon 2027-03-08
+    break 9 updates                 after chapter 2  Thu 2027-04-22
+    break 4 updates                 after chapter 3  Thu 2027-08-12
+    The story then ends on Mon 2027-09-20.
+
+    """
+  with_comic(() => {
+    write_file("plan.txt", plan_text)
+    expect run_command("recover --today 2027-01-08") == CommandResult { stdout: expected }
+  })
+}
+
+test "recover's break takes in closed days, and comes on top of one that's there" with scenarios {
+  plan_text = """
+    post mon thu from 2024-01-01
+    draw 3 pages every 10 days
+    chapter 2 pages
+    chapter 3 pages
+    break 1 update
+    chapter 4 pages
+    spread 1-2
+    finished 2 pages by 2024-01-31
+    away 2024-02-19 to 2024-02-23
+    """
+  expected = """
+    First tight  Thu 2024-02-01 (chapter 2, page 1), ready on Wed 2024-02-07
+
+    No pace is enough.
+
+    Take breaks instead  Where            Back on
+    break 9 updates      after chapter 1  Thu 2024-02-08
+    break 4 updates      after chapter 2  Thu 2024-03-07
+    The story then ends on Thu 2024-03-14.
+
+    """
+  after_weeks_off(() => {
+    write_file("plan.txt", plan_text)
+    expect run_command("recover --today 2024-02-01") == CommandResult { stdout: expected }
+  })
+}
+
+test "a dated break makes room for a special, and doesn't count its day" with scenarios {
+  plan_text = """
+    post mon thu from 2024-01-01
+    draw 3 pages every 10 days
+    chapter 6 pages
+    chapter 2 pages
+    special 2024-01-22 2 1/2 pages: Poster
+    finished 4 1/2 pages by 2024-01-07
+    """
+  expected = """
+    First tight  Mon 2024-01-22 (special: Poster), ready on Fri 2024-01-26
+
+    Draw faster from Mon 2024-01-08: draw 4 pages every 10 days
+
+    Take breaks instead             Where         Back on
+    break 2024-01-18 to 2024-01-25  in chapter 1  Mon 2024-01-29
+    The story then ends on Mon 2024-02-05.
+
+    """
+  with_comic(() => {
+    write_file("plan.txt", plan_text)
+    expect run_command("recover --today 2024-01-08") == CommandResult { stdout: expected }
+  })
+}
+
+test "recover names a special that no break can save" with scenarios {
+  plan_text = """
+    post mon thu from 2024-01-01
+    draw 1 page every 4 days
+    chapter 6 pages
+    special 2024-01-14 1 1/2 pages: Card
+    finished 6 pages by 2024-01-07
+    """
+  expected = """
+    First tight  Sun 2024-01-14 (special: Card), ready on Tue 2024-01-16
+
+    Draw faster from Mon 2024-01-08: draw 2 pages every 6 days
+
+    No breaks can save Sun 2024-01-14 (special: Card).
+
+    """
+  with_comic(() => {
+    write_file("plan.txt", plan_text)
+    expect run_command("recover --today 2024-01-08") == CommandResult { stdout: expected }
+  })
+}
+
 test "an update is tight once it's ready fewer days ahead than she asks for" with scenarios {
   with_comic(() => {
     write_plan("chapter 6 pages\nfinished 4 pages by 2023-12-31")
@@ -348,6 +452,10 @@ test "an update is tight once it's ready fewer days ahead than she asks for" wit
       First tight  Thu 2024-01-18 (chapter 1, page 6), ready on Wed 2024-01-10
 
       Draw faster from Mon 2024-01-01: draw 4 pages every 12 days
+
+      Take breaks instead  Where             Back on
+      break 2024-01-01     before chapter 1  Thu 2024-01-04
+      The story then ends on Mon 2024-01-22.
 
       """
     expect run_command("recover --today 2024-01-01 --spare 9") == CommandResult { stdout: expected }

@@ -1,12 +1,14 @@
 // Words the calendar and the forecast for the artist.
+import time
 import unicode
 import ./breaks { Goal }
 import ./calendar { Conflict, Content, Update }
 import ./comic { Comic, Unfinished }
-import ./days { Day }
+import ./days { Day, Span }
 import ./forecast { Forecast, Row, Spare }
 import ./pace
-import ./story { Chapter }
+import ./recovery { Line, Recovery }
+import ./story { Chapter, max_count }
 
 pub fn describe(content: Content) -> Text {
   match content {
@@ -154,7 +156,48 @@ pub fn ways_to_recover(comic: Comic, outlook: Forecast, today: Day, spare: Spare
       + "draw {as_in_plan(found.pages, "page")} every {as_in_plan(found.days, "day")}"
   })
 
-  "First tight  {due_and_ready(tight)}\n\n{faster else "No pace is enough."}\n"
+  "First tight  {due_and_ready(tight)}\n\n{faster else "No pace is enough."}\n\n"
+    + breaks_instead(recovery.by_breaks(comic, outlook, today, spare))
+}
+
+fn breaks_instead(found: Recovery) -> Text {
+  match found {
+    :lost_special(special) => "No breaks can save {dated(special)}.\n"
+    :off_calendar => "No breaks are enough.\n"
+    :enough(pauses, story_ends) => {
+      var lines: List<List<Text>> = [["Take breaks instead", "Where", "Back on"]]
+      for pause in pauses {
+        for text in plan_lines(pause.line) {
+          lines.push([text, place_of(pause.line), days.label(pause.resumes)])
+        }
+      }
+
+      unicode.format_table(lines, []) + "The story then ends on {days.label(story_ends)}.\n"
+    }
+  }
+}
+
+// A break between chapters that's too long for one line of the plan takes several, which add up.
+fn plan_lines(line: Line) -> List<Text> {
+  match line {
+    :before_story(span) | :within(_, span) => [dated_break(span)]
+    :between(pause) => List.filled_by(pause.updates.ceil_div(max_count), i => {
+      "break {as_in_plan(min(pause.updates - i * max_count, max_count), "update")}"
+    })
+  }
+}
+
+fn dated_break(span: Span) -> Text {
+  (first, last) = (time.Date.from_day_number(span.first), time.Date.from_day_number(span.last))
+  if first == last { "break {first}" } else { "break {first} to {last}" }
+}
+
+fn place_of(line: Line) -> Text {
+  match line {
+    :before_story(_) => "before chapter 1"
+    :within(chapter, _) => "in chapter {chapter}"
+    :between(pause) => "after chapter {pause.after_chapter}"
+  }
 }
 
 // The plan takes no commas in a number.

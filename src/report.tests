@@ -1,6 +1,8 @@
 import random
+import ./helpers
 import ./model { Post, Sketch }
 import ./plan
+import ./printout
 
 // Returns what `publish` would say against recording the post, if that's the one that it refuses.
 fn objection_to(post: Post, plan_text: Str) -> Text? {
@@ -64,4 +66,52 @@ test "following the advice on an unfinished update lifts its refusal" (seed: u32
     expect objection_to(miss, mended) is none
     return
   }
+}
+
+// She posts and draws every day from the year 2000, and has drawn the first of two one-page
+// chapters.
+fn recovery_lines(lines: Str) -> List<Text> {
+  text = """
+    post mon tue wed thu fri sat sun from 2000-01-01
+    work mon tue wed thu fri sat sun
+    draw 1 page every 1 day
+    finished 1 page by 1999-12-31
+    chapter 1 page
+    {lines}
+    chapter 1 page
+    """
+  webcomic = Comic { plan: plan.parse(text) }
+  printout.squeezed(ways_to_recover(webcomic, webcomic.forecast(), helpers.day("2000-01-01"), 0))
+}
+
+test "a pace is written as the plan takes it" {
+  expect recovery_lines("special 2000-01-02 1500 pages: Book")[1]
+    == "Draw faster from Sat 2000-01-01: draw 1500 pages every 1 day"
+}
+
+test "a break is written as the plan takes it, in several lines if it's too long for one" {
+  (last_day_away, expected) = each(
+    ("2000-01-01", "break 1 update"),
+    ("4737-11-27", "break 1000000 updates"),
+    ("4737-11-28", "break 1000000 updates\nbreak 1 update"),
+  )
+  away = "away 2000-01-01 to {last_day_away}"
+  rows = recovery_lines(away).filter(line => line.starts_with("break"))
+  expect rows.map(row => "{row.cut_text(" after chapter 1 ").0}").join("\n") == expected
+  expect recovery_lines("{away}\n{expected}") == ["Nothing is tight."]
+}
+
+test "breaks may end the story on the last day of 9999, and no later" {
+  away = "away 2000-01-01 to 9999-12-29"
+  expect recovery_lines(away).last() == "The story then ends on Fri 9999-12-31."
+  expect recovery_lines("{away}\nbreak 9999-12-31").last() == "No breaks are enough."
+}
+
+test "no breaks are enough if they push a later chapter past 9999, though it would be ready" {
+  lines = "away 2000-01-01\nbreak 2000-01-05 to 9999-12-31\nchapter 1 page\nbreak 1 update"
+  expect recovery_lines(lines).last() == "No breaks are enough."
+
+  // A special that can't be saved comes first.
+  expect recovery_lines("{lines}\nspecial 2000-02-01 31 pages: Book").last()
+    == "No breaks can save Tue 2000-02-01 (special: Book)."
 }
