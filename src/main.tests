@@ -730,8 +730,9 @@ fn check_edit(edited: Sketch, recorded: Archive, today: Int) -> Bool {
 // Adds each suggested break to the plan, as the status says to, and looks at what comes of it.
 fn check_suggestions(sketch: Sketch, recorded: Archive, today: Int) {
   for pause in printout.suggestions(sketch, recorded, today).filter_map(row => row.1) {
-    write_file("plan.txt", sketch.text(pause.after_chapter, pause.extra))
-    outcome = sketch.play(recorded, pause.after_chapter, pause.extra)
+    change = model.break_after(pause.after_chapter, pause.extra)
+    write_file("plan.txt", sketch.text(change))
+    outcome = sketch.play(recorded, change)
     listing = printout.listing(sketch, recorded, outcome, today)
     lines = printed_by(viewing("show", sketch, today))
     expect lines.first_items(listing.size) == listing

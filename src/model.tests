@@ -35,6 +35,20 @@ pub data Sketch {
   quarters: Few,
 }
 
+// What she does to her plan on the program's advice.
+pub data Change {
+  pace: (Int, Int)? = none,      // A new `draw` line's pages and days.
+  dated: (Int, Int)? = none,     // A dated break's first day, and how many more it has.
+  extra: List<(Int, Int)> = [],  // Each is a chapter, and how many more updates to skip after it.
+  last_chapter: Int? = none,     // Where the story is supposed to end. `text` leaves this out.
+}
+
+pub fn break_after(chapter: Int, updates: Int) -> Change { Change { extra: [(chapter, updates)] } }
+
+fn Change.extra_after(self, chapter: Int) -> Int {
+  @extra.sum(((after, updates)) => if after == chapter { updates } else { 0 })
+}
+
 // A special has no pages, and is in chapter 0.
 pub data Post { day: Int, chapter: Int, pages: List<Int> }
 
@@ -67,7 +81,7 @@ fn names(bits: WeekdayBits) -> Text {
   text
 }
 
-fn covers(span: (Offset, Few)?, day: Int) -> Bool {
+fn covers(span: (Int, Int)?, day: Int) -> Bool {
   span is some((first, more)) and first <= day <= first + more
 }
 
@@ -179,13 +193,21 @@ fn SpecialSketch.size_text(self) -> Text {
   if whole.is_empty() and partial.is_empty() { "finished" } else { "{whole}{partial}pages" }
 }
 
-// Returns the plan, with a line added for `extra` more updates after one chapter.
-pub fn Sketch.text(self, after_chapter: Int = 0, extra: Int = 0) -> Text {
-  var text = "draw {@pace.0 + 1} pages every {@pace.1 + 1} days\nwork{names(@working)}\n"
+fn Sketch.pace_with(self, change: Change) -> (Int, Int) {
+  change.pace else (@pace.0 + 1, @pace.1 + 1)
+}
+
+pub fn Sketch.text(self, change: Change = Change {}) -> Text {
+  pace = @pace_with(change)
+  var text = "draw {pace.0} pages every {pace.1} days\nwork{names(@working)}\n"
   partial = if @quarters > 0 { "{@quarters}/4" } else { "" }
   text.add("finished {@finished_pages()} {partial} pages by {date(@counted_on - 1)}\n")
   for day, bits in @routines() { text.add("post{names(bits)} from {date(day)}\n") }
   if @pause is some((first, more)) { text.add("break {date(first)} to {date(first + more)}\n") }
+  if change.dated is some((first, more)) {
+    text.add("break {date(first)} to {date(first + more)}\n")
+  }
+
   if @away is some((first, more)) { text.add("away {date(first)} to {date(first + more)}\n") }
   for day, special in @specials_by_day() {
     text.add("special {date(day)} {special.size_text()}: Card\n")
@@ -200,25 +222,24 @@ pub fn Sketch.text(self, after_chapter: Int = 0, extra: Int = 0) -> Text {
     }
 
     if chapter.pause > 0 { text.add("break {chapter.pause} updates\n") }
-    if index + 1 == after_chapter { text.add("break {extra} updates\n") }
+    extra = change.extra_after(index + 1)
+    if extra > 0 { text.add("break {extra} updates\n") }
   }
 
   text
 }
 
-fn Sketch.posts(self, archive: Archive, after_chapter: Int, extra: Int) -> List<Post> {
+fn Sketch.posts(self, archive: Archive, change: Change) -> List<Post> {
   // Each story day takes the next of these, and none is a skipped update.
   var queue = Deque<Post?>(), page = 1
-  for index, chapter in @story() {
+  for index, chapter in @story()[..change.last_chapter else @story().size] {
     for size in chapter.sizes() {
       pages: List<Int> = if size == 1 { [page] } else { [page, page + 1] }
       queue.push_back(Post { day: 0, chapter: index + 1, pages })
       page += size
     }
 
-    for _ in 0..chapter.pause + (if index + 1 == after_chapter { extra } else { 0 }) {
-      queue.push_back(none)
-    }
+    for _ in 0..chapter.pause + change.extra_after(index + 1) { queue.push_back(none) }
   }
 
   // The first of them have the archive's dates, whatever was skipped between those.
@@ -236,7 +257,10 @@ fn Sketch.posts(self, archive: Archive, after_chapter: Int, extra: Int) -> List<
     posting = routines.get(day) else posting
     if specials.has(day) {
       posts.push(Post { day, chapter: 0, pages: [] })
-    } else if day >= resumes and has_day(posting, day) and not covers(@pause, day) {
+    } else if day >= resumes
+        and has_day(posting, day)
+        and not covers(@pause, day)
+        and not covers(change.dated, day) {
       has_to_wait = archive.is_closed(day) and queue.first() is some(some(_))
       if not has_to_wait and queue.pop_front() is some(some(post)) {
         posts.push(Post { ..post, day })
@@ -251,22 +275,17 @@ fn Sketch.posts(self, archive: Archive, after_chapter: Int, extra: Int) -> List<
 
 // Whether the plan has just the archive's posts, on the closed days.
 pub fn Sketch.keeps(self, archive: Archive) -> Bool {
-  @posts(archive, 0, 0).filter(post => archive.is_closed(post.day)) == archive.posts
+  @posts(archive, Change {}).filter(post => archive.is_closed(post.day)) == archive.posts
 }
 
-// Plays the plan out, with `extra` more updates skipped after one chapter.
-pub fn Sketch.play(
-  self,
-  archive: Archive = Archive {},
-  after_chapter: Int = 0,
-  extra: Int = 0,
-) -> Outcome {
-  posts = @posts(archive, after_chapter, extra)
+pub fn Sketch.play(self, archive: Archive = Archive {}, change: Change = Change {}) -> Outcome {
+  posts = @posts(archive, change)
+  pace = @pace_with(change)
 
   // For each post, the strokes that each of its sheets still needs.
   var fineness = 1
   for _, special in @specials_by_day() { fineness *= special.bottom }
-  quarter = (@pace.1 + 1) * fineness
+  quarter = pace.1 * fineness
   var left = posts.map(post => {
     if post.chapter > 0 {
       post.pages.map(page => quarter * (4 * (page - @finished_pages()) - @quarters).clamp(0, 4))
@@ -291,7 +310,7 @@ pub fn Sketch.play(
     buffers.push(if day < @counted_on - 1 and buffer > 0 { none } else { buffer })
 
     if day >= @counted_on and has_day(@working, day) and not covers(@away, day) {
-      var energy = 4 * (@pace.0 + 1) * fineness
+      var energy = 4 * pace.0 * fineness
       for at, edit sheets in left {
         for edit strokes in sheets {
           spent = min(strokes, energy)
@@ -340,7 +359,7 @@ pub fn Sketch.best_break(
     var can_help = false
     for after_chapter in reverse 1..=open {
       if past.any(post => post.chapter == after_chapter + 1) { continue }
-      outcome = @play(archive, after_chapter, extra)
+      outcome = @play(archive, break_after(after_chapter, extra))
       back = outcome.posts.first_where(post => post.chapter > after_chapter)
         else panic("a chapter follows the break")
       found = Suggestion {
