@@ -2,8 +2,10 @@
 import random
 import ./archive
 import ./breaks { Goal }
-import ./model { Archive, Edit, Offset, Outcome, Post, Sketch }
+import ./model { Archive, Edit, Offset, Outcome, Post, Question, Sketch }
 import ./plan
+import ./printout
+import ./report
 
 fn day_of(offset: Int) -> Day { model.date(offset).day_number() }
 
@@ -207,5 +209,47 @@ test "so it is when she adds chapters after days off" (seed: u32) {
     state = running(Sketch { ..sketch, chapters: [none, none, none] }, through, sketch)
     expect compare_running(state) == :accepted
     suggested += compare_breaks(state, through, rng.below(20))
+  }
+}
+
+// Returns the lines that `recover` prints.
+fn compare_recovery(state: Running, today: Int, spare: Spare) -> List<Text> {
+  Running { comic, sketch, archive: recorded } = state
+  printed = printout.squeezed(report.ways_to_recover(comic, comic.forecast(), day_of(today), spare))
+  expect printed == printout.ways_to_recover(Question { sketch, archive: recorded, today, spare })
+  printed
+}
+
+test "the ways to recover are the ones that trying them all finds" (
+  sketch: Sketch,
+  today: Offset,
+  spare: Spare,
+) {
+  _ = compare_recovery(unpublished(sketch), today, spare)
+}
+
+test "so is each kind of answer, with or without an archive and days off" (seed: u32) {
+  var unseen: List<Text> = [
+    "First miss", "Nothing is tight", "Draw faster", "No pace", "No breaks can save",
+    "before chapter 1", "in chapter 1", "in chapter 2", "after chapter 1", "after chapter 3",
+  ]
+  var rng = random.new(seed)
+  while not unseen.is_empty() {
+    // Chapter 1 needs a break only if it isn't finished.
+    var sketch = model.falling_behind(edit rng)
+    if rng.below(3) == 0 { sketch.finished = rng.below(sketch.finished) }
+
+    original = match rng.below(3) {
+      0 => sketch
+      1 => Sketch { ..sketch, chapters: [none, none, none] }
+      else => sketch.edited(Edit.all[rng.below(Edit.all.size)], model.falling_behind(edit rng))
+    }
+
+    through = rng.below(20) - 2
+    state = running(original, through, sketch)
+    if compare_running(state) is not :accepted { continue }
+
+    printed = compare_recovery(state, through - 1 + rng.below(4), rng.below(2) * rng.below(10))
+    unseen.retain(words => not printed.any(line => line.contains(words)))
   }
 }

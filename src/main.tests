@@ -5,7 +5,7 @@ import server/scenarios {
   CommandResult, check_all_or_nothing, check_concurrent, move_clock, read_file, run_command,
   start_command, write_file,
 }
-import ./model { Archive, Edit, Sketch }
+import ./model { Archive, Edit, Question, Sketch }
 import ./printout { squeezed }
 
 const small_plan = """
@@ -766,6 +766,10 @@ test "through weeks of posting and replanning, all that's printed and saved matc
       listing = printout.listing(sketch, recorded, sketch.play(recorded), today)
       expect printed_by(viewing("status", sketch, today)) == summary
       expect printed_by(viewing("show", sketch, today)) == listing + summary
+
+      question = Question { sketch, archive: recorded, today, spare: today % 3 }
+      expect printed_by(viewing("recover --spare {question.spare}", sketch, today))
+        == printout.ways_to_recover(question)
 
       days_passed = rng.below(7)
       today += days_passed

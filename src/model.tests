@@ -381,3 +381,83 @@ pub fn Sketch.best_break(
 
   panic("a break that long is always enough")
 }
+
+// What `recover` is asked.
+pub data Question { sketch: Sketch, archive: Archive, today: Int, spare: Int }
+
+pub fn Question.play(self, change: Change = Change {}) -> Outcome { @sketch.play(@archive, change) }
+
+fn Question.is_coming(self, post: Post) -> Bool {
+  post.day >= @today and not @archive.posts.has(post)
+}
+
+// Returns the place of the first tight post.
+pub fn Question.first_tight(self, outcome: Outcome) -> Int? {
+  for at, post in outcome.posts {
+    ready = outcome.ready[at] else continue
+    if @is_coming(post) and (outcome.late[at] or post.day - ready < @spare) { return at }
+  }
+
+  none
+}
+
+fn Question.is_solved_by(self, change: Change) -> Bool { @first_tight(@play(change)) is none }
+
+// Tries each number of pages in turn, and then each number of days.
+pub fn Question.best_pace(self) -> (Int, Int)? {
+  var pages = 1, days = @sketch.pace.1 + 1
+  if not @is_solved_by(Change { pace: (1_000_000, days) }) { return none }
+  while not @is_solved_by(Change { pace: (pages, days) }) { pages += 1 }
+  while @is_solved_by(Change { pace: (pages, days + 1) }) { days += 1 }
+  (pages, days)
+}
+
+// Returns the first special that's tight though the story waits until after them all.
+pub fn Question.lost_special(self) -> Post? {
+  next = try @play().posts.first_where(post => @is_coming(post))
+  outcome = @play(Change { dated: (next.day, 40) })
+  tight = outcome.posts[try @first_tight(outcome)]
+  if tight.chapter == 0 { tight } else { none }
+}
+
+// Returns the dated break that begins on this story day, and ends on the last that it skips.
+fn Sketch.skipping(self, first: Int, updates: Int) -> (Int, Int) {
+  (routines, specials) = (@routines(), @specials_by_day())
+  var day = -1, posting = @posting, skipped = 0
+  while skipped < updates {
+    day += 1
+    posting = routines.get(day) else posting
+    is_free = not specials.has(day) and not covers(@pause, day)
+    if day >= first and has_day(posting, day) and is_free { skipped += 1 }
+  }
+
+  (first, day - first)
+}
+
+// Tries each length in turn, and in each place from the latest back. Adds the first break that gets
+// her through the chapter, and returns the first post that it holds back.
+pub fn Question.add_break(self, edit taken: Change, chapter: Int) -> Post? {
+  so_far = Change { ..taken, last_chapter: chapter }
+  posts = @play(so_far).posts.filter(post => post.chapter == chapter)
+  coming = posts.filter(post => @is_coming(post))
+  if coming.is_empty() or @is_solved_by(so_far) { return none }
+
+  has_begun = not @is_coming(posts[0])
+  places = if has_begun { coming[..] } else { coming[..1] }
+  for updates in 1..=1300 + @spare {
+    for held in reverse places {
+      change = if has_begun or chapter == 1 {
+        Change { ..so_far, dated: @sketch.skipping(held.day, updates) }
+      } else {
+        Change { ..so_far, extra: so_far.extra + [(chapter - 1, updates)] }
+      }
+
+      if @is_solved_by(change) {
+        taken = Change { ..change, last_chapter: none }
+        return held
+      }
+    }
+  }
+
+  panic("a break that long is always enough")
+}

@@ -1,5 +1,5 @@
 // What the commands should print and save, by the model in model.tests. Columns aren't lined up.
-import ./model { Archive, Outcome, Post, Sketch, Suggestion }
+import ./model { Archive, Change, Outcome, Post, Question, Sketch, Suggestion }
 
 // Returns the lines that aren't blank, with one space between words.
 pub fn squeezed(text: Str) -> List<Text> {
@@ -107,12 +107,14 @@ pub fn summary(sketch: Sketch, archive: Archive, today: Int) -> List<Text> {
   if outcome.first_miss() is none { lines } else { lines + advice(sketch, archive, today) }
 }
 
+const past_miss_advice: List<Text> = [
+  "That date has passed. If the update went out, bring the plan's `finished` line up to date.",
+  "If it didn't, add a `break` line for that date, or move the special.",
+]
+
 fn advice(sketch: Sketch, archive: Archive, today: Int) -> List<Text> {
   rows = suggestions(sketch, archive, today)
-  (_, first) = rows.first() else return [
-    "That date has passed. If the update went out, bring the plan's `finished` line up to date.",
-    "If it didn't, add a `break` line for that date, or move the special.",
-  ]
+  (_, first) = rows.first() else return past_miss_advice
   if first is none { return ["No break between chapters can prevent it."] }
 
   var lines: List<Text> = ["Shortest break Skip After Back on Next miss"]
@@ -127,4 +129,53 @@ fn advice(sketch: Sketch, archive: Archive, today: Int) -> List<Text> {
 
   lines.push("To take one, add a line such as `break 2 updates` below that chapter.")
   lines
+}
+
+pub fn ways_to_recover(question: Question) -> List<Text> {
+  (sketch, outcome) = (question.sketch, question.play())
+  if outcome.late.find(true) is some(at) and outcome.posts[at].day < question.today {
+    miss: List<Text> = ["First miss {dated(sketch, outcome.posts[at])}, {readiness(outcome, at)}"]
+    return miss + past_miss_advice
+  }
+
+  tight = question.first_tight(outcome) else return ["Nothing is tight."]
+  lines: List<Text> = [
+    "First tight {dated(sketch, outcome.posts[tight])}, {readiness(outcome, tight)}",
+    if question.best_pace() is some((pages, days)) {
+      noun = if days == 1 { "day" } else { "days" }
+      "Draw faster from {label(sketch.counted_on)}: draw {pages} pages every {days} {noun}"
+    } else {
+      "No pace is enough."
+    },
+  ]
+  lines + breaks_instead(question)
+}
+
+fn breaks_instead(question: Question) -> List<Text> {
+  if question.lost_special() is some(special) {
+    return ["No breaks can save {dated(question.sketch, special)}."]
+  }
+
+  var lines: List<Text> = ["Take breaks instead Where Back on"], taken = Change {}
+  for chapter in 1..=question.sketch.story().size {
+    held = question.add_break(edit taken, chapter) else continue
+    back = question.play(taken).posts.first_where(post => post.pages == held.pages)
+      else panic("every page goes out")
+    lines.push("{latest_break(taken, held)} {label(back.day)}")
+  }
+
+  finale =
+    question.play(taken).posts.last_where(post => post.chapter > 0) else panic("a story has a page")
+  lines + ["The story then ends on {label(finale.day)}."]
+}
+
+fn latest_break(taken: Change, held: Post) -> Text {
+  if taken.extra.last() is some((chapter, updates)) {
+    return "break {updates} {if updates == 1 { "update" } else { "updates" }} after chapter {chapter}"
+  }
+
+  (first, more) = taken.dated else panic("a break has been taken")
+  end = if more > 0 { " to {model.date(first + more)}" } else { "" }
+  place = if held.pages.has(1) { "before" } else { "in" }
+  "break {model.date(first)}{end} {place} chapter {held.chapter}"
 }
