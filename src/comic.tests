@@ -228,13 +228,9 @@ test "the ways to recover are the ones that trying them all finds" (
   _ = compare_recovery(unpublished(sketch), today, spare)
 }
 
-test "so is each kind of answer, with or without an archive and days off" (seed: u32) {
-  var unseen: List<Text> = [
-    "First miss", "Nothing is tight", "Draw faster", "No pace", "No breaks can save",
-    "before chapter 1", "in chapter 1", "in chapter 2", "after chapter 1", "after chapter 3",
-  ]
-  var rng = random.new(seed)
-  while not unseen.is_empty() {
+// Returns a comic that's accepted, a day to look from, and the days to spare.
+fn asking_to_recover(edit rng: random.Rng) -> (Running, Int, Spare) {
+  loop {
     // Chapter 1 needs a break only if it isn't finished.
     var sketch = model.falling_behind(edit rng)
     if rng.below(3) == 0 { sketch.finished = rng.below(sketch.finished) }
@@ -247,9 +243,67 @@ test "so is each kind of answer, with or without an archive and days off" (seed:
 
     through = rng.below(20) - 2
     state = running(original, through, sketch)
-    if compare_running(state) is not :accepted { continue }
+    if compare_running(state) is :accepted {
+      return (state, through - 1 + rng.below(4), rng.below(2) * rng.below(10))
+    }
+  }
+}
 
-    printed = compare_recovery(state, through - 1 + rng.below(4), rng.below(2) * rng.below(10))
+test "so is each kind of answer, with or without an archive and days off" (seed: u32) {
+  var unseen: List<Text> = [
+    "First miss", "Nothing is tight", "Draw faster", "No pace", "No breaks can save",
+    "before chapter 1", "in chapter 1", "in chapter 2", "after chapter 1", "after chapter 3",
+  ]
+  var rng = random.new(seed)
+  while not unseen.is_empty() {
+    (state, today, spare) = asking_to_recover(edit rng)
+    printed = compare_recovery(state, today, spare)
     unseen.retain(words => not printed.any(line => line.contains(words)))
+  }
+}
+
+// Copies the line in each row of the table of breaks to where that row says.
+fn with_breaks(plan_text: Str, rows: [Text]) -> Text {
+  var text = "", chapter = 0
+  for line in plan_text.lines() {
+    text.add("{line}\n")
+    if not line.starts_with("chapter") { continue }
+
+    chapter += 1
+    for row in rows {
+      if row.cut_text(" chapter {chapter} ") is (start, some(_)) {
+        text.add("{start.cut_last(' ').0}\n")
+      }
+    }
+  }
+
+  text
+}
+
+fn with_pace(plan_text: Str, line: Str) -> Text {
+  plan_text.lines().map(each => if each.starts_with("draw") { line } else { each }).join("\n")
+}
+
+test "copying recover's lines leaves nothing tight or late, and moves nothing past" (seed: u32) {
+  var rng = random.new(seed), taken = 0
+  while taken < 100 {
+    (Running { comic, sketch, .. }, offset, spare) = asking_to_recover(edit rng)
+    (outlook, today) = (comic.forecast(), day_of(offset))
+    printed = printout.squeezed(report.ways_to_recover(comic, outlook, today, spare))
+
+    var mended = printed
+      .filter(line => line.starts_with("Draw faster"))
+      .map(line => with_pace(sketch.text(), line.cut(':').1 else panic("a pace follows")))
+    rows = printed.filter(line => line.starts_with("break"))
+    if not rows.is_empty() { mended.push(with_breaks(sketch.text(), rows)) }
+
+    past = comic.past_updates(outlook, today)
+    for text in mended {
+      after = Comic { ..comic, plan: plan.parse(text) }.forecast()
+      expect after.first_miss() is none and comic.first_tight(after, today, spare) is none
+      expect after.rows[..comic.past_updates(after, today)].map(row => row.update)
+        == outlook.rows[..past].map(row => row.update)
+      taken += 1
+    }
   }
 }
