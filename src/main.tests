@@ -104,7 +104,7 @@ test "taking the suggested break prevents the miss" with scenarios {
 test "status says when it's too late for a break" with scenarios {
   with_comic(() => {
     expect run_command("status --today 2027-01-15").stdout.lines().last()
-      == "No break between chapters can prevent it."
+      == "No break between chapters can prevent it. Try `buffer recover`."
   })
 }
 
@@ -319,7 +319,7 @@ test "a special may have only part of a page left" with scenarios {
   miss = """
     First miss  Sun 2024-01-14 (special: Badge), ready on Tue 2024-01-16
 
-    No break between chapters can prevent it.
+    No break between chapters can prevent it. Try `buffer recover`.
 
     """
   story = "chapter 6 pages\nfinished 6 pages by 2024-01-07\n"

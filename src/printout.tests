@@ -115,7 +115,9 @@ const past_miss_advice: List<Text> = [
 fn advice(sketch: Sketch, archive: Archive, today: Int) -> List<Text> {
   rows = suggestions(sketch, archive, today)
   (_, first) = rows.first() else return past_miss_advice
-  if first is none { return ["No break between chapters can prevent it."] }
+  if first is none {
+    return ["No break between chapters can prevent it. Try `buffer recover`."]
+  }
 
   var lines: List<Text> = ["Shortest break Skip After Back on Next miss"]
   for (purpose, suggestion) in rows {

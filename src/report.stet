@@ -124,7 +124,10 @@ fn break_table(comic: Comic, outlook: Forecast, today: Day, miss: Row) -> Text {
   for (purpose, goal) in goals {
     // Each goal includes the one before it, so if one is out of reach, so are the rest.
     advice = breaks.shortest(comic, outlook, today, goal) else {
-      if lines.size == 1 { return "No break between chapters can prevent it.\n" }
+      if lines.size == 1 {
+        return "No break between chapters can prevent it. Try `buffer recover`.\n"
+      }
+
       lines.push([purpose, "no break is enough"])
       break
     }
