@@ -21,3 +21,12 @@ grep -q '^to miss nothing .* none$' listing
 
 "$PROGRAM" status --today 2000-01-01 > status
 tail -n "$(wc -l < status)" listing | cmp - status
+
+# Thousands of chapters need a break, and each line is added below the chapter that its row names.
+"$PROGRAM" recover --today 2000-01-01 --spare 365 > recovery
+test "$(grep -c '^break .* after chapter' recovery)" -gt 10000
+awk 'NR == FNR { if ($1 == "break") line[$6] = $1 " " $2 " " $3; next }
+  { print }
+  $1 == "chapter" { print line[++chapter] }' recovery plan.txt > mended
+mv mended plan.txt
+test "$("$PROGRAM" recover --today 2000-01-01 --spare 365)" = 'Nothing is tight.'
