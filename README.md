@@ -2,7 +2,7 @@
 
 Dates every update of a webcomic, compares the dates with the artist's drawing pace, and shows when
 her buffer of finished pages runs out, the first update that she'd miss, and the shortest break
-between chapters that prevents it.
+between chapters that prevents it. It also finds a pace, or breaks, that get her through the story.
 
 Build it with `stet release -o out/buffer`. A comic is a folder with a `plan.txt` in it, such as
 [example/](example/plan.txt).
@@ -24,6 +24,7 @@ Build it with `stet release -o out/buffer`. A comic is a folder with a `plan.txt
 |-|-|
 | `buffer status [FOLDER] [--today DATE]` | Prints the above. |
 | `buffer show [FOLDER] [--today DATE]` | First lists every past and future update, with the buffer that it leaves. |
+| `buffer recover [FOLDER] [--today DATE] [--spare DAYS]` | Gives a faster pace, and breaks to take instead, that get you through the story. |
 | `buffer publish [FOLDER] [--through DATE]` | Records the updates up to today in the folder's `archive.csv`, and closes the days before today. |
 
 **Run `publish` before you change the plan.** A recorded date never changes: a new schedule moves only
@@ -31,6 +32,29 @@ the later updates, and a plan that rewrites a published page or special is refus
 
 The exit code is 0 even if an update would be missed. It's 1 for a mistake in the plan or the archive,
 2 for a wrong option or a file that can't be used, and 3 if output was lost.
+
+## Recovering
+**Update your `finished` line first.** `recover` works from that line, and its new pace counts from the
+day after the line's date, even if that was weeks ago.
+
+    $ out/buffer recover example --today 2027-01-08 --spare 3
+    First tight  Mon 2027-02-15 (chapter 2, page 8), ready on Tue 2027-02-16
+
+    Draw faster from Fri 2027-01-08: draw 5 pages every 11 days
+
+    Take breaks instead  Where            Back on
+    break 3 updates      after chapter 1  Mon 2027-02-01
+    break 6 updates      after chapter 2  Wed 2027-03-17
+    The story then ends on Mon 2027-03-29.
+
+A coming update is **tight** if it has work left, and is late or ready fewer than `--spare` calendar
+days before its date. That's from 0, the default, to 365. To leave nothing tight, either replace your
+`draw` line with the one given, or add **all** of the `break` lines. One such as `break 3 updates` goes
+below the chapter that its row names. A chapter that has begun, or chapter 1, gets a dated break, which
+can go anywhere in the plan. `recover` itself changes no file.
+
+Every special counts, however far off, so a page may have to wait until after one. If no pace or no
+breaks would do, it says so. If you've already missed an update, it gives `status`'s advice instead.
 
 ## Closed days
 `publish` closes every day before the one that it runs through, even if it has nothing new to record,
@@ -59,7 +83,7 @@ change the plan first. An earlier `--through` reopens nothing.
 | `draw 3 pages every 10 days` | Your pace, in working days. |
 | `work mon tue wed thu fri` | Your working days. It's these five if you leave the line out. |
 | `away 2027-03-01 to 2027-03-05` | No drawing on these days, or on a single date. Updates keep going out. |
-| `finished 8 1/2 pages by 2027-01-03` | The story pages that you'd drawn by the end of that day, counting published ones. The fraction is optional. Edit this line as you go. A date after the real today is a mistake, unless you give `show` or `status` a `--today`. |
+| `finished 8 1/2 pages by 2027-01-03` | The story pages that you'd drawn by the end of that day, counting published ones. The fraction is optional. Edit this line as you go. A date after the real today is a mistake, unless you give `show`, `status` or `recover` a `--today`. |
 
 A plan needs `post`, `chapter`, `draw` and `finished`. `#` begins a comment, except in a title.
 
