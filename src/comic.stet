@@ -50,7 +50,35 @@ pub spec fn Comic.is_tight(self, outlook: Forecast, today: Day, spare: Spare, at
     and (row.is_late() or ready + spare > row.update.day)
 }
 
+pub spec fn Comic.has_tight(self, outlook: Forecast, today: Day, spare: Spare) -> Bool {
+  any i in 0..outlook.rows.size { @is_tight(outlook, today, spare, i) }
+}
+
+// Whether a changed plan's forecast has nothing tight or late, and moves no recorded or past
+// update.
+pub spec fn Comic.recovers(
+  self,
+  outlook: Forecast,
+  after: Forecast,
+  today: Day,
+  spare: Spare,
+) -> Bool {
+  not @has_tight(after, today, spare)
+    and (every row in after.rows { not row.is_late() })
+    and every i, update in outlook.updates {
+      if i < @history.published.size or update.day < today { after.updates.get(i) == update }
+    }
+}
+
+// Whether something is tight, and she hasn't missed anything yet.
+pub spec fn Comic.has_to_recover(self, outlook: Forecast, today: Day, spare: Spare) -> Bool {
+  @has_forecast(outlook) and @has_tight(outlook, today, spare) and every i, row in outlook.rows {
+    if row.is_late() { i >= @history.published.size and row.update.day >= today }
+  }
+}
+
 pub fn Comic.first_tight(self, outlook: Forecast, today: Day, spare: Spare) -> Row? {
+  claim (result is not none) == @has_tight(outlook, today, spare)
   claim if result is some(first) {
     any i, row in outlook.rows { row == first and @is_tight(outlook, today, spare, i) }
   }

@@ -148,6 +148,7 @@ fn break_table(comic: Comic, outlook: Forecast, today: Day, miss: Row) -> Text {
 
 pub fn ways_to_recover(comic: Comic, outlook: Forecast, today: Day, spare: Spare) -> Text {
   proved require comic.has_forecast(outlook)
+  proved require every i in 0..comic.history.published.size { not outlook.rows[i].is_late() }
 
   if outlook.first_miss() is some(miss) and miss.update.day < today {
     return "First miss  {due_and_ready(miss)}\n\n{past_miss_help}"
