@@ -88,6 +88,10 @@ pub spec fn Schedule.story_days_before(self, day: Int) -> Int {
   @story_days_before(day - 1) + Int(day - 1 <= days.latest and @is_story_day(day - 1))
 }
 
+pub spec fn Schedule.story_days_in(self, span: Span) -> Int {
+  @story_days_before(span.last + 1) - @story_days_before(span.first)
+}
+
 // Returns how many story days are skipped after this installment.
 fn break_after(chapters: [Chapter], part: Installment) -> Size {
   chapter = chapters[part.chapter - 1]

@@ -5,7 +5,7 @@ import ./comic { Comic }
 import ./days { Day, OffCalendar, Span }
 import ./forecast { Forecast, Row, Spare }
 import ./plan { Plan }
-import ./slots { Slot }
+import ./slots { Slots }
 import ./story { Installment }
 
 // A `break` line for her to add to the plan.
@@ -45,8 +45,8 @@ fn first_lost_special(comic: Comic, outlook: Forecast, today: Day, spare: Spare)
 fn shortest_breaks(comic: Comic, outlook: Forecast, today: Day, spare: Spare) -> Recovery {
   past = comic.past_updates(outlook, today)
   last_page = outlook.rows[outlook.rows.size - 1].pages_out
-  open_slots = slots.list(comic.plan, spare, outlook.rows[past].update.day, last_page)
-  holds = holds_needed(comic.plan, outlook.rows, past, open_slots)
+  open_slots = Slots(comic.plan, spare, outlook.rows[past].update.day, last_page)
+  holds = holds_needed(outlook, past, open_slots)
   lines = holds.map(hold => line_for(comic, outlook.rows[hold.row], hold.delay, open_slots))
 
   // The dates come from the plan with those lines in it, which also shows that they work.
@@ -69,13 +69,17 @@ fn shortest_breaks(comic: Comic, outlook: Forecast, today: Day, spare: Spare) ->
 
 // Putting a page off never makes anything tight. So each chapter is put off by the longest wait of
 // any of its pages, less what the earlier chapters' breaks have done for it.
-fn holds_needed(plan: Plan, rows: [Row], past: Size, open_slots: [Slot]) -> List<Hold> {
+fn holds_needed(outlook: Forecast, past: Size, open_slots: Slots) -> List<Hold> {
+  proved require outlook.rows.get(past)?.update.day == open_slots.start
+  claim every hold in result { past <= hold.row < outlook.rows.size and hold.delay > 0 }
+
+  rows = outlook.rows
   var holds = List<Hold>(), total_delay = 0, opening: Size? = none
   for at in past..rows.size {
     part = rows[at].update.installment() else continue
     if part.first == 1 { opening = at }
 
-    delay = slots.wait_of(open_slots, plan, rows[at]) - total_delay
+    delay = open_slots.wait_of(rows[at]) - total_delay
     if delay <= 0 { continue }
 
     total_delay += delay
@@ -90,14 +94,15 @@ fn holds_needed(plan: Plan, rows: [Row], past: Size, open_slots: [Slot]) -> List
   holds
 }
 
-fn line_for(comic: Comic, held: Row, delay: Size, open_slots: [Slot]) -> Line {
+fn line_for(comic: Comic, held: Row, delay: Size, open_slots: Slots) -> Line {
+  proved require held.update.day >= open_slots.start and delay > 0
+
   part = held.update.installment() else panic("a break holds back only the story")
   if part.first == 1 and part.chapter > 1 {
     return :between(breaks.break_for(comic, part.chapter - 1, delay))
   }
 
-  first = held.update.day
-  span = Span { first, last: open_slots[slots.before(open_slots, first) + delay - 1].day }
+  span = open_slots.span_of(held.update.day, delay)
   if part.first == 1 { :before_story(span) } else { :within(part.chapter, span) }
 }
 

@@ -6,10 +6,10 @@ import ./plan
 fn waits(lines: Str = "", spare: Spare = 0) -> List<Int> {
   start = "post mon from 2027-01-04\ndraw 1 page every 10 days\nchapter 5 pages"
   comic = Comic { plan: plan.parse("{start}\nfinished 2 pages by 2027-01-03\n{lines}") }
-  slots = list(comic.plan, spare, day("2027-01-04"), 5)
+  slots = Slots(comic.plan, spare, day("2027-01-04"), 5)
   comic.forecast().rows
     .filter(row => row.update.content is :story(_))
-    .map(row => Int(wait_of(slots, comic.plan, row)))
+    .map(row => Int(slots.wait_of(row)))
 }
 
 test "a page waits until it's ready with the days to spare, unless it's finished" {

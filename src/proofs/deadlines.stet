@@ -9,6 +9,11 @@ pub spec fn specials_by(plan: Plan, day: Int) -> Int {
   specials_by(plan, day - 1) + (if day <= days.latest { special_work(plan, day) } else { 0 })
 }
 
+pub proof fn no_special_work_by(plan: Plan, day: Int) {
+  require day <= plan.artist.progress.day
+  claim specials_by(plan, day) == 0
+}
+
 // The work that's due by this day, if that many story pages are.
 pub spec fn work_due(plan: Plan, pages: Int, day: Int) -> Int {
   story_work(plan, pages) + specials_by(plan, day)
