@@ -19,9 +19,50 @@ pub type Recovery = enough(List<Pause>, story_ends: Day) | lost_special(Update) 
 // Puts off the update in one row of the forecast, and the rest of the story, by so many story days.
 data Hold { row: Size, chapter: Int, delay: Size }
 
+spec fn Line.span(self) -> Span? {
+  if self is :before_story(span) | :within(_, span) { span } else { none }
+}
+
+spec fn updates_after(lines: [Line], chapter: Int) -> Int {
+  lines.sum(line => if line is :between(pause) and pause.after_chapter == chapter {
+    pause.updates
+  } else {
+    0
+  })
+}
+
+// Whether the second plan is the first with these lines added, and nothing else changed.
+spec fn adds_lines(plan: Plan, lines: [Line], changed: Plan) -> Bool {
+  changed.artist == plan.artist
+    and changed.schedule.routines == plan.schedule.routines
+    and identical(changed.schedule.specials, plan.schedule.specials)
+    and changed.schedule.breaks == plan.schedule.breaks + lines.filter_map(line => line.span())
+    and changed.chapters.size == plan.chapters.size
+    and every i, chapter in plan.chapters {
+      changed.chapters[i].pages == chapter.pages
+        and changed.chapters[i].title == chapter.title
+        and identical(changed.chapters[i].spreads, chapter.spreads)
+        and changed.chapters[i].break_after == chapter.break_after + updates_after(lines, i + 1)
+    }
+}
+
+// Whether this is the forecast that she gets by adding the lines to her plan.
+spec fn comes_of(comic: Comic, lines: [Line], trial: Forecast) -> Bool {
+  adds_lines(comic.plan, lines, trial.plan)
+    and calendar.is_calendar(trial.plan.chapters, trial.plan.schedule, comic.history, trial.updates)
+}
+
+spec fn would_do(comic: Comic, outlook: Forecast, today: Day, spare: Spare, lines: [Line]) -> Bool {
+  any after: Forecast {
+    comes_of(comic, lines, after) and comic.recovers(outlook, after, today, spare)
+  }
+}
+
 pub fn by_breaks(comic: Comic, outlook: Forecast, today: Day, spare: Spare) -> Recovery {
-  proved require comic.has_forecast(outlook)
-  proved require comic.first_tight(outlook, today, spare) is not none
+  proved require comic.has_to_recover(outlook, today, spare)
+  claim if result is :enough(pauses, _) {
+    would_do(comic, outlook, today, spare, pauses.map(pause => pause.line))
+  }
 
   if first_lost_special(comic, outlook, today, spare) is some(special) {
     return :lost_special(special)
@@ -43,6 +84,11 @@ fn first_lost_special(comic: Comic, outlook: Forecast, today: Day, spare: Spare)
 }
 
 fn shortest_breaks(comic: Comic, outlook: Forecast, today: Day, spare: Spare) -> Recovery {
+  proved require comic.has_to_recover(outlook, today, spare)
+  claim if succeeds and result is :enough(pauses, _) {
+    would_do(comic, outlook, today, spare, pauses.map(pause => pause.line))
+  }
+
   past = comic.past_updates(outlook, today)
   last_page = outlook.rows[outlook.rows.size - 1].pages_out
   open_slots = Slots(comic.plan, spare, outlook.rows[past].update.day, last_page)
@@ -57,13 +103,23 @@ fn shortest_breaks(comic: Comic, outlook: Forecast, today: Day, spare: Spare) ->
     }
   }
 
-  if trial.rows[..past] != outlook.rows[..past] { panic("the breaks move no past update") }
+  if trial.rows[..comic.past_updates(trial, today)] != outlook.rows[..past] {
+    panic("the breaks move no past update")
+  }
+
   if comic.first_tight(trial, today, spare) is not none { panic("the breaks leave nothing tight") }
 
   pauses = List.filled_by(lines.size, i => {
     Pause { line: lines[i], resumes: date_of(trial, outlook.rows[holds[i].row].pages_out) }
   })
 
+  prove pauses.map(pause => pause.line) == lines
+  prove every i, row in trial.rows { not row.is_late() } by {
+    prove not comic.is_tight(trial, today, spare, i)
+    if i < past { prove row == outlook.rows[i] }
+  }
+
+  prove comes_of(comic, lines, trial) and comic.recovers(outlook, trial, today, spare)
   :enough(pauses, date_of(trial, last_page))
 }
 
@@ -107,7 +163,11 @@ fn line_for(comic: Comic, held: Row, delay: Size, open_slots: Slots) -> Line {
 }
 
 fn with_lines(take plan: Plan, lines: [Line]) -> Plan {
-  for line in lines {
+  claim adds_lines(old plan, lines, result)
+
+  for at, line in lines {
+    invariant adds_lines(old plan, lines[..at], plan)
+
     match line {
       :before_story(span) | :within(_, span) => plan.schedule.breaks.push(span)
       :between(pause) => plan.chapters[pause.after_chapter - 1].break_after += pause.updates
