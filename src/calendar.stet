@@ -1,5 +1,5 @@
 // Gives every update its date.
-part proofs/calendar
+part proofs/calendar, proofs/delays
 
 import ./days { Day, OffCalendar, Span, Weekdays }
 import ./drawing { SpecialSize }

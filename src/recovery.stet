@@ -19,8 +19,8 @@ pub type Recovery = enough(List<Pause>, story_ends: Day) | lost_special(Update) 
 // Puts off the update in one row of the forecast, and the rest of the story, by so many story days.
 data Hold { row: Size, chapter: Int, delay: Size }
 
-spec fn Line.span(self) -> Span? {
-  if self is :before_story(span) | :within(_, span) { span } else { none }
+spec fn spans_in(lines: [Line]) -> [Span] {
+  lines.filter_map(line => if line is :before_story(span) | :within(_, span) { span } else { none })
 }
 
 spec fn updates_after(lines: [Line], chapter: Int) -> Int {
@@ -34,9 +34,7 @@ spec fn updates_after(lines: [Line], chapter: Int) -> Int {
 // Whether the second plan is the first with these lines added, and nothing else changed.
 spec fn adds_lines(plan: Plan, lines: [Line], changed: Plan) -> Bool {
   changed.artist == plan.artist
-    and changed.schedule.routines == plan.schedule.routines
-    and identical(changed.schedule.specials, plan.schedule.specials)
-    and changed.schedule.breaks == plan.schedule.breaks + lines.filter_map(line => line.span())
+    and calendar.adds_spans(plan.schedule, spans_in(lines), changed.schedule)
     and changed.chapters.size == plan.chapters.size
     and every i, chapter in plan.chapters {
       changed.chapters[i].pages == chapter.pages

@@ -96,3 +96,80 @@ pub proof fn pages_due_in_story(updates: [Update], day: Int) {
 
   if updates.size > 0 { pages_due_in_story(updates[..updates.size - 1], day) }
 }
+
+// The row of the story's installment at this index.
+pub spec fn Forecast.tells(self, at: Int, index: Int) -> Bool {
+  parts = calendar.story_in(@updates)
+  0 <= index < parts.size
+    and @rows.get(at) is some(row)
+    and row.update.installment() == parts[index]
+    and calendar.story_dates(@updates).get(index) == row.update.day
+    and row.pages_out == parts[..index + 1].sum(part => part.pages())
+}
+
+proof fn pages_in_story(updates: [Update]) {
+  claim pages_in(updates) == calendar.story_in(updates).sum(part => part.pages())
+}
+
+pub proof fn row_has_installment(outlook: Forecast, at: Int) {
+  require outlook.rows.get(at) is some(row) and row.update.content is :story(_)
+  claim outlook.tells(at, calendar.story_dates(outlook.updates[..at]).size)
+
+  calendar.place_in_story(outlook.updates, at)
+  calendar.story_of_prefix(outlook.updates, at + 1)
+  calendar.story_of_prefix(outlook.updates[..at], at)
+  pages_in_story(outlook.updates[..at + 1])
+}
+
+pub proof fn installment_has_row(outlook: Forecast, count: Int, index: Int) {
+  require 0 <= count <= outlook.rows.size
+    and 0 <= index < calendar.story_dates(outlook.updates[..count]).size
+  decreases count
+  claim any at in 0..count { outlook.tells(at, index) }
+
+  if index < calendar.story_dates(outlook.updates[..count - 1]).size {
+    installment_has_row(outlook, count - 1, index)
+  } else {
+    row_has_installment(outlook, count - 1)
+  }
+}
+
+proof fn work_fits_with_spare(outlook: Forecast, spare: Spare, at: Int, count: Int, day: Int) {
+  require 0 <= at < count <= outlook.rows.size and outlook.rows[at].ready is not none
+  require every i in at..count {
+    outlook.updates[i].day <= day and not outlook.rows[i].lacks(spare)
+  }
+
+  decreases count
+  claim work_in(outlook.plan, outlook.updates[..count])
+    <= outlook.plan.artist.work_before(day - spare)
+  claim outlook.rows[at].pages_out <= pages_in(outlook.updates[..count])
+
+  if count - 1 > at { work_fits_with_spare(outlook, spare, at, count - 1, day) }
+  if outlook.rows[count - 1].ready is some(ready) {
+    drawing.work_only_grows(outlook.plan.artist, ready, day - spare)
+  }
+}
+
+// If an update with work left is due by a day that has no room for it, then it or a later one lacks
+// the days to spare.
+pub proof fn no_room_means_lacking(outlook: Forecast, spare: Spare, at: Int, day: Int) {
+  require outlook.has_every_special() and 0 <= at < outlook.rows.size
+  require outlook.rows[at].ready is not none and outlook.rows[at].update.day <= day
+  require outlook.plan.artist.work_before(day - spare)
+    < work_due(outlook.plan, outlook.rows[at].pages_out, day)
+  claim any i in at..outlook.rows.size { outlook.rows[i].lacks(spare) }
+
+  count = outlook.updates.find_where(update => update.day > day) else outlook.updates.size
+  specials_up_to(outlook.plan, outlook.updates, count, day)
+  if every i in at..count { not outlook.rows[i].lacks(spare) } {
+    work_fits_with_spare(outlook, spare, at, count, day)
+    work_due_only_grows(
+      outlook.plan,
+      outlook.rows[at].pages_out,
+      day,
+      pages_in(outlook.updates[..count]),
+      day,
+    )
+  }
+}
