@@ -43,12 +43,12 @@ spec fn comes_of(comic: Comic, pause: Break, trial: Forecast) -> Bool {
     and calendar.is_calendar(trial.plan.chapters, comic.plan.schedule, comic.history, trial.updates)
 }
 
-spec fn days_off(comic: Comic, after_chapter: Int) -> Int {
+pub spec fn days_off(comic: Comic, after_chapter: Int) -> Int {
   calendar.days_off_after(comic.plan.chapters, comic.plan.schedule, comic.history, after_chapter)
 }
 
 // By how many story days a break puts the story off. Those that she has had off count toward it.
-spec fn delay_of(comic: Comic, pause: Break) -> Int {
+pub spec fn delay_of(comic: Comic, pause: Break) -> Int {
   max(pause.updates - days_off(comic, pause.after_chapter), 0)
 }
 

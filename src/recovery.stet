@@ -1,4 +1,6 @@
 // Finds the breaks, at most one for each chapter, with which no update is tight.
+part proofs/recovery
+
 import ./breaks { Break }
 import ./calendar { Update }
 import ./comic { Comic }
@@ -56,10 +58,76 @@ spec fn would_do(comic: Comic, outlook: Forecast, today: Day, spare: Spare, line
   }
 }
 
+// The chapter that a break is for.
+spec fn Line.chapter(self) -> Int {
+  match self {
+    :before_story(_) => 1
+    :within(chapter, _) => chapter
+    :between(pause) => pause.after_chapter + 1
+  }
+}
+
+// How many open story days a break skips.
+spec fn skips(comic: Comic, line: Line) -> Int {
+  match line {
+    :before_story(span) | :within(_, span) => comic.plan.schedule.story_days_in(span)
+    :between(pause) => breaks.delay_of(comic, pause)
+  }
+}
+
+// How many are skipped by the dated breaks, and by those between chapters up to this one.
+spec fn skipped_through(comic: Comic, lines: [Line], chapter: Int) -> Int {
+  lines.sum(line => if line is :between(_) and line.chapter() > chapter {
+    0
+  } else {
+    skips(comic, line)
+  })
+}
+
+// Whether no dated break has a closed day, and no chapter is followed by two of the others.
+spec fn can_add(comic: Comic, lines: [Line]) -> Bool {
+  (every span in spans_in(lines) { span.first >= comic.history.open_from })
+    and every j in 0..lines.size {
+      every i in 0..j {
+        if lines[i] is :between(_) and lines[j] is :between(_) {
+          lines[i].chapter() != lines[j].chapter()
+        }
+      }
+    }
+}
+
+// Whether each break skips something, and any breaks that leave nothing tight skip at least as much
+// up to its chapter. So none of these could be shorter, or be left out.
+spec fn are_shortest(comic: Comic, today: Day, spare: Spare, lines: [Line]) -> Bool {
+  can_add(comic, lines) and every line in lines {
+    skips(comic, line) > 0
+      and has_to_skip(
+        comic,
+        today,
+        spare,
+        line.chapter(),
+        skipped_through(comic, lines, line.chapter()),
+      )
+  }
+}
+
+spec fn has_to_skip(comic: Comic, today: Day, spare: Spare, chapter: Int, count: Int) -> Bool {
+  every others: List<Line> {
+    every after: Forecast {
+      if can_add(comic, others)
+          and comes_of(comic, others, after)
+          and skipped_through(comic, others, chapter) < count {
+        comic.has_tight(after, today, spare)
+      }
+    }
+  }
+}
+
 pub fn by_breaks(comic: Comic, outlook: Forecast, today: Day, spare: Spare) -> Recovery {
   proved require comic.has_to_recover(outlook, today, spare)
   claim if result is :enough(pauses, _) {
-    would_do(comic, outlook, today, spare, pauses.map(pause => pause.line))
+    lines = pauses.map(pause => pause.line)
+    would_do(comic, outlook, today, spare, lines) and are_shortest(comic, today, spare, lines)
   }
 
   if first_lost_special(comic, outlook, today, spare) is some(special) {
@@ -84,14 +152,16 @@ fn first_lost_special(comic: Comic, outlook: Forecast, today: Day, spare: Spare)
 fn shortest_breaks(comic: Comic, outlook: Forecast, today: Day, spare: Spare) -> Recovery {
   proved require comic.has_to_recover(outlook, today, spare)
   claim if succeeds and result is :enough(pauses, _) {
-    would_do(comic, outlook, today, spare, pauses.map(pause => pause.line))
+    lines = pauses.map(pause => pause.line)
+    would_do(comic, outlook, today, spare, lines) and are_shortest(comic, today, spare, lines)
   }
 
   past = comic.past_updates(outlook, today)
   last_page = outlook.rows[outlook.rows.size - 1].pages_out
   open_slots = Slots(comic.plan, spare, outlook.rows[past].update.day, last_page)
-  holds = holds_needed(outlook, past, open_slots)
+  holds = holds_needed(proof_only(comic), outlook, past, open_slots)
   lines = holds.map(hold => line_for(comic, outlook.rows[hold.row], hold.delay, open_slots))
+  proof needed_holds_are_shortest(comic, outlook, today, spare, past, holds, lines)
 
   // The dates come from the plan with those lines in it, which also shows that they work.
   trial = Comic { ..comic, plan: with_lines(comic.plan, lines) }.forecast() catch e {
@@ -123,13 +193,39 @@ fn shortest_breaks(comic: Comic, outlook: Forecast, today: Day, spare: Spare) ->
 
 // Putting a page off never makes anything tight. So each chapter is put off by the longest wait of
 // any of its pages, less what the earlier chapters' breaks have done for it.
-fn holds_needed(outlook: Forecast, past: Size, open_slots: Slots) -> List<Hold> {
+fn holds_needed(
+  comic: ProofOnly<Comic>,
+  outlook: Forecast,
+  past: Size,
+  open_slots: Slots,
+) -> List<Hold> {
   proved require outlook.rows.get(past)?.update.day == open_slots.start
+  proved require comic.has_forecast(outlook) and identical(open_slots.plan, outlook.plan)
   claim every hold in result { past <= hold.row < outlook.rows.size and hold.delay > 0 }
+  claim are_placed(outlook, result) and are_needed(outlook, open_slots.spare, past, result)
 
   rows = outlook.rows
   var holds = List<Hold>(), total_delay = 0, opening: Size? = none
   for at in past..rows.size {
+    spec running = chapter_after(outlook.updates[..at])
+
+    invariant every hold in holds {
+      past <= hold.row < outlook.rows.size and hold.delay > 0 and hold.chapter <= running
+    }
+
+    invariant are_placed(outlook, holds)
+    invariant are_needed(outlook, open_slots.spare, past, holds)
+    invariant total_delay == holds.sum(hold => hold.delay) and total_delay >= 0
+    invariant if opening is some(first) {
+      past <= first < at
+        and rows[first].update.content is :story(opener)
+        and opener.chapter == running
+        and opener.first == 1
+    } else {
+      every hold in holds { hold.chapter == running }
+    }
+
+    proof chapters_open_with_page_one(comic, outlook, at)
     part = rows[at].update.installment() else continue
     if part.first == 1 { opening = at }
 
@@ -137,6 +233,7 @@ fn holds_needed(outlook: Forecast, past: Size, open_slots: Slots) -> List<Hold> 
     if delay <= 0 { continue }
 
     total_delay += delay
+    prove waits(outlook, open_slots.spare, at, part.chapter, total_delay)
     if edit holds.last() is some(hold) and hold.chapter == part.chapter {
       hold.delay += delay
     } else {
@@ -150,6 +247,8 @@ fn holds_needed(outlook: Forecast, past: Size, open_slots: Slots) -> List<Hold> 
 
 fn line_for(comic: Comic, held: Row, delay: Size, open_slots: Slots) -> Line {
   proved require held.update.day >= open_slots.start and delay > 0
+  proved require identical(open_slots.plan, comic.plan)
+  claim is_line_for(comic, held, delay, result)
 
   part = held.update.installment() else panic("a break holds back only the story")
   if part.first == 1 and part.chapter > 1 {
