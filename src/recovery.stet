@@ -213,7 +213,6 @@ fn holds_needed(
       past <= hold.row < outlook.rows.size and hold.delay > 0 and hold.chapter <= running
     }
 
-    invariant are_placed(outlook, holds)
     invariant are_needed(outlook, open_slots.spare, past, holds)
     invariant total_delay == holds.sum(hold => hold.delay) and total_delay >= 0
     invariant if opening is some(first) {
@@ -262,9 +261,7 @@ fn line_for(comic: Comic, held: Row, delay: Size, open_slots: Slots) -> Line {
 fn with_lines(take plan: Plan, lines: [Line]) -> Plan {
   claim adds_lines(old plan, lines, result)
 
-  for at, line in lines {
-    invariant adds_lines(old plan, lines[..at], plan)
-
+  for line in lines {
     match line {
       :before_story(span) | :within(_, span) => plan.schedule.breaks.push(span)
       :between(pause) => plan.chapters[pause.after_chapter - 1].break_after += pause.updates

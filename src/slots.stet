@@ -68,16 +68,10 @@ pub fn Slots.new(plan: Plan, spare: Spare, start: Day, pages: Int) -> Slots {
   needed = work_on_story(plan, pages)
   last_special = plan.schedule.specials.keys().max() else days.earliest
   var list = List<Slot>(), room: i128 = 0, cursor: Int = min(start, plan.artist.progress.day)
-  proof forecast.no_special_work_by(plan, cursor - 1)
   while cursor <= last_special or not (list.last() is some(latest) and latest.room >= needed) {
     invariant room == room_on(plan, spare, cursor - 1)
     invariant plan.schedule.story_days_before(max(cursor, start))
       == plan.schedule.story_days_before(start) + list.size
-    invariant every i, slot in list {
-      slot.day < cursor and plan.schedule.delays(start, slot.day, i)
-    }
-
-    invariant every slot in list { has_no_more_room(plan, spare, slot) }
 
     day = Day.of(cursor) else fail OffCalendar {}
     room += plan.artist.work_on(day - spare - 1) - forecast.special_work(plan, day)
@@ -93,9 +87,6 @@ pub fn Slots.new(plan: Plan, spare: Spare, start: Day, pages: Int) -> Slots {
 
   // What's due by one day is due by every later one.
   for i in reverse 1..list.size {
-    invariant every at, slot in list { plan.schedule.delays(start, slot.day, at) }
-    invariant every slot in list { has_no_more_room(plan, spare, slot) }
-
     proof calendar.story_days_only_grow(plan.schedule, list[i].day, list[i - 1].day)
     list[i - 1].room = min(list[i - 1].room, list[i].room)
   }
@@ -135,7 +126,6 @@ pub fn Slots.wait_of(self, row: Row) -> Size {
   if wait <= 0 { return 0 }
 
   spec slot = @list[too_small - 1]
-  prove has_no_more_room(@plan, @spare, slot) and slot.room < work
   prove every day: Day {
     if day >= slot.day and room_on(@plan, @spare, day) <= slot.room {
       has_to_wait(@plan, @spare, row, wait)

@@ -9,11 +9,6 @@ pub spec fn specials_by(plan: Plan, day: Int) -> Int {
   specials_by(plan, day - 1) + (if day <= days.latest { special_work(plan, day) } else { 0 })
 }
 
-pub proof fn no_special_work_by(plan: Plan, day: Int) {
-  require day <= plan.artist.progress.day
-  claim specials_by(plan, day) == 0
-}
-
 // The work that's due by this day, if that many story pages are.
 pub spec fn work_due(plan: Plan, pages: Int, day: Int) -> Int {
   story_work(plan, pages) + specials_by(plan, day)
@@ -97,7 +92,7 @@ pub proof fn pages_due_in_story(updates: [Update], day: Int) {
   if updates.size > 0 { pages_due_in_story(updates[..updates.size - 1], day) }
 }
 
-// The row of the story's installment at this index.
+// Whether this row has the story's installment at that index.
 pub spec fn Forecast.tells(self, at: Int, index: Int) -> Bool {
   parts = calendar.story_in(@updates)
   0 <= index < parts.size
@@ -115,7 +110,6 @@ pub proof fn row_has_installment(outlook: Forecast, at: Int) {
   require outlook.rows.get(at) is some(row) and row.update.content is :story(_)
   claim outlook.tells(at, calendar.story_dates(outlook.updates[..at]).size)
 
-  calendar.place_in_story(outlook.updates, at)
   calendar.story_of_prefix(outlook.updates, at + 1)
   calendar.story_of_prefix(outlook.updates[..at], at)
   pages_in_story(outlook.updates[..at + 1])

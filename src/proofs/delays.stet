@@ -121,20 +121,12 @@ pub proof fn turn_after_breaks(
 
   prove is_prompt(chapters, schedule, history.open_from, parts, dates, at)
   prove is_prompt(changed, thinned, history.open_from, parts, redated, at)
-  prove chapters[parts[at].chapter - 1].break_after <= changed[parts[at].chapter - 1].break_after
-    and delay(parts[at].chapter) >= 0
   if at > 0 and parts[at].chapter != parts[at - 1].chapter {
     ended = parts[at - 1].chapter
-    added = changed[ended - 1].break_after - chapters[ended - 1].break_after
     off = days_off_after(chapters, schedule, history, ended)
-    prove parts[at].chapter == ended + 1
-    prove added >= 0 and delay(ended + 1) >= delay(ended) + max(added - off, 0)
 
     // Only the last published page has closed days after it.
-    prove if at > told { off == 0 } by {
-      story.never_turns_back(chapters, parts)
-      prove parts[told].chapter <= ended
-    }
+    prove if at > told { off == 0 } by { story.never_turns_back(chapters, parts) }
   }
 
   if at > told {
@@ -150,10 +142,7 @@ pub proof fn turn_after_breaks(
       delay,
       at - 1,
     )
-    prove is_prompt(chapters, schedule, history.open_from, parts, dates, at - 1)
-    prove is_prompt(changed, thinned, history.open_from, parts, redated, at - 1)
   } else if at > 0 {
-    last_of_story(history.published)
     prove dates[at - 1] < history.open_from
   }
 }

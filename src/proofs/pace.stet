@@ -2,6 +2,8 @@
 part of pace
 
 // The unit of work shrinks as the pace's days grow.
+// The unit of work depends on the pace, so what's due grows with its days, and what's done with its
+// pages.
 proof fn story_work_scales(plan: Plan, pace: Pace, pages: Int) {
   decreases pages
   claim forecast.story_work(with_pace(plan, pace), pages) * plan.artist.pace.days
@@ -34,9 +36,6 @@ proof fn scaled_work_fits(
   require is_no_faster(slow, fast) and 0 <= due <= done
   require new_due * slow.days == due * fast.days and new_done * slow.pages == done * fast.pages
   claim new_due <= new_done
-
-  prove due * (slow.pages * fast.days) <= done * (fast.pages * slow.days)
-  prove new_due * (slow.days * slow.pages) <= new_done * (slow.days * slow.pages)
 }
 
 proof fn faster_keeps_up(plan: Plan, pace: Pace, updates: [Update], day: Int) {
@@ -96,7 +95,6 @@ proof fn tight_rules_out_slower(
       }
     } by {
       faster_is_no_later(slow, trial, at)
-      prove comic.is_tight(slow, today, spare, at)
     }
   }
 }
@@ -115,9 +113,7 @@ proof fn nothing_tight_is_recovery(
   claim comic.recovers(outlook, after, today, spare)
 
   tight_rules_out_slower(comic, outlook.updates, today, spare, comic.plan.artist.pace, outlook)
-  prove is_no_faster(comic.plan.artist.pace, pace)
   prove every i, row in after.rows { not row.is_late() } by {
     faster_is_no_later(outlook, after, i)
-    prove not comic.is_tight(after, today, spare, i)
   }
 }

@@ -1,4 +1,6 @@
-// Lemmas for the breaks that get her through the story.
+// Lemmas that no break could be shorter. Each break's chapter has a page that has to wait for all
+// that's skipped up to there. Breaks that skip less would post that page too soon, and leave
+// something tight.
 part of recovery
 
 // The chapter that the story has got to after these updates, or 0 if it hasn't begun.
@@ -152,7 +154,8 @@ proof fn date_after_lines(
   )
   calendar.story_days_lost(schedule, spans_in(lines), thinned, redated[index])
   skips_add_up(comic, lines, parts[index].chapter)
-  prove calendar.is_prompt(changed, thinned, history.open_from, parts, redated, index)
+
+  // The new date was a story day before too, so it can't be earlier without having an earlier turn.
   prove schedule.is_story_day(redated[index])
   calendar.story_days_only_grow(schedule, redated[index] + 1, dates[index])
 }
@@ -187,7 +190,6 @@ proof fn too_soon_is_tight(
       any i in at..after.rows.size { after.rows[i].lacks(spare) }
     }
   } by {
-    calendar.story_days_only_grow(schedule, day + 1, after.rows[at].update.day)
     prove forecast.work_due(after.plan, row.pages_out, day)
       == forecast.work_due(comic.plan, row.pages_out, day)
     forecast.no_room_means_lacking(after, spare, at, day)
@@ -316,12 +318,10 @@ proof fn needed_holds_are_shortest(
   claim are_shortest(comic, today, spare, lines)
 
   prove every j, hold in holds { j == 0 or hold.chapter > holds[0].chapter >= 1 }
-  prove lines_match(comic, holds, lines)
   prove every line in lines {
     if line is :before_story(span) | :within(_, span) { span.first >= comic.history.open_from }
   }
 
-  prove can_add(comic, lines)
   prove every i, line in lines {
     has_to_skip(comic, today, spare, line.chapter(), skipped_through(comic, lines, line.chapter()))
   } by {
