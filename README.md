@@ -128,12 +128,24 @@ so a page that the `finished` line counts is never late.
 - Only tested: that it gives up only past the year 9999, that the break is in the latest place that
   works, and that each row of the table asks about the right update.
 
+**Recovering** (src/comic.stet, src/pace.stet and src/recovery.stet)
+- The first tight update is the earliest one, and is found whenever there is one.
+- With the new pace, nothing is tight or late, and no update moves. Fewer pages wouldn't do in her line's
+  days or more, and nor would those pages in more days, up to the 1,000,000 that a plan takes. If no pace
+  is given, none with her line's days would do.
+- No break could be shorter or be left out: any breaks on open days that leave nothing tight skip at least
+  as many updates up to its chapter, counting all dated ones.
+- Checked on every run, before any breaks are listed: with all of them, nothing is tight or late, and no
+  recorded or past update moves.
+- Only tested: that this check passes, that a dated break is in the latest place that works and ends on an
+  update, the "Back on" and last dates, and that no breaks would do when it says so.
+
 **Publishing** (src/comic.stet, src/archive.stet and src/main.stet)
 - `publish` saves every byte that the archive had, and then a line for exactly the updates that are due
   and not yet recorded, on the dates that the calendar gives them. It records no late update, and none
   after today. It then adds an empty day's line just when that's needed to close the days before the
   one that it runs through, and never before a first update.
-- `show` and `status` change no file.
+- `show`, `status` and `recover` change no file.
 - Only tested: that those lines read back as they were written and close the days up to the last of
   them, which file they go to, what today's date is, and that the archive survives a crash or a second
   run at the same time.
@@ -141,4 +153,4 @@ so a page that the `finished` line counts is never late.
 Reading the plan and the archive, and all that's printed, are only tested too. Besides examples, the
 tests compare the program with a day-by-day model (src/model.tests) on generated plans, including ones
 that are edited after publishing. One follows a comic through weeks of commands, and compares what
-they print and save.
+they print and save. Another copies the lines that `recover` prints into the plan, and looks at the result.
