@@ -173,7 +173,8 @@ fn breaks_instead(question: Question) -> List<Text> {
 
 fn latest_break(taken: Change, held: Post) -> Text {
   if taken.extra.last() is some((chapter, updates)) {
-    return "break {updates} {if updates == 1 { "update" } else { "updates" }} after chapter {chapter}"
+    noun = if updates == 1 { "update" } else { "updates" }
+    return "break {updates} {noun} after chapter {chapter}"
   }
 
   (first, more) = taken.dated else panic("a break has been taken")

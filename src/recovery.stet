@@ -111,6 +111,7 @@ spec fn are_shortest(comic: Comic, today: Day, spare: Spare, lines: [Line]) -> B
   }
 }
 
+// Whether any breaks that skip fewer story days up to this chapter leave something tight.
 spec fn has_to_skip(comic: Comic, today: Day, spare: Spare, chapter: Int, count: Int) -> Bool {
   every others: List<Line> {
     every after: Forecast {
@@ -123,6 +124,7 @@ spec fn has_to_skip(comic: Comic, today: Day, spare: Spare, chapter: Int, count:
   }
 }
 
+// Returns the shortest break for each chapter that needs one, or else why no breaks would do.
 pub fn by_breaks(comic: Comic, outlook: Forecast, today: Day, spare: Spare) -> Recovery {
   proved require comic.has_to_recover(outlook, today, spare)
   claim if result is :enough(pauses, _) {
