@@ -1,7 +1,10 @@
 # Notes
 
 ## Open questions
-None.
+- What should an opening that ends halfway through a spread do, such as `open with 4 pages` with
+  `spread 4-5`, or `open with 1 page` with `spread 1-2`? Posting just those pages would break rule 2.
+  For now it's a mistake in the plan, at the later of the two lines, so that she picks the number. The
+  other choice is to take the spread's second half into the opening.
 
 ## Rules that must always hold
 1. Every page of my story appears once, and in order.
@@ -17,11 +20,15 @@ None.
    nothing is tight or late, and no recorded or past update moves.
 9. No break that `recover` lists could be one update shorter, and its pace wouldn't do with one page
    fewer or one day more.
+10. The pages that I open a chapter with go out in one update, which is on time only if every one of
+    them is finished.
 
 ## Other rules
 - A date is published once `publish` has recorded it. Until then a past date is only worked out from
   the plan, so a typo can still be mended, and an edit can still move it.
 - A day has at most one update, so a special replaces that day's story update.
+- An opening may have whole spreads in it. Once a chapter's page 1 is published, a plan that changes
+  which pages went out with it is refused.
 - A special takes drawing time, but doesn't count toward the buffer.
 - The buffer on a day is the story pages that are wholly finished as it begins, and are due after it.
   One finished half of a spread counts. Before the `finished` line's date it's shown as `-`, or as 0
@@ -57,6 +64,7 @@ None.
 - `publish` refuses a future date, and records nothing if the plan says that a due update was late.
   Every command refuses a plan by which a published update was late.
 - A published special has to stay in the plan, with its title. To correct the record itself, edit
-  archive.csv by hand. An empty day's row with no update above it makes the archive damaged.
+  archive.csv by hand. An empty day's row with no update above it makes the archive damaged, and so
+  does a row of over two pages that doesn't begin at page 1.
 - A number in the plan is at most 1,000,000, and so is the story's length in pages, so that the
   arithmetic stays exact. A plan whose posting or drawing runs past the year 9999 is refused.
