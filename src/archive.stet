@@ -70,7 +70,7 @@ fn Entry.is_empty_day(self) -> Bool {
 fn Entry.content(self) -> Content? {
   match (@chapter, @first_page, @last_page, @special) {
     (none, none, none, some(title)) => :special(title)
-    (some(chapter), some(first), some(last), none) if first <= last <= first + 1 =>
+    (some(chapter), some(first), some(last), none) if first == 1 or first <= last <= first + 1 =>
       :story(Installment { chapter, first, last })
     else => none
   }

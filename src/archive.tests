@@ -13,6 +13,18 @@ test "each update has a row" {
     == blank + "2027-01-04,2,5,6,\n2027-01-05,,,,\"Hi, \"\"you\"\"\"\n"
 }
 
+test "an opening has one row, however many pages it has" {
+  last = each(3, 4, 1_000_000)
+  opening = Update {
+    day: day("2027-01-04"),
+    content: :story(Installment { chapter: 2, first: 1, last }),
+  }
+
+  text = extended(blank, [opening])
+  expect text == blank + "2027-01-04,2,1,{last},\n"
+  expect parse(text).published == [opening]
+}
+
 test "what's added reads back the same" (contents: Map<Day, Content>, batch: u8) {
   // A plan can't give a special an empty title.
   updates = contents
@@ -45,7 +57,8 @@ test "a damaged row is refused" {
     "2027-01-04,1,1",
     "2027-01-32,1,1,1,",
     "2027-01-04,0,1,1,",
-    "2027-01-04,1,1,3,",
+    "2027-01-04,1,2,4,",
+    "2027-01-04,1,2,1,",
     "2027-01-04,1,1,1,Card",
     "2027-01-04,,,,",
     "2027-01-04,1,1,1,\n2027-01-04,1,2,2,",

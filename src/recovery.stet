@@ -42,6 +42,7 @@ spec fn adds_lines(plan: Plan, lines: [Line], changed: Plan) -> Bool {
       changed.chapters[i].pages == chapter.pages
         and changed.chapters[i].title == chapter.title
         and identical(changed.chapters[i].spreads, chapter.spreads)
+        and changed.chapters[i].opens_with == chapter.opens_with
         and changed.chapters[i].break_after == chapter.break_after + updates_after(lines, i + 1)
     }
 }

@@ -9,16 +9,24 @@ pub data Chapter {
   pages: Count,
   title: Text = "",
   spreads: Set<Int> = Set(),  // The first page of each two-page spread.
+  opens_with: Count? = none,  // How many of its first pages go out together, as its opening.
   break_after: Size = 0,      // How many story updates are skipped before the next chapter.
-} where every first in spreads { 1 <= first < pages and not spreads.has(first + 1) }
+}
+  where every first in spreads { 1 <= first < pages and not spreads.has(first + 1) },
+    opens_with is not some(last) or (last <= pages and not spreads.has(last))
 
-// What one update adds to the story: a page, or both halves of a spread.
-pub data Installment { chapter: Count, first: Count, last: Count } where first <= last <= first + 1
+// What one update adds to the story: a page, both halves of a spread, or a chapter's opening.
+pub data Installment { chapter: Count, first: Count, last: Count }
+  where first == 1 or first <= last <= first + 1
 
 pub fn Installment.pages(self) -> Int { @last - @first + 1 }
 
 // Returns the installment that begins at this page.
 fn Chapter.installment_at(self, number: Count, first: Count) -> Installment {
+  if first == 1 and @opens_with is some(last) {
+    return Installment { chapter: number, first, last }
+  }
+
   Installment { chapter: number, first, last: if @spreads.has(first) { first + 1 } else { first } }
 }
 
@@ -45,12 +53,16 @@ pub spec fn tells_in_order(chapters: [Chapter], told: [Installment]) -> Bool {
     and ending.last == final.pages
 }
 
-// Whether this is a whole spread, or else one page that's no half of a spread.
+// Whether this is a whole opening, or else a whole spread, or else one page that's in neither.
 pub spec fn is_whole(chapters: [Chapter], part: Installment) -> Bool {
   chapters.get(part.chapter - 1) is some(chapter)
     and part.last <= chapter.pages
-    and (part.last > part.first) == chapter.spreads.has(part.first)
     and not chapter.spreads.has(part.first - 1)
+    and if chapter.opens_with is some(count) and part.first <= count {
+      part.first == 1 and part.last == count
+    } else {
+      part.last == part.first + Int(chapter.spreads.has(part.first))
+    }
 }
 
 // Whether the two stories differ only in that the second skips more updates after one chapter.
@@ -59,6 +71,7 @@ pub spec fn adds_break(chapters: [Chapter], changed: [Chapter], after: Int, upda
     changed[i].pages == chapter.pages
       and changed[i].title == chapter.title
       and identical(changed[i].spreads, chapter.spreads)
+      and changed[i].opens_with == chapter.opens_with
       and changed[i].break_after == chapter.break_after + (if i + 1 == after { updates } else { 0 })
   }
 }
@@ -118,7 +131,9 @@ pub proof fn told_one_way(
   retold: [Installment],
 ) {
   require changed.size == chapters.size and every i, chapter in chapters {
-    changed[i].pages == chapter.pages and identical(changed[i].spreads, chapter.spreads)
+    changed[i].pages == chapter.pages
+      and identical(changed[i].spreads, chapter.spreads)
+      and changed[i].opens_with == chapter.opens_with
   }
 
   require tells_in_order(chapters, told) and every part in told { is_whole(chapters, part) }

@@ -14,3 +14,12 @@ test "a spread may open a chapter, close it or follow another" {
   ]
   expect outline(chapters) == "1:1-2 1:3-3 1:4-5 2:1-2 2:3-4"
 }
+
+test "an opening is one installment, which may take in spreads or the whole chapter" {
+  chapters = [
+    Chapter { pages: 7, spreads: Set.of([1, 3, 5]), opens_with: 4 },
+    Chapter { pages: 3, opens_with: 3 },
+    Chapter { pages: 2, opens_with: 1 },
+  ]
+  expect outline(chapters) == "1:1-4 1:5-6 1:7-7 2:1-3 3:1-1 3:2-2"
+}
