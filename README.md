@@ -77,6 +77,7 @@ change the plan first. An earlier `--through` reopens nothing.
 | `post mon thu from 2027-01-04` | Your posting days, until the next `post` line begins. The earliest is the launch. |
 | `chapter 12 pages: Title` | The next chapter. The title is optional. |
 | `spread 5-6` | These pages of the chapter above go out together, as one update. |
+| `open with 4 pages` | The first four pages of the chapter above go out together, as one update, on page 1's date. It's ready when all of them are finished. The number is from 1 to the chapter's length, and can't end halfway through a spread. A chapter has at most one such line. |
 | `break 2 updates` | Skip this many story updates after the last page of the chapter above, counting closed posting days. Several lines add up. |
 | `break 2027-07-01 to 2027-07-14` | No story updates on these days, or on a single date. You keep drawing. |
 | `special 2027-02-14: Title` | A one-page extra that goes out on this date, in place of any story update. Before the colon you can write what's left to draw after the `finished` line's date: `3 pages`, `1 1/2 pages`, `1/2 page` or `finished`. A fraction here is more than 0 and less than 1, and its bottom is at most 12. |

@@ -22,6 +22,16 @@ test "half a spread counts toward the buffer, but can't be posted" {
   expect outlook.rows[1].ready == day("2027-01-08")
 }
 
+test "each finished page of an opening counts toward the buffer, until it goes out" {
+  outlook = forecast_of(
+    "chapter 2 pages\nchapter 5 pages\nopen with 4 pages\nfinished 4 pages by 2027-01-03"
+  )
+  expect outlook.buffer_on(day("2027-01-07")) == 3
+  expect outlook.buffer_on(day("2027-01-08")) == 4
+  expect outlook.buffer_on(day("2027-01-11")) == 0
+  expect outlook.rows[2].ready == day("2027-01-08")
+}
+
 test "a page that's nearly finished isn't in the buffer" {
   outlook = forecast_of("chapter 9 pages\nfinished 3 999/1000 pages by 2027-01-01")
   expect outlook.buffer_on(day("2026-12-31")) is none

@@ -18,7 +18,13 @@ type BadLine { message: Text }
 const usual_workdays: Weekdays = [:mon, :tue, :wed, :thu, :fri]
 
 // A Chapter checks all of its spreads whenever one is added, so they're gathered here first.
-type ChapterDraft { pages: Count, title: Text, spreads: Set<Int> = Set(), break_after: Size = 0 }
+type ChapterDraft {
+  pages: Count,
+  title: Text,
+  spreads: Set<Int> = Set(),
+  opens_with: Count? = none,
+  break_after: Size = 0,
+}
 
 // What the lines so far have said.
 type Draft {
@@ -67,7 +73,13 @@ fn Draft.finish(take self) -> Plan {
 
 fn ChapterDraft.finish(self) -> Chapter {
   // allow(slow-guard): each chapter's spreads are checked just once.
-  Chapter { pages: @pages, title: @title, spreads: @spreads, break_after: @break_after }
+  Chapter {
+    pages: @pages,
+    title: @title,
+    spreads: @spreads,
+    opens_with: @opens_with,
+    break_after: @break_after,
+  }
 }
 
 fn Draft.add_line(edit self, line: Str) {
@@ -83,6 +95,7 @@ fn Draft.add_line(edit self, line: Str) {
       weekdays: read_weekdays(words[1..words.size - 2]),
     })
     ["spread", pages] => @add_spread(pages)
+    ["open", "with", count, "page" | "pages"] => @add_opening(read_count(count))
     ["break", count, "update" | "updates"] => @add_chapter_break(read_count(count))
     ["break", ..] => @breaks.push(read_span("break", words[1..]))
     ["draw", pages, "page" | "pages", "every", count, "day" | "days"] =>
@@ -129,15 +142,22 @@ fn Draft.add_spread(edit self, pages: Str) {
   first = read_count(left)
   last = read_count(right)
   if last != first + 1 { fail bad("a spread is two pages in a row, such as 5-6") }
-  if last > chapter.pages {
-    fail bad("this chapter has only {chapter.pages.with_noun("page", "pages")}")
-  }
+  if last > chapter.pages { fail past_end_of(chapter) }
+  if chapter.opens_with == first { fail split_spread(first) }
 
   if chapter.spreads.has(first - 1) or chapter.spreads.has(first) or chapter.spreads.has(last) {
     fail bad("this overlaps another spread")
   }
 
   chapter.spreads.add(first)
+}
+
+fn Draft.add_opening(edit self, pages: Count) {
+  edit chapter = @chapters.last() else fail bad("an `open with` line goes below its chapter")
+  if chapter.opens_with is not none { fail bad("a chapter has only one `open with` line") }
+  if pages > chapter.pages { fail past_end_of(chapter) }
+  if chapter.spreads.has(pages) { fail split_spread(pages) }
+  chapter.opens_with = pages
 }
 
 fn Draft.add_chapter_break(edit self, updates: Count) {
@@ -239,17 +259,26 @@ table usage(keyword: Str) -> Str {
   "post"     => "`post mon thu from 2027-01-04`"
   "chapter"  => "`chapter 12 pages` or `chapter 12 pages: Title`"
   "spread"   => "`spread 5-6`"
+  "open"     => "`open with 4 pages`"
   "break"    => "`break 2 updates` or `break 2027-07-01 to 2027-07-14`"
   "special"  => "`special 2027-02-14: Title`, which may have `2 pages`, `1 1/2 pages` or `finished` before its colon"
   "draw"     => "`draw 3 pages every 10 days`"
   "work"     => "`work mon tue wed thu fri`"
   "away"     => "`away 2027-03-01 to 2027-03-05`"
   "finished" => "`finished 8 pages by 2027-01-03` or `finished 8 1/2 pages by 2027-01-03`"
-  else       => "post, chapter, spread, break, special, draw, work, away or finished"
+  else       => "post, chapter, spread, open, break, special, draw, work, away or finished"
 }
 
 fn bad(message: Str) -> BadLine { BadLine { message } }
 fn malformed(keyword: Str) -> BadLine { bad("expected {usage(keyword)}") }
+
+fn past_end_of(chapter: ChapterDraft) -> BadLine {
+  bad("this chapter has only {chapter.pages.with_noun("page", "pages")}")
+}
+
+fn split_spread(first: Count) -> BadLine {
+  bad("opening with {first.with_noun("page", "pages")} would split the spread {first}-{first + 1}")
+}
 
 fn missing(keyword: Str) -> Mistake {
   Mistake { line: none, message: "the plan needs a line such as {usage(keyword)}" }

@@ -92,6 +92,39 @@ test "a spread has to fit its chapter" {
     == "3: this overlaps another spread"
 }
 
+test "an opening belongs to the chapter above it" {
+  (count, noun) = (each(1..=4), each("page", "pages"))
+  text = every_line.replace("chapter 1 page", "chapter 4 pages\nopen with {count} {noun}")
+  expect parse(text).chapters.map(chapter => chapter.opens_with) == [none, count]
+}
+
+test "an opening has to fit its chapter, which has only one" {
+  expect mistake_in("open with 1 page") == "1: an `open with` line goes below its chapter"
+  expect mistake_in("chapter 4 pages\nopen with 5 pages") == "2: this chapter has only 4 pages"
+  for count in ["0", "-1", "1/2", "four", "1000001"] {
+    expect mistake_in("chapter 4 pages\nopen with {count} pages").starts_with("2: `{count}` isn't ")
+  }
+
+  for line in ["open with 2", "open 2 pages", "open with 1 1/2 pages", "open with 2 pages: Hi"] {
+    expect mistake_in("chapter 4 pages\n{line}") == "2: expected `open with 4 pages`"
+  }
+
+  expect mistake_in("chapter 4 pages\nopen with {each(1, 2)} pages\nopen with {each(1, 2)} pages")
+    == "3: a chapter has only one `open with` line"
+}
+
+test "an opening can't split a spread, whichever line comes first" {
+  (count, first) = (each(1..=4), each(1..=3))
+  (opening, spread) = ("open with {count} pages", "spread {first}-{first + 1}")
+  lines = each("{opening}\n{spread}", "{spread}\n{opening}")
+  expect mistake_in("chapter 4 pages\n{lines}\n{every_line}")
+    == if count == first {
+      "3: opening with {count.with_noun("page", "pages")} would split the {spread}"
+    } else {
+      "no mistake"
+    }
+}
+
 test "lines that contradict each other are refused" {
   expect mistake_in("post mon from 2027-01-04\npost tue from 2027-01-04")
     == "2: another `post` line begins on that day"

@@ -51,7 +51,8 @@ fn section(heading: Str, rows: [Row], chapters: [Chapter], outlook: Forecast) ->
 // These count through the whole story, as the plan's `finished` line does.
 fn page_numbers(row: Row) -> Text {
   part = row.update.installment() else return ""
-  if part.pages() == 1 { "{row.pages_out}" } else { "{row.pages_out - 1}-{row.pages_out}" }
+  first = row.pages_out - part.pages() + 1
+  if part.pages() == 1 { "{first}" } else { "{first}-{row.pages_out}" }
 }
 
 // A chapter's title is shown beside its first page.
