@@ -12,7 +12,7 @@ fn day_of(offset: Int) -> Day { model.date(offset).day_number() }
 fn Row.post(self) -> Post {
   day = @update.day - day_of(0)
   part = @update.installment() else return Post { day, chapter: 0, pages: [] }
-  pages: List<Int> = if part.pages() == 1 { [@pages_out] } else { [@pages_out - 1, @pages_out] }
+  pages = List.filled_by(part.pages(), i => @pages_out - i).reversed()
   Post { day, chapter: part.chapter, pages }
 }
 

@@ -7,10 +7,13 @@ pub type Few = Int where 0 <= it <= 3
 pub type Offset = Int where 0 <= it <= 40
 pub type WeekdayBits = Int where 1 <= it <= 127
 
+pub type Pieces = Int where 1 <= it <= 4
+
 pub data ChapterSketch {
   first_is_spread: Bool,
   others_are_spreads: [Bool; 3],
   others: Few,
+  opens_with: Pieces?,  // The `open with` line takes in up to this many single pages and spreads.
   pause: Few,
 }
 
@@ -85,10 +88,23 @@ fn covers(span: (Int, Int)?, day: Int) -> Bool {
   span is some((first, more)) and first <= day <= first + more
 }
 
-// Returns the number of pages in each of the chapter's updates.
+// Returns the number of pages in each of the chapter's single pages and spreads.
 fn ChapterSketch.sizes(self) -> List<Int> {
   var sizes: List<Int> = [1 + Int(@first_is_spread)]
   for is_spread in @others_are_spreads[..@others] { sizes.push(1 + Int(is_spread)) }
+  sizes
+}
+
+fn ChapterSketch.opening_pages(self) -> Int? { @sizes().first_items(try @opens_with).sum() }
+
+// Returns the number of pages in each of the chapter's updates.
+fn ChapterSketch.update_sizes(self) -> List<Int> {
+  var sizes = @sizes()
+  while sizes[0] < (@opening_pages() else 0) {
+    next = sizes.remove(1)
+    sizes[0] += next
+  }
+
   sizes
 }
 
@@ -107,6 +123,7 @@ fn random_chapter(edit rng: random.Rng) -> ChapterSketch {
     first_is_spread: rng.below(4) == 0,
     others_are_spreads: [rng.below(4) == 0, rng.below(4) == 0, rng.below(4) == 0],
     others: rng.below(4),
+    opens_with: if rng.below(3) == 0 { 1 + rng.below(4) } else { none },
     pause: rng.below(2),
   }
 }
@@ -215,6 +232,7 @@ pub fn Sketch.text(self, change: Change = Change {}) -> Text {
 
   for index, chapter in @story() {
     text.add("chapter {chapter.sizes().sum()} pages\n")
+    if chapter.opening_pages() is some(count) { text.add("open with {count} pages\n") }
     var page = 1
     for size in chapter.sizes() {
       if size == 2 { text.add("spread {page}-{page + 1}\n") }
@@ -233,8 +251,8 @@ fn Sketch.posts(self, archive: Archive, change: Change) -> List<Post> {
   // Each story day takes the next of these, and none is a skipped update.
   var queue = Deque<Post?>(), page = 1
   for index, chapter in @story()[..change.last_chapter else @story().size] {
-    for size in chapter.sizes() {
-      pages: List<Int> = if size == 1 { [page] } else { [page, page + 1] }
+    for size in chapter.update_sizes() {
+      pages = List.filled_by(size, i => page + i)
       queue.push_back(Post { day: 0, chapter: index + 1, pages })
       page += size
     }

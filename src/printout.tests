@@ -14,10 +14,14 @@ fn pages_in_chapter(sketch: Sketch, post: Post) -> List<Text> {
   post.pages.map(page => "{page - sketch.pages_through(post.chapter - 1)}")
 }
 
+fn range_of(pages: [Text]) -> Text {
+  if pages.size <= 1 { pages.join("") } else { "{pages[0]}-{pages[pages.size - 1]}" }
+}
+
 fn describe(sketch: Sketch, post: Post) -> Text {
   if post.chapter == 0 { return "special: Card" }
   noun = if post.pages.size == 1 { "page" } else { "pages" }
-  "chapter {post.chapter}, {noun} {pages_in_chapter(sketch, post).join("-")}"
+  "chapter {post.chapter}, {noun} {range_of(pages_in_chapter(sketch, post))}"
 }
 
 pub fn dated(sketch: Sketch, post: Post?, otherwise: Str = "none") -> Text {
@@ -47,7 +51,7 @@ pub fn listing(sketch: Sketch, archive: Archive, outcome: Outcome, today: Int) -
     heading = if at < archive.posts.size { "Archive" } else { unrecorded }
     lines.push_unique("{heading} No. Buffer Update")
 
-    numbers = post.pages.map(page => "{page}").join("-")
+    numbers = range_of(post.pages.map(page => "{page}"))
     buffer = outcome.buffers[post.day].map(pages => "{pages}") else "-"
     warning = if outcome.late[at] { "LATE: {readiness(outcome, at)}" } else { "" }
     lines.append(
