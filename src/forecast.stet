@@ -253,6 +253,20 @@ pub fn Forecast.runs_out(self, today: Day) -> read Row? {
   })
 }
 
+// An update is on time only if every one of its pages is wholly finished as its day begins.
+pub proof fn on_time_means_finished(outlook: Forecast, at: Size, page: Int) {
+  require outlook.rows.get(at) is some(row)
+    and row.update.content is :story(part)
+    and row.pages_out - part.pages() < page <= row.pages_out
+    and not row.is_late()
+  claim is_finished(outlook.plan, outlook.updates, page, outlook.rows[at].update.day)
+
+  (plan, updates) = (outlook.plan, outlook.updates)
+  last = pages_in(updates[..at + 1])
+  specials_ahead_of_update(plan, updates, at, last)
+  finished_in_order(plan, updates, page, last, updates[at].day)
+}
+
 // She's never told that she has pages in hand on a day when the story's own update is late.
 pub proof fn a_missed_page_leaves_no_buffer(outlook: Forecast, at: Size) {
   require outlook.rows.get(at) is some(row) and row.update.content is :story(_) and row.is_late()

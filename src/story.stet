@@ -84,7 +84,9 @@ pub fn installments(chapters: [Chapter]) -> List<Installment> {
   while number <= chapters.size {
     invariant 1 <= number <= chapters.size + 1 and page >= 1
     invariant if chapters.get(number - 1) is some(current) {
-      page <= current.pages and not current.spreads.has(page - 1)
+      page <= current.pages
+        and not current.spreads.has(page - 1)
+        and (page == 1 or page > (current.opens_with else 0))
     }
 
     invariant if parts.last() is some(latest) {
@@ -121,6 +123,19 @@ pub proof fn never_turns_back(chapters: [Chapter], told: [Installment]) {
         or (told[i].chapter == told[j].chapter and told[i].last < told[j].first)
     }
   }
+}
+
+// An update with any page of an opening or a spread has all of its pages.
+pub proof fn nothing_is_split(chapters: [Chapter], part: Installment, page: Int) {
+  require is_whole(chapters, part) and part.first <= page <= part.last
+
+  spec chapter = chapters[part.chapter - 1]
+  claim if chapter.opens_with is some(count) and page <= count {
+    part.first == 1 and part.last == count
+  }
+
+  claim if chapter.spreads.has(page) { page + 1 <= part.last }
+  claim if chapter.spreads.has(page - 1) { page - 1 >= part.first }
 }
 
 // There's only one way to tell a story, and a break doesn't change it.
