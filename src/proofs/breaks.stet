@@ -450,11 +450,6 @@ proof fn slip_survives_later_place(
   forecast.work_due_only_grows(outlook.plan, pages, day, more, day)
 
   rest_waits(comic, outlook, earlier, after, skipped, day - 1)
-  if every i, part in parts {
-    part.chapter > after or is_out(outlook, earlier, skipped, i, day - 1)
-  } {
-    prove pages_by(outlook, after, skipped, day - 1) <= pages_by(outlook, earlier, skipped, day - 1)
-  }
 }
 
 // So a length that falls short in one place fails a real trial there, and in every later place.

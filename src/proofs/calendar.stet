@@ -169,7 +169,6 @@ proof fn date_after_break(
       prove is_prompt(chapters, schedule, history.open_from, parts, dates, at - 1)
       prove if parts[at - 1].chapter == after { skipped == length } by {
         story.never_turns_back(chapters, parts)
-        prove parts[told].chapter <= after
       }
     }
   }
