@@ -100,6 +100,7 @@ so a page that the `finished` line counts is never late.
 **The calendar** (src/calendar.stet)
 - It has every story page once and in order, with both halves of a spread in one update, and at most
   one update a day. Every special is on its own date.
+- The pages that a chapter opens with are in one update, which has no others.
 - On closed days it has the archive's updates, unchanged, and nothing else. Recording its updates and
   closing days as `publish` does moves no page, even in the middle of a break.
 - A page that isn't published takes the first open posting day after the page before it that has no
@@ -110,6 +111,7 @@ so a page that the `finished` line counts is never late.
 **The forecast** (src/forecast.stet)
 - An update is late exactly when it has work left, and the working days before it are too few for it
   and all that's due earlier. It's "ready on" the first day when they're enough. Nothing is rounded.
+- An opening or a spread is on time only if every one of its pages is wholly finished as its day begins.
 - A special's size, with its fraction, comes to exactly that many pages' work.
 - An update's page number counts the pages up to it, and the first miss is the earliest late update.
 - On any day from the `finished` line's date on, the buffer is the number of pages that are wholly
