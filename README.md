@@ -93,16 +93,19 @@ day's drawing, so it has to be finished the day before. The `finished` line does
 when you edit it, also write what's left of any coming special that you've worked on.
 
 ## What's proved, and what's tested
-The proofs begin with a plan and an archive that have been read, and end before anything is worded.
-They cover the runs that give an answer, and don't rule out a panic. They take the plan at its word,
-so a page that the `finished` line counts is never late.
+Each rule below is proved, unless it says otherwise. Reading the options, the plan and the archive is
+only tested, and so is all that's printed. The proofs cover the runs that give an answer, and don't rule
+out a crash. They take the `finished` line at its word, so a page that it counts is never late. Nor is a
+special that's dated on or before it.
 
 **The calendar** (src/calendar.stet)
 - It has every story page once and in order, with both halves of a spread in one update, and at most
   one update a day. Every special is on its own date.
 - The pages that a chapter opens with are in one update, which has no others.
-- On closed days it has the archive's updates, unchanged, and nothing else. Recording its updates and
-  closing days as `publish` does moves no page, even in the middle of a break.
+- Published dates never change: closed days have the archive's updates, and nothing else. That's proved
+  of chapter and page **numbers**, which are all that the archive knows of a page. If you move or delete
+  a published chapter, or put a new one above it, another chapter can take its dates with no warning.
+- Running `publish` moves no page, even in the middle of a break.
 - A page that isn't published takes the first open posting day after the page before it that has no
   dated break or special. Between chapters, it first waits for exactly as many such days, open or
   closed, as the plan says to skip.
@@ -116,28 +119,29 @@ so a page that the `finished` line counts is never late.
 - An update's page number counts the pages up to it, and the first miss is the earliest late update.
 - On any day from the `finished` line's date on, the buffer is the number of pages that are wholly
   finished and are due later. It's 0 on any day whose page is late.
-- It runs out at the first story update from today on that's known to leave none, unless that one ends
-  the story on time. That's never after a page that she has yet to miss.
+- The buffer runs out at the first story update from today on that leaves none, unless that one ends
+  the story on time. It's never said to last beyond a coming page that's late.
 - Without `--today`, no command uses a `finished` line that's dated after today.
-- Only tested: which days are working days, that a special's size counts just when it's dated after the
-  `finished` line, and that this line can't count more pages than the story has.
+- Only tested: that an opening or a spread is counted as the right number of pages. What's late, the
+  page numbers and the buffer all rest on that count, and so do the breaks and the pace below.
+- Also only tested: which days she works or is away, that a special's size counts just when it's dated
+  after the `finished` line, and that this line can't count more pages than the story has.
 
 **A suggested break** (src/breaks.stet)
 - It comes before a chapter that hasn't begun. With it, nothing is late up to the update that it's for,
   and "Back on" and "Next miss" are what she then gets.
 - No shorter break before any such chapter would do.
-- If one is needed and none is suggested, none would do, unless the search gave up on a break that has
-  no forecast.
-- Only tested: that it gives up only past the year 9999, that the break is in the latest place that
-  works, and that each row of the table asks about the right update.
+- If one is needed and none is suggested, either none would do, or the search gave up.
+- Only tested: that it gives up only when a break pushes the story past the year 9999, that the break is
+  in the latest place that works, and that each row of the table is for the update that it names.
 
 **Recovering** (src/comic.stet, src/pace.stet and src/recovery.stet)
 - The first tight update is the earliest one, and is found whenever there is one.
-- With the new pace, nothing is tight or late, and no update moves. Fewer pages wouldn't do in her line's
-  days or more, and nor would those pages in more days, up to the 1,000,000 that a plan takes. If no pace
-  is given, none with her line's days would do.
-- No break could be shorter or be left out: any breaks on open days that leave nothing tight skip at least
-  as many updates up to its chapter, counting all dated ones.
+- With the new pace, nothing is tight or late, and no update moves.
+- That pace wouldn't do with fewer pages, even in her present `draw` line's number of days. Nor would it
+  with more days. If no pace is given, no number of pages would do in her present days. Only numbers up
+  to the 1,000,000 that a plan takes are counted.
+- No break that's listed could be shorter, or be left out.
 - Checked on every run, before any breaks are listed: with all of them, nothing is tight or late, and no
   recorded or past update moves.
 - Only tested: that this check passes, that a dated break is in the latest place that works and ends on an
@@ -153,7 +157,7 @@ so a page that the `finished` line counts is never late.
   them, which file they go to, what today's date is, and that the archive survives a crash or a second
   run at the same time.
 
-Reading the plan and the archive, and all that's printed, are only tested too. Besides examples, the
-tests compare the program with a day-by-day model (src/model.tests) on generated plans, including ones
-that are edited after publishing. One follows a comic through weeks of commands, and compares what
-they print and save. Another copies the lines that `recover` prints into the plan, and looks at the result.
+Besides examples, the tests compare the program with a day-by-day model (src/model.tests) on generated
+plans, including ones that are edited after publishing. One follows a comic through weeks of commands,
+and compares what they print and save. Another copies the lines that `recover` prints into the plan, and
+looks at the result.
