@@ -626,6 +626,60 @@ test "once page 1 is published, an opening can't be added, changed or dropped" w
   })
 }
 
+const every_command: List<Text> = ["show", "status", "recover", "publish"]
+
+fn write_story(chapters: Str) { write_plan("finished 2 pages by 2023-12-31\n{chapters}") }
+
+test "a published chapter can't be moved, deleted, pushed down or left untitled" with scenarios {
+  chapters = each(
+    "chapter 2 pages: Salt\nchapter 2 pages: Lighthouse",
+    "chapter 2 pages: Salt",
+    "chapter 2 pages: Prologue\nchapter 2 pages: Lighthouse\nchapter 2 pages: Salt",
+    "chapter 2 pages\nchapter 2 pages: Salt",
+  )
+  with_comic(() => {
+    write_story("chapter 2 pages: Lighthouse\nchapter 2 pages: Salt")
+    expect printed_by("publish --through 2024-01-04").size == 2
+
+    write_story(chapters)
+    check_refused("show --today 2024-01-05", "Lighthouse")
+    for command in every_command { check_refused(command, "Lighthouse") }
+  })
+}
+
+test "an archive with no titles gains one with its chapter's next page" with scenarios {
+  finished = "finished 4 pages by 2023-12-31"
+  listing = """
+    Archive         No.  Buffer  Update
+    Mon 2024-01-01    1       3  chapter 1, page 1: Lighthouse
+    Thu 2024-01-04    2       2  chapter 1, page 2
+
+    Coming up       No.  Buffer  Update
+    Mon 2024-01-08    3       1  chapter 2, page 1: Interlude
+    Thu 2024-01-11    4       0  chapter 3, page 1: Sea Salt
+
+    Today       Fri 2024-01-05
+    Archive     2 updates recorded
+    Buffer      2 pages
+    Runs out    not in the updates to come
+    First miss  none
+
+    """
+  with_comic(() => {
+    write_file("archive.csv", archive.blank + "2024-01-01,1,1,1,\n")
+    write_plan("{finished}\nchapter 2 pages: Lighthouse\nchapter 2 pages: Salt")
+    expect run_command("publish --through 2024-01-04")
+      == CommandResult { stdout: "Recorded  Thu 2024-01-04  chapter 1, page 2\n" }
+
+    write_plan("{finished}\nchapter 2 pages: Salt\nchapter 2 pages: Lighthouse")
+    check_refused("show --today 2024-01-05", "Lighthouse")
+
+    later = "chapter 1 page: Interlude\nchapter 1 page: Sea Salt"
+    write_plan("{finished}\nchapter 2 pages: Lighthouse\n{later}")
+    expect run_command("show --today 2024-01-05") == CommandResult { stdout: listing }
+  })
+}
+
 test "a mistyped year in the `finished` line is a mistake" with scenarios {
   with_comic(() => {
     write_plan("chapter 6 pages\nfinished 2 pages by 2204-01-31")
