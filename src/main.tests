@@ -680,6 +680,53 @@ test "an archive with no titles gains one with its chapter's next page" with sce
   })
 }
 
+// Moves, deletes, adds or renames a chapter. An empty title stands for none.
+fn rearranged(take titles: List<Text>, edit rng: random.Rng) -> List<Text> {
+  title: Text = ["", "Salt", "salt", "Salt 2", "Lighthouse"][rng.below(5)]
+  at = rng.below(titles.size)
+  match rng.below(4) {
+    0 => titles.swap(at, rng.below(titles.size))
+    1 if titles.size > 1 => _ = titles.remove(at)
+    2 => titles.insert(at, title)
+    else => titles[at] = title
+  }
+
+  titles
+}
+
+test "a plan is accepted just if each page that went out under a title still has it" (seed: u32)
+    with scenarios {
+  with_comic(() => {
+    var rng = random.new(seed), titles: List<Text> = ["Lighthouse", "", "Salt"]
+    var went_out_as = List<Text>()  // For each published page. Every chapter has two.
+    for week in 0..12 {
+      edited = rearranged(titles, edit rng)
+      write_file(
+        "plan.txt",
+        "post mon from 2027-01-04\ndraw 1 page every 1 day\nfinished 1 page by 2027-01-03\n"
+          + edited.map(title => "chapter 2 pages: {title}").join("\n"),
+      )
+
+      lost = List
+        .filled_by(went_out_as.size, page => (went_out_as[page], edited.get(page / 2)))
+        .first_where(((recorded, planned)) => recorded != "" and planned != recorded)
+      if went_out_as.size > 2 * edited.size {
+        for command in every_command { check_refused(command, "would change what's published") }
+      } else if lost is some((title, _)) {
+        for command in every_command { check_refused(command, "titled `{title}`") }
+      } else {
+        titles = edited
+        receipt = printed_by("publish --through {model.date(7 * week)}")
+        for _ in receipt.filter(line => line.starts_with("Recorded")) {
+          went_out_as.push(titles[went_out_as.size / 2])
+        }
+      }
+
+      move_clock(24h * 7)
+    }
+  })
+}
+
 test "a mistyped year in the `finished` line is a mistake" with scenarios {
   with_comic(() => {
     write_plan("chapter 6 pages\nfinished 2 pages by 2204-01-31")
