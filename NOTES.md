@@ -22,10 +22,13 @@
    fewer or one day more.
 10. The pages that I open a chapter with go out in one update, which is on time only if every one of
     them is finished.
+11. Once a chapter's title is recorded, no plan that gives its dates to a differently titled chapter is
+    accepted.
 
 ## Other rules
 - A date is published once `publish` has recorded it. Until then a past date is only worked out from
   the plan, so a typo can still be mended, and an edit can still move it.
+- A plan that loses a recorded title is refused with that title, even if its page numbers don't fit either.
 - A day has at most one update, so a special replaces that day's story update.
 - An opening may have whole spreads in it. Once a chapter's page 1 is published, a plan that changes
   which pages went out with it is refused.

@@ -56,6 +56,18 @@ can go anywhere in the plan. `recover` itself changes no file.
 Every special counts, however far off, so a page may have to wait until after one. If no pace or no
 breaks would do, it says so. If you've already missed an update, it gives `status`'s advice instead.
 
+## Published chapters
+Whenever `publish` records a page of a titled chapter, it writes the title in that row's last column,
+which is headed `special`, as in `2024-01-04,1,2,2,Lighthouse`. From then on, that chapter number must
+have exactly that title. So you can't move or delete the chapter, or put a new one above it.
+
+**To rename a published chapter,** change its title in the plan, and in every row of `archive.csv` that
+has it. There, a title with a comma or a `"` goes in quotes, with each `"` doubled: `"Salt, Sea"`.
+
+**A chapter with no recorded title is known only by its number.** It can still be titled or renamed, but
+if you move it, another chapter can take its dates with no warning. Its title is recorded with its next
+page, or you can type it at the end of one of its rows. Chapters with the same title can't be told apart.
+
 ## Closed days
 `publish` closes every day before the one that it runs through, even if it has nothing new to record,
 and all days up to the last recorded update. Nothing is closed until a first update is recorded. A page
@@ -103,8 +115,8 @@ special that's dated on or before it.
   one update a day. Every special is on its own date.
 - The pages that a chapter opens with are in one update, which has no others.
 - Published dates never change: closed days have the archive's updates, and nothing else. That's proved
-  of chapter and page **numbers**, which are all that the archive knows of a page. If you move or delete
-  a published chapter, or put a new one above it, another chapter can take its dates with no warning.
+  of chapter and page **numbers**. A plan is also accepted only if each title that was read from the
+  archive is exactly the one that its chapter number has (src/comic.stet).
 - Running `publish` moves no page, even in the middle of a break.
 - A page that isn't published takes the first open posting day after the page before it that has no
   dated break or special. Between chapters, it first waits for exactly as many such days, open or
@@ -149,9 +161,9 @@ special that's dated on or before it.
 
 **Publishing** (src/comic.stet, src/archive.stet and src/main.stet)
 - `publish` saves every byte that the archive had, and then a line for exactly the updates that are due
-  and not yet recorded, on the dates that the calendar gives them. It records no late update, and none
-  after today. It then adds an empty day's line just when that's needed to close the days before the
-  one that it runs through, and never before a first update.
+  and not yet recorded, on the dates that the calendar gives them, each with its title. It records no
+  late update, and none after today. It then adds an empty day's line just when that's needed to close
+  the days before the one that it runs through, and never before a first update.
 - `show`, `status` and `recover` change no file.
 - Only tested: that those lines read back as they were written and close the days up to the last of
   them, which file they go to, what today's date is, and that the archive survives a crash or a second

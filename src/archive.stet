@@ -2,12 +2,13 @@
 // its last row is closed.
 import csv
 import time
-import ./calendar { Content, History, Update }
+import ./calendar { Content, History, RecordedTitle, Update }
 import ./days { Day }
-import ./story { Count, Installment }
+import ./story { Chapter, Count, Installment }
 
 // A story update has the three numbers, and a special has only its title. A row with neither is
-// an empty day.
+// an empty day. A story update has its chapter's title, if any, in `special` too, since a column
+// can't be added to an archive without changing what's in it.
 data Entry {
   date: time.Date,
   chapter: Count?,
@@ -40,13 +41,16 @@ pub fn parse(text: Str) -> History {
   }
 
   entries = csv.decode<Entry>(text, ',') catch e { fail Damaged { message: "{e}" } }
-  var published = List<Update>(), open_from = days.earliest
+  var published = List<Update>(), titles = List<RecordedTitle>(), open_from = days.earliest
   for entry in entries {
     invariant every update in published { update.day < open_from }
 
     day = entry.date.day_number()
     if entry.content() is some(content) {
       published.push(Update { day, content })
+      if content is :story(part) and entry.special is some(title) {
+        titles.push(RecordedTitle { day, chapter: part.chapter, title })
+      }
     } else if not entry.is_empty_day() {
       fail Damaged { message: "the row for {entry.date} isn't a page, a spread or a special" }
     } else if published.is_empty() {
@@ -60,7 +64,7 @@ pub fn parse(text: Str) -> History {
     open_from = day + 1
   }
 
-  History { published, open_from }
+  History { published, titles, open_from }
 }
 
 fn Entry.is_empty_day(self) -> Bool {
@@ -70,17 +74,20 @@ fn Entry.is_empty_day(self) -> Bool {
 fn Entry.content(self) -> Content? {
   match (@chapter, @first_page, @last_page, @special) {
     (none, none, none, some(title)) => :special(title)
-    (some(chapter), some(first), some(last), none) if first == 1 or first <= last <= first + 1 =>
+    (some(chapter), some(first), some(last), _) if first == 1 or first <= last <= first + 1 =>
       :story(Installment { chapter, first, last })
     else => none
   }
 }
 
 // An update's line in the archive.
-pub spec fn line_for(update: Update) -> [u8] {
+pub spec fn line_for(chapters: [Chapter], update: Update) -> [u8] {
   date = "{time.Date.from_day_number(update.day)}"
   cells: List<Text> = match update.content {
-    :story(part) => [date, "{part.chapter}", "{part.first}", "{part.last}", ""]
+    :story(part) => {
+      title: Text = chapters.get(part.chapter - 1)?.title else ""
+      [date, "{part.chapter}", "{part.first}", "{part.last}", title]
+    }
     :special(title) => [date, "", "", "", title]
   }
 
@@ -94,32 +101,40 @@ spec fn line_for_empty(day: Day) -> [u8] {
 
 // The text followed by a line for each of these updates, and one for any empty day. An editor may
 // have left its last line open.
-pub spec fn with_lines(text: [u8], updates: [Update], empty_day: Day?) -> [u8] {
+pub spec fn with_lines(
+  text: [u8],
+  chapters: [Chapter],
+  updates: [Update],
+  empty_day: Day?,
+) -> [u8] {
   if updates.is_empty() and empty_day is none { return text }
 
   ended = if text.last() == '\n' { text } else { text + "\n" }
-  lines = updates.flat_map(update => line_for(update))
+  lines = updates.flat_map(update => line_for(chapters, update))
   if empty_day is some(day) { ended + (lines + line_for_empty(day)) } else { ended + lines }
 }
 
 // Returns the archive's text with these updates added, and then any empty day.
-pub fn extended(text: Str, updates: [Update], empty_day: Day? = none) -> Text {
+pub fn extended(text: Str, chapters: [Chapter], updates: [Update], empty_day: Day? = none) -> Text {
   // Not a byte of what's already recorded is changed.
   claim result.starts_with(text)
-  claim result == with_lines(text, updates, empty_day)
+  claim result == with_lines(text, chapters, updates, empty_day)
 
   if updates.is_empty() and empty_day is none { return text }
 
   var rows = csv.Writer.for_programs(',', line_ending: :lf)
   for at, update in updates {
-    invariant rows.pending_text() == updates[..at].flat_map(each => line_for(each))
+    invariant rows.pending_text() == updates[..at].flat_map(each => line_for(chapters, each))
     invariant not rows.escapes_formulas()
       and rows.separator_byte() == ','
       and rows.row_ending() == :lf
 
     date = "{time.Date.from_day_number(update.day)}"
     match update.content {
-      :story(part) => rows.write_row([date, "{part.chapter}", "{part.first}", "{part.last}", ""])
+      :story(part) => {
+        title = story.title_of(chapters, part.chapter)
+        rows.write_row([date, "{part.chapter}", "{part.first}", "{part.last}", title])
+      }
       :special(title) => rows.write_row([date, "", "", "", title])
     }
   }

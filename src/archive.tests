@@ -9,7 +9,7 @@ test "each update has a row" {
     },
     Update { day: day("2027-01-05"), content: :special("Hi, \"you\"") },
   ]
-  expect extended(blank, updates)
+  expect extended(blank, [], updates)
     == blank + "2027-01-04,2,5,6,\n2027-01-05,,,,\"Hi, \"\"you\"\"\"\n"
 }
 
@@ -20,7 +20,7 @@ test "an opening has one row, however many pages it has" {
     content: :story(Installment { chapter: 2, first: 1, last }),
   }
 
-  text = extended(blank, [opening])
+  text = extended(blank, [], [opening])
   expect text == blank + "2027-01-04,2,1,{last},\n"
   expect parse(text).published == [opening]
 }
@@ -32,20 +32,38 @@ test "what's added reads back the same" (contents: Map<Day, Content>, batch: u8)
     .filter(update => update.content != :special(""))
     .sorted_by(update => update.day)
   split = Int(batch) % (updates.size + 1)
-  expect parse(extended(extended(blank, updates[..split]), updates[split..])).published == updates
+  earlier = extended(blank, [], updates[..split])
+  expect parse(extended(earlier, [], updates[split..])).published == updates
+}
+
+test "a page's row keeps its chapter's title, if it has one" (title: Text) {
+  chapters = [Chapter { pages: 1, title: "Prologue" }, Chapter { pages: 1, title }]
+  page = Update {
+    day: day("2027-01-04"),
+    content: :story(Installment { chapter: 2, first: 1, last: 1 }),
+  }
+
+  history = parse(extended(blank, chapters, [page]))
+  expect history.published == [page]
+  expect history.titles
+    == List.filled(Int(title != ""), RecordedTitle { day: page.day, chapter: 2, title })
+}
+
+test "an empty cell is no title, even in quotes" {
+  expect parse(blank + "2027-01-04,1,1,1," + each("", `""`)).titles.is_empty()
 }
 
 test "days are closed up to the last row, whether that's an update or an empty day" {
   text = blank + "2027-01-04,1,1,1,"
   expect parse(text).open_from == day("2027-01-05")
-  expect parse(extended(text, [], day("2027-01-20")))
+  expect parse(extended(text, [], [], day("2027-01-20")))
     == History { ..parse(text), open_from: day("2027-01-21") }
 }
 
 test "an archive that an editor has saved can still be added to" {
   edited = "\u{feff}{blank.trim()}\r\n2027-01-04,1,1,1,"
   card = Update { day: day("2027-01-05"), content: :special("Card") }
-  expect parse(extended(edited, [card])).published == parse(edited).published + [card]
+  expect parse(extended(edited, [], [card])).published == parse(edited).published + [card]
 }
 
 test "a damaged archive is refused" {
@@ -59,7 +77,7 @@ test "a damaged row is refused" {
     "2027-01-04,0,1,1,",
     "2027-01-04,1,2,4,",
     "2027-01-04,1,2,1,",
-    "2027-01-04,1,1,1,Card",
+    "2027-01-04,1,,,Card",
     "2027-01-04,,,,",
     "2027-01-04,1,1,1,\n2027-01-04,1,2,2,",
     "2027-01-04,1,1,1,\n2027-01-04,,,,",

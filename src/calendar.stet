@@ -3,7 +3,7 @@ part proofs/calendar, proofs/delays
 
 import ./days { Day, OffCalendar, Span, Weekdays }
 import ./drawing { SpecialSize }
-import ./story { Chapter, Installment }
+import ./story { Chapter, Count, Installment }
 
 // The weekdays on which she posts, from a day until the next routine begins.
 pub data Routine { start: Day, weekdays: Weekdays }
@@ -21,8 +21,15 @@ pub data Schedule {
 pub type Content = story(Installment) | special(title: Text)
 pub data Update { day: Day, content: Content }
 
+// The title that a chapter had when its update for this day was recorded.
+pub data RecordedTitle { day: Day, chapter: Count, title: Text }
+
 // What has gone out. Every day before `open_from` is closed, whether it had an update or not.
-pub data History { published: List<Update> = [], open_from: Int = days.earliest }
+pub data History {
+  published: List<Update> = [],
+  titles: List<RecordedTitle> = [],
+  open_from: Int = days.earliest,
+}
   where days.earliest <= open_from <= days.latest + 1,
     every update in published { update.day < open_from }
 

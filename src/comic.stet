@@ -1,13 +1,17 @@
 // A plan together with its archive.
-import ./calendar { History, Update }
+import ./calendar { History, RecordedTitle, Update }
 import ./days { Day }
 import ./forecast { Forecast, Row, Spare }
 import ./plan { Plan }
+import ./story
 
 pub data Comic { plan: Plan, history: History = History {} }
 
 // An update has gone out, or is about to be recorded, though the plan says that it wasn't ready.
 pub type Unfinished = published(Row) | due(Row)
+
+// The plan doesn't give a chapter the title that the archive has for it.
+pub data Retitled { recorded: RecordedTitle }
 
 // Whether this is the forecast for the comic's plan, on the calendar that follows from its archive.
 pub spec fn Comic.has_forecast(self, outlook: Forecast) -> Bool {
@@ -19,6 +23,19 @@ pub fn Comic.forecast(self) -> Forecast {
   claim if succeeds { @has_forecast(result) }
   claim if succeeds {
     every i in 0..@history.published.size { not result.rows[i].is_late() }
+  }
+
+  // No chapter gets the dates that were recorded under another title.
+  claim if succeeds {
+    every recorded in @history.titles {
+      (@plan.chapters.get(recorded.chapter - 1)?.title else "") == recorded.title
+    }
+  }
+
+  for recorded in @history.titles {
+    if story.title_of(@plan.chapters, recorded.chapter) != recorded.title {
+      fail Retitled { recorded }
+    }
   }
 
   outlook = Forecast(@plan, calendar.updates(@plan.chapters, @plan.schedule, @history))

@@ -104,7 +104,7 @@ test "publishing moves no date, and a new schedule moves no published one" (
 
   expect due.size == sketch.play().posts.count(post => post.day <= through)
   empty_day = draft.history.empty_day_to_close(due, day_of(through))
-  history = archive.parse(archive.extended(archive.blank, due, empty_day))
+  history = archive.parse(archive.extended(archive.blank, draft.plan.chapters, due, empty_day))
   expect Comic { ..draft, history }.forecast().rows == draft.forecast().rows
 
   edited = plan.parse(

@@ -106,14 +106,19 @@ fn publish(folder: Path, options: Publish) -> Text {
     claim if succeeds {
       (contents else archive.blank.bytes).utf8() is some(text)
         and added == Comic { plan: current_plan, history: archive.parse(text) }.unrecorded(through)
-        and result
-          == archive.with_lines(text, added, archive.parse(text).empty_day_to_close(added, through))
+        and result == archive.with_lines(
+          text,
+          current_plan.chapters,
+          added,
+          archive.parse(text).empty_day_to_close(added, through),
+        )
     }
 
     saved = archive.text_of(contents)
     webcomic = Comic { plan: current_plan, history: archive.parse(saved) }
     added = webcomic.unrecorded(through)
-    archive.extended(saved, added, webcomic.history.empty_day_to_close(added, through)).into_bytes()
+    empty_day = webcomic.history.empty_day_to_close(added, through)
+    archive.extended(saved, current_plan.chapters, added, empty_day).into_bytes()
   })
 
   report.receipt(added)
@@ -149,6 +154,7 @@ fn main() -> u8 {
       Mistake { line: some(line), message } => complain(1, "plan.txt, line {line}: {message}")
       Mistake { line: none, message } => complain(1, message)
       calendar.Conflict(clash) => complain(1, report.conflict(clash))
+      comic.Retitled { recorded } => complain(1, report.retitled(recorded))
       comic.Unfinished(update) => complain(1, report.unfinished(update))
       archive.Damaged { message } => complain(1, "archive.csv is damaged: {message}")
       NotYet { day } => complain(2, "{days.label(day)} hasn't come yet, so it can't be published")

@@ -117,8 +117,8 @@ test "a miss in the past comes with advice" with scenarios {
 
 const first_week = """
   date,chapter,first_page,last_page,special
-  2027-01-04,1,1,1,
-  2027-01-07,1,2,3,
+  2027-01-04,1,1,1,The Lighthouse
+  2027-01-07,1,2,3,The Lighthouse
   2027-01-10,,,,Birthday
 
   """
@@ -135,7 +135,8 @@ test "publish records each update up to today, once" with scenarios {
     expect run_command("publish") == CommandResult { stdout: "Nothing new has gone out.\n" }
 
     // The first run closed the empty day after its update.
-    expect read_file("archive.csv") == first_week.replace("1,1,1,\n", "1,1,1,\n2027-01-05,,,,\n")
+    expect read_file("archive.csv")
+      == first_week.replace("2027-01-07", "2027-01-05,,,,\n2027-01-07")
   })
 }
 
@@ -534,7 +535,8 @@ test "an opening is published, recorded and listed as one update" with scenarios
   with_comic(() => {
     write_plan(lines)
     expect run_command("publish --through 2024-01-04") == CommandResult { stdout: receipt }
-    expect read_file("archive.csv") == archive.blank + "2024-01-01,1,1,4,\n2024-01-04,1,5,5,\n"
+    expect read_file("archive.csv")
+      == archive.blank + "2024-01-01,1,1,4,The Lighthouse\n2024-01-04,1,5,5,The Lighthouse\n"
     expect run_command("show --today 2024-01-05") == CommandResult { stdout: listing }
   })
 }
@@ -670,6 +672,8 @@ test "an archive with no titles gains one with its chapter's next page" with sce
     write_plan("{finished}\nchapter 2 pages: Lighthouse\nchapter 2 pages: Salt")
     expect run_command("publish --through 2024-01-04")
       == CommandResult { stdout: "Recorded  Thu 2024-01-04  chapter 1, page 2\n" }
+    expect read_file("archive.csv")
+      == archive.blank + "2024-01-01,1,1,1,\n2024-01-04,1,2,2,Lighthouse\n"
 
     write_plan("{finished}\nchapter 2 pages: Salt\nchapter 2 pages: Lighthouse")
     check_refused("show --today 2024-01-05", "Lighthouse")
@@ -677,6 +681,25 @@ test "an archive with no titles gains one with its chapter's next page" with sce
     later = "chapter 1 page: Interlude\nchapter 1 page: Sea Salt"
     write_plan("{finished}\nchapter 2 pages: Lighthouse\n{later}")
     expect run_command("show --today 2024-01-05") == CommandResult { stdout: listing }
+  })
+}
+
+test "a published chapter is renamed in the plan and in each row that has its title"
+    with scenarios {
+  with_comic(() => {
+    write_file("plan.txt", small_plan.replace("The Lighthouse", "Beacon"))
+    write_file("archive.csv", first_week.replace("1,The Lighthouse", "1,Beacon"))
+    expect run_command("status") == refusal(
+      "the plan would change what's published: on Thu 2027-01-07 the archive has chapter 1 titled "
+        + "`The Lighthouse`, but the plan doesn't. If you've only renamed it, change its title in "
+        + "archive.csv too"
+    )
+
+    // A chapter with no recorded title can have any.
+    for recorded in ["Beacon", ""] {
+      write_file("archive.csv", first_week.replace("The Lighthouse", recorded))
+      expect printed_by("show")[1] == "Mon 2027-01-04 1 3 chapter 1, page 1: Beacon"
+    }
   })
 }
 
@@ -789,10 +812,10 @@ test "every command takes a damaged archive the same way" (position: u8, new_byt
 }
 
 // If a title read back differently, the plan would be refused from then on.
-test "a special's title survives the archive, whatever is in it" with scenarios {
+test "a special's or a chapter's title survives the archive, whatever is in it" with scenarios {
   title = each("Hi, \"you\"", "=1+1", "#1: a", "a\rb", "\u{feff}é", "\"\"", "none", "0")
   with_comic(() => {
-    write_file("plan.txt", small_plan.replace("Birthday", title))
+    write_file("plan.txt", small_plan.replace("Birthday", title).replace("The Lighthouse", title))
     expect printed_by("publish").size == 3
     expect printed_by("publish") == ["Nothing new has gone out."]
     expect printed_by("status").has("Archive 3 updates recorded")

@@ -2,7 +2,7 @@
 import time
 import unicode
 import ./breaks { Goal }
-import ./calendar { Conflict, Content, Update }
+import ./calendar { Conflict, Content, RecordedTitle, Update }
 import ./comic { Comic, Unfinished }
 import ./days { Day, Span }
 import ./forecast { Forecast, Row, Spare }
@@ -215,6 +215,12 @@ pub fn conflict(clash: Conflict) -> Text {
   planned = clash.planned.map(content => describe(content)) else "nothing"
   "the plan would change what's published: on {days.label(clash.day)} "
     + "the archive has {recorded}, but the plan has {planned}"
+}
+
+pub fn retitled(recorded: RecordedTitle) -> Text {
+  "the plan would change what's published: on {days.label(recorded.day)} "
+    + "the archive has chapter {recorded.chapter} titled `{recorded.title}`, but the plan doesn't. "
+    + "If you've only renamed it, change its title in archive.csv too"
 }
 
 pub fn unfinished(problem: Unfinished) -> Text {

@@ -21,6 +21,12 @@ pub data Installment { chapter: Count, first: Count, last: Count }
 
 pub fn Installment.pages(self) -> Int { @last - @first + 1 }
 
+// Returns an empty text if the story has no titled chapter with this number.
+pub fn title_of(chapters: [Chapter], number: Count) -> Str {
+  chapter = chapters.get(number - 1) else return ""
+  chapter.title
+}
+
 // Returns the installment that begins at this page.
 fn Chapter.installment_at(self, number: Count, first: Count) -> Installment {
   if first == 1 and @opens_with is some(last) {

@@ -7,7 +7,7 @@ awk 'BEGIN {
   print "post mon tue wed thu fri sat sun from 1900-01-01"
   print "draw 3 pages every 4 days"
   print "finished 100000 pages by 1899-12-31"
-  for (i = 0; i < 20000; i++) print "chapter 40 pages"
+  for (i = 0; i < 20000; i++) print "chapter 40 pages: Part " i
   print "chapter 200000 pages"
   for (i = 1; i < 200000; i += 2) print "spread " i "-" (i + 1)
 }' > plan.txt
