@@ -23,6 +23,7 @@ fn post_of(sketch: Sketch, update: Update) -> Post {
 
 fn compare_forecast(outlook: Forecast, expected: Outcome) {
   expect expected == Outcome {
+    ..expected,
     posts: outlook.rows.map(row => row.post()),
     late: outlook.rows.map(row => row.is_late()),
     ready: outlook.rows.map(row => row.ready.map(day => day - day_of(0))),
@@ -253,12 +254,27 @@ test "so is each kind of answer, with or without an archive and days off" (seed:
   var unseen: List<Text> = [
     "First miss", "Nothing is tight", "Draw faster", "No pace", "No breaks can save",
     "before chapter 1", "in chapter 1", "in chapter 2", "after chapter 1", "after chapter 3",
+    "to see the breaks",
   ]
   var rng = random.new(seed)
   while not unseen.is_empty() {
     (state, today, spare) = asking_to_recover(edit rng)
     printed = compare_recovery(state, today, spare)
     unseen.retain(words => not printed.any(line => line.contains(words)))
+  }
+}
+
+test "breaks are held back just when they'd take from what she has drawn of the story" (seed: u32) {
+  var rng = random.new(seed), held_back = 0
+  while held_back < 3 {
+    sketch = model.falling_behind(edit rng)
+    miss = sketch.play().first_miss() else continue
+    (state, today) = (unpublished(sketch), rng.below(miss.day + 1))
+    _ = compare_recovery(state, today, rng.below(3))
+
+    printed = report.summary(state.comic, state.comic.forecast(), day_of(today))
+    expect printout.squeezed(printed) == printout.summary(sketch, state.archive, today)
+    held_back += Int(printed.contains("to see the breaks"))
   }
 }
 

@@ -67,6 +67,7 @@ pub data Outcome {
   late: List<Bool>,
   ready: List<Int?>,    // The morning after each post's last stroke, if it needs any.
   buffers: List<Int?>,  // On each day, until all is drawn and posted.
+  on_story: List<Int>,  // The strokes that go to the story on each of those days.
 }
 
 pub fn date(day: Int) -> time.Date {
@@ -316,7 +317,7 @@ pub fn Sketch.play(self, archive: Archive = Archive {}, change: Change = Change 
   })
 
   var late = List<Bool>(), ready = List<Int?>.filled(posts.size, none), buffers = List<Int?>()
-  var day = 0
+  var on_story = List<Int>(), day = 0
   while late.size < posts.size or left.any(sheets => sheets.sum() > 0) {
     if posts.get(late.size)?.day == day { late.push(left[late.size].sum() > 0) }
 
@@ -327,6 +328,7 @@ pub fn Sketch.play(self, archive: Archive = Archive {}, change: Change = Change 
 
     buffers.push(if day < @counted_on - 1 and buffer > 0 { none } else { buffer })
 
+    on_story.push(0)
     if day >= @counted_on and has_day(@working, day) and not covers(@away, day) {
       var energy = 4 * pace.0 * fineness
       for at, edit sheets in left {
@@ -334,6 +336,7 @@ pub fn Sketch.play(self, archive: Archive = Archive {}, change: Change = Change 
           spent = min(strokes, energy)
           strokes -= spent
           energy -= spent
+          if posts[at].chapter > 0 { on_story[day] += spent }
           if spent > 0 { ready[at] = day + 1 }
         }
       }
@@ -342,7 +345,14 @@ pub fn Sketch.play(self, archive: Archive = Archive {}, change: Change = Change 
     day += 1
   }
 
-  Outcome { posts, late, ready, buffers }
+  Outcome { posts, late, ready, buffers, on_story }
+}
+
+// Whether she's taken to have drawn less of the story before today, once she makes this change.
+pub fn Sketch.is_set_back_by(self, archive: Archive, today: Int, change: Change) -> Bool {
+  days_gone = max(today, 0)
+  @play(archive, change).on_story.first_items(days_gone).sum()
+    < @play(archive).on_story.first_items(days_gone).sum()
 }
 
 // Returns the post that leaves her with nothing in hand.

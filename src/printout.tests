@@ -116,11 +116,18 @@ const past_miss_advice: List<Text> = [
   "If it didn't, add a `break` line for that date, or move the special.",
 ]
 
+const progress_request = "Bring the plan's `finished` line up to date to see the breaks."
+
 fn advice(sketch: Sketch, archive: Archive, today: Int) -> List<Text> {
   rows = suggestions(sketch, archive, today)
   (_, first) = rows.first() else return past_miss_advice
   if first is none {
     return ["No break between chapters can prevent it. Try `buffer recover`."]
+  }
+
+  for found in rows.filter_map(row => row.1) {
+    change = model.break_after(found.after_chapter, found.extra)
+    if sketch.is_set_back_by(archive, today, change) { return [progress_request] }
   }
 
   var lines: List<Text> = ["Shortest break Skip After Back on Next miss"]
@@ -168,6 +175,10 @@ fn breaks_instead(question: Question) -> List<Text> {
     back = question.play(taken).posts.first_where(post => post.pages == held.pages)
       else panic("every page goes out")
     lines.push("{latest_break(taken, held)} {label(back.day)}")
+  }
+
+  if question.sketch.is_set_back_by(question.archive, question.today, taken) {
+    return [progress_request]
   }
 
   finale =
