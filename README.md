@@ -56,6 +56,15 @@ can go anywhere in the plan. `recover` itself changes no file.
 Every special counts, however far off, so a page may have to wait until after one. If no pace or no
 breaks would do, it says so. If you've already missed an update, it gives `status`'s advice instead.
 
+## Days that have gone
+The plan can't say what you've really drawn since the `finished` line's date, so you're taken to have drawn
+things in the order that they're due. A break that puts a page behind a special could hand that special
+days that you've already spent on the page. So if any row of `status`'s table, or all of `recover`'s
+breaks together, would lower how much of the story you're taken to have drawn before today, even by part
+of a page, you get only this in place of that table and the line below it:
+
+    Bring the plan's `finished` line up to date to see the breaks.
+
 ## Published chapters
 Whenever `publish` records a page of a titled chapter, it writes the title in that row's last column,
 which is headed `special`, as in `2024-01-04,1,2,2,Lighthouse`. From then on, that chapter number must
@@ -143,9 +152,11 @@ special that's dated on or before it.
 - It comes before a chapter that hasn't begun. With it, nothing is late up to the update that it's for,
   and "Back on" and "Next miss" are what she then gets.
 - No shorter break before any such chapter would do.
-- If one is needed and none is suggested, either none would do, or the search gave up.
-- Only tested: that it gives up only when a break pushes the story past the year 9999, that the break is
-  in the latest place that works, and that each row of the table is for the update that it names.
+- If one is needed and none is found, either none would do, or the search gave up.
+- It's marked exactly when it would change how much of the story she's taken to have drawn before today.
+- Only tested: that a marked break hides the table, that such a change is always a loss, that the search
+  gives up only when a break pushes the story past the year 9999, that the break is in the latest place
+  that works, and that each row of the table is for the update that it names.
 
 **Recovering** (src/comic.stet, src/pace.stet and src/recovery.stet)
 - The first tight update is the earliest one, and is found whenever there is one.
@@ -154,10 +165,11 @@ special that's dated on or before it.
   with more days. If no pace is given, no number of pages would do in her present days. Only numbers up
   to the 1,000,000 that a plan takes are counted.
 - No break that's listed could be shorter, or be left out.
-- Checked on every run, before any breaks are listed: with all of them, nothing is tight or late, and no
-  recorded or past update moves.
-- Only tested: that this check passes, that a dated break is in the latest place that works and ends on an
-  update, the "Back on" and last dates, and that no breaks would do when it says so.
+- Checked on every run, before any breaks are listed: with all of them, nothing is tight or late, no
+  recorded or past update moves, and she's taken to have drawn just as much of the story before today.
+- Only tested: that only the last of those ever holds the breaks back, that a dated break is in the latest
+  place that works and ends on an update, the "Back on" and last dates, and that no breaks would do when
+  it says so.
 
 **Publishing** (src/comic.stet, src/archive.stet and src/main.stet)
 - `publish` saves every byte that the archive had, and then a line for exactly the updates that are due

@@ -14,8 +14,8 @@ pub type Goal = page(Count) | special(Day) | everything
 // A line for her to add to the plan, on top of any break that it already has there.
 pub data Break { after_chapter: Int, updates: Size }
 
-// A break, and what comes of taking it.
-pub data Advice { pause: Break, resumes: Day, next_miss: Update? }
+// A break, and what comes of taking it. One that undoes any of her drawing can't be suggested.
+pub data Advice { pause: Break, resumes: Day, next_miss: Update?, undoes_drawing: Bool }
 
 // Whether the goal takes in this day, if that many story pages have gone out before it.
 spec fn Goal.covers(self, day: Int, pages_before: Int) -> Bool {
@@ -211,6 +211,7 @@ pub fn shortest(comic: Comic, outlook: Forecast, today: Day, goal: Goal) -> Advi
         follows(row, advice.pause.after_chapter) and row.update.day == advice.resumes
       })
       and advice.next_miss == after.first_miss()?.update
+      and advice.undoes_drawing == (after.story_drawn(today) != outlook.story_drawn(today))
   }
 
   // No shorter break would do, in any place. And one that's needed and would do isn't overlooked,
@@ -265,6 +266,7 @@ pub fn shortest(comic: Comic, outlook: Forecast, today: Day, goal: Goal) -> Advi
     pause,
     resumes: resumption(trial, pause.after_chapter),
     next_miss: trial.first_miss()?.update,
+    undoes_drawing: comic.undoes_drawing(outlook, trial, today),
   }
 }
 

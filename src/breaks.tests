@@ -22,6 +22,7 @@ test "the shortest break saves the first miss, and a longer one saves them all" 
     pause: Break { after_chapter: 1, updates: 4 },
     resumes: day("2027-02-15"),
     next_miss: none,
+    undoes_drawing: false,
   }
 }
 

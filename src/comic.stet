@@ -109,6 +109,16 @@ pub fn Comic.first_tight(self, outlook: Forecast, today: Day, spare: Spare) -> R
   outlook.rows[@past_updates(outlook, today)..].first_where(row => row.lacks(spare))
 }
 
+// Whether the breaks that gave this trial would change how much of the story she's taken to have
+// drawn before today. One that puts a page behind a special hands that page's days to the special.
+pub fn Comic.undoes_drawing(self, outlook: Forecast, trial: Forecast, today: Day) -> Bool {
+  proved require identical(outlook.plan, @plan) and trial.plan.artist == @plan.artist
+  proved require identical(trial.plan.schedule.specials, @plan.schedule.specials)
+  claim result == (trial.story_drawn(today) != outlook.story_drawn(today))
+
+  trial.count_story_drawn(@plan, today) != outlook.count_story_drawn(@plan, today)
+}
+
 // Returns the updates up to this day that aren't in the archive yet.
 pub fn Comic.unrecorded(self, through: Day) -> List<Update> {
   // They're exactly the ones that are due, with the dates that `show` gives them.

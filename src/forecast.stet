@@ -75,6 +75,15 @@ pub spec fn story_work(plan: Plan, pages: Int) -> Int {
   story_work(plan, pages - 1) + plan.artist.work_left_on(min(pages, Int.max_value()))
 }
 
+pub fn work_on_story(plan: Plan, pages: Int) -> Work {
+  claim result == story_work(plan, pages)
+
+  next = plan.artist.progress.pages + 1
+  if pages < next { return 0 }
+  proof later_pages_are_whole(plan, pages)
+  plan.artist.work_left_on(next) + (pages - next) * plan.artist.work_per_page()
+}
+
 // The work that's left on the specials among these updates.
 pub spec fn specials_in(plan: Plan, updates: [Update]) -> Int {
   updates.sum(update => if update.content is :special(_) {
@@ -134,6 +143,21 @@ spec fn buffer(plan: Plan, updates: [Update], day: Int) -> Int {
   last = max(pages_in(updates), plan.artist.progress.pages)
   range_list(pages_due(updates, day) + 1, last + 1)
     .count(page => is_finished(plan, updates, page, day))
+}
+
+// The work that she has done on the story's first so many pages as this day begins, beyond her
+// counted progress.
+spec fn drawn_of(plan: Plan, updates: [Update], pages: Int, day: Int) -> Int {
+  if pages <= 0 { return 0 }
+
+  work = story_work(plan, pages) - story_work(plan, pages - 1)
+  to_go = max(work_through(plan, updates, pages) - plan.artist.work_before(day), 0)
+  drawn_of(plan, updates, pages - 1, day) + max(work - to_go, 0)
+}
+
+// How much of the story she's taken to have drawn before this day, with any part of a page.
+pub spec fn Forecast.story_drawn(self, day: Day) -> Int {
+  drawn_of(@plan, @updates, pages_in(@updates), day)
 }
 
 pub fn Forecast.new(plan: Plan, updates: [Update]) -> Forecast {
@@ -213,6 +237,39 @@ pub fn Forecast.buffer_on(self, day: Day) -> Int? {
   proof buffer_by_search(self, day, drawn, posted)
   in_hand = max(@counted_pages + drawn - (@rows[..posted].last()?.pages_out else 0), 0)
   if day < @counted_on and in_hand > 0 { none } else { in_hand }
+}
+
+// The plan may differ from the forecast's own in its breaks.
+pub fn Forecast.count_story_drawn(self, plan: Plan, day: Day) -> Work {
+  proved require plan.artist == @plan.artist
+  proved require identical(plan.schedule.specials, @plan.schedule.specials)
+  claim result == @story_drawn(day)
+
+  // All that she has done, less the specials so far.
+  var for_story: i128 = 0
+  for earlier in plan.artist.progress.day + 1..day {
+    invariant for_story == plan.artist.work_before(earlier)
+
+    for_story += plan.artist.work_on(earlier)
+  }
+
+  var drawn: Work = 0
+  for at, row in @rows {
+    spec pages = pages_in(@updates[..at])
+
+    invariant for_story == plan.artist.work_before(day) - specials_in(@plan, @updates[..at])
+    invariant drawn == drawn_of(@plan, @updates, pages, day)
+    invariant min(for_story, story_work(@plan, pages)) <= drawn <= story_work(@plan, pages)
+
+    proof same_story_work(plan, @plan, row.pages_out)
+    proof drawn_of_update(@plan, @updates, at, row.pages_out, day)
+    match row.update.content {
+      :story(_) => drawn = max(drawn, min(for_story, work_on_story(plan, row.pages_out)))
+      :special(_) => for_story -= special_work(plan, row.update.day)
+    }
+  }
+
+  drawn
 }
 
 // Whether this is a story update that leaves no buffer, and isn't an ending that's on time.

@@ -16,7 +16,11 @@ pub type Line = before_story(Span) | within(chapter: Int, Span) | between(Break)
 // `resumes` is when the first page that the break holds back goes out.
 pub data Pause { line: Line, resumes: Day }
 
-pub type Recovery = enough(List<Pause>, story_ends: Day) | lost_special(Update) | off_calendar
+pub type Recovery =
+  | enough(List<Pause>, story_ends: Day)
+  | undoes_drawing
+  | lost_special(Update)
+  | off_calendar
 
 // Puts off the update in one row of the forecast, and the rest of the story, by so many story days.
 data Hold { row: Size, chapter: Int, delay: Size }
@@ -55,7 +59,9 @@ spec fn comes_of(comic: Comic, lines: [Line], trial: Forecast) -> Bool {
 
 spec fn would_do(comic: Comic, outlook: Forecast, today: Day, spare: Spare, lines: [Line]) -> Bool {
   any after: Forecast {
-    comes_of(comic, lines, after) and comic.recovers(outlook, after, today, spare)
+    comes_of(comic, lines, after)
+      and comic.recovers(outlook, after, today, spare)
+      and after.story_drawn(today) == outlook.story_drawn(today)
   }
 }
 
@@ -179,6 +185,7 @@ fn shortest_breaks(comic: Comic, outlook: Forecast, today: Day, spare: Spare) ->
   }
 
   if comic.first_tight(trial, today, spare) is not none { panic("the breaks leave nothing tight") }
+  if comic.undoes_drawing(outlook, trial, today) { return :undoes_drawing }
 
   pauses = List.filled_by(lines.size, i => {
     Pause { line: lines[i], resumes: date_of(trial, outlook.rows[holds[i].row].pages_out) }

@@ -109,6 +109,8 @@ const past_miss_help = """
 
   """
 
+const old_progress_help = "Bring the plan's `finished` line up to date to see the breaks.\n"
+
 // The break that prevents the first miss may only put the trouble off, so two longer ones follow.
 fn break_table(comic: Comic, outlook: Forecast, today: Day, miss: Row) -> Text {
   proved require comic.has_forecast(outlook)
@@ -132,6 +134,8 @@ fn break_table(comic: Comic, outlook: Forecast, today: Day, miss: Row) -> Text {
       lines.push([purpose, "no break is enough"])
       break
     }
+
+    if advice.undoes_drawing { return old_progress_help }
 
     lines.push([
       purpose,
@@ -167,6 +171,7 @@ pub fn ways_to_recover(comic: Comic, outlook: Forecast, today: Day, spare: Spare
 
 fn breaks_instead(found: Recovery) -> Text {
   match found {
+    :undoes_drawing => old_progress_help
     :lost_special(special) => "No breaks can save {dated(special)}.\n"
     :off_calendar => "No breaks are enough.\n"
     :enough(pauses, story_ends) => {

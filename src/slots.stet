@@ -38,34 +38,13 @@ pub spec fn has_to_wait(plan: Plan, spare: Spare, row: Row, delay: Int) -> Bool 
   }
 }
 
-fn work_on_story(plan: Plan, pages: Int) -> Work {
-  claim result == forecast.story_work(plan, pages)
-
-  next = plan.artist.progress.pages + 1
-  if pages < next { return 0 }
-  proof later_pages_are_whole(plan, pages)
-  plan.artist.work_left_on(next) + (pages - next) * plan.artist.work_per_page()
-}
-
-proof fn later_pages_are_whole(plan: Plan, pages: Int) {
-  spec next = plan.artist.progress.pages + 1
-
-  require next <= pages
-  decreases pages
-
-  claim forecast.story_work(plan, pages)
-    == plan.artist.work_left_on(next) + (pages - next) * plan.artist.work_per_page()
-
-  if pages > next { later_pages_are_whole(plan, pages - 1) }
-}
-
 // Makes a slot for each story day from `start` on, until one has room for this many pages.
 pub fn Slots.new(plan: Plan, spare: Spare, start: Day, pages: Int) -> Slots {
   claim if succeeds {
     identical(result.plan, plan) and result.spare == spare and result.start == start
   }
 
-  needed = work_on_story(plan, pages)
+  needed = forecast.work_on_story(plan, pages)
   last_special = plan.schedule.specials.keys().max() else days.earliest
   var list = List<Slot>(), room: i128 = 0, cursor: Int = min(start, plan.artist.progress.day)
   while cursor <= last_special or not (list.last() is some(latest) and latest.room >= needed) {
@@ -120,7 +99,7 @@ pub fn Slots.wait_of(self, row: Row) -> Size {
 
   if row.ready is none { return 0 }
 
-  work = work_on_story(@plan, row.pages_out)
+  work = forecast.work_on_story(@plan, row.pages_out)
   too_small = @list.partition_point(slot => slot.room < work)
   wait = too_small - @count_before(row.update.day)
   if wait <= 0 { return 0 }

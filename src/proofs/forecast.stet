@@ -94,3 +94,41 @@ proof fn buffer_by_search(outlook: Forecast, day: Day, drawn: Int, posted: Int) 
     last,
   )
 }
+
+proof fn later_pages_are_whole(plan: Plan, pages: Int) {
+  spec next = plan.artist.progress.pages + 1
+
+  require next <= pages
+  decreases pages
+
+  claim story_work(plan, pages)
+    == plan.artist.work_left_on(next) + (pages - next) * plan.artist.work_per_page()
+
+  if pages > next { later_pages_are_whole(plan, pages - 1) }
+}
+
+proof fn same_story_work(plan: Plan, other: Plan, pages: Int) {
+  require plan.artist == other.artist
+  claim story_work(plan, pages) == story_work(other, pages)
+}
+
+// An update's pages get what's left of her work, once all that's due earlier is done.
+proof fn drawn_of_update(plan: Plan, updates: [Update], at: Int, pages: Int, day: Int) {
+  require 0 <= at < updates.size
+
+  spec earlier = pages_in(updates[..at])
+  spec work = story_work(plan, pages) - story_work(plan, earlier)
+  spec left = max(plan.artist.work_before(day) - work_in(plan, updates[..at]), 0)
+
+  require earlier <= pages <= pages_in(updates[..at + 1])
+  decreases pages
+
+  claim work >= 0
+  claim drawn_of(plan, updates, pages, day)
+    == drawn_of(plan, updates, earlier, day) + min(left, work)
+
+  if pages > earlier {
+    specials_ahead_of_update(plan, updates, at, pages)
+    drawn_of_update(plan, updates, at, pages - 1, day)
+  }
+}
