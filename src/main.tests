@@ -828,6 +828,35 @@ test "the `finished` line can be dated the real today, and later only with --tod
   })
 }
 
+test "a mistyped year in any row of the archive is a mistake" with scenarios {
+  rows = each(
+    "2024-01-01,1,1,1,\n2204-01-31,,,,\n",
+    "2024-01-01,1,1,1,\n2204-01-31,1,2,2,\n",
+    "2024-01-01,1,1,1,\n2204-01-31,,,,Card\n",
+    "2204-01-31,1,1,1,\n2024-01-04,1,2,2,\n",
+  )
+  with_comic(() => {
+    write_plan("chapter 6 pages\nfinished 4 pages by 2023-12-31")
+    write_file("archive.csv", archive.blank + rows)
+    for command in every_command { check_refused(command, "2204-01-31") }
+  })
+}
+
+test "a row can be dated the real today, and later only with --today" with scenarios {
+  commands = every_command + ["publish --through 2027-01-04"]
+  with_comic(() => {
+    write_file("archive.csv", first_week + "2027-01-11,,,,\n")
+    for command in commands { check_refused(command, "2027-01-11") }
+    for command in ["show", "status", "recover"] {
+      expect run_command("{command} --today 2027-01-05").exit_code == 0
+      expect run_command("TZ=NZDT-13 {command}").exit_code == 0
+    }
+
+    write_file("archive.csv", first_week)
+    for command in commands { expect run_command(command).exit_code == 0 }
+  })
+}
+
 test "a damaged archive is reported, and left as it is" with scenarios {
   command = each("show", "recover", "publish")
   damaged = first_week.replace("1,2,3", "1,2,4")
