@@ -127,11 +127,14 @@ fn publish(folder: Path, options: Publish) -> Text {
 fn run(command: Command) -> Text {
   claim if command is not :publish(_, _) { publish never called }
 
-  // Nothing rests on drawing that she can't have done yet, unless she chose the day to look from.
+  // Nothing rests on drawing that she can't have done yet, or on a closed day that hasn't come,
+  // unless she chose the day to look from.
   claim before Comic.forecast(webcomic) {
     (command is :show(_, view) | :status(_, view) and view.today is not none)
       or (command is :recover(_, options) and options.today is not none)
-      or (last local_today returned now and webcomic.plan.artist.progress.day <= now)
+      or (last local_today returned now
+        and webcomic.plan.artist.progress.day <= now
+        and webcomic.history.open_from <= now + 1)
   }
 
   match command {
