@@ -90,7 +90,8 @@ that chapter will be dated in the weeks that you took off.
 row with only a date, such as `2024-01-31,,,,`, is a day when nothing went out. Delete the rows from
 the first day that you want back. That opens every day after the last row that's left, so to keep some
 of those closed, add such a row for the last of them. The next `publish` closes the days again, so
-change the plan first. An earlier `--through` reopens nothing.
+change the plan first. An earlier `--through` reopens nothing. A row that's dated after the real today is
+a mistake, unless you give `show`, `status` or `recover` a `--today`.
 
 ## The plan
 | Line | Meaning |
@@ -142,7 +143,8 @@ special that's dated on or before it.
   finished and are due later. It's 0 on any day whose page is late.
 - The buffer runs out at the first story update from today on that leaves none, unless that one ends
   the story on time. It's never said to last beyond a coming page that's late.
-- Without `--today`, no command uses a `finished` line that's dated after today.
+- Without `--today`, no command uses a `finished` line that's dated after today, or an archive that
+  closes a day after today.
 - Only tested: that an opening or a spread is counted as the right number of pages. What's late, the
   page numbers and the buffer all rest on that count, and so do the breaks and the pace below.
 - Also only tested: which days she works or is away, that a special's size counts just when it's dated

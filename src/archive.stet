@@ -31,9 +31,11 @@ pub fn text_of(contents: [u8]?) -> Str {
   (contents else blank.bytes).utf8() else fail Damaged { message: "it isn't UTF-8" }
 }
 
-pub fn parse(text: Str) -> History {
+// No row can be dated after today, if that's given.
+pub fn parse(text: Str, today: Day? = none) -> History {
   claim if succeeds { calendar.is_in_order(result.published) }
   claim if succeeds and result.published.is_empty() { result.open_from == days.earliest }
+  claim if succeeds and today is some(now) { result.open_from <= now + 1 }
 
   // New rows are written in this order of columns.
   if text.trim_prefix("\u{feff}").lines().first() != blank.trim() {
@@ -46,6 +48,10 @@ pub fn parse(text: Str) -> History {
     invariant every update in published { update.day < open_from }
 
     day = entry.date.day_number()
+    if today is some(now) and day > now {
+      fail Damaged { message: "the row for {entry.date} is dated after today" }
+    }
+
     if entry.content() is some(content) {
       published.push(Update { day, content })
       if content is :story(part) and entry.special is some(title) {

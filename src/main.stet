@@ -63,8 +63,9 @@ fn read_comic(folder: Path, view: View) -> (Comic, Day) {
     none
   }
 
-  current_plan = read_plan(folder, if view.today is none { today } else { none })
-  (Comic { plan: current_plan, history: archive.parse(archive.text_of(saved)) }, today)
+  real_today: Day? = if view.today is none { today } else { none }
+  current_plan = read_plan(folder, real_today)
+  (Comic { plan: current_plan, history: archive.parse(archive.text_of(saved), real_today) }, today)
 }
 
 fn show(folder: Path, view: View, with_listing: Bool) -> Text {
@@ -105,17 +106,18 @@ fn publish(folder: Path, options: Publish) -> Text {
     // that closes the empty days after those.
     claim if succeeds {
       (contents else archive.blank.bytes).utf8() is some(text)
-        and added == Comic { plan: current_plan, history: archive.parse(text) }.unrecorded(through)
+        and added
+          == Comic { plan: current_plan, history: archive.parse(text, today) }.unrecorded(through)
         and result == archive.with_lines(
           text,
           current_plan.chapters,
           added,
-          archive.parse(text).empty_day_to_close(added, through),
+          archive.parse(text, today).empty_day_to_close(added, through),
         )
     }
 
     saved = archive.text_of(contents)
-    webcomic = Comic { plan: current_plan, history: archive.parse(saved) }
+    webcomic = Comic { plan: current_plan, history: archive.parse(saved, today) }
     added = webcomic.unrecorded(through)
     empty_day = webcomic.history.empty_day_to_close(added, through)
     archive.extended(saved, current_plan.chapters, added, empty_day).into_bytes()
