@@ -34,6 +34,21 @@ expect_exit 0 "$PROGRAM" publish comic --through 2021-01-07
 expect_text comic/archive.csv '2021-01-07,1,2,3,'
 (cd comic && expect_exit 0 "$PROGRAM" show)
 
+# An archive may be a link, but not a broken one.
+mkdir comic/old
+mv comic/archive.csv comic/old
+ln -s old/archive.csv comic/archive.csv
+expect_exit 0 "$PROGRAM" status comic
+expect_text out '2 updates recorded'
+
+mv comic/old/archive.csv comic/old/renamed.csv
+files=$(ls -AR comic)
+for command in show status recover publish; do
+  expect_exit 2 "$PROGRAM" "$command" comic
+  expect_text err archive.csv
+done
+test "$(ls -AR comic)" = "$files"
+
 expect_exit 2 "$PROGRAM" show missing
 expect_text err 'no such file or folder'
 
