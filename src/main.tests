@@ -1,9 +1,10 @@
 // These tests run the real main on a simulated machine.
+import file_details
 import random
 import time
 import server/scenarios {
-  CommandResult, check_all_or_nothing, check_concurrent, move_clock, read_file, run_command,
-  start_command, write_file,
+  CommandResult, check_all_or_nothing, check_concurrent, main_host, move_clock, read_file,
+  run_command, start_command, write_file,
 }
 import ./model { Archive, Edit, Question, Sketch }
 import ./printout { squeezed }
@@ -876,6 +877,24 @@ test "an archive that isn't UTF-8 is reported, and left as it is" with scenarios
     write_file("archive.csv", damaged)
     expect run_command(command) == refusal("archive.csv is damaged: it isn't UTF-8")
     expect scenarios.read_file_bytes("archive.csv") == damaged
+  })
+}
+
+test "wherever a link to the archive is broken, every command exits with 2 and writes nothing"
+    with scenarios {
+  target: Path = each("gone.csv", "shortcut", "archive.csv")
+  next: Path = each("old/gone.csv", "gone/archive.csv", "plan.txt/archive.csv", "old")
+  with_comic(() => {
+    write_file("old/archive.csv", first_week)
+    file_details.make_symlink(next, "shortcut")
+    file_details.make_symlink(target, "archive.csv")
+    saved = main_host().edit_disk(disk => copy disk.files)
+    for command in every_command {
+      reply = run_command(command)
+      expect reply.exit_code == 2 and reply.stdout == "" and reply.stderr.contains("archive.csv")
+    }
+
+    expect main_host().edit_disk(disk => copy disk.files) == saved
   })
 }
 
