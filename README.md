@@ -31,7 +31,8 @@ Build it with `stet release -o out/buffer`. A comic is a folder with a `plan.txt
 the later updates, and a plan that rewrites a published page or special is refused.
 
 The exit code is 0 even if an update would be missed. It's 1 for a mistake in the plan or the archive,
-2 for a wrong option or a file that can't be used, and 3 if output was lost.
+2 for a wrong option or a file that can't be used, and 3 if output was lost. Having no `archive.csv` is
+fine, but one that's a broken link can't be used.
 
 ## Recovering
 **Update your `finished` line first.** `recover` works from that line, and its new pace counts from the

@@ -36,6 +36,9 @@ data Publish {
 // Only what has already happened can be published.
 type NotYet { day: Day }
 
+// archive.csv is a link to a file that isn't there.
+type BrokenLink {}
+
 Command is cli.Cli
 View is cli.Cli { today as "--today DATE" }
 Recover is cli.Cli { today as "--today DATE", spare as "--spare DAYS" }
@@ -56,12 +59,17 @@ fn read_plan(folder: Path, real_today: Day?) -> plan.Plan {
   plan.parse(io.read_text("{folder}/plan.txt"), real_today)
 }
 
+// Reading a broken link fails just as if there were no archive yet, so one is refused here.
+fn archive_path(folder: Path) -> Path {
+  path: Path = "{folder}/archive.csv"
+  if io.exists(path) and io.stat(path) is none { fail BrokenLink {} }
+  path
+}
+
 // Returns the comic, and the day to look at it from.
 fn read_comic(folder: Path, view: View) -> (Comic, Day) {
   today = view.day()
-  saved: List<u8>? = io.read("{folder}/archive.csv") catch io.Error { reason: :missing, .. } {
-    none
-  }
+  saved: List<u8>? = io.read(archive_path(folder)) catch io.Error { reason: :missing, .. } { none }
 
   real_today: Day? = if view.today is none { today } else { none }
   current_plan = read_plan(folder, real_today)
@@ -99,9 +107,10 @@ fn publish(folder: Path, options: Publish) -> Text {
   through = options.through?.day_number() else today
   if through > today { fail NotYet { day: through } }
 
+  path = archive_path(folder)
   current_plan = read_plan(folder, today)
   var added = List<Update>()
-  io.update("{folder}/archive.csv", contents => {
+  io.update(path, contents => {
     // What's saved is the archive that was found, a line for each update that it lacks, and one
     // that closes the empty days after those.
     claim if succeeds {
@@ -164,6 +173,7 @@ fn main() -> u8 {
       archive.Damaged { message } => complain(1, "archive.csv is damaged: {message}")
       NotYet { day } => complain(2, "{days.label(day)} hasn't come yet, so it can't be published")
       OffCalendar(_) => complain(1, "the plan runs past the year 9999")
+      BrokenLink(_) => complain(2, "archive.csv is a link to a file that isn't there")
       io.Error(e) => complain(2, "{e}")
       zone.UnknownZone(e) => complain(2, "{e}")
     }
