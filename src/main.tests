@@ -284,6 +284,33 @@ test "the break to add counts the closed posting days" with scenarios {
   })
 }
 
+test "a Skip has no comma" with scenarios {
+  plan_text = """
+    post mon tue wed thu fri sat sun from 2021-01-01
+    draw 3 pages every 10 days
+    finished 1 page by 2024-01-07
+    chapter 1 page
+    chapter 1 page
+    """
+  expected = """
+    Today       Mon 2024-01-08
+    Archive     1 update recorded
+    Buffer      0 pages
+    Runs out    Mon 2024-01-08 (chapter 2, page 1)
+    First miss  Mon 2024-01-08 (chapter 2, page 1), ready on Fri 2024-01-12
+
+    Shortest break       Skip          After      Back on         Next miss
+    to make that update  1105 updates  chapter 1  Fri 2024-01-12  none
+    To take one, add a line such as `break 2 updates` below that chapter.
+
+    """
+  with_comic(() => {
+    write_file("plan.txt", plan_text)
+    write_file("archive.csv", archive.blank + "2021-01-01,1,1,1,\n2024-01-07,,,,\n")
+    expect run_command("status --today 2024-01-08") == CommandResult { stdout: expected }
+  })
+}
+
 test "publish closes days with nothing to record, and only deleting their rows reopens them"
     with scenarios {
   after_weeks_off(() => {
