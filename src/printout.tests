@@ -133,7 +133,8 @@ fn advice(sketch: Sketch, archive: Archive, today: Int) -> List<Text> {
   var lines: List<Text> = ["Shortest break Skip After Back on Next miss"]
   for (purpose, suggestion) in rows {
     cells = suggestion.map(found => {
-      "{found.extra.with_noun("update", "updates")} chapter {found.after_chapter} "
+      noun = if found.extra == 1 { "update" } else { "updates" }
+      "{found.extra} {noun} chapter {found.after_chapter} "
         + "{label(found.resumes)} {dated(sketch, found.next_miss)}"
     })
 

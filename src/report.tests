@@ -70,7 +70,7 @@ test "following the advice on an unfinished update lifts its refusal" (seed: u32
 
 // She posts and draws every day from the year 2000, and has drawn the first of two one-page
 // chapters.
-fn recovery_lines(lines: Str) -> List<Text> {
+fn daily_comic(lines: Str) -> Comic {
   text = """
     post mon tue wed thu fri sat sun from 2000-01-01
     work mon tue wed thu fri sat sun
@@ -80,8 +80,28 @@ fn recovery_lines(lines: Str) -> List<Text> {
     {lines}
     chapter 1 page
     """
-  webcomic = Comic { plan: plan.parse(text) }
+  Comic { plan: plan.parse(text) }
+}
+
+fn recovery_lines(lines: Str) -> List<Text> {
+  webcomic = daily_comic(lines)
   printout.squeezed(ways_to_recover(webcomic, webcomic.forecast(), helpers.day("2000-01-01"), 0))
+}
+
+fn status_lines(lines: Str) -> List<Text> {
+  webcomic = daily_comic(lines)
+  printout.squeezed(summary(webcomic, webcomic.forecast(), helpers.day("2000-01-01")))
+}
+
+test "copying a Skip of any length into the plan prevents the miss" (more_days: u16) {
+  away = "away 2000-01-01 to {time.Date.from_day_number(helpers.day("2000-01-01") + more_days)}"
+  skip = "{status_lines(away)[6].trim_prefix("to make that update").cut_text(" chapter").0}"
+  expect status_lines("{away}\nbreak {skip}").last() == "First miss none"
+}
+
+test "a Skip that's too long for one line of the plan is still one number" {
+  expect status_lines("away 2000-01-01 to 4737-11-28")[6]
+    .starts_with("to make that update 1000001 updates chapter 1 ")
 }
 
 test "a pace is written as the plan takes it" {

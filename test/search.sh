@@ -20,9 +20,9 @@ END
 
 # A late page and a late special, each where a long break helps and where none does.
 away='away 2000-01-01 to 2199-12-31'  # 73,049 days
-expect_quickly 10 "$away" 'to make that update  *73,040 updates'
+expect_quickly 10 "$away" 'to make that update  *73040 updates'
 expect_quickly 5 "$away" 'No break'
-expect_quickly 10 'special 2200-01-01 30000 pages: Book' 'to make that update  *29,990 updates'
+expect_quickly 10 'special 2200-01-01 30000 pages: Book' 'to make that update  *29990 updates'
 expect_quickly 100000 "$away
 special 2200-01-01: Card" 'No break'
 
@@ -33,4 +33,4 @@ yearly=$(awk 'BEGIN {
     print "special " (year + 1) "-01-01 " (365 + is_leap) " pages: Annual"
   }
 }')
-expect_quickly 100009 "$yearly" 'to miss nothing  *45,689 updates'
+expect_quickly 100009 "$yearly" 'to miss nothing  *45689 updates'
