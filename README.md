@@ -101,7 +101,7 @@ a mistake, unless you give `show`, `status` or `recover` a `--today`.
 | `chapter 12 pages: Title` | The next chapter. The title is optional. |
 | `spread 5-6` | These pages of the chapter above go out together, as one update. |
 | `open with 4 pages` | The first four pages of the chapter above go out together, as one update, on page 1's date. It's ready when all of them are finished. The number is from 1 to the chapter's length, and can't end halfway through a spread. A chapter has at most one such line. |
-| `break 2 updates` | Skip this many story updates after the last page of the chapter above, counting closed posting days. Several lines add up. |
+| `break 2 updates` | Skip this many story updates after the last page of the chapter above, counting closed posting days. Several lines add up, so split a "Skip" of over 1,000,000 over several lines. |
 | `break 2027-07-01 to 2027-07-14` | No story updates on these days, or on a single date. You keep drawing. |
 | `special 2027-02-14: Title` | A one-page extra that goes out on this date, in place of any story update. Before the colon you can write what's left to draw after the `finished` line's date: `3 pages`, `1 1/2 pages`, `1/2 page` or `finished`. A fraction here is more than 0 and less than 1, and its bottom is at most 12. |
 | `draw 3 pages every 10 days` | Your pace, in working days. |

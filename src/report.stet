@@ -139,7 +139,7 @@ fn break_table(comic: Comic, outlook: Forecast, today: Day, miss: Row) -> Text {
 
     lines.push([
       purpose,
-      advice.pause.updates.with_noun("update", "updates"),
+      as_in_plan(advice.pause.updates, "update"),
       "chapter {advice.pause.after_chapter}",
       days.label(advice.resumes),
       advice.next_miss.map(update => dated(update)) else "none",
