@@ -25,6 +25,7 @@
 11. Once a chapter's title is recorded, no plan that gives its dates to a differently titled chapter is
     accepted.
 12. No break that's suggested changes what I'm taken to have drawn before today.
+13. A refused `publish` leaves my archive exactly as it was.
 
 ## Other rules
 - A date is published once `publish` has recorded it. Until then a past date is only worked out from

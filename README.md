@@ -179,10 +179,10 @@ special that's dated on or before it.
   and not yet recorded, on the dates that the calendar gives them, each with its title. It records no
   late update, and none after today. It then adds an empty day's line just when that's needed to close
   the days before the one that it runs through, and never before a first update.
-- `show`, `status` and `recover` change no file.
-- Only tested: that those lines read back as they were written and close the days up to the last of
-  them, which file they go to, what today's date is, and that the archive survives a crash or a second
-  run at the same time.
+- A `publish` that's refused has completed no save. `show`, `status` and `recover` change no file.
+- Only tested: that those lines and their titles read back as they were written, and close the days up to
+  the last of them, which file they go to, that a broken link is refused, what today's date is, and that
+  the archive survives a failed save, a crash or a second run at the same time.
 
 Besides examples, the tests compare the program with a day-by-day model (src/model.tests) on generated
 plans, including ones that are edited after publishing. One follows a comic through weeks of commands,

@@ -100,7 +100,8 @@ fn publish(folder: Path, options: Publish) -> Text {
       and last_day == (options.through?.day_number() else now)
   }
 
-  claim if succeeds { io.update returned _ }
+  // It never refuses anything after it has saved the archive.
+  claim succeeds == (io.update returned _)
   claim never uses files except [files.read, io.update]
 
   today = local_today()
