@@ -1,11 +1,5 @@
 # Notes
 
-## Open questions
-- What should an opening that ends halfway through a spread do, such as `open with 4 pages` with
-  `spread 4-5`, or `open with 1 page` with `spread 1-2`? Posting just those pages would break rule 2.
-  For now it's a mistake in the plan, at the later of the two lines, so that she picks the number. The
-  other choice is to take the spread's second half into the opening.
-
 ## Rules that must always hold
 1. Every page of my story appears once, and in order.
 2. Both halves of a spread appear in the same update.

@@ -30,6 +30,12 @@ Build it with `stet release -o out/buffer`. A comic is a folder with a `plan.txt
 **Run `publish` before you change the plan.** A recorded date never changes: a new schedule moves only
 the later updates, and a plan that rewrites a published page or special is refused.
 
+**Publish only through yesterday until today's update is really up,** by giving `--through` that date.
+Otherwise today's update is recorded, and no break can skip it.
+
+**Keep your old `post` lines,** and add a new one when your posting days change. They say which past days
+were posting days, so without them a break that you've already taken can begin again.
+
 The exit code is 0 even if an update would be missed. It's 1 for a mistake in the plan or the archive,
 2 for a wrong option or a file that can't be used, and 3 if output was lost. Having no `archive.csv` is
 fine, but one that's a broken link can't be used.
