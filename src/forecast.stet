@@ -261,7 +261,6 @@ pub fn Forecast.count_story_drawn(self, plan: Plan, day: Day) -> Work {
     invariant drawn == drawn_of(@plan, @updates, pages, day)
     invariant min(for_story, story_work(@plan, pages)) <= drawn <= story_work(@plan, pages)
 
-    proof same_story_work(plan, @plan, row.pages_out)
     proof drawn_of_update(@plan, @updates, at, row.pages_out, day)
     match row.update.content {
       :story(_) => drawn = max(drawn, min(for_story, work_on_story(plan, row.pages_out)))

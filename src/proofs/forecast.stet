@@ -107,11 +107,6 @@ proof fn later_pages_are_whole(plan: Plan, pages: Int) {
   if pages > next { later_pages_are_whole(plan, pages - 1) }
 }
 
-proof fn same_story_work(plan: Plan, other: Plan, pages: Int) {
-  require plan.artist == other.artist
-  claim story_work(plan, pages) == story_work(other, pages)
-}
-
 // An update's pages get what's left of her work, once all that's due earlier is done.
 proof fn drawn_of_update(plan: Plan, updates: [Update], at: Int, pages: Int, day: Int) {
   require 0 <= at < updates.size
