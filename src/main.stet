@@ -162,7 +162,7 @@ fn complain(exit_code: u8, message: Str) -> u8 {
   io.report(exit_code, "buffer: {system.unquoted_line(message)}")
 }
 
-fn main() -> u8 {
+pub fn main() -> u8 {
   command = cli.read<Command>("buffer") catch e { return cli.report(e) }
   output = run(command) catch failure {
     return match failure {

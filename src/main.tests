@@ -8,28 +8,9 @@ import server/scenarios {
 }
 import ./model { Archive, Edit, Question, Sketch }
 import ./printout { squeezed }
-
-const small_plan = """
-  post mon thu from 2027-01-04
-  chapter 4 pages: The Lighthouse
-  spread 2-3
-  special 2027-01-10: Birthday
-  chapter 3 pages
-  draw 3 pages every 10 days
-  finished 4 pages by 2027-01-03
-  """
-
-// The scene begins at noon UTC on Sunday, January 10, 2027.
-fn with_comic(scene: fn()) {
-  scenarios.run(main, autostart: false, files: [("plan.txt", small_plan)], () => {
-    noon = time.parse("2027-01-10T12:00:00Z") else panic("that's a time")
-    move_clock(noon - Clock.now())
-    scene()
-  })
-}
-
-fn refusal(message: Str) -> CommandResult {
-  CommandResult { exit_code: 1, stderr: "buffer: {message}\n" }
+import ./scenes/setup {
+  after_weeks_off, check_refused, every_command, first_week, printed_by, refusal, small_plan,
+  with_comic, write_plan,
 }
 
 test "show lists past and future updates" with scenarios {
@@ -116,14 +97,6 @@ test "a miss in the past comes with advice" with scenarios {
   })
 }
 
-const first_week = """
-  date,chapter,first_page,last_page,special
-  2027-01-04,1,1,1,The Lighthouse
-  2027-01-07,1,2,3,The Lighthouse
-  2027-01-10,,,,Birthday
-
-  """
-
 test "publish records each update up to today, once" with scenarios {
   receipt = """
     Recorded  Thu 2027-01-07  chapter 1, pages 2-3
@@ -187,7 +160,7 @@ test "editing the schedule moves only what isn't published" with scenarios {
 }
 
 test "a plan that contradicts the archive is refused" with scenarios {
-  command = each("show", "recover", "publish")
+  command = each(every_command)
   with_comic(() => {
     write_file("archive.csv", first_week)
     write_file("plan.txt", small_plan.replace("spread 2-3", ""))
@@ -202,21 +175,6 @@ test "a plan that contradicts the archive is refused" with scenarios {
         + "Fri 2027-01-08. It's published, so bring the `finished` line up to date"
     )
     expect read_file("archive.csv") == first_week
-  })
-}
-
-// She posts from Monday, January 1, 2024.
-fn write_plan(lines: Str) {
-  write_file("plan.txt", "post mon thu from 2024-01-01\ndraw 3 pages every 10 days\n{lines}\n")
-}
-
-// Her only chapter ended on January 4, and she has published through February 1.
-fn after_weeks_off(scene: fn()) {
-  with_comic(() => {
-    write_plan("chapter 2 pages\nfinished 2 pages by 2023-12-31")
-    expect printed_by("publish --through 2024-02-01")
-      == ["Recorded Mon 2024-01-01 chapter 1, page 1", "Recorded Thu 2024-01-04 chapter 1, page 2"]
-    scene()
   })
 }
 
@@ -249,13 +207,7 @@ test "every command refuses a new special on a closed day" with scenarios {
     write_plan(
       "chapter 2 pages\nspecial 2024-01-20 finished: Sketch\nfinished 2 pages by 2024-01-31"
     )
-    for command in [
-      "show",
-      "status --today 2024-02-01",
-      "recover",
-      "publish",
-      "publish --through 2024-01-05",
-    ] {
+    for command in every_command + ["status --today 2024-02-01", "publish --through 2024-01-05"] {
       check_refused(command, "2024-01-20")
     }
   })
@@ -652,11 +604,9 @@ test "once page 1 is published, an opening can't be added, changed or dropped" w
   with_comic(() => {
     write_file("archive.csv", archive.blank + "2024-01-01,1,1,{last_page},\n")
     write_plan("chapter 6 pages\n{line}\nfinished 6 pages by 2023-12-31")
-    for command in ["show", "status", "recover", "publish"] { check_refused(command, clash) }
+    for command in every_command { check_refused(command, clash) }
   })
 }
-
-const every_command: List<Text> = ["show", "status", "recover", "publish"]
 
 fn write_story(chapters: Str) { write_plan("finished 2 pages by 2023-12-31\n{chapters}") }
 
@@ -886,7 +836,7 @@ test "a row can be dated the real today, and later only with --today" with scena
 }
 
 test "a damaged archive is reported, and left as it is" with scenarios {
-  command = each("show", "recover", "publish")
+  command = each(every_command)
   damaged = first_week.replace("1,2,3", "1,2,4")
   with_comic(() => {
     write_file("archive.csv", damaged)
@@ -898,7 +848,7 @@ test "a damaged archive is reported, and left as it is" with scenarios {
 }
 
 test "an archive that isn't UTF-8 is reported, and left as it is" with scenarios {
-  command = each("show", "status", "recover", "publish")
+  command = each(every_command)
   damaged = concat([first_week, [u8(0xe9)]])
   with_comic(() => {
     write_file("archive.csv", damaged)
@@ -932,7 +882,7 @@ test "every command takes a damaged archive the same way" (position: u8, new_byt
   if new_byte is some(byte) { damaged[index] = byte } else { damaged.truncate(index) }
   with_comic(() => {
     write_file("archive.csv", damaged)
-    verdicts = ["show", "status", "recover", "publish"].map(command => {
+    verdicts = every_command.map(command => {
       reply = run_command(command)
       (reply.exit_code, reply.stderr)
     })
@@ -1061,19 +1011,6 @@ fn check_publish(sketch: Sketch, edit recorded: Archive, through: Int, options: 
   expect read_file("archive.csv") == expected
 }
 
-fn printed_by(command: Str) -> List<Text> {
-  reply = run_command(command)
-  expect reply.exit_code == 0 and reply.stderr == ""
-  squeezed(reply.stdout)
-}
-
-fn check_refused(command: Str, reason: Str) {
-  saved = read_file("archive.csv")
-  reply = run_command(command)
-  expect reply.exit_code == 1 and reply.stdout == "" and reply.stderr.contains(reason)
-  expect read_file("archive.csv") == saved
-}
-
 fn is_counted_after(sketch: Sketch, today: Int) -> Bool { sketch.counted_on - 1 > today }
 
 // Returns a command that only reads, with `--today` if the plan needs it.
@@ -1085,7 +1022,7 @@ fn viewing(command: Str, sketch: Sketch, today: Int) -> Text {
 fn check_edit(edited: Sketch, recorded: Archive, today: Int) -> Bool {
   write_file("plan.txt", edited.text())
   if is_counted_after(edited, today) {
-    for command in ["show", "status", "recover", "publish"] {
+    for command in every_command {
       check_refused(command, "{model.date(edited.counted_on - 1)} hasn't come yet")
     }
   }
