@@ -2,6 +2,7 @@
 import random
 import ./archive
 import ./breaks { Goal }
+import ./helpers { replace_line }
 import ./model { Archive, Edit, Offset, Outcome, Post, Question, Sketch }
 import ./plan
 import ./printout
@@ -192,7 +193,7 @@ test "the shortest break beside an archive is the one that trying them all finds
   var rng = random.new(seed), suggested = 0
   while suggested < 50 {
     sketch = model.falling_behind(edit rng)
-    edited = sketch.edited(Edit.all[rng.below(Edit.all.size)], model.falling_behind(edit rng))
+    edited = sketch.randomly_edited(edit rng)
     through = 1 + rng.below(20)
     state = running(sketch, through, edited)
     if state.archive.posts.is_empty() or compare_running(state) is not :accepted { continue }
@@ -239,7 +240,7 @@ fn asking_to_recover(edit rng: random.Rng) -> (Running, Int, Spare) {
     original = match rng.below(3) {
       0 => sketch
       1 => Sketch { ..sketch, chapters: [none, none, none] }
-      else => sketch.edited(Edit.all[rng.below(Edit.all.size)], model.falling_behind(edit rng))
+      else => sketch.randomly_edited(edit rng)
     }
 
     through = rng.below(20) - 2
@@ -296,10 +297,6 @@ fn with_breaks(plan_text: Str, rows: [Text]) -> Text {
   text
 }
 
-fn with_pace(plan_text: Str, line: Str) -> Text {
-  plan_text.lines().map(each => if each.starts_with("draw") { line } else { each }).join("\n")
-}
-
 test "copying recover's lines leaves nothing tight or late, and moves nothing past" (seed: u32) {
   var rng = random.new(seed), taken = 0
   while taken < 100 {
@@ -307,9 +304,11 @@ test "copying recover's lines leaves nothing tight or late, and moves nothing pa
     (outlook, today) = (comic.forecast(), day_of(offset))
     printed = printout.squeezed(report.ways_to_recover(comic, outlook, today, spare))
 
-    var mended = printed
-      .filter(line => line.starts_with("Draw faster"))
-      .map(line => with_pace(sketch.text(), line.cut(':').1 else panic("a pace follows")))
+    var mended = printed.filter(line => line.starts_with("Draw faster")).map(line => {
+      draw_line = line.cut(':').1 else panic("a pace follows")
+      replace_line(sketch.text(), "draw", draw_line)
+    })
+
     rows = printed.filter(line => line.starts_with("break"))
     if not rows.is_empty() { mended.push(with_breaks(sketch.text(), rows)) }
 

@@ -6,8 +6,8 @@ import server/scenarios {
   CommandResult, check_all_or_nothing, check_concurrent, main_host, move_clock, read_file,
   run_command, start_command, write_file,
 }
-import ./model { Archive, Edit, Question, Sketch }
-import ./printout { squeezed }
+import ./model { Archive, Question, Sketch }
+import ./printout { progress_request, squeezed }
 import ./scenes/setup {
   after_weeks_off, check_refused, every_command, first_week, printed_by, refusal, small_plan,
   with_comic, write_plan,
@@ -237,9 +237,7 @@ test "the break to add counts the closed posting days" with scenarios {
 }
 
 test "a Skip has no comma" with scenarios {
-  plan_text = """
-    post mon tue wed thu fri sat sun from 2021-01-01
-    draw 3 pages every 10 days
+  lines = """
     finished 1 page by 2024-01-07
     chapter 1 page
     chapter 1 page
@@ -257,7 +255,7 @@ test "a Skip has no comma" with scenarios {
 
     """
   with_comic(() => {
-    write_file("plan.txt", plan_text)
+    write_plan(lines, post: "mon tue wed thu fri sat sun from 2021-01-01")
     write_file("archive.csv", archive.blank + "2021-01-01,1,1,1,\n2024-01-07,,,,\n")
     expect run_command("status --today 2024-01-08") == CommandResult { stdout: expected }
   })
@@ -320,9 +318,7 @@ test "a special may have only part of a page left" with scenarios {
 }
 
 test "recover gives a pace, and a break for each chapter that needs one" with scenarios {
-  plan_text = """
-    post mon thu from 2026-09-07
-    draw 3 pages every 10 days
+  lines = """
     chapter 24 pages
     chapter 30 pages
     chapter 28 pages
@@ -342,15 +338,13 @@ test "recover gives a pace, and a break for each chapter that needs one" with sc
 
     """
   with_comic(() => {
-    write_file("plan.txt", plan_text)
+    write_plan(lines, post: "mon thu from 2026-09-07")
     expect run_command("recover --today 2027-01-08") == CommandResult { stdout: expected }
   })
 }
 
 test "recover's break takes in closed days, and comes on top of one that's there" with scenarios {
-  plan_text = """
-    post mon thu from 2024-01-01
-    draw 3 pages every 10 days
+  lines = """
     chapter 2 pages
     chapter 3 pages
     break 1 update
@@ -371,15 +365,13 @@ test "recover's break takes in closed days, and comes on top of one that's there
 
     """
   after_weeks_off(() => {
-    write_file("plan.txt", plan_text)
+    write_plan(lines)
     expect run_command("recover --today 2024-02-01") == CommandResult { stdout: expected }
   })
 }
 
 test "a dated break makes room for a special, and doesn't count its day" with scenarios {
-  plan_text = """
-    post mon thu from 2024-01-01
-    draw 3 pages every 10 days
+  lines = """
     chapter 6 pages
     chapter 2 pages
     special 2024-01-22 2 1/2 pages: Poster
@@ -396,15 +388,13 @@ test "a dated break makes room for a special, and doesn't count its day" with sc
 
     """
   with_comic(() => {
-    write_file("plan.txt", plan_text)
+    write_plan(lines)
     expect run_command("recover --today 2024-01-08") == CommandResult { stdout: expected }
   })
 }
 
 test "recover names a special that no break can save" with scenarios {
-  plan_text = """
-    post mon thu from 2024-01-01
-    draw 1 page every 4 days
+  lines = """
     chapter 6 pages
     special 2024-01-14 1 1/2 pages: Card
     finished 6 pages by 2024-01-07
@@ -418,7 +408,7 @@ test "recover names a special that no break can save" with scenarios {
 
     """
   with_comic(() => {
-    write_file("plan.txt", plan_text)
+    write_plan(lines, draw: "1 page every 4 days")
     expect run_command("recover --today 2024-01-08") == CommandResult { stdout: expected }
   })
 }
@@ -608,9 +598,8 @@ test "once page 1 is published, an opening can't be added, changed or dropped" w
   })
 }
 
-fn write_story(chapters: Str) { write_plan("finished 2 pages by 2023-12-31\n{chapters}") }
-
 test "a published chapter can't be moved, deleted, pushed down or left untitled" with scenarios {
+  finished = "finished 2 pages by 2023-12-31"
   chapters = each(
     "chapter 2 pages: Salt\nchapter 2 pages: Lighthouse",
     "chapter 2 pages: Salt",
@@ -618,10 +607,10 @@ test "a published chapter can't be moved, deleted, pushed down or left untitled"
     "chapter 2 pages\nchapter 2 pages: Salt",
   )
   with_comic(() => {
-    write_story("chapter 2 pages: Lighthouse\nchapter 2 pages: Salt")
+    write_plan("{finished}\nchapter 2 pages: Lighthouse\nchapter 2 pages: Salt")
     expect printed_by("publish --through 2024-01-04").size == 2
 
-    write_story(chapters)
+    write_plan("{finished}\n{chapters}")
     check_refused("show --today 2024-01-05", "Lighthouse")
     for command in every_command { check_refused(command, "Lighthouse") }
   })
@@ -702,10 +691,11 @@ test "a plan is accepted just if each page that went out under a title still has
     var went_out_as = List<Text>()  // For each published page. Every chapter has two.
     for week in 0..12 {
       edited = rearranged(titles, edit rng)
-      write_file(
-        "plan.txt",
-        "post mon from 2027-01-04\ndraw 1 page every 1 day\nfinished 1 page by 2027-01-03\n"
-          + edited.map(title => "chapter 2 pages: {title}").join("\n"),
+      chapters = edited.map(title => "chapter 2 pages: {title}").join("\n")
+      write_plan(
+        "finished 1 page by 2027-01-03\n{chapters}",
+        post: "mon from 2027-01-04",
+        draw: "1 page every 1 day",
       )
 
       lost = List
@@ -728,8 +718,6 @@ test "a plan is accepted just if each page that went out under a title still has
   })
 }
 
-const progress_request = "Bring the plan's `finished` line up to date to see the breaks.\n"
-
 test "no break saves a special with days that have gone" with scenarios {
   lines = "chapter 4 pages\nchapter 3 pages\nopen with 3 pages\nspecial 2024-01-16 3 pages: Poster"
   status = """
@@ -744,8 +732,8 @@ test "no break saves a special with days that have gone" with scenarios {
   with_comic(() => {
     write_plan("{lines}\nfinished 4 pages by 2023-12-31")
     expect run_command("status --today 2024-01-13")
-      == CommandResult { stdout: status + progress_request }
-    expect run_command("recover --today 2024-01-13").stdout.ends_with("\n\n{progress_request}")
+      == CommandResult { stdout: "{status}{progress_request}\n" }
+    expect run_command("recover --today 2024-01-13").stdout.ends_with("\n\n{progress_request}\n")
 
     write_plan("{lines}\nfinished 7 pages by 2024-01-12")
     expect run_command("status --today 2024-01-13").stdout
@@ -774,6 +762,7 @@ test "a break is suggested until she has begun a page that it would put behind a
     Draw faster from Wed 2024-01-03: draw 5 pages every 11 days
 
     {progress_request}
+
     """
   story = "finished 3 pages by 2024-01-02\nchapter 4 pages\nchapter 3 pages"
   with_comic(() => {
@@ -973,7 +962,7 @@ test "no edit changes a closed day, even an empty one, and publishing moves noth
     var gone_out = List<(time.Date, Text)>(), open_from = 0
     move_clock(24h * 60)
     for _ in 0..8 {
-      edited = sketch.edited(Edit.all[rng.below(Edit.all.size)], model.falling_behind(edit rng))
+      edited = sketch.randomly_edited(edit rng)
       write_file("plan.txt", edited.text())
       dated = shown_updates() else continue
       sketch = edited
@@ -1066,7 +1055,7 @@ test "through weeks of posting and replanning, all that's printed and saved matc
     var sketch = model.falling_behind(edit rng)
     move_clock(24h * -6)  // Back to the model's day 0.
     for _ in 0..8 {
-      edited = sketch.edited(Edit.all[rng.below(Edit.all.size)], model.falling_behind(edit rng))
+      edited = sketch.randomly_edited(edit rng)
       if check_edit(edited, recorded, today) { sketch = edited }
       check_suggestions(sketch, recorded, today)
 

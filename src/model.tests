@@ -190,6 +190,10 @@ pub fn Sketch.edited(self, part: Edit, other: Sketch) -> Sketch {
   }
 }
 
+pub fn Sketch.randomly_edited(self, edit rng: random.Rng) -> Sketch {
+  @edited(Edit.all[rng.below(Edit.all.size)], falling_behind(edit rng))
+}
+
 fn Sketch.finished_pages(self) -> Int { @finished % @pages_through(@story().size) }
 
 fn Sketch.routines(self) -> Map<Int, WeekdayBits> {

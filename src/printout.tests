@@ -116,7 +116,7 @@ const past_miss_advice: List<Text> = [
   "If it didn't, add a `break` line for that date, or move the special.",
 ]
 
-const progress_request = "Bring the plan's `finished` line up to date to see the breaks."
+pub const progress_request = "Bring the plan's `finished` line up to date to see the breaks."
 
 fn advice(sketch: Sketch, archive: Archive, today: Int) -> List<Text> {
   rows = suggestions(sketch, archive, today)

@@ -1,5 +1,5 @@
 import random
-import ./helpers
+import ./helpers { replace_line }
 import ./model { Post, Sketch }
 import ./plan
 import ./printout
@@ -16,22 +16,17 @@ fn objection_to(post: Post, plan_text: Str) -> Text? {
   none
 }
 
-fn with_line(text: Str, start: Str, rest: Str) -> Text {
-  text.lines()
-    .map(line => if line.starts_with(start) { "{start} {rest}" } else { "{line}" })
-    .join("\n")
-}
-
 // The plan of an artist who did post it, and follows the advice that morning.
 fn after_posting(sketch: Sketch, post: Post, advice: Str) -> Text {
   var text = sketch.text()
   if advice.contains("the `finished` line up to date") {
     pages = sketch.play().posts.filter(each => each.day <= post.day).sum(each => each.pages.size)
-    text = with_line(text, "finished", "{pages} pages by {model.date(post.day - 1)}")
+    text = replace_line(text, "finished", "finished {pages} pages by {model.date(post.day - 1)}")
   }
 
   if advice.contains("mark the special `finished`") {
-    text = with_line(text, "special {model.date(post.day)}", "finished: Card")
+    special = "special {model.date(post.day)}"
+    text = replace_line(text, special, "{special} finished: Card")
   }
 
   text

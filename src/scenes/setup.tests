@@ -35,9 +35,13 @@ pub fn with_comic(scene: fn()) {
   })
 }
 
-// She posts from Monday, January 1, 2024.
-pub fn write_plan(lines: Str) {
-  write_file("plan.txt", "post mon thu from 2024-01-01\ndraw 3 pages every 10 days\n{lines}\n")
+// Writes a plan that has a `post` line, a `draw` line and then these lines.
+pub fn write_plan(
+  lines: Str,
+  post: Str = "mon thu from 2024-01-01",
+  draw: Str = "3 pages every 10 days",
+) {
+  write_file("plan.txt", "post {post}\ndraw {draw}\n{lines}\n")
 }
 
 // Her only chapter ended on January 4, and she has published through February 1.
