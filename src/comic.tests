@@ -22,6 +22,37 @@ fn post_of(sketch: Sketch, update: Update) -> Post {
   Row { update, pages_out: pages_out else 0, ready: none }.post()
 }
 
+// A comic that's under way, as the program and the model each have it.
+data Running { comic: Comic, sketch: Sketch, archive: Archive }
+
+fn unpublished(sketch: Sketch) -> Running {
+  Running { comic: Comic { plan: plan.parse(sketch.text()) }, sketch, archive: Archive {} }
+}
+
+// Publishes up to this day or the first miss, and then changes the plan.
+fn running(original: Sketch, through: Int, sketch: Sketch) -> Running {
+  outlook = Comic { plan: plan.parse(original.text()) }.forecast()
+  end = outlook.rows.find_where(row => row.is_late() or row.post().day > through)
+  rows = outlook.rows[..end else outlook.rows.size]
+  latest = rows.last() else return unpublished(sketch)
+  last_day = if outlook.first_miss() is some(miss) {
+    min(through, miss.post().day - 1)
+  } else {
+    through
+  }
+
+  history = History {
+    published: rows.map(row => row.update),
+    open_from: max(latest.update.day + 1, day_of(last_day)),
+  }
+
+  Running {
+    comic: Comic { plan: plan.parse(sketch.text()), history },
+    sketch,
+    archive: Archive { posts: rows.map(row => row.post()), through: last_day },
+  }
+}
+
 fn compare_forecast(outlook: Forecast, expected: Outcome) {
   expect expected == Outcome {
     ..expected,
@@ -85,7 +116,7 @@ test "the shortest break is the one that trying them all finds" (
 }
 
 // Most generated plans miss nothing, or miss in chapter 1, where there's no break to search for.
-test "so it is for plans that start well and then fall behind" {
+test "the shortest break matches the model for plans that start well and then fall behind" {
   var rng = random.new(2027)
   for _ in 0..3000 {
     _ = compare_breaks(unpublished(model.falling_behind(edit rng)), rng.below(4), rng.below(20))
@@ -116,37 +147,6 @@ test "publishing moves no date, and a new schedule moves no published one" (
   expect dated[..due.size] == due
 }
 
-// A comic that's under way, as the program and the model each have it.
-data Running { comic: Comic, sketch: Sketch, archive: Archive }
-
-fn unpublished(sketch: Sketch) -> Running {
-  Running { comic: Comic { plan: plan.parse(sketch.text()) }, sketch, archive: Archive {} }
-}
-
-// Publishes up to this day or the first miss, and then changes the plan.
-fn running(original: Sketch, through: Int, sketch: Sketch) -> Running {
-  outlook = Comic { plan: plan.parse(original.text()) }.forecast()
-  end = outlook.rows.find_where(row => row.is_late() or row.post().day > through)
-  rows = outlook.rows[..end else outlook.rows.size]
-  latest = rows.last() else return unpublished(sketch)
-  last_day = if outlook.first_miss() is some(miss) {
-    min(through, miss.post().day - 1)
-  } else {
-    through
-  }
-
-  history = History {
-    published: rows.map(row => row.update),
-    open_from: max(latest.update.day + 1, day_of(last_day)),
-  }
-
-  Running {
-    comic: Comic { plan: plan.parse(sketch.text()), history },
-    sketch,
-    archive: Archive { posts: rows.map(row => row.post()), through: last_day },
-  }
-}
-
 type Verdict = accepted | conflict | unfinished
 
 fn compare_running(state: Running) -> Verdict {
@@ -174,7 +174,7 @@ test "a plan that's edited after publishing is dated or refused as in the model"
   _ = compare_running(running(sketch, through, sketch.edited(part, other)))
 }
 
-test "so is each kind of edit to a comic that starts well" {
+test "each kind of edit to a comic that starts well is dated or refused as in the model" {
   part = each(Edit.all)
   var rng = random.new(2027), verdicts = List<Verdict>()
   for _ in 0..300 {
@@ -203,7 +203,7 @@ test "the shortest break beside an archive is the one that trying them all finds
   }
 }
 
-test "so it is when she adds chapters after days off" (seed: u32) {
+test "the shortest break matches the model when she adds chapters after days off" (seed: u32) {
   var rng = random.new(seed), suggested = 0
   while suggested < 20 {
     sketch = model.falling_behind(edit rng)
@@ -251,7 +251,9 @@ fn asking_to_recover(edit rng: random.Rng) -> (Running, Int, Spare) {
   }
 }
 
-test "so is each kind of answer, with or without an archive and days off" (seed: u32) {
+test "each kind of answer from recover matches the model, with or without an archive and days off" (
+  seed: u32,
+) {
   var unseen: List<Text> = [
     "First miss", "Nothing is tight", "Draw faster", "No pace", "No breaks can save",
     "before chapter 1", "in chapter 1", "in chapter 2", "after chapter 1", "after chapter 3",
