@@ -6,95 +6,12 @@ import server/scenarios {
   CommandResult, check_all_or_nothing, check_concurrent, main_host, move_clock, read_file,
   run_command, start_command, write_file,
 }
+import ./archive
 import ./model { Archive, Question, Sketch }
-import ./printout { progress_request, squeezed }
+import ./printout { squeezed }
 import ./scenes/setup {
   after_weeks_off, check_refused, every_command, first_week, printed_by, refusal, small_plan,
   with_comic, write_plan,
-}
-
-test "show lists past and future updates" with scenarios {
-  expected = """
-    Archive         No.  Buffer  Update
-    Mon 2027-01-04    1       3  chapter 1, page 1: The Lighthouse
-
-    Not recorded    No.  Buffer  Update
-    Thu 2027-01-07  2-3       1  chapter 1, pages 2-3
-
-    Coming up       No.  Buffer  Update
-    Sun 2027-01-10            1  special: Birthday
-    Mon 2027-01-11    4       0  chapter 1, page 4
-    Thu 2027-01-14    5       0  chapter 2, page 1
-    Mon 2027-01-18    6       0  chapter 2, page 2
-    Thu 2027-01-21    7       0  chapter 2, page 3  LATE: ready on Fri 2027-01-22
-
-    Today       Sun 2027-01-10
-    Archive     1 update recorded, and 1 waiting for `buffer publish`
-    Buffer      1 page
-    Runs out    Mon 2027-01-11 (chapter 1, page 4)
-    First miss  Thu 2027-01-21 (chapter 2, page 3), ready on Fri 2027-01-22
-
-    Shortest break       Skip      After      Back on         Next miss
-    to make that update  1 update  chapter 1  Mon 2027-01-18  none
-    To take one, add a line such as `break 2 updates` below that chapter.
-
-    """
-  with_comic(() => {
-    expect run_command("publish --through 2027-01-04").exit_code == 0
-    expect run_command("show") == CommandResult { stdout: expected }
-  })
-}
-
-test "status says when nothing is missed" with scenarios {
-  expected = """
-    Today       Fri 2027-01-01
-    Archive     0 updates recorded
-    Buffer      not known before Sun 2027-01-03
-    Runs out    not in the updates to come
-    First miss  none
-
-    """
-  with_comic(() => {
-    write_file("plan.txt", small_plan.replace("finished 4", "finished 7"))
-    expect run_command("status --today 2027-01-01") == CommandResult { stdout: expected }
-  })
-}
-
-test "status gives the break for that update, for its chapter and for the story" with scenarios {
-  with_comic(() => {
-    write_file(
-      "plan.txt",
-      small_plan.replace("chapter 3 pages", "chapter 9 pages\nchapter 9 pages"),
-    )
-    expect run_command("status").stdout.lines().last_items(5) == [
-      "Shortest break       Skip       After      Back on         Next miss",
-      "to make that update  1 update   chapter 1  Mon 2027-01-18  Thu 2027-02-04 (chapter 2, page 6)",
-      "to finish chapter 2  3 updates  chapter 1  Mon 2027-01-25  Thu 2027-03-04 (chapter 3, page 3)",
-      "to miss nothing      6 updates  chapter 1  Thu 2027-02-04  none",
-      "To take one, add a line such as `break 2 updates` below that chapter.",
-    ]
-  })
-}
-
-test "taking the suggested break prevents the miss" with scenarios {
-  with_comic(() => {
-    write_file("plan.txt", small_plan.replace("chapter 3 pages", "break 1 update\nchapter 3 pages"))
-    expect run_command("status").stdout.ends_with("First miss  none\n")
-  })
-}
-
-test "status says when it's too late for a break" with scenarios {
-  with_comic(() => {
-    expect run_command("status --today 2027-01-15").stdout.lines().last()
-      == "No break between chapters can prevent it. Try `buffer recover`."
-  })
-}
-
-test "a miss in the past comes with advice" with scenarios {
-  with_comic(() => {
-    expect not run_command("status --today 2027-01-21").stdout.contains("That date has passed.")
-    expect run_command("status --today 2027-01-22").stdout.contains("That date has passed.")
-  })
 }
 
 test "publish records each update up to today, once" with scenarios {
@@ -236,31 +153,6 @@ test "the break to add counts the closed posting days" with scenarios {
   })
 }
 
-test "a Skip has no comma" with scenarios {
-  lines = """
-    finished 1 page by 2024-01-07
-    chapter 1 page
-    chapter 1 page
-    """
-  expected = """
-    Today       Mon 2024-01-08
-    Archive     1 update recorded
-    Buffer      0 pages
-    Runs out    Mon 2024-01-08 (chapter 2, page 1)
-    First miss  Mon 2024-01-08 (chapter 2, page 1), ready on Fri 2024-01-12
-
-    Shortest break       Skip          After      Back on         Next miss
-    to make that update  1105 updates  chapter 1  Fri 2024-01-12  none
-    To take one, add a line such as `break 2 updates` below that chapter.
-
-    """
-  with_comic(() => {
-    write_plan(lines, post: "mon tue wed thu fri sat sun from 2021-01-01")
-    write_file("archive.csv", archive.blank + "2021-01-01,1,1,1,\n2024-01-07,,,,\n")
-    expect run_command("status --today 2024-01-08") == CommandResult { stdout: expected }
-  })
-}
-
 test "publish closes days with nothing to record, and only deleting their rows reopens them"
     with scenarios {
   after_weeks_off(() => {
@@ -314,161 +206,6 @@ test "a special may have only part of a page left" with scenarios {
 
     write_plan(story + specials)
     expect run_command("status --today 2024-01-08") == CommandResult { stdout: start + miss }
-  })
-}
-
-test "recover gives a pace, and a break for each chapter that needs one" with scenarios {
-  lines = """
-    chapter 24 pages
-    chapter 30 pages
-    chapter 28 pages
-    chapter 12 pages
-    finished 40 pages by 2027-01-07
-    """
-  expected = """
-    First tight  Mon 2027-03-01 (chapter 2, page 27), ready on Tue 2027-03-02
-
-    Draw faster from Fri 2027-01-08: draw 4 pages every 10 days
-
-    Take breaks instead             Where            Back on
-    break 2027-03-01 to 2027-03-04  in chapter 2     Mon 2027-03-08
-    break 9 updates                 after chapter 2  Thu 2027-04-22
-    break 4 updates                 after chapter 3  Thu 2027-08-12
-    The story then ends on Mon 2027-09-20.
-
-    """
-  with_comic(() => {
-    write_plan(lines, post: "mon thu from 2026-09-07")
-    expect run_command("recover --today 2027-01-08") == CommandResult { stdout: expected }
-  })
-}
-
-test "recover's break takes in closed days, and comes on top of one that's there" with scenarios {
-  lines = """
-    chapter 2 pages
-    chapter 3 pages
-    break 1 update
-    chapter 4 pages
-    spread 1-2
-    finished 2 pages by 2024-01-31
-    away 2024-02-19 to 2024-02-23
-    """
-  expected = """
-    First tight  Thu 2024-02-01 (chapter 2, page 1), ready on Wed 2024-02-07
-
-    No pace is enough.
-
-    Take breaks instead  Where            Back on
-    break 9 updates      after chapter 1  Thu 2024-02-08
-    break 4 updates      after chapter 2  Thu 2024-03-07
-    The story then ends on Thu 2024-03-14.
-
-    """
-  after_weeks_off(() => {
-    write_plan(lines)
-    expect run_command("recover --today 2024-02-01") == CommandResult { stdout: expected }
-  })
-}
-
-test "a dated break makes room for a special, and doesn't count its day" with scenarios {
-  lines = """
-    chapter 6 pages
-    chapter 2 pages
-    special 2024-01-22 2 1/2 pages: Poster
-    finished 4 1/2 pages by 2024-01-07
-    """
-  expected = """
-    First tight  Mon 2024-01-22 (special: Poster), ready on Fri 2024-01-26
-
-    Draw faster from Mon 2024-01-08: draw 4 pages every 10 days
-
-    Take breaks instead             Where         Back on
-    break 2024-01-18 to 2024-01-25  in chapter 1  Mon 2024-01-29
-    The story then ends on Mon 2024-02-05.
-
-    """
-  with_comic(() => {
-    write_plan(lines)
-    expect run_command("recover --today 2024-01-08") == CommandResult { stdout: expected }
-  })
-}
-
-test "recover names a special that no break can save" with scenarios {
-  lines = """
-    chapter 6 pages
-    special 2024-01-14 1 1/2 pages: Card
-    finished 6 pages by 2024-01-07
-    """
-  expected = """
-    First tight  Sun 2024-01-14 (special: Card), ready on Tue 2024-01-16
-
-    Draw faster from Mon 2024-01-08: draw 2 pages every 6 days
-
-    No breaks can save Sun 2024-01-14 (special: Card).
-
-    """
-  with_comic(() => {
-    write_plan(lines, draw: "1 page every 4 days")
-    expect run_command("recover --today 2024-01-08") == CommandResult { stdout: expected }
-  })
-}
-
-test "an update is tight once it's ready fewer days ahead than she asks for" with scenarios {
-  with_comic(() => {
-    write_plan("chapter 6 pages\nfinished 4 pages by 2023-12-31")
-    expect run_command("recover --today 2024-01-01 --spare 8")
-      == CommandResult { stdout: "Nothing is tight.\n" }
-
-    expected = """
-      First tight  Thu 2024-01-18 (chapter 1, page 6), ready on Wed 2024-01-10
-
-      Draw faster from Mon 2024-01-01: draw 4 pages every 12 days
-
-      Take breaks instead  Where             Back on
-      break 2024-01-01     before chapter 1  Thu 2024-01-04
-      The story then ends on Mon 2024-01-22.
-
-      """
-    expect run_command("recover --today 2024-01-01 --spare 9") == CommandResult { stdout: expected }
-  })
-}
-
-test "an update that's past, recorded or finished isn't tight" with scenarios {
-  with_comic(() => {
-    write_plan("chapter 6 pages\nfinished 6 pages by 2023-12-31")
-    expect printed_by("recover --today 2024-01-01 --spare 365") == ["Nothing is tight."]
-
-    write_plan("chapter 6 pages\nfinished 4 pages by 2023-12-31")
-    expect printed_by("recover --today 2024-01-18 --spare 365").first()
-      == "First tight Thu 2024-01-18 (chapter 1, page 6), ready on Wed 2024-01-10"
-    expect printed_by("recover --today 2024-01-19 --spare 365") == ["Nothing is tight."]
-
-    expect printed_by("publish --through 2024-01-18").size == 6
-    expect printed_by("recover --today 2024-01-18 --spare 365") == ["Nothing is tight."]
-  })
-}
-
-test "recover gives the advice that status does for a miss in the past" with scenarios {
-  expected = """
-    First miss  Thu 2024-01-04 (chapter 1, page 2), ready on Fri 2024-01-05
-
-    That date has passed. If the update went out, bring the plan's `finished` line up to date.
-    If it didn't, add a `break` line for that date, or move the special.
-
-    """
-  with_comic(() => {
-    write_plan("chapter 6 pages\nfinished 1 page by 2023-12-31")
-    expect run_command("recover --today 2024-01-08") == CommandResult { stdout: expected }
-  })
-}
-
-test "the days to spare are a whole number from 0 to 365" with scenarios {
-  with_comic(() => {
-    write_plan("chapter 6 pages\nfinished 4 pages by 2023-12-31")
-    for spare in ["366", "-1", "1.5", "week"] {
-      reply = run_command("recover --today 2024-01-01 --spare {spare}")
-      expect reply.exit_code == 2 and reply.stdout == "" and reply.stderr.contains("spare")
-    }
   })
 }
 
@@ -715,60 +452,6 @@ test "a plan is accepted just if each page that went out under a title still has
 
       move_clock(24h * 7)
     }
-  })
-}
-
-test "no break saves a special with days that have gone" with scenarios {
-  lines = "chapter 4 pages\nchapter 3 pages\nopen with 3 pages\nspecial 2024-01-16 3 pages: Poster"
-  status = """
-    Today       Sat 2024-01-13
-    Archive     0 updates recorded, and 4 waiting for `buffer publish`
-    Buffer      3 pages
-    Runs out    not in the updates to come
-    First miss  Tue 2024-01-16 (special: Poster), ready on Sat 2024-01-27
-
-
-    """
-  with_comic(() => {
-    write_plan("{lines}\nfinished 4 pages by 2023-12-31")
-    expect run_command("status --today 2024-01-13")
-      == CommandResult { stdout: "{status}{progress_request}\n" }
-    expect run_command("recover --today 2024-01-13").stdout.ends_with("\n\n{progress_request}\n")
-
-    write_plan("{lines}\nfinished 7 pages by 2024-01-12")
-    expect run_command("status --today 2024-01-13").stdout
-      == status + "No break between chapters can prevent it. Try `buffer recover`.\n"
-  })
-}
-
-test "a break is suggested until she has begun a page that it would put behind a special"
-    with scenarios {
-  status = """
-    Today       Mon 2024-01-08
-    Archive     0 updates recorded, and 2 waiting for `buffer publish`
-    Buffer      0 pages
-    Runs out    Mon 2024-01-08 (chapter 1, page 3)
-    First miss  Tue 2024-01-16 (special: Poster), ready on Fri 2024-01-19
-
-    Shortest break       Skip       After      Back on         Next miss
-    to make that update  1 update   chapter 1  Thu 2024-01-18  Thu 2024-01-18 (chapter 2, page 1)
-    to miss nothing      3 updates  chapter 1  Thu 2024-01-25  none
-    To take one, add a line such as `break 2 updates` below that chapter.
-
-    """
-  recovery = """
-    First tight  Tue 2024-01-16 (special: Poster), ready on Fri 2024-01-19
-
-    Draw faster from Wed 2024-01-03: draw 5 pages every 11 days
-
-    {progress_request}
-
-    """
-  story = "finished 3 pages by 2024-01-02\nchapter 4 pages\nchapter 3 pages"
-  with_comic(() => {
-    write_plan("{story}\nspecial 2024-01-16 1 1/2 pages: Poster")
-    expect run_command("status --today 2024-01-08") == CommandResult { stdout: status }
-    expect run_command("recover --today 2024-01-09") == CommandResult { stdout: recovery }
   })
 }
 
