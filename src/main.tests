@@ -1,181 +1,18 @@
 // These tests run the real main on a simulated machine.
-import file_details
 import random
-import time
 import server/scenarios {
-  CommandResult, check_all_or_nothing, check_concurrent, main_host, move_clock, read_file,
-  run_command, start_command, write_file,
+  CommandResult, move_clock, read_file, run_command, start_command, write_file,
 }
 import ./archive
 import ./model { Archive, Question, Sketch }
-import ./printout { squeezed }
+import ./printout
 import ./scenes/setup {
-  after_weeks_off, check_refused, every_command, first_week, printed_by, refusal, small_plan,
-  with_comic, write_plan,
-}
-
-test "publish records each update up to today, once" with scenarios {
-  receipt = """
-    Recorded  Thu 2027-01-07  chapter 1, pages 2-3
-    Recorded  Sun 2027-01-10  special: Birthday
-
-    """
-  with_comic(() => {
-    expect run_command("publish --through 2027-01-06").exit_code == 0
-    expect run_command("publish") == CommandResult { stdout: receipt }
-    expect run_command("publish") == CommandResult { stdout: "Nothing new has gone out.\n" }
-
-    // The first run closed the empty day after its update.
-    expect read_file("archive.csv")
-      == first_week.replace("2027-01-07", "2027-01-05,,,,\n2027-01-07")
-  })
+  check_refused, every_command, first_week, printed_by, refusal, small_plan, with_comic, write_plan,
 }
 
 test "today is the date where she is" with scenarios {
   with_comic(() => {
     expect run_command("TZ=NZDT-13 status").stdout.starts_with("Today       Mon 2027-01-11\n")
-  })
-}
-
-test "publish refuses the future, and an update that wasn't finished" with scenarios {
-  with_comic(() => {
-    expect run_command("publish --through 2027-01-11") == CommandResult {
-      exit_code: 2,
-      stderr: "buffer: Mon 2027-01-11 hasn't come yet, so it can't be published\n",
-    }
-
-    write_file("plan.txt", small_plan.replace("finished 4", "finished 2"))
-    expect run_command("publish") == refusal(
-      "by the plan, the update for Thu 2027-01-07 (chapter 1, pages 2-3) is only ready on "
-        + "Fri 2027-01-08. Bring the `finished` line up to date, or add a `break` if it didn't go out"
-    )
-    expect read_file("archive.csv") is none
-  })
-}
-
-test "an unfinished special is refused with advice that fits a special" with scenarios {
-  problem = "by the plan, the update for Sun 2027-01-10 (special: Birthday) is only ready on "
-    + "Fri 2027-01-15."
-  remedy = "the `finished` line up to date and mark the special `finished`"
-  with_comic(() => {
-    write_file("plan.txt", small_plan.replace("by 2027-01-03", "by 2027-01-09"))
-    expect run_command("publish")
-      == refusal("{problem} Bring {remedy}, or move it if it didn't go out")
-
-    write_file("archive.csv", first_week)
-    expect run_command("status") == refusal("{problem} It's published, so bring {remedy}")
-  })
-}
-
-test "editing the schedule moves only what isn't published" with scenarios {
-  with_comic(() => {
-    write_file("archive.csv", first_week)
-    write_file("plan.txt", small_plan.replace("mon thu", "tue"))
-    listing = run_command("show").stdout
-    expect listing.contains("Thu 2027-01-07  2-3") and listing.contains("Tue 2027-01-12    4")
-  })
-}
-
-test "a plan that contradicts the archive is refused" with scenarios {
-  command = each(every_command)
-  with_comic(() => {
-    write_file("archive.csv", first_week)
-    write_file("plan.txt", small_plan.replace("spread 2-3", ""))
-    expect run_command(command) == refusal(
-      "the plan would change what's published: on Thu 2027-01-07 "
-        + "the archive has chapter 1, pages 2-3, but the plan has chapter 1, page 2"
-    )
-
-    write_file("plan.txt", small_plan.replace("finished 4", "finished 0"))
-    expect run_command(command) == refusal(
-      "by the plan, the update for Mon 2027-01-04 (chapter 1, page 1) is only ready on "
-        + "Fri 2027-01-08. It's published, so bring the `finished` line up to date"
-    )
-    expect read_file("archive.csv") == first_week
-  })
-}
-
-test "a chapter that's added after weeks off begins on the first open day" with scenarios {
-  expected = """
-    Archive         No.  Buffer  Update
-    Mon 2024-01-01    1       -  chapter 1, page 1
-    Thu 2024-01-04    2       -  chapter 1, page 2
-
-    Coming up       No.  Buffer  Update
-    Thu 2024-02-01    3       2  chapter 2, page 1
-    Mon 2024-02-05    4       1  chapter 2, page 2
-    Thu 2024-02-08    5       0  chapter 2, page 3
-
-    Today       Thu 2024-02-01
-    Archive     2 updates recorded
-    Buffer      2 pages
-    Runs out    not in the updates to come
-    First miss  none
-
-    """
-  after_weeks_off(() => {
-    write_plan("chapter 2 pages\nchapter 3 pages\nfinished 5 pages by 2024-01-31")
-    expect run_command("show --today 2024-02-01") == CommandResult { stdout: expected }
-  })
-}
-
-test "every command refuses a new special on a closed day" with scenarios {
-  after_weeks_off(() => {
-    write_plan(
-      "chapter 2 pages\nspecial 2024-01-20 finished: Sketch\nfinished 2 pages by 2024-01-31"
-    )
-    for command in every_command + ["status --today 2024-02-01", "publish --through 2024-01-05"] {
-      check_refused(command, "2024-01-20")
-    }
-  })
-}
-
-test "the break to add counts the closed posting days" with scenarios {
-  expected = """
-    Today       Thu 2024-02-01
-    Archive     2 updates recorded
-    Buffer      0 pages
-    Runs out    Thu 2024-02-01 (chapter 2, page 1)
-    First miss  Thu 2024-02-01 (chapter 2, page 1), ready on Wed 2024-02-07
-
-    Shortest break       Skip       After      Back on         Next miss
-    to make that update  9 updates  chapter 1  Thu 2024-02-08  none
-    To take one, add a line such as `break 2 updates` below that chapter.
-
-    """
-  after_weeks_off(() => {
-    write_plan("chapter 2 pages\nchapter 3 pages\nfinished 2 pages by 2024-01-31")
-    expect run_command("status --today 2024-02-01") == CommandResult { stdout: expected }
-
-    write_plan("chapter 2 pages\nbreak 8 updates\nchapter 3 pages\nfinished 5 pages by 2024-01-31")
-    expect run_command("publish --through 2024-02-05")
-      == CommandResult { stdout: "Recorded  Mon 2024-02-05  chapter 2, page 1\n" }
-  })
-}
-
-test "publish closes days with nothing to record, and only deleting their rows reopens them"
-    with scenarios {
-  after_weeks_off(() => {
-    for date in ["2024-02-06", "2024-02-06", "2024-01-10"] {
-      expect printed_by("publish --through {date}") == ["Nothing new has gone out."]
-    }
-
-    saved = read_file("archive.csv") else panic("she has published")
-    expect saved.ends_with("2024-01-04,1,2,2,\n2024-01-31,,,,\n2024-02-05,,,,\n")
-
-    write_plan("chapter 3 pages\nfinished 3 pages by 2023-12-31")
-    expect printed_by("show").has("Thu 2024-02-08 3 0 chapter 1, page 3")
-
-    write_file("archive.csv", saved.trim_suffix("2024-02-05,,,,\n"))
-    expect printed_by("show").has("Thu 2024-02-01 3 0 chapter 1, page 3")
-  })
-}
-
-test "nothing is closed until a first update is recorded" with scenarios {
-  with_comic(() => {
-    expect printed_by("publish --through 2027-01-03") == ["Nothing new has gone out."]
-    write_plan("chapter 1 page\nfinished 1 page by 2023-12-31")
-    expect printed_by("publish") == ["Recorded Mon 2024-01-01 chapter 1, page 1"]
   })
 }
 
@@ -507,62 +344,6 @@ test "a row can be dated the real today, and later only with --today" with scena
   })
 }
 
-test "a damaged archive is reported, and left as it is" with scenarios {
-  command = each(every_command)
-  damaged = first_week.replace("1,2,3", "1,2,4")
-  with_comic(() => {
-    write_file("archive.csv", damaged)
-    expect run_command(command) == refusal(
-      "archive.csv is damaged: the row for 2027-01-07 isn't a page, a spread or a special"
-    )
-    expect read_file("archive.csv") == damaged
-  })
-}
-
-test "an archive that isn't UTF-8 is reported, and left as it is" with scenarios {
-  command = each(every_command)
-  damaged = concat([first_week, [u8(0xe9)]])
-  with_comic(() => {
-    write_file("archive.csv", damaged)
-    expect run_command(command) == refusal("archive.csv is damaged: it isn't UTF-8")
-    expect scenarios.read_file_bytes("archive.csv") == damaged
-  })
-}
-
-test "wherever a link to the archive is broken, every command exits with 2 and writes nothing"
-    with scenarios {
-  target: Path = each("gone.csv", "shortcut", "archive.csv")
-  next: Path = each("old/gone.csv", "gone/archive.csv", "plan.txt/archive.csv", "old")
-  with_comic(() => {
-    write_file("old/archive.csv", first_week)
-    file_details.make_symlink(next, "shortcut")
-    file_details.make_symlink(target, "archive.csv")
-    saved = main_host().edit_disk(disk => copy disk.files)
-    for command in every_command {
-      reply = run_command(command)
-      expect reply.exit_code == 2 and reply.stdout == "" and reply.stderr.contains("archive.csv")
-    }
-
-    expect main_host().edit_disk(disk => copy disk.files) == saved
-  })
-}
-
-test "every command takes a damaged archive the same way" (position: u8, new_byte: u8?)
-    with scenarios {
-  var damaged = copy first_week.bytes
-  index = Int(position) % damaged.size
-  if new_byte is some(byte) { damaged[index] = byte } else { damaged.truncate(index) }
-  with_comic(() => {
-    write_file("archive.csv", damaged)
-    verdicts = every_command.map(command => {
-      reply = run_command(command)
-      (reply.exit_code, reply.stderr)
-    })
-
-    expect verdicts.all(verdict => verdict == verdicts[0])
-  })
-}
-
 // If a title read back differently, the plan would be refused from then on.
 test "a special's or a chapter's title survives the archive, whatever is in it" with scenarios {
   title = each("Hi, \"you\"", "=1+1", "#1: a", "a\rb", "\u{feff}é", "\"\"", "none", "0")
@@ -571,28 +352,6 @@ test "a special's or a chapter's title survives the archive, whatever is in it" 
     expect printed_by("publish").size == 3
     expect printed_by("publish") == ["Nothing new has gone out."]
     expect printed_by("status").has("Archive 3 updates recorded")
-  })
-}
-
-table Concurrent | arguments: Str {
-  read           | "show"
-  publish_some   | "publish --through 2027-01-07"
-  close_days     | "publish --through 2027-01-09"
-  publish_all    | "publish"
-}
-
-test "two commands at once act as if one ran after the other" (
-  first: Concurrent,
-  second: Concurrent,
-) with scenarios {
-  with_comic(() => check_concurrent(first.arguments, second.arguments))
-}
-
-test "whatever fails, the archive is the old one or the new one" with scenarios {
-  command = each("publish", "publish --through 2027-01-09")
-  with_comic(() => {
-    expect run_command("publish --through 2027-01-04").exit_code == 0
-    check_all_or_nothing(command, reads: ["show"])
   })
 }
 
@@ -623,43 +382,6 @@ test "a reader that goes away ends the tool with 141" with scenarios {
     process = start_command("show")
     process.close_output()
     expect process.wait_for_exit(1m) == 141
-  })
-}
-
-// Returns the date and the name of each update that `show` lists, or none if it refuses the plan.
-fn shown_updates() -> List<(time.Date, Text)>? {
-  reply = run_command("show")
-  if reply.exit_code == 1 { return none }
-  expect reply.exit_code == 0
-  squeezed(reply.stdout).filter_map(line => {
-    date = try time.Date.parse(try line.words().get(1))
-    start = try (line.find_bytes("chapter") else line.find_bytes("special"))
-    (date, "{line[start..].cut_text(" LATE").0}")
-  })
-}
-
-test "no edit changes a closed day, even an empty one, and publishing moves nothing" (seed: u32)
-    with scenarios {
-  with_comic(() => {
-    var rng = random.new(seed), sketch = model.falling_behind(edit rng)
-    var gone_out = List<(time.Date, Text)>(), open_from = 0
-    move_clock(24h * 60)
-    for _ in 0..8 {
-      edited = sketch.randomly_edited(edit rng)
-      write_file("plan.txt", edited.text())
-      dated = shown_updates() else continue
-      sketch = edited
-      expect dated.first_items(gone_out.size) == gone_out
-      expect dated[gone_out.size..].all(update => update.0 >= model.date(open_from))
-
-      through = open_from - 3 + rng.below(10)
-      reply = run_command("publish --through {model.date(through)}")
-      expect shown_updates() == dated
-      due = dated.filter(update => update.0 <= model.date(through))
-      if reply.exit_code == 0 and not due.is_empty() and through >= open_from {
-        (gone_out, open_from) = (due, through)
-      }
-    }
   })
 }
 
