@@ -111,3 +111,33 @@ test "a Skip has no comma" with scenarios {
     expect run_command("status --today 2024-01-08") == CommandResult { stdout: expected }
   })
 }
+
+test "a special may have only part of a page left" with scenarios {
+  start = """
+    Today       Mon 2024-01-08
+    Archive     0 updates recorded, and 2 waiting for `buffer publish`
+    Buffer      3 pages
+    Runs out    not in the updates to come
+
+    """
+  miss = """
+    First miss  Sun 2024-01-14 (special: Badge), ready on Tue 2024-01-16
+
+    No break between chapters can prevent it. Try `buffer recover`.
+
+    """
+  story = "chapter 6 pages\nfinished 6 pages by 2024-01-07\n"
+  specials = """
+    special 2024-01-10 1/3 page: Poster
+    special 2024-01-13 1 1/6 pages: Card
+    special 2024-01-14 1/12 page: Badge
+    """
+  with_comic(() => {
+    write_plan(story + "special 2024-01-10 1/2 page: Poster")
+    expect run_command("status --today 2024-01-08")
+      == CommandResult { stdout: start + "First miss  none\n" }
+
+    write_plan(story + specials)
+    expect run_command("status --today 2024-01-08") == CommandResult { stdout: start + miss }
+  })
+}
