@@ -85,3 +85,14 @@ test "a damaged row is refused" {
   )
   expect parse(blank + rows) fails Damaged { .. }
 }
+
+test "the first damaged row is named, with the first of its faults" {
+  (rows, fault) = each(
+    ("2027-02-01,1,2,4,", "2027-02-01 is dated after today"),
+    ("2027-02-01,,,,", "2027-02-01 is dated after today"),
+    ("2027-01-04,,,,\n2027-02-01,1,1,1,", "2027-01-04 is empty, and no update is above it"),
+    ("2027-01-07,1,1,1,\n2027-01-04,1,2,4,", "2027-01-04 isn't a page, a spread or a special"),
+    ("2027-01-07,1,1,1,\n2027-01-04,,,,", "2027-01-04 isn't later than the one above it"),
+  )
+  expect parse(blank + rows, day("2027-01-31")) fails Damaged { message: "the row for {fault}" }
+}

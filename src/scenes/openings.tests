@@ -116,6 +116,13 @@ test "a mistaken opening exits with 1, and names its line" with scenarios {
   })
 }
 
+test "an opening that would split a spread exits with 1" with scenarios {
+  with_comic(() => {
+    write_plan("chapter 6 pages\nspread 4-5\nopen with 4 pages\nfinished 6 pages by 2023-12-31")
+    check_refused("status --today 2024-01-01", "would split the spread 4-5")
+  })
+}
+
 test "once page 1 is published, an opening can't be added, changed or dropped" with scenarios {
   (last_page, line, clash) = each(
     (1, "open with 3 pages", "page 1, but the plan has chapter 1, pages 1-3"),

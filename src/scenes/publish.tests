@@ -2,7 +2,9 @@
 import server/scenarios {
   CommandResult, check_all_or_nothing, check_concurrent, read_file, run_command, write_file,
 }
-import ./setup { every_command, first_week, refusal, small_plan, with_comic }
+import ./setup {
+  check_refused, every_command, first_week, refusal, small_plan, with_comic, write_plan,
+}
 
 test "publish records each update up to today, once" with scenarios {
   receipt = """
@@ -18,6 +20,37 @@ test "publish records each update up to today, once" with scenarios {
     // The first run closed the empty day after its update.
     expect read_file("archive.csv")
       == first_week.replace("2027-01-07", "2027-01-05,,,,\n2027-01-07")
+  })
+}
+
+test "publish keeps the archive in the folder that it's given" with scenarios {
+  receipt = """
+    Recorded  Mon 2024-01-01  chapter 1, page 1
+    Recorded  Thu 2024-01-04  chapter 1, page 2
+
+    """
+  with_comic(() => {
+    write_plan(
+      "chapter 3 pages: Salt, \"Sea\"\nfinished 3 pages by 2023-12-31",
+      path: "comic/plan.txt",
+    )
+    expect run_command("publish comic --through 2024-01-05") == CommandResult { stdout: receipt }
+    expect run_command("publish comic --through 2024-01-07")
+      == CommandResult { stdout: "Nothing new has gone out.\n" }
+    expect read_file("comic/archive.csv") is not none and read_file("archive.csv") is none
+  })
+}
+
+test "publish names a mistyped year, and the day when a late page is ready" with scenarios {
+  with_comic(() => {
+    write_plan("chapter 2 pages\nfinished 2 pages by 2023-12-31")
+    expect run_command("publish --through 2204-01-31") == CommandResult {
+      exit_code: 2,
+      stderr: "buffer: Tue 2204-01-31 hasn't come yet, so it can't be published\n",
+    }
+
+    write_plan("chapter 6 pages\nfinished 1 page by 2023-12-31")
+    check_refused("publish --through 2024-01-04", "2024-01-05")
   })
 }
 

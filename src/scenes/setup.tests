@@ -40,8 +40,9 @@ pub fn write_plan(
   lines: Str,
   post: Str = "mon thu from 2024-01-01",
   draw: Str = "3 pages every 10 days",
+  path: Str = "plan.txt",
 ) {
-  write_file("plan.txt", "post {post}\ndraw {draw}\n{lines}\n")
+  write_file(path, "post {post}\ndraw {draw}\n{lines}\n")
 }
 
 // Her only chapter ended on January 4, and she has published through February 1.

@@ -35,6 +35,41 @@ test "show lists past and future updates" with scenarios {
   })
 }
 
+test "show follows new posting days, a dated break and her own working days" with scenarios {
+  lines = """
+    post wed from 2024-01-15
+    work tue sat
+    break 2024-01-08 to 2024-01-11
+    special 2024-01-09 finished: Guest strip
+    chapter 7 pages
+    spread 3-4
+    finished 5 pages by 2023-12-31
+    """
+  expected = """
+    Not recorded    No.  Buffer  Update
+    Mon 2024-01-01    1       4  chapter 1, page 1
+    Thu 2024-01-04    2       3  chapter 1, page 2
+
+    Coming up       No.  Buffer  Update
+    Tue 2024-01-09            3  special: Guest strip
+    Wed 2024-01-17  3-4       2  chapter 1, pages 3-4
+    Wed 2024-01-24    5       2  chapter 1, page 5
+    Wed 2024-01-31    6       1  chapter 1, page 6
+    Wed 2024-02-07    7       0  chapter 1, page 7
+
+    Today       Fri 2024-01-05
+    Archive     0 updates recorded, and 2 waiting for `buffer publish`
+    Buffer      3 pages
+    Runs out    not in the updates to come
+    First miss  none
+
+    """
+  with_comic(() => {
+    write_plan(lines)
+    expect run_command("show --today 2024-01-05") == CommandResult { stdout: expected }
+  })
+}
+
 test "status says when nothing is missed" with scenarios {
   expected = """
     Today       Fri 2027-01-01
@@ -47,6 +82,25 @@ test "status says when nothing is missed" with scenarios {
   with_comic(() => {
     write_file("plan.txt", small_plan.replace("finished 4", "finished 7"))
     expect run_command("status --today 2027-01-01") == CommandResult { stdout: expected }
+  })
+}
+
+test "the buffer isn't known before the date of the `finished` line" with scenarios {
+  lines = """
+    chapter 6 pages
+    finished 6 pages by 2024-01-10
+    """
+  expected = """
+    Today       Tue 2024-01-02
+    Archive     0 updates recorded, and 1 waiting for `buffer publish`
+    Buffer      not known before Wed 2024-01-10
+    Runs out    not in the updates to come
+    First miss  none
+
+    """
+  with_comic(() => {
+    write_plan(lines)
+    expect run_command("status --today 2024-01-02") == CommandResult { stdout: expected }
   })
 }
 
@@ -63,6 +117,33 @@ test "status gives the break for that update, for its chapter and for the story"
       "to miss nothing      6 updates  chapter 1  Thu 2027-02-04  none",
       "To take one, add a line such as `break 2 updates` below that chapter.",
     ]
+  })
+}
+
+test "the table of breaks ends at the first goal for which none is enough" with scenarios {
+  lines = """
+    chapter 2 pages
+    chapter 3 pages
+    special 2024-03-01 20 pages: Book
+    finished 2 pages by 2024-01-07
+    """
+  expected = """
+    Today       Mon 2024-01-08
+    Archive     0 updates recorded, and 2 waiting for `buffer publish`
+    Buffer      0 pages
+    Runs out    Mon 2024-01-08 (chapter 2, page 1)
+    First miss  Mon 2024-01-08 (chapter 2, page 1), ready on Fri 2024-01-12
+
+    Shortest break       Skip                After      Back on         Next miss
+    to make that update  2 updates           chapter 1  Mon 2024-01-15  Fri 2024-03-01 (special: Book)
+    to finish chapter 2  2 updates           chapter 1  Mon 2024-01-15  Fri 2024-03-01 (special: Book)
+    to miss nothing      no break is enough
+    To take one, add a line such as `break 2 updates` below that chapter.
+
+    """
+  with_comic(() => {
+    write_plan(lines)
+    expect run_command("status --today 2024-01-08") == CommandResult { stdout: expected }
   })
 }
 
