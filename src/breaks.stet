@@ -12,10 +12,15 @@ import ./story { Count, Installment }
 pub type Goal = page(Count) | special(Day) | everything
 
 // A line for her to add to the plan, on top of any break that it already has there.
-pub data Break { after_chapter: Int, updates: Size }
+pub data ChapterBreak { after_chapter: Int, updates: Size }
 
 // A break, and what comes of taking it. One that undoes any of her drawing can't be suggested.
-pub data Advice { pause: Break, resumes: Day, next_miss: Update?, undoes_drawing: Bool }
+pub data ShortestBreak {
+  chapter_break: ChapterBreak,
+  resumes: Day,
+  next_miss: Update?,
+  undoes_drawing: Bool,
+}
 
 // Whether the goal takes in this day, if that many story pages have gone out before it.
 spec fn Goal.covers(self, day: Int, pages_before: Int) -> Bool {
@@ -36,8 +41,10 @@ spec fn Goal.is_reached(self, outlook: Forecast) -> Bool {
 }
 
 // Whether this is the forecast that she gets by adding the break to her plan, and nothing else.
-spec fn comes_of(comic: Comic, pause: Break, trial: Forecast) -> Bool {
-  story.adds_break(comic.plan.chapters, trial.plan.chapters, pause.after_chapter, pause.updates)
+spec fn comes_of(comic: Comic, chapter_break: ChapterBreak, trial: Forecast) -> Bool {
+  story.adds_break(
+    comic.plan.chapters, trial.plan.chapters, chapter_break.after_chapter, chapter_break.updates,
+  )
     and identical(trial.plan.schedule, comic.plan.schedule)
     and trial.plan.artist == comic.plan.artist
     and calendar.is_calendar(trial.plan.chapters, comic.plan.schedule, comic.history, trial.updates)
@@ -48,20 +55,20 @@ pub spec fn days_off(comic: Comic, after_chapter: Int) -> Int {
 }
 
 // By how many story days a break puts the story off. Those that she has had off count toward it.
-pub spec fn delay_of(comic: Comic, pause: Break) -> Int {
-  max(pause.updates - days_off(comic, pause.after_chapter), 0)
+pub spec fn delay_of(comic: Comic, chapter_break: ChapterBreak) -> Int {
+  max(chapter_break.updates - days_off(comic, chapter_break.after_chapter), 0)
 }
 
 // Returns the shortest break that puts the story off by this many story days.
-pub fn break_for(comic: Comic, after_chapter: Int, delay: Size) -> Break {
+pub fn break_for(comic: Comic, after_chapter: Int, delay: Size) -> ChapterBreak {
   claim result.after_chapter == after_chapter
   claim result.updates == if delay == 0 { 0 } else { days_off(comic, after_chapter) + delay }
 
-  if delay == 0 { return Break { after_chapter, updates: 0 } }
+  if delay == 0 { return ChapterBreak { after_chapter, updates: 0 } }
 
   taken =
     calendar.count_days_off(comic.plan.chapters, comic.plan.schedule, comic.history, after_chapter)
-  Break { after_chapter, updates: taken + delay }
+  ChapterBreak { after_chapter, updates: taken + delay }
 }
 
 // Whether the chapter after this one opens on this row.
@@ -85,11 +92,11 @@ spec fn would_do(
   outlook: Forecast,
   today: Day,
   goal: Goal,
-  pause: Break,
+  chapter_break: ChapterBreak,
   trial: Forecast,
 ) -> Bool {
-  is_open(comic, outlook, today, pause.after_chapter)
-    and comes_of(comic, pause, trial)
+  is_open(comic, outlook, today, chapter_break.after_chapter)
+    and comes_of(comic, chapter_break, trial)
     and goal.is_reached(trial)
 }
 
@@ -129,11 +136,11 @@ fn Goal.is_met(self, outlook: Forecast) -> Bool {
 }
 
 // Returns none if the break would push the story off the calendar.
-fn forecast_with(comic: Comic, pause: Break) -> Forecast? {
-  claim if result is some(trial) { comes_of(comic, pause, trial) }
+fn forecast_with(comic: Comic, chapter_break: ChapterBreak) -> Forecast? {
+  claim if result is some(trial) { comes_of(comic, chapter_break, trial) }
 
   var changed = copy comic.plan
-  changed.chapters[pause.after_chapter - 1].break_after += pause.updates
+  changed.chapters[chapter_break.after_chapter - 1].break_after += chapter_break.updates
   updates = calendar.updates(changed.chapters, changed.schedule, comic.history) catch e {
     match e {
       OffCalendar(_) => return none
@@ -146,22 +153,22 @@ fn forecast_with(comic: Comic, pause: Break) -> Forecast? {
 
 // Whether some break with at most this delay leaves the story with no forecast.
 spec fn runs_off_within(comic: Comic, delay: Int) -> Bool {
-  any pause: Break {
-    1 <= pause.after_chapter <= comic.plan.chapters.size
-      and delay_of(comic, pause) <= delay
-      and forecast_with(comic, pause) is none
+  any chapter_break: ChapterBreak {
+    1 <= chapter_break.after_chapter <= comic.plan.chapters.size
+      and delay_of(comic, chapter_break) <= delay
+      and forecast_with(comic, chapter_break) is none
   }
 }
 
-spec fn is_enough(comic: Comic, pause: Break, goal: Goal) -> Bool {
-  forecast_with(comic, pause) is some(trial) and goal.is_reached(trial)
+spec fn is_enough(comic: Comic, chapter_break: ChapterBreak, goal: Goal) -> Bool {
+  forecast_with(comic, chapter_break) is some(trial) and goal.is_reached(trial)
 }
 
 // Whether her first miss would come once she's back from the break, and no later than this day.
-fn misses_by(comic: Comic, pause: Break, day: Day) -> Bool {
-  forecast_with(comic, pause) is some(trial)
+fn misses_by(comic: Comic, chapter_break: ChapterBreak, day: Day) -> Bool {
+  forecast_with(comic, chapter_break) is some(trial)
     and trial.first_miss() is some(miss)
-    and resumption(trial, pause.after_chapter) <= miss.update.day <= day
+    and resumption(trial, chapter_break.after_chapter) <= miss.update.day <= day
 }
 
 // Returns the chapter that ends just before this update, if one does.
@@ -196,19 +203,21 @@ fn resumption(outlook: Forecast, after_chapter: Int) -> Day {
 
 // Returns the shortest break that meets the goal, in the latest place where one that short does.
 // Returns none if no break can, and for a goal that's met without one.
-pub fn shortest(comic: Comic, outlook: Forecast, today: Day, goal: Goal) -> Advice? {
+pub fn shortest(comic: Comic, outlook: Forecast, today: Day, goal: Goal) -> ShortestBreak? {
   proved require comic.has_forecast(outlook)
 
   // The break can still be taken.
-  claim if result is some(advice) { is_open(comic, outlook, today, advice.pause.after_chapter) }
+  claim if result is some(advice) {
+    is_open(comic, outlook, today, advice.chapter_break.after_chapter)
+  }
 
   // With it she reaches the goal, is back on the day that it says, and next misses what it says.
   claim if result is some(advice) {
-    forecast_with(comic, advice.pause) is some(after)
-      and comes_of(comic, advice.pause, after)
+    forecast_with(comic, advice.chapter_break) is some(after)
+      and comes_of(comic, advice.chapter_break, after)
       and goal.is_reached(after)
       and (any row in after.rows {
-        follows(row, advice.pause.after_chapter) and row.update.day == advice.resumes
+        follows(row, advice.chapter_break.after_chapter) and row.update.day == advice.resumes
       })
       and advice.next_miss == after.first_miss()?.update
       and advice.undoes_drawing == (after.story_drawn(today) != outlook.story_drawn(today))
@@ -216,11 +225,11 @@ pub fn shortest(comic: Comic, outlook: Forecast, today: Day, goal: Goal) -> Advi
 
   // No shorter break would do, in any place. And one that's needed and would do isn't overlooked,
   // unless one that puts the story off no further runs off the calendar.
-  claim every other: Break {
+  claim every other: ChapterBreak {
     every after: Forecast {
       if would_do(comic, outlook, today, goal, other, after) {
         if result is some(advice) {
-          advice.pause.updates <= other.updates
+          advice.chapter_break.updates <= other.updates
         } else {
           goal.is_reached(outlook) or runs_off_within(comic, delay_of(comic, other))
         }
@@ -252,19 +261,19 @@ pub fn shortest(comic: Comic, outlook: Forecast, today: Day, goal: Goal) -> Advi
     if goal.is_met(attempt) { enough = middle } else { too_late = middle }
   }
 
-  pause = break_for(comic, places[enough], delay)
-  trial = forecast_with(comic, pause) else panic("that break was just tried")
+  chapter_break = break_for(comic, places[enough], delay)
+  trial = forecast_with(comic, chapter_break) else panic("that break was just tried")
 
   // Days off lengthen only the first place's break, and that's chosen only if no other would do.
   prove if enough > 0 { days_off(comic, places[enough]) == 0 }
   if enough == 0 and places.size > 1 {
-    proof trial_settles_it(comic, outlook, goal, pause, trial)
+    proof trial_settles_it(comic, outlook, goal, chapter_break, trial)
     proof only_the_soonest_helps(comic, outlook, goal, soonest, places[1], delay)
   }
 
-  Advice {
-    pause,
-    resumes: resumption(trial, pause.after_chapter),
+  ShortestBreak {
+    chapter_break,
+    resumes: resumption(trial, chapter_break.after_chapter),
     next_miss: trial.first_miss()?.update,
     undoes_drawing: comic.undoes_drawing(outlook, trial, today),
   }
@@ -291,10 +300,10 @@ fn shortest_after(comic: Comic, outlook: Forecast, after_chapter: Int, goal: Goa
       or (forecast_with(comic, break_for(comic, after_chapter, delay)) is some(same)
         and identical(same, trial))
 
-    spec pause = break_for(comic, after_chapter, delay)
+    spec chapter_break = break_for(comic, after_chapter, delay)
 
     // The trial is of this length, and every shorter one has been ruled out.
-    invariant comes_of(comic, pause, trial)
+    invariant comes_of(comic, chapter_break, trial)
     invariant every length in 0..delay { falls_short(outlook, goal, after_chapter, length) }
 
     late = goal.rows(trial).filter(row => row.is_late())
@@ -313,7 +322,7 @@ fn shortest_after(comic: Comic, outlook: Forecast, after_chapter: Int, goal: Goa
         }
       }
     } by {
-      late_row_rules_out(comic, outlook, goal, pause, trial, row, resumes, longer)
+      late_row_rules_out(comic, outlook, goal, chapter_break, trial, row, resumes, longer)
     }
 
     if first.update.day < resumes { return none }
@@ -328,7 +337,15 @@ fn shortest_after(comic: Comic, outlook: Forecast, after_chapter: Int, goal: Goa
         length >= delay + stride or falls_short(outlook, goal, after_chapter, length)
       }
 
-      proof lasting_miss_rules_out(comic, outlook, goal, pause, trial, last_day, delay + 2 * stride)
+      proof lasting_miss_rules_out(
+        comic,
+        outlook,
+        goal,
+        chapter_break,
+        trial,
+        last_day,
+        delay + 2 * stride,
+      )
       stride *= 2
     }
 

@@ -95,8 +95,8 @@ fn compare_breaks(state: Running, today: Int, page: Int) -> Int {
 
     found = breaks.shortest(comic, outlook, day_of(today), goal)
     expect expected == found.map(advice => model.Suggestion {
-      after_chapter: advice.pause.after_chapter,
-      extra: advice.pause.updates,
+      after_chapter: advice.chapter_break.after_chapter,
+      extra: advice.chapter_break.updates,
       resumes: advice.resumes - day_of(0),
       next_miss: advice.next_miss.map(update => post_of(sketch, update)),
     })

@@ -1,7 +1,7 @@
 // Finds the breaks, at most one for each chapter, with which no update is tight.
 part proofs/recovery
 
-import ./breaks { Break }
+import ./breaks { ChapterBreak }
 import ./calendar { Update }
 import ./comic { Comic }
 import ./days { Day, OffCalendar, Span }
@@ -11,34 +11,36 @@ import ./slots { Slots }
 import ./story { Installment }
 
 // A `break` line for her to add to the plan.
-pub type Line = before_story(Span) | within(chapter: Int, Span) | between(Break)
+pub type BreakLine = before_story(Span) | within(chapter: Int, Span) | between(ChapterBreak)
 
-// `resumes` is when the first page that the break holds back goes out.
-pub data Pause { line: Line, resumes: Day }
+// One of the breaks that she has to take together. `resumes` is when the first page that it holds
+// back goes out.
+pub data RecoveryBreak { line: BreakLine, resumes: Day }
 
 pub type Recovery =
-  | enough(List<Pause>, story_ends: Day)
+  | enough(List<RecoveryBreak>, story_ends: Day)
   | undoes_drawing
   | lost_special(Update)
   | off_calendar
 
-// Puts off the update in one row of the forecast, and the rest of the story, by so many story days.
-data Hold { row: Size, chapter: Int, delay: Size }
+// What a chapter needs, before it's written as a break: the update in this row of the forecast, and
+// the rest of the story, have to be put off by so many story days.
+data ChapterWait { row: Size, chapter: Int, delay: Size }
 
-spec fn spans_in(lines: [Line]) -> [Span] {
+spec fn spans_in(lines: [BreakLine]) -> [Span] {
   lines.filter_map(line => if line is :before_story(span) | :within(_, span) { span } else { none })
 }
 
-spec fn updates_after(lines: [Line], chapter: Int) -> Int {
-  lines.sum(line => if line is :between(pause) and pause.after_chapter == chapter {
-    pause.updates
+spec fn updates_after(lines: [BreakLine], chapter: Int) -> Int {
+  lines.sum(line => if line is :between(chapter_break) and chapter_break.after_chapter == chapter {
+    chapter_break.updates
   } else {
     0
   })
 }
 
 // Whether the second plan is the first with these lines added, and nothing else changed.
-spec fn adds_lines(plan: Plan, lines: [Line], changed: Plan) -> Bool {
+spec fn adds_lines(plan: Plan, lines: [BreakLine], changed: Plan) -> Bool {
   changed.artist == plan.artist
     and calendar.adds_spans(plan.schedule, spans_in(lines), changed.schedule)
     and changed.chapters.size == plan.chapters.size
@@ -52,12 +54,18 @@ spec fn adds_lines(plan: Plan, lines: [Line], changed: Plan) -> Bool {
 }
 
 // Whether this is the forecast that she gets by adding the lines to her plan.
-spec fn comes_of(comic: Comic, lines: [Line], trial: Forecast) -> Bool {
+spec fn comes_of(comic: Comic, lines: [BreakLine], trial: Forecast) -> Bool {
   adds_lines(comic.plan, lines, trial.plan)
     and calendar.is_calendar(trial.plan.chapters, trial.plan.schedule, comic.history, trial.updates)
 }
 
-spec fn would_do(comic: Comic, outlook: Forecast, today: Day, spare: Spare, lines: [Line]) -> Bool {
+spec fn would_do(
+  comic: Comic,
+  outlook: Forecast,
+  today: Day,
+  spare: Spare,
+  lines: [BreakLine],
+) -> Bool {
   any after: Forecast {
     comes_of(comic, lines, after)
       and comic.recovers(outlook, after, today, spare)
@@ -66,24 +74,24 @@ spec fn would_do(comic: Comic, outlook: Forecast, today: Day, spare: Spare, line
 }
 
 // The chapter that a break is for.
-spec fn Line.chapter(self) -> Int {
+spec fn BreakLine.chapter(self) -> Int {
   match self {
     :before_story(_) => 1
     :within(chapter, _) => chapter
-    :between(pause) => pause.after_chapter + 1
+    :between(chapter_break) => chapter_break.after_chapter + 1
   }
 }
 
 // How many open story days a break skips.
-spec fn skips(comic: Comic, line: Line) -> Int {
+spec fn skips(comic: Comic, line: BreakLine) -> Int {
   match line {
     :before_story(span) | :within(_, span) => comic.plan.schedule.story_days_in(span)
-    :between(pause) => breaks.delay_of(comic, pause)
+    :between(chapter_break) => breaks.delay_of(comic, chapter_break)
   }
 }
 
 // How many are skipped by the dated breaks, and by those between chapters up to this one.
-spec fn skipped_through(comic: Comic, lines: [Line], chapter: Int) -> Int {
+spec fn skipped_through(comic: Comic, lines: [BreakLine], chapter: Int) -> Int {
   lines.sum(line => if line is :between(_) and line.chapter() > chapter {
     0
   } else {
@@ -92,7 +100,7 @@ spec fn skipped_through(comic: Comic, lines: [Line], chapter: Int) -> Int {
 }
 
 // Whether no dated break has a closed day, and no chapter is followed by two of the others.
-spec fn can_add(comic: Comic, lines: [Line]) -> Bool {
+spec fn can_add(comic: Comic, lines: [BreakLine]) -> Bool {
   (every span in spans_in(lines) { span.first >= comic.history.open_from })
     and every j in 0..lines.size {
       every i in 0..j {
@@ -105,7 +113,7 @@ spec fn can_add(comic: Comic, lines: [Line]) -> Bool {
 
 // Whether each break skips something, and any breaks that leave nothing tight skip at least as much
 // up to its chapter. So none of these could be shorter, or be left out.
-spec fn are_shortest(comic: Comic, today: Day, spare: Spare, lines: [Line]) -> Bool {
+spec fn are_shortest(comic: Comic, today: Day, spare: Spare, lines: [BreakLine]) -> Bool {
   can_add(comic, lines) and every line in lines {
     skips(comic, line) > 0
       and has_to_skip(
@@ -120,7 +128,7 @@ spec fn are_shortest(comic: Comic, today: Day, spare: Spare, lines: [Line]) -> B
 
 // Whether any breaks that skip fewer story days up to this chapter leave something tight.
 spec fn has_to_skip(comic: Comic, today: Day, spare: Spare, chapter: Int, count: Int) -> Bool {
-  every others: List<Line> {
+  every others: List<BreakLine> {
     every after: Forecast {
       if can_add(comic, others)
           and comes_of(comic, others, after)
@@ -134,8 +142,8 @@ spec fn has_to_skip(comic: Comic, today: Day, spare: Spare, chapter: Int, count:
 // Returns the shortest break for each chapter that needs one, or else why no breaks would do.
 pub fn by_breaks(comic: Comic, outlook: Forecast, today: Day, spare: Spare) -> Recovery {
   proved require comic.has_to_recover(outlook, today, spare)
-  claim if result is :enough(pauses, _) {
-    lines = pauses.map(pause => pause.line)
+  claim if result is :enough(found, _) {
+    lines = found.map(each => each.line)
     would_do(comic, outlook, today, spare, lines) and are_shortest(comic, today, spare, lines)
   }
 
@@ -160,17 +168,17 @@ fn first_lost_special(comic: Comic, outlook: Forecast, today: Day, spare: Spare)
 
 fn shortest_breaks(comic: Comic, outlook: Forecast, today: Day, spare: Spare) -> Recovery {
   proved require comic.has_to_recover(outlook, today, spare)
-  claim if succeeds and result is :enough(pauses, _) {
-    lines = pauses.map(pause => pause.line)
+  claim if succeeds and result is :enough(found, _) {
+    lines = found.map(each => each.line)
     would_do(comic, outlook, today, spare, lines) and are_shortest(comic, today, spare, lines)
   }
 
   past = comic.past_updates(outlook, today)
   last_page = outlook.rows[outlook.rows.size - 1].pages_out
   open_slots = Slots(comic.plan, spare, outlook.rows[past].update.day, last_page)
-  holds = holds_needed(proof_only(comic), outlook, past, open_slots)
-  lines = holds.map(hold => line_for(comic, outlook.rows[hold.row], hold.delay, open_slots))
-  proof needed_holds_are_shortest(comic, outlook, today, spare, past, holds, lines)
+  waits = waits_needed(proof_only(comic), outlook, past, open_slots)
+  lines = waits.map(wait => line_for(comic, outlook.rows[wait.row], wait.delay, open_slots))
+  proof needed_waits_are_shortest(comic, outlook, today, spare, past, waits, lines)
 
   // The dates come from the plan with those lines in it, which also shows that they work.
   trial = Comic { ..comic, plan: with_lines(comic.plan, lines) }.forecast() catch e {
@@ -187,51 +195,51 @@ fn shortest_breaks(comic: Comic, outlook: Forecast, today: Day, spare: Spare) ->
   if comic.first_tight(trial, today, spare) is not none { panic("the breaks leave nothing tight") }
   if comic.undoes_drawing(outlook, trial, today) { return :undoes_drawing }
 
-  pauses = List.filled_by(lines.size, i => {
-    Pause { line: lines[i], resumes: date_of(trial, outlook.rows[holds[i].row].pages_out) }
+  found = List.filled_by(lines.size, i => {
+    RecoveryBreak { line: lines[i], resumes: date_of(trial, outlook.rows[waits[i].row].pages_out) }
   })
 
-  prove pauses.map(pause => pause.line) == lines
+  prove found.map(each => each.line) == lines
   prove every i, row in trial.rows { not row.is_late() } by {
     prove not comic.is_tight(trial, today, spare, i)
     if i < past { prove row == outlook.rows[i] }
   }
 
   prove comes_of(comic, lines, trial) and comic.recovers(outlook, trial, today, spare)
-  :enough(pauses, date_of(trial, last_page))
+  :enough(found, date_of(trial, last_page))
 }
 
 // Putting a page off never makes anything tight. So each chapter is put off by the longest wait of
 // any of its pages, less what the earlier chapters' breaks have done for it.
-fn holds_needed(
+fn waits_needed(
   comic: ProofOnly<Comic>,
   outlook: Forecast,
   past: Size,
   open_slots: Slots,
-) -> List<Hold> {
+) -> List<ChapterWait> {
   proved require outlook.rows.get(past)?.update.day == open_slots.start
   proved require comic.has_forecast(outlook) and identical(open_slots.plan, outlook.plan)
-  claim every hold in result { past <= hold.row < outlook.rows.size and hold.delay > 0 }
+  claim every wait in result { past <= wait.row < outlook.rows.size and wait.delay > 0 }
   claim are_placed(outlook, result) and are_needed(outlook, open_slots.spare, past, result)
 
   rows = outlook.rows
-  var holds = List<Hold>(), total_delay = 0, opening: Size? = none
+  var waits = List<ChapterWait>(), total_delay = 0, opening: Size? = none
   for at in past..rows.size {
     spec running = chapter_after(outlook.updates[..at])
 
-    invariant every hold in holds {
-      past <= hold.row < outlook.rows.size and hold.delay > 0 and hold.chapter <= running
+    invariant every wait in waits {
+      past <= wait.row < outlook.rows.size and wait.delay > 0 and wait.chapter <= running
     }
 
-    invariant are_needed(outlook, open_slots.spare, past, holds)
-    invariant total_delay == holds.sum(hold => hold.delay) and total_delay >= 0
+    invariant are_needed(outlook, open_slots.spare, past, waits)
+    invariant total_delay == waits.sum(wait => wait.delay) and total_delay >= 0
     invariant if opening is some(first) {
       past <= first < at
         and rows[first].update.content is :story(opener)
         and opener.chapter == running
         and opener.first == 1
     } else {
-      every hold in holds { hold.chapter == running }
+      every wait in waits { wait.chapter == running }
     }
 
     proof chapters_open_with_page_one(comic, outlook, at)
@@ -242,19 +250,19 @@ fn holds_needed(
     if delay <= 0 { continue }
 
     total_delay += delay
-    prove waits(outlook, open_slots.spare, at, part.chapter, total_delay)
-    if edit holds.last() is some(hold) and hold.chapter == part.chapter {
-      hold.delay += delay
+    prove row_waits(outlook, open_slots.spare, at, part.chapter, total_delay)
+    if edit waits.last() is some(wait) and wait.chapter == part.chapter {
+      wait.delay += delay
     } else {
       // The chapter that has begun runs on until a page has to wait.
-      holds.push(Hold { row: opening else at, chapter: part.chapter, delay })
+      waits.push(ChapterWait { row: opening else at, chapter: part.chapter, delay })
     }
   }
 
-  holds
+  waits
 }
 
-fn line_for(comic: Comic, held: Row, delay: Size, open_slots: Slots) -> Line {
+fn line_for(comic: Comic, held: Row, delay: Size, open_slots: Slots) -> BreakLine {
   proved require held.update.day >= open_slots.start and delay > 0
   proved require identical(open_slots.plan, comic.plan)
   claim is_line_for(comic, held, delay, result)
@@ -268,13 +276,14 @@ fn line_for(comic: Comic, held: Row, delay: Size, open_slots: Slots) -> Line {
   if part.first == 1 { :before_story(span) } else { :within(part.chapter, span) }
 }
 
-fn with_lines(take plan: Plan, lines: [Line]) -> Plan {
+fn with_lines(take plan: Plan, lines: [BreakLine]) -> Plan {
   claim adds_lines(old plan, lines, result)
 
   for line in lines {
     match line {
       :before_story(span) | :within(_, span) => plan.schedule.breaks.push(span)
-      :between(pause) => plan.chapters[pause.after_chapter - 1].break_after += pause.updates
+      :between(chapter_break) =>
+        plan.chapters[chapter_break.after_chapter - 1].break_after += chapter_break.updates
     }
   }
 

@@ -7,7 +7,7 @@ import ./comic { Comic, Unfinished }
 import ./days { Day, Span }
 import ./forecast { Forecast, Row, Spare }
 import ./pace
-import ./recovery { Line, Recovery }
+import ./recovery { BreakLine, Recovery }
 import ./story { Chapter, max_count }
 
 pub fn describe(content: Content) -> Text {
@@ -139,8 +139,8 @@ fn break_table(comic: Comic, outlook: Forecast, today: Day, miss: Row) -> Text {
 
     lines.push([
       purpose,
-      as_in_plan(advice.pause.updates, "update"),
-      "chapter {advice.pause.after_chapter}",
+      as_in_plan(advice.chapter_break.updates, "update"),
+      "chapter {advice.chapter_break.after_chapter}",
       days.label(advice.resumes),
       advice.next_miss.map(update => dated(update)) else "none",
     ])
@@ -174,11 +174,11 @@ fn breaks_instead(found: Recovery) -> Text {
     :undoes_drawing => old_progress_help
     :lost_special(special) => "No breaks can save {dated(special)}.\n"
     :off_calendar => "No breaks are enough.\n"
-    :enough(pauses, story_ends) => {
+    :enough(needed, story_ends) => {
       var lines: List<List<Text>> = [["Take breaks instead", "Where", "Back on"]]
-      for pause in pauses {
-        for text in plan_lines(pause.line) {
-          lines.push([text, place_of(pause.line), days.label(pause.resumes)])
+      for each in needed {
+        for text in plan_lines(each.line) {
+          lines.push([text, place_of(each.line), days.label(each.resumes)])
         }
       }
 
@@ -188,11 +188,11 @@ fn breaks_instead(found: Recovery) -> Text {
 }
 
 // A break between chapters that's too long for one line of the plan takes several, which add up.
-fn plan_lines(line: Line) -> List<Text> {
+fn plan_lines(line: BreakLine) -> List<Text> {
   match line {
     :before_story(span) | :within(_, span) => [dated_break(span)]
-    :between(pause) => List.filled_by(pause.updates.ceil_div(max_count), i => {
-      "break {as_in_plan(min(pause.updates - i * max_count, max_count), "update")}"
+    :between(chapter_break) => List.filled_by(chapter_break.updates.ceil_div(max_count), i => {
+      "break {as_in_plan(min(chapter_break.updates - i * max_count, max_count), "update")}"
     })
   }
 }
@@ -202,11 +202,11 @@ fn dated_break(span: Span) -> Text {
   if first == last { "break {first}" } else { "break {first} to {last}" }
 }
 
-fn place_of(line: Line) -> Text {
+fn place_of(line: BreakLine) -> Text {
   match line {
     :before_story(_) => "before chapter 1"
     :within(chapter, _) => "in chapter {chapter}"
-    :between(pause) => "after chapter {pause.after_chapter}"
+    :between(chapter_break) => "after chapter {chapter_break.after_chapter}"
   }
 }
 

@@ -50,32 +50,39 @@ spec fn is_past_archive(comic: Comic, after: Int) -> Bool {
   after >= 1 and every part in calendar.story_in(comic.history.published) { part.chapter <= after }
 }
 
-spec fn is_trial(comic: Comic, outlook: Forecast, pause: Break, trial: Forecast) -> Bool {
+spec fn is_trial(
+  comic: Comic,
+  outlook: Forecast,
+  chapter_break: ChapterBreak,
+  trial: Forecast,
+) -> Bool {
   comic.has_forecast(outlook)
-    and is_past_archive(comic, pause.after_chapter)
-    and comes_of(comic, pause, trial)
+    and is_past_archive(comic, chapter_break.after_chapter)
+    and comes_of(comic, chapter_break, trial)
 }
 
 proof fn trial_has_those_dates(
   comic: Comic,
   outlook: Forecast,
-  pause: Break,
+  chapter_break: ChapterBreak,
   trial: Forecast,
   day: Int,
 ) {
-  require is_trial(comic, outlook, pause, trial)
+  require is_trial(comic, outlook, chapter_break, trial)
   claim calendar.story_in(trial.updates) == calendar.story_in(outlook.updates)
   claim every i, date in calendar.story_dates(trial.updates) {
-    (date <= day) == is_out(outlook, pause.after_chapter, delay_of(comic, pause), i, day)
+    (date <= day)
+      == is_out(outlook, chapter_break.after_chapter, delay_of(comic, chapter_break), i, day)
   }
 
   schedule = comic.plan.schedule
   calendar.a_break_delays_the_rest(
     comic.plan.chapters, trial.plan.chapters, schedule, comic.history, outlook.updates,
-    trial.updates, pause.after_chapter, pause.updates,
+    trial.updates, chapter_break.after_chapter, chapter_break.updates,
   )
   prove every i, date in calendar.story_dates(trial.updates) {
-    (date <= day) == is_out(outlook, pause.after_chapter, delay_of(comic, pause), i, day)
+    (date <= day)
+      == is_out(outlook, chapter_break.after_chapter, delay_of(comic, chapter_break), i, day)
   } by {
     calendar.story_days_only_grow(schedule, date + 1, day + 1)
   }
@@ -84,17 +91,17 @@ proof fn trial_has_those_dates(
 proof fn trial_has_that_work(
   comic: Comic,
   outlook: Forecast,
-  pause: Break,
+  chapter_break: ChapterBreak,
   trial: Forecast,
   day: Int,
 ) {
-  require is_trial(comic, outlook, pause, trial)
+  require is_trial(comic, outlook, chapter_break, trial)
 
-  spec pages = pages_by(outlook, pause.after_chapter, delay_of(comic, pause), day)
+  spec pages = pages_by(outlook, chapter_break.after_chapter, delay_of(comic, chapter_break), day)
   claim forecast.pages_due(trial.updates, day) == pages
   claim forecast.work_due(trial.plan, pages, day) == forecast.work_due(outlook.plan, pages, day)
 
-  trial_has_those_dates(comic, outlook, pause, trial, day)
+  trial_has_those_dates(comic, outlook, chapter_break, trial, day)
   forecast.pages_due_in_story(trial.updates, day)
 }
 
@@ -102,24 +109,24 @@ proof fn late_row_slips(
   comic: Comic,
   outlook: Forecast,
   goal: Goal,
-  pause: Break,
+  chapter_break: ChapterBreak,
   trial: Forecast,
   row: Row,
 ) {
-  require is_trial(comic, outlook, pause, trial)
+  require is_trial(comic, outlook, chapter_break, trial)
   require trial.rows.has(row) and row.is_late() and goal.includes(trial, row.update.day)
 
   spec day = row.update.day
-  claim slips_on(outlook, goal, pause.after_chapter, delay_of(comic, pause), day)
+  claim slips_on(outlook, goal, chapter_break.after_chapter, delay_of(comic, chapter_break), day)
   claim row.ready is some(ready)
     and outlook.plan.artist.work_before(ready - 1) < forecast.work_due(
       outlook.plan,
-      pages_by(outlook, pause.after_chapter, delay_of(comic, pause), day),
+      pages_by(outlook, chapter_break.after_chapter, delay_of(comic, chapter_break), day),
       day,
     )
 
-  trial_has_that_work(comic, outlook, pause, trial, day - 1)
-  trial_has_that_work(comic, outlook, pause, trial, day)
+  trial_has_that_work(comic, outlook, chapter_break, trial, day - 1)
+  trial_has_that_work(comic, outlook, chapter_break, trial, day)
   forecast.late_means_behind(trial, row)
   if row.ready is some(ready) { drawing.work_only_grows(outlook.plan.artist, day, ready - 1) }
 }
@@ -128,16 +135,16 @@ proof fn slip_spoils_trial(
   comic: Comic,
   outlook: Forecast,
   goal: Goal,
-  pause: Break,
+  chapter_break: ChapterBreak,
   trial: Forecast,
   day: Day,
 ) {
-  require is_trial(comic, outlook, pause, trial)
-  require slips_on(outlook, goal, pause.after_chapter, delay_of(comic, pause), day)
+  require is_trial(comic, outlook, chapter_break, trial)
+  require slips_on(outlook, goal, chapter_break.after_chapter, delay_of(comic, chapter_break), day)
   claim not goal.is_reached(trial)
 
-  trial_has_that_work(comic, outlook, pause, trial, day - 1)
-  trial_has_that_work(comic, outlook, pause, trial, day)
+  trial_has_that_work(comic, outlook, chapter_break, trial, day - 1)
+  trial_has_that_work(comic, outlook, chapter_break, trial, day)
   forecast.behind_means_late(trial, day)
 }
 
@@ -145,24 +152,26 @@ proof fn trial_settles_it(
   comic: Comic,
   outlook: Forecast,
   goal: Goal,
-  pause: Break,
+  chapter_break: ChapterBreak,
   trial: Forecast,
 ) {
-  spec delay = delay_of(comic, pause)
+  spec delay = delay_of(comic, chapter_break)
 
-  require is_trial(comic, outlook, pause, trial)
+  require is_trial(comic, outlook, chapter_break, trial)
 
-  claim goal.is_reached(trial) == not falls_short(outlook, goal, pause.after_chapter, delay)
+  claim goal.is_reached(trial) == not falls_short(outlook, goal, chapter_break.after_chapter, delay)
 
   if trial.rows.first_where(row => row.is_late() and goal.includes(trial, row.update.day))
       is some(miss) {
-    late_row_slips(comic, outlook, goal, pause, trial, miss)
+    late_row_slips(comic, outlook, goal, chapter_break, trial, miss)
   }
 
   prove every day: Day {
-    if slips_on(outlook, goal, pause.after_chapter, delay, day) { not goal.is_reached(trial) }
+    if slips_on(outlook, goal, chapter_break.after_chapter, delay, day) {
+      not goal.is_reached(trial)
+    }
   } by {
-    slip_spoils_trial(comic, outlook, goal, pause, trial, day)
+    slip_spoils_trial(comic, outlook, goal, chapter_break, trial, day)
   }
 }
 
@@ -170,21 +179,23 @@ proof fn trial_settles_it(
 proof fn opening_splits_story(
   comic: Comic,
   outlook: Forecast,
-  pause: Break,
+  chapter_break: ChapterBreak,
   trial: Forecast,
   resumes: Day,
 ) {
-  require is_trial(comic, outlook, pause, trial)
+  require is_trial(comic, outlook, chapter_break, trial)
   require any row in trial.rows {
-    follows(row, pause.after_chapter) and row.update.day == resumes
+    follows(row, chapter_break.after_chapter) and row.update.day == resumes
   }
 
   claim every i, part in calendar.story_in(trial.updates) {
-    (part.chapter > pause.after_chapter) == (calendar.story_dates(trial.updates)[i] >= resumes)
+    (part.chapter > chapter_break.after_chapter)
+      == (calendar.story_dates(trial.updates)[i] >= resumes)
   }
 
-  if trial.rows.find_where(row => follows(row, pause.after_chapter) and row.update.day == resumes)
-      is some(at) {
+  if trial.rows.find_where(
+    row => follows(row, chapter_break.after_chapter) and row.update.day == resumes
+  ) is some(at) {
     calendar.place_in_story(trial.updates, at)
     calendar.story_dates_rise(trial.updates)
     story.never_turns_back(trial.plan.chapters, calendar.story_in(trial.updates))
@@ -260,7 +271,7 @@ proof fn late_row_rules_out(
   comic: Comic,
   outlook: Forecast,
   goal: Goal,
-  pause: Break,
+  chapter_break: ChapterBreak,
   trial: Forecast,
   row: Row,
   resumes: Day,
@@ -268,26 +279,27 @@ proof fn late_row_rules_out(
 ) {
   spec schedule = comic.plan.schedule
 
-  require is_trial(comic, outlook, pause, trial)
+  require is_trial(comic, outlook, chapter_break, trial)
   require trial.rows.has(row) and row.is_late() and goal.includes(trial, row.update.day)
   require any opening in trial.rows {
-    follows(opening, pause.after_chapter) and opening.update.day == resumes
+    follows(opening, chapter_break.after_chapter) and opening.update.day == resumes
   }
 
-  require longer >= delay_of(comic, pause)
+  require longer >= delay_of(comic, chapter_break)
   require row.update.day < resumes
-    or longer - delay_of(comic, pause) < max(wait_of(schedule, row, goal), 1)
+    or longer - delay_of(comic, chapter_break) < max(wait_of(schedule, row, goal), 1)
 
-  claim falls_short(outlook, goal, pause.after_chapter, longer)
+  claim falls_short(outlook, goal, chapter_break.after_chapter, longer)
 
-  (after, skipped, day) = (pause.after_chapter, delay_of(comic, pause), row.update.day)
-  late_row_slips(comic, outlook, goal, pause, trial, row)
-  opening_splits_story(comic, outlook, pause, trial, resumes)
+  (after, skipped, day) =
+    (chapter_break.after_chapter, delay_of(comic, chapter_break), row.update.day)
+  late_row_slips(comic, outlook, goal, chapter_break, trial, row)
+  opening_splits_story(comic, outlook, chapter_break, trial, resumes)
   if day < resumes {
-    trial_has_those_dates(comic, outlook, pause, trial, day)
+    trial_has_those_dates(comic, outlook, chapter_break, trial, day)
     slip_stays(outlook, goal, after, skipped, longer, day)
   } else if longer > skipped and row.ready is some(ready) {
-    trial_has_those_dates(comic, outlook, pause, trial, day - 1)
+    trial_has_those_dates(comic, outlook, chapter_break, trial, day - 1)
     until = goal.end_of_wait(ready)
     story_day_numbered(schedule, day, until, schedule.story_days_before(day) + longer - skipped)
     prove every later: Day {
@@ -321,26 +333,34 @@ proof fn lasting_miss_rules_out(
   comic: Comic,
   outlook: Forecast,
   goal: Goal,
-  pause: Break,
+  chapter_break: ChapterBreak,
   trial: Forecast,
   last_day: Day,
   longer: Size,
 ) {
-  require is_trial(comic, outlook, pause, trial) and goal.includes(trial, last_day)
-  require misses_by(comic, break_for(comic, pause.after_chapter, longer), last_day)
-  claim every length in delay_of(comic, pause)..longer {
-    falls_short(outlook, goal, pause.after_chapter, length)
+  require is_trial(comic, outlook, chapter_break, trial) and goal.includes(trial, last_day)
+  require misses_by(comic, break_for(comic, chapter_break.after_chapter, longer), last_day)
+  claim every length in delay_of(comic, chapter_break)..longer {
+    falls_short(outlook, goal, chapter_break.after_chapter, length)
   }
 
-  (after, far) = (pause.after_chapter, break_for(comic, pause.after_chapter, longer))
+  (after, far) =
+    (chapter_break.after_chapter, break_for(comic, chapter_break.after_chapter, longer))
   if forecast_with(comic, far) is some(far_trial) and far_trial.first_miss() is some(miss) {
     day = miss.update.day
     late_row_slips(comic, outlook, :everything, far, far_trial, miss)
-    trial_has_that_work(comic, outlook, pause, trial, last_day - 1)
-    prove every length in delay_of(comic, pause)..longer {
+    trial_has_that_work(comic, outlook, chapter_break, trial, last_day - 1)
+    prove every length in delay_of(comic, chapter_break)..longer {
       slips_on(outlook, goal, after, length, day)
     } by {
-      pages_by_only_grows(outlook, after, length, day - 1, delay_of(comic, pause), last_day - 1)
+      pages_by_only_grows(
+        outlook,
+        after,
+        length,
+        day - 1,
+        delay_of(comic, chapter_break),
+        last_day - 1,
+      )
       pages_by_only_grows(outlook, after, longer, day, length, day)
       (pages, more) = (pages_by(outlook, after, longer, day), pages_by(outlook, after, length, day))
       forecast.work_due_only_grows(outlook.plan, pages, day, more, day)
@@ -458,28 +478,35 @@ proof fn later_place_is_no_better(
   outlook: Forecast,
   goal: Goal,
   earlier: Int,
-  pause: Break,
+  chapter_break: ChapterBreak,
   trial: Forecast,
 ) {
-  require is_trial(comic, outlook, pause, trial) and not goal.is_reached(outlook)
-  require earlier <= pause.after_chapter
-    and falls_short(outlook, goal, earlier, delay_of(comic, pause))
+  require is_trial(comic, outlook, chapter_break, trial) and not goal.is_reached(outlook)
+  require earlier <= chapter_break.after_chapter
+    and falls_short(outlook, goal, earlier, delay_of(comic, chapter_break))
   claim not goal.is_reached(trial)
 
-  (after, skipped) = (pause.after_chapter, delay_of(comic, pause))
+  (after, skipped) = (chapter_break.after_chapter, delay_of(comic, chapter_break))
   if goal is :page(page) and page <= pages_through(calendar.story_in(outlook.updates), after) {
     if outlook.rows.first_where(row => row.is_late() and goal.includes(outlook, row.update.day))
         is some(miss) {
-      late_row_slips(comic, outlook, goal, Break { ..pause, updates: 0 }, outlook, miss)
+      late_row_slips(
+        comic,
+        outlook,
+        goal,
+        ChapterBreak { ..chapter_break, updates: 0 },
+        outlook,
+        miss,
+      )
       too_late_to_help(comic, outlook, page, after, skipped, miss.update.day)
-      slip_spoils_trial(comic, outlook, goal, pause, trial, miss.update.day)
+      slip_spoils_trial(comic, outlook, goal, chapter_break, trial, miss.update.day)
     }
   } else {
     prove every day: Day {
       if slips_on(outlook, goal, earlier, skipped, day) { not goal.is_reached(trial) }
     } by {
       slip_survives_later_place(comic, outlook, goal, earlier, after, skipped, day)
-      slip_spoils_trial(comic, outlook, goal, pause, trial, day)
+      slip_spoils_trial(comic, outlook, goal, chapter_break, trial, day)
     }
   }
 }
@@ -526,7 +553,7 @@ proof fn soonest_place_is_best(
     if is_open(comic, outlook, today, chapter) { soonest <= chapter }
   }
 
-  claim every other: Break {
+  claim every other: ChapterBreak {
     every after: Forecast {
       if would_do(comic, outlook, today, goal, other, after) {
         not falls_short(outlook, goal, soonest, delay_of(comic, other))
@@ -588,7 +615,7 @@ proof fn only_the_soonest_helps(
   require comic.has_forecast(outlook) and not goal.is_reached(outlook)
   require soonest < next and is_past_archive(comic, soonest)
   require falls_short(outlook, goal, next, delay) and not falls_short(outlook, goal, soonest, delay)
-  claim every other: Break {
+  claim every other: ChapterBreak {
     every after: Forecast {
       if other.after_chapter >= next
           and delay_of(comic, other) >= delay

@@ -24,33 +24,33 @@ proof fn chapters_open_with_page_one(comic: Comic, outlook: Forecast, at: Int) {
   calendar.place_in_story(outlook.updates, at)
 }
 
-// Whether each hold is in a later chapter than the last, and all but the first are at an opening.
-spec fn are_placed(outlook: Forecast, holds: [Hold]) -> Bool {
-  every j, hold in holds {
-    outlook.rows.get(hold.row) is some(row)
+// Whether each wait is in a later chapter than the last, and all but the first are at an opening.
+spec fn are_placed(outlook: Forecast, waits: [ChapterWait]) -> Bool {
+  every j, wait in waits {
+    outlook.rows.get(wait.row) is some(row)
       and row.update.content is :story(part)
-      and part.chapter == hold.chapter
+      and part.chapter == wait.chapter
       and (j == 0 or part.first == 1)
-      and every i in 0..j { holds[i].chapter < hold.chapter }
+      and every i in 0..j { waits[i].chapter < wait.chapter }
   }
 }
 
 // Whether this row is in the chapter, and has to be put off by that many story days.
-spec fn waits(outlook: Forecast, spare: Spare, at: Int, chapter: Int, delay: Int) -> Bool {
+spec fn row_waits(outlook: Forecast, spare: Spare, at: Int, chapter: Int, delay: Int) -> Bool {
   outlook.rows.get(at) is some(row)
     and row.update.installment()?.chapter == chapter
     and slots.has_to_wait(outlook.plan, spare, row, delay)
 }
 
-// Whether each hold's chapter has a page that needs all of the delay up to there.
-spec fn are_needed(outlook: Forecast, spare: Spare, past: Int, holds: [Hold]) -> Bool {
-  latest = holds.last() else return true
-  are_needed(outlook, spare, past, holds[..holds.size - 1]) and any at in past..outlook.rows.size {
-    waits(outlook, spare, at, latest.chapter, holds.sum(hold => hold.delay))
+// Whether each wait's chapter has a page that needs all of the delay up to there.
+spec fn are_needed(outlook: Forecast, spare: Spare, past: Int, waits: [ChapterWait]) -> Bool {
+  latest = waits.last() else return true
+  are_needed(outlook, spare, past, waits[..waits.size - 1]) and any at in past..outlook.rows.size {
+    row_waits(outlook, spare, at, latest.chapter, waits.sum(wait => wait.delay))
   }
 }
 
-spec fn is_line_for(comic: Comic, held: Row, delay: Int, line: Line) -> Bool {
+spec fn is_line_for(comic: Comic, held: Row, delay: Int, line: BreakLine) -> Bool {
   held.update.content is :story(part)
     and line.chapter() == part.chapter
     and skips(comic, line) == delay
@@ -59,15 +59,15 @@ spec fn is_line_for(comic: Comic, held: Row, delay: Int, line: Line) -> Bool {
     }
 }
 
-spec fn delay_between(comic: Comic, lines: [Line], chapter: Int) -> Int {
-  lines.sum(line => if line is :between(pause) and pause.after_chapter < chapter {
-    breaks.delay_of(comic, pause)
+spec fn delay_between(comic: Comic, lines: [BreakLine], chapter: Int) -> Int {
+  lines.sum(line => if line is :between(chapter_break) and chapter_break.after_chapter < chapter {
+    breaks.delay_of(comic, chapter_break)
   } else {
     0
   })
 }
 
-proof fn skips_add_up(comic: Comic, lines: [Line], chapter: Int) {
+proof fn skips_add_up(comic: Comic, lines: [BreakLine], chapter: Int) {
   decreases lines.size
   claim skipped_through(comic, lines, chapter)
     == spans_in(lines).sum(span => comic.plan.schedule.story_days_in(span))
@@ -76,7 +76,7 @@ proof fn skips_add_up(comic: Comic, lines: [Line], chapter: Int) {
   if lines.size > 0 { skips_add_up(comic, lines[..lines.size - 1], chapter) }
 }
 
-proof fn delay_grows_by_its_break(comic: Comic, lines: [Line], count: Int, chapter: Int) {
+proof fn delay_grows_by_its_break(comic: Comic, lines: [BreakLine], count: Int, chapter: Int) {
   spec added = updates_after(lines[..count], chapter)
 
   require can_add(comic, lines) and 0 <= count <= lines.size
@@ -98,7 +98,7 @@ proof fn delay_grows_by_its_break(comic: Comic, lines: [Line], count: Int, chapt
 proof fn date_after_lines(
   comic: Comic,
   outlook: Forecast,
-  lines: [Line],
+  lines: [BreakLine],
   after: Forecast,
   index: Int,
 ) {
@@ -204,10 +204,10 @@ proof fn fewer_skips_are_tight(
   at: Int,
   chapter: Int,
   delay: Int,
-  others: [Line],
+  others: [BreakLine],
   after: Forecast,
 ) {
-  require comic.has_forecast(outlook) and waits(outlook, spare, at, chapter, delay)
+  require comic.has_forecast(outlook) and row_waits(outlook, spare, at, chapter, delay)
   require at >= comic.history.published.size and outlook.rows[at].update.day >= today
   require can_add(comic, others)
     and comes_of(comic, others, after)
@@ -237,11 +237,11 @@ proof fn wait_has_to_be_skipped(
   chapter: Int,
   delay: Int,
 ) {
-  require comic.has_forecast(outlook) and waits(outlook, spare, at, chapter, delay)
+  require comic.has_forecast(outlook) and row_waits(outlook, spare, at, chapter, delay)
   require at >= comic.history.published.size and outlook.rows[at].update.day >= today
   claim has_to_skip(comic, today, spare, chapter, delay)
 
-  prove every others: List<Line> {
+  prove every others: List<BreakLine> {
     every after: Forecast {
       if can_add(comic, others)
           and comes_of(comic, others, after)
@@ -254,70 +254,70 @@ proof fn wait_has_to_be_skipped(
   }
 }
 
-proof fn each_hold_is_needed(
+proof fn each_wait_is_needed(
   outlook: Forecast,
   spare: Spare,
   past: Int,
-  holds: [Hold],
+  waits: [ChapterWait],
   index: Int,
 ) {
-  require are_needed(outlook, spare, past, holds) and 0 <= index < holds.size
-  decreases holds.size
+  require are_needed(outlook, spare, past, waits) and 0 <= index < waits.size
+  decreases waits.size
   claim any at in past..outlook.rows.size {
-    waits(outlook, spare, at, holds[index].chapter, holds[..index + 1].sum(hold => hold.delay))
+    row_waits(outlook, spare, at, waits[index].chapter, waits[..index + 1].sum(wait => wait.delay))
   }
 
-  if index < holds.size - 1 {
-    each_hold_is_needed(outlook, spare, past, holds[..holds.size - 1], index)
+  if index < waits.size - 1 {
+    each_wait_is_needed(outlook, spare, past, waits[..waits.size - 1], index)
   }
 }
 
-spec fn lines_match(comic: Comic, holds: [Hold], lines: [Line]) -> Bool {
-  lines.size == holds.size and every j, line in lines {
-    line.chapter() == holds[j].chapter
-      and skips(comic, line) == holds[j].delay
+spec fn lines_match(comic: Comic, waits: [ChapterWait], lines: [BreakLine]) -> Bool {
+  lines.size == waits.size and every j, line in lines {
+    line.chapter() == waits[j].chapter
+      and skips(comic, line) == waits[j].delay
       and (j == 0 or line is :between(_))
-      and every i in 0..j { holds[i].chapter < holds[j].chapter }
+      and every i in 0..j { waits[i].chapter < waits[j].chapter }
   }
 }
 
-proof fn lines_skip_their_holds(
+proof fn lines_skip_their_waits(
   comic: Comic,
-  holds: [Hold],
-  lines: [Line],
+  waits: [ChapterWait],
+  lines: [BreakLine],
   count: Int,
   index: Int,
 ) {
-  require lines_match(comic, holds, lines) and 0 <= count <= lines.size and 0 <= index < lines.size
+  require lines_match(comic, waits, lines) and 0 <= count <= lines.size and 0 <= index < lines.size
   decreases count
-  claim skipped_through(comic, lines[..count], holds[index].chapter)
-    == holds[..min(count, index + 1)].sum(hold => hold.delay)
+  claim skipped_through(comic, lines[..count], waits[index].chapter)
+    == waits[..min(count, index + 1)].sum(wait => wait.delay)
 
   if count > 0 {
-    lines_skip_their_holds(comic, holds, lines, count - 1, index)
+    lines_skip_their_waits(comic, waits, lines, count - 1, index)
   }
 }
 
-proof fn needed_holds_are_shortest(
+proof fn needed_waits_are_shortest(
   comic: Comic,
   outlook: Forecast,
   today: Day,
   spare: Spare,
   past: Int,
-  holds: [Hold],
-  lines: [Line],
+  waits: [ChapterWait],
+  lines: [BreakLine],
 ) {
   require comic.has_forecast(outlook) and past >= comic.history.published.size
   require every at in past..outlook.rows.size { outlook.rows[at].update.day >= today }
-  require every hold in holds { past <= hold.row < outlook.rows.size and hold.delay > 0 }
-  require are_placed(outlook, holds) and are_needed(outlook, spare, past, holds)
-  require lines.size == holds.size and every i, hold in holds {
-    is_line_for(comic, outlook.rows[hold.row], hold.delay, lines[i])
+  require every wait in waits { past <= wait.row < outlook.rows.size and wait.delay > 0 }
+  require are_placed(outlook, waits) and are_needed(outlook, spare, past, waits)
+  require lines.size == waits.size and every i, wait in waits {
+    is_line_for(comic, outlook.rows[wait.row], wait.delay, lines[i])
   }
 
   claim are_shortest(comic, today, spare, lines)
 
-  prove every j, hold in holds { j == 0 or hold.chapter > holds[0].chapter >= 1 }
+  prove every j, wait in waits { j == 0 or wait.chapter > waits[0].chapter >= 1 }
   prove every line in lines {
     if line is :before_story(span) | :within(_, span) { span.first >= comic.history.open_from }
   }
@@ -325,11 +325,11 @@ proof fn needed_holds_are_shortest(
   prove every i, line in lines {
     has_to_skip(comic, today, spare, line.chapter(), skipped_through(comic, lines, line.chapter()))
   } by {
-    delay = holds[..i + 1].sum(hold => hold.delay)
-    lines_skip_their_holds(comic, holds, lines, lines.size, i)
-    each_hold_is_needed(outlook, spare, past, holds, i)
+    delay = waits[..i + 1].sum(wait => wait.delay)
+    lines_skip_their_waits(comic, waits, lines, lines.size, i)
+    each_wait_is_needed(outlook, spare, past, waits, i)
     prove every at in past..outlook.rows.size {
-      if waits(outlook, spare, at, line.chapter(), delay) {
+      if row_waits(outlook, spare, at, line.chapter(), delay) {
         has_to_skip(comic, today, spare, line.chapter(), delay)
       }
     } by {
