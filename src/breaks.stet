@@ -1,6 +1,7 @@
 // Finds the shortest break between chapters that would keep her from missing an update.
 part proofs/breaks
 
+import ./break_lines { ChapterBreak, add_break }
 import ./calendar { Schedule, Update }
 import ./comic { Comic }
 import ./days { Day, OffCalendar }
@@ -10,9 +11,6 @@ import ./story { Count, Installment }
 
 // How far she wants to get without a miss. A page is numbered through the whole story.
 pub type Goal = page(Count) | special(Day) | everything
-
-// A line for her to add to the plan, on top of any break that it already has there.
-pub data ChapterBreak { after_chapter: Int, updates: Size }
 
 // A break, and what comes of taking it. One that undoes any of her drawing can't be suggested.
 pub data ShortestBreak {
@@ -140,7 +138,7 @@ fn forecast_with(comic: Comic, chapter_break: ChapterBreak) -> Forecast? {
   claim if result is some(trial) { comes_of(comic, chapter_break, trial) }
 
   var changed = copy comic.plan
-  changed.chapters[chapter_break.after_chapter - 1].break_after += chapter_break.updates
+  add_break(edit changed, :between(chapter_break))
   updates = calendar.updates(changed.chapters, changed.schedule, comic.history) catch e {
     match e {
       OffCalendar(_) => return none

@@ -1,7 +1,8 @@
 // Finds the breaks, at most one for each chapter, with which no update is tight.
 part proofs/recovery
 
-import ./breaks { ChapterBreak }
+import ./break_lines { BreakLine, adds_lines, spans_in, updates_after, with_breaks }
+import ./breaks
 import ./calendar { Update }
 import ./comic { Comic }
 import ./days { Day, OffCalendar, Span }
@@ -9,9 +10,6 @@ import ./forecast { Forecast, Row, Spare }
 import ./plan { Plan }
 import ./slots { Slots }
 import ./story { Installment }
-
-// A `break` line for her to add to the plan.
-pub type BreakLine = before_story(Span) | within(chapter: Int, Span) | between(ChapterBreak)
 
 // One of the breaks that she has to take together. `resumes` is when the first page that it holds
 // back goes out.
@@ -26,32 +24,6 @@ pub type Recovery =
 // What a chapter needs, before it's written as a break: the update in this row of the forecast, and
 // the rest of the story, have to be put off by so many story days.
 data ChapterWait { row: Size, chapter: Int, delay: Size }
-
-spec fn spans_in(lines: [BreakLine]) -> [Span] {
-  lines.filter_map(line => if line is :before_story(span) | :within(_, span) { span } else { none })
-}
-
-spec fn updates_after(lines: [BreakLine], chapter: Int) -> Int {
-  lines.sum(line => if line is :between(chapter_break) and chapter_break.after_chapter == chapter {
-    chapter_break.updates
-  } else {
-    0
-  })
-}
-
-// Whether the second plan is the first with these lines added, and nothing else changed.
-spec fn adds_lines(plan: Plan, lines: [BreakLine], changed: Plan) -> Bool {
-  changed.artist == plan.artist
-    and calendar.adds_spans(plan.schedule, spans_in(lines), changed.schedule)
-    and changed.chapters.size == plan.chapters.size
-    and every i, chapter in plan.chapters {
-      changed.chapters[i].pages == chapter.pages
-        and changed.chapters[i].title == chapter.title
-        and identical(changed.chapters[i].spreads, chapter.spreads)
-        and changed.chapters[i].opens_with == chapter.opens_with
-        and changed.chapters[i].break_after == chapter.break_after + updates_after(lines, i + 1)
-    }
-}
 
 // Whether this is the forecast that she gets by adding the lines to her plan.
 spec fn comes_of(comic: Comic, lines: [BreakLine], trial: Forecast) -> Bool {
@@ -70,15 +42,6 @@ spec fn would_do(
     comes_of(comic, lines, after)
       and comic.recovers(outlook, after, today, spare)
       and after.story_drawn(today) == outlook.story_drawn(today)
-  }
-}
-
-// The chapter that a break is for.
-spec fn BreakLine.chapter(self) -> Int {
-  match self {
-    :before_story(_) => 1
-    :within(chapter, _) => chapter
-    :between(chapter_break) => chapter_break.after_chapter + 1
   }
 }
 
@@ -181,7 +144,7 @@ fn shortest_breaks(comic: Comic, outlook: Forecast, today: Day, spare: Spare) ->
   proof needed_waits_are_shortest(comic, outlook, today, spare, past, waits, lines)
 
   // The dates come from the plan with those lines in it, which also shows that they work.
-  trial = Comic { ..comic, plan: with_lines(comic.plan, lines) }.forecast() catch e {
+  trial = Comic { ..comic, plan: with_breaks(comic.plan, lines) }.forecast() catch e {
     match e {
       OffCalendar(off) => fail off
       else => panic("a break comes after all that's published")
@@ -274,20 +237,6 @@ fn line_for(comic: Comic, held: Row, delay: Size, open_slots: Slots) -> BreakLin
 
   span = open_slots.span_of(held.update.day, delay)
   if part.first == 1 { :before_story(span) } else { :within(part.chapter, span) }
-}
-
-fn with_lines(take plan: Plan, lines: [BreakLine]) -> Plan {
-  claim adds_lines(old plan, lines, result)
-
-  for line in lines {
-    match line {
-      :before_story(span) | :within(_, span) => plan.schedule.breaks.push(span)
-      :between(chapter_break) =>
-        plan.chapters[chapter_break.after_chapter - 1].break_after += chapter_break.updates
-    }
-  }
-
-  plan
 }
 
 // Returns the day on which this page of the story goes out.

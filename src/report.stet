@@ -1,13 +1,14 @@
 // Words the calendar and the forecast for the artist.
 import time
 import unicode
+import ./break_lines { BreakLine }
 import ./breaks { Goal }
 import ./calendar { Conflict, Content, RecordedTitle, Update }
 import ./comic { Comic, Unfinished }
 import ./days { Day, Span }
 import ./forecast { Forecast, Row, Spare }
 import ./pace
-import ./recovery { BreakLine, Recovery }
+import ./recovery { Recovery }
 import ./story { Chapter, max_count }
 
 pub fn describe(content: Content) -> Text {

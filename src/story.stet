@@ -71,14 +71,22 @@ pub spec fn is_whole(chapters: [Chapter], part: Installment) -> Bool {
     }
 }
 
+// Whether the two chapters have the same pages, grouped into the same updates.
+pub spec fn Chapter.has_pages_of(self, other: Chapter) -> Bool {
+  other.pages == @pages and identical(other.spreads, @spreads) and other.opens_with == @opens_with
+}
+
+// Whether `changed` is the same chapter, apart from a break that skips this many more updates.
+pub spec fn Chapter.gains_break(self, updates: Int, changed: Chapter) -> Bool {
+  @has_pages_of(changed)
+    and changed.title == @title
+    and changed.break_after == @break_after + updates
+}
+
 // Whether the two stories differ only in that the second skips more updates after one chapter.
 pub spec fn adds_break(chapters: [Chapter], changed: [Chapter], after: Int, updates: Int) -> Bool {
   changed.size == chapters.size and every i, chapter in chapters {
-    changed[i].pages == chapter.pages
-      and changed[i].title == chapter.title
-      and identical(changed[i].spreads, chapter.spreads)
-      and changed[i].opens_with == chapter.opens_with
-      and changed[i].break_after == chapter.break_after + (if i + 1 == after { updates } else { 0 })
+    chapter.gains_break(if i + 1 == after { updates } else { 0 }, changed[i])
   }
 }
 
@@ -151,11 +159,8 @@ pub proof fn told_one_way(
   told: [Installment],
   retold: [Installment],
 ) {
-  require changed.size == chapters.size and every i, chapter in chapters {
-    changed[i].pages == chapter.pages
-      and identical(changed[i].spreads, chapter.spreads)
-      and changed[i].opens_with == chapter.opens_with
-  }
+  require changed.size == chapters.size
+    and every i, chapter in chapters { chapter.has_pages_of(changed[i]) }
 
   require tells_in_order(chapters, told) and every part in told { is_whole(chapters, part) }
   require tells_in_order(changed, retold) and every part in retold { is_whole(changed, part) }
