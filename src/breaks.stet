@@ -12,13 +12,11 @@ import ./story { Count, Installment }
 // How far she wants to get without a miss. A page is numbered through the whole story.
 pub type Goal = page(Count) | special(Day) | everything
 
-// A break, and what comes of taking it. One that undoes any of her drawing can't be suggested.
-pub data ShortestBreak {
-  chapter_break: ChapterBreak,
-  resumes: Day,
-  next_miss: Update?,
-  undoes_drawing: Bool,
-}
+// The shortest break that reaches a goal, and what comes of taking it.
+pub data ShortestBreak { chapter_break: ChapterBreak, resumes: Day, next_miss: Update? }
+
+// A break is withheld from her if it would undo any of her drawing.
+pub type Suggestion = offered(ShortestBreak) | withheld(ShortestBreak)
 
 // Whether the goal takes in this day, if that many story pages have gone out before it.
 spec fn Goal.covers(self, day: Int, pages_before: Int) -> Bool {
@@ -201,24 +199,24 @@ fn resumption(outlook: Forecast, after_chapter: Int) -> Day {
 
 // Returns the shortest break that meets the goal, in the latest place where one that short does.
 // Returns none if no break can, and for a goal that's met without one.
-pub fn shortest(comic: Comic, outlook: Forecast, today: Day, goal: Goal) -> ShortestBreak? {
+pub fn shortest(comic: Comic, outlook: Forecast, today: Day, goal: Goal) -> Suggestion? {
   proved require comic.has_forecast(outlook)
 
   // The break can still be taken.
-  claim if result is some(advice) {
-    is_open(comic, outlook, today, advice.chapter_break.after_chapter)
+  claim if result is some(:offered(found) | :withheld(found)) {
+    is_open(comic, outlook, today, found.chapter_break.after_chapter)
   }
 
   // With it she reaches the goal, is back on the day that it says, and next misses what it says.
-  claim if result is some(advice) {
-    forecast_with(comic, advice.chapter_break) is some(after)
-      and comes_of(comic, advice.chapter_break, after)
+  claim if result is some(:offered(found) | :withheld(found)) {
+    forecast_with(comic, found.chapter_break) is some(after)
+      and comes_of(comic, found.chapter_break, after)
       and goal.is_reached(after)
       and (any row in after.rows {
-        follows(row, advice.chapter_break.after_chapter) and row.update.day == advice.resumes
+        follows(row, found.chapter_break.after_chapter) and row.update.day == found.resumes
       })
-      and advice.next_miss == after.first_miss()?.update
-      and advice.undoes_drawing == (after.story_drawn(today) != outlook.story_drawn(today))
+      and found.next_miss == after.first_miss()?.update
+      and (result is some(:withheld(_))) == (after.story_drawn(today) != outlook.story_drawn(today))
   }
 
   // No shorter break would do, in any place. And one that's needed and would do isn't overlooked,
@@ -226,8 +224,8 @@ pub fn shortest(comic: Comic, outlook: Forecast, today: Day, goal: Goal) -> Shor
   claim every other: ChapterBreak {
     every after: Forecast {
       if would_do(comic, outlook, today, goal, other, after) {
-        if result is some(advice) {
-          advice.chapter_break.updates <= other.updates
+        if result is some(:offered(found) | :withheld(found)) {
+          found.chapter_break.updates <= other.updates
         } else {
           goal.is_reached(outlook) or runs_off_within(comic, delay_of(comic, other))
         }
@@ -269,12 +267,13 @@ pub fn shortest(comic: Comic, outlook: Forecast, today: Day, goal: Goal) -> Shor
     proof only_the_soonest_helps(comic, outlook, goal, soonest, places[1], delay)
   }
 
-  ShortestBreak {
+  best = ShortestBreak {
     chapter_break,
     resumes: resumption(trial, chapter_break.after_chapter),
     next_miss: trial.first_miss()?.update,
-    undoes_drawing: comic.undoes_drawing(outlook, trial, today),
   }
+
+  if comic.undoes_drawing(outlook, trial, today) { :withheld(best) } else { :offered(best) }
 }
 
 // Returns the least delay after this chapter that meets the goal. A longer one isn't always better,

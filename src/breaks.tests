@@ -2,12 +2,19 @@ import ./calendar { History }
 import ./helpers { day }
 import ./plan
 
+fn offered_break(comic: Comic, today: Day, goal: Goal) -> ShortestBreak? {
+  match try shortest(comic, comic.forecast(), today, goal) {
+    :offered(found) => found
+    :withheld(_) => panic("no break in these tests undoes any drawing")
+  }
+}
+
 // She posts on Mondays from January 4, and draws a page in two weeks.
 fn advice_for(lines: Str, today: Str = "2027-01-04", goal: Goal? = none) -> ShortestBreak? {
   comic = Comic { plan: plan.parse("post mon from 2027-01-04\ndraw 1 page every 10 days\n{lines}") }
   outlook = comic.forecast()
   miss = outlook.first_miss() else panic("the test's plan has no miss")
-  shortest(comic, outlook, day(today), goal else goal_of_making(miss))
+  offered_break(comic, day(today), goal else goal_of_making(miss))
 }
 
 const two_chapters = "chapter 2 pages\nchapter 5 pages\nfinished 2 pages by 2027-01-03"
@@ -22,7 +29,6 @@ test "the shortest break saves the first miss, and a longer one saves them all" 
     chapter_break: ChapterBreak { after_chapter: 1, updates: 4 },
     resumes: day("2027-02-15"),
     next_miss: none,
-    undoes_drawing: false,
   }
 }
 
@@ -69,7 +75,7 @@ test "a break can follow a published chapter, but can't move a published page" {
     history: History { published: draft.unrecorded(today - 1), open_from: today - 1 },
   }
 
-  expect shortest(between, between.forecast(), today, :page(4))?.chapter_break
+  expect offered_break(between, today, :page(4))?.chapter_break
     == ChapterBreak { after_chapter: 1, updates: 1 }
 
   begun = Comic {
@@ -77,7 +83,7 @@ test "a break can follow a published chapter, but can't move a published page" {
     history: History { published: draft.unrecorded(today), open_from: today + 1 },
   }
 
-  expect shortest(begun, begun.forecast(), today, :page(4)) is none
+  expect offered_break(begun, today, :page(4)) is none
 }
 
 test "a goal that's already met needs no break" {
@@ -96,7 +102,7 @@ fn advice_after_weeks_off(lines: Str) -> ShortestBreak? {
   today = day("2027-02-01")
   history = History { published: draft.unrecorded(day("2027-01-04")), open_from: today }
   comic = Comic { ..draft, history }
-  shortest(comic, comic.forecast(), today, :everything)
+  offered_break(comic, today, :everything)
 }
 
 test "a break's length takes in the closed days that no break covers yet" {

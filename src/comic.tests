@@ -93,12 +93,15 @@ fn compare_breaks(state: Running, today: Int, page: Int) -> Int {
       :everything => false
     })
 
-    found = breaks.shortest(comic, outlook, day_of(today), goal)
-    expect expected == found.map(advice => model.Suggestion {
-      after_chapter: advice.chapter_break.after_chapter,
-      extra: advice.chapter_break.updates,
-      resumes: advice.resumes - day_of(0),
-      next_miss: advice.next_miss.map(update => post_of(sketch, update)),
+    found = breaks.shortest(comic, outlook, day_of(today), goal).map(answer => match answer {
+      :offered(best) | :withheld(best) => best
+    })
+
+    expect expected == found.map(best => model.Suggestion {
+      after_chapter: best.chapter_break.after_chapter,
+      extra: best.chapter_break.updates,
+      resumes: best.resumes - day_of(0),
+      next_miss: best.next_miss.map(update => post_of(sketch, update)),
     })
 
     suggested += Int(found is not none)

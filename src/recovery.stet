@@ -15,9 +15,10 @@ import ./story { Installment }
 // back goes out.
 pub data RecoveryBreak { line: BreakLine, resumes: Day }
 
+// The breaks are withheld from her if they would undo any of her drawing.
 pub type Recovery =
-  | enough(List<RecoveryBreak>, story_ends: Day)
-  | undoes_drawing
+  | offered(List<RecoveryBreak>, story_ends: Day)
+  | withheld
   | lost_special(Update)
   | off_calendar
 
@@ -105,7 +106,7 @@ spec fn has_to_skip(comic: Comic, today: Day, spare: Spare, chapter: Int, count:
 // Returns the shortest break for each chapter that needs one, or else why no breaks would do.
 pub fn by_breaks(comic: Comic, outlook: Forecast, today: Day, spare: Spare) -> Recovery {
   proved require comic.has_to_recover(outlook, today, spare)
-  claim if result is :enough(found, _) {
+  claim if result is :offered(found, _) {
     lines = found.map(each => each.line)
     would_do(comic, outlook, today, spare, lines) and are_shortest(comic, today, spare, lines)
   }
@@ -131,7 +132,7 @@ fn first_lost_special(comic: Comic, outlook: Forecast, today: Day, spare: Spare)
 
 fn shortest_breaks(comic: Comic, outlook: Forecast, today: Day, spare: Spare) -> Recovery {
   proved require comic.has_to_recover(outlook, today, spare)
-  claim if succeeds and result is :enough(found, _) {
+  claim if succeeds and result is :offered(found, _) {
     lines = found.map(each => each.line)
     would_do(comic, outlook, today, spare, lines) and are_shortest(comic, today, spare, lines)
   }
@@ -156,7 +157,7 @@ fn shortest_breaks(comic: Comic, outlook: Forecast, today: Day, spare: Spare) ->
   }
 
   if comic.first_tight(trial, today, spare) is not none { panic("the breaks leave nothing tight") }
-  if comic.undoes_drawing(outlook, trial, today) { return :undoes_drawing }
+  if comic.undoes_drawing(outlook, trial, today) { return :withheld }
 
   found = List.filled_by(lines.size, i => {
     RecoveryBreak { line: lines[i], resumes: date_of(trial, outlook.rows[waits[i].row].pages_out) }
@@ -169,7 +170,7 @@ fn shortest_breaks(comic: Comic, outlook: Forecast, today: Day, spare: Spare) ->
   }
 
   prove comes_of(comic, lines, trial) and comic.recovers(outlook, trial, today, spare)
-  :enough(found, date_of(trial, last_page))
+  :offered(found, date_of(trial, last_page))
 }
 
 // Putting a page off never makes anything tight. So each chapter is put off by the longest wait of

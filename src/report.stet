@@ -127,7 +127,7 @@ fn break_table(comic: Comic, outlook: Forecast, today: Day, miss: Row) -> Text {
   var lines: List<List<Text>> = [["Shortest break", "Skip", "After", "Back on", "Next miss"]]
   for (purpose, goal) in goals {
     // Each goal includes the one before it, so if one is out of reach, so are the rest.
-    advice = breaks.shortest(comic, outlook, today, goal) else {
+    suggestion = breaks.shortest(comic, outlook, today, goal) else {
       if lines.size == 1 {
         return "No break between chapters can prevent it. Try `buffer recover`.\n"
       }
@@ -136,7 +136,7 @@ fn break_table(comic: Comic, outlook: Forecast, today: Day, miss: Row) -> Text {
       break
     }
 
-    if advice.undoes_drawing { return old_progress_help }
+    :offered(advice) = suggestion else return old_progress_help
 
     lines.push([
       purpose,
@@ -172,10 +172,10 @@ pub fn ways_to_recover(comic: Comic, outlook: Forecast, today: Day, spare: Spare
 
 fn breaks_instead(found: Recovery) -> Text {
   match found {
-    :undoes_drawing => old_progress_help
+    :withheld => old_progress_help
     :lost_special(special) => "No breaks can save {dated(special)}.\n"
     :off_calendar => "No breaks are enough.\n"
-    :enough(needed, story_ends) => {
+    :offered(needed, story_ends) => {
       var lines: List<List<Text>> = [["Take breaks instead", "Where", "Back on"]]
       for each in needed {
         for text in plan_lines(each.line) {
