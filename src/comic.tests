@@ -220,7 +220,7 @@ test "the shortest break matches the model when she adds chapters after days off
 // Returns the lines that `recover` prints.
 fn compare_recovery(state: Running, today: Int, spare: Spare) -> List<Text> {
   Running { comic, sketch, archive: recorded } = state
-  printed = printout.squeezed(report.ways_to_recover(comic, comic.forecast(), day_of(today), spare))
+  printed = report.printed_recovery(comic, day_of(today), spare)
   expect printed == printout.ways_to_recover(Question { sketch, archive: recorded, today, spare })
   printed
 }
@@ -278,9 +278,9 @@ test "breaks are held back just when they'd take from what she has drawn of the 
     (state, today) = (unpublished(sketch), rng.below(miss.day + 1))
     _ = compare_recovery(state, today, rng.below(3))
 
-    printed = report.summary(state.comic, state.comic.forecast(), day_of(today))
-    expect printout.squeezed(printed) == printout.summary(sketch, state.archive, today)
-    held_back += Int(printed.contains("to see the breaks"))
+    printed = report.printed_status(state.comic, day_of(today))
+    expect printed == printout.summary(sketch, state.archive, today)
+    held_back += Int(printed.has(printout.progress_request))
   }
 }
 
@@ -307,7 +307,7 @@ test "copying recover's lines leaves nothing tight or late, and moves nothing pa
   while taken < 100 {
     (Running { comic, sketch, .. }, offset, spare) = asking_to_recover(edit rng)
     (outlook, today) = (comic.forecast(), day_of(offset))
-    printed = printout.squeezed(report.ways_to_recover(comic, outlook, today, spare))
+    printed = report.printed_recovery(comic, today, spare)
 
     var mended = printed.filter(line => line.starts_with("Draw faster")).map(line => {
       draw_line = line.cut(':').1 else panic("a pace follows")

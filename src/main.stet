@@ -4,6 +4,7 @@ import io
 import system
 import time
 import zone
+import ./advice
 import ./archive
 import ./calendar { Update }
 import ./comic { Comic }
@@ -82,14 +83,15 @@ fn show(folder: Path, view: View, with_listing: Bool) -> Text {
   (webcomic, today) = read_comic(folder, view)
   outlook = webcomic.forecast()
   listing = if with_listing { report.listing(webcomic, outlook, today) } else { "" }
-  listing + report.summary(webcomic, outlook, today)
+  listing + report.summary(webcomic, outlook, today, advice.for_status(webcomic, outlook, today))
 }
 
 fn recover(folder: Path, options: Recover) -> Text {
   claim never uses files except [files.read]
 
   (webcomic, today) = read_comic(folder, View { today: options.today })
-  report.ways_to_recover(webcomic, webcomic.forecast(), today, options.spare)
+  outlook = webcomic.forecast()
+  report.ways_to_recover(outlook, advice.for_recovery(webcomic, outlook, today, options.spare))
 }
 
 fn publish(folder: Path, options: Publish) -> Text {

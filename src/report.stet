@@ -1,13 +1,14 @@
-// Words the calendar and the forecast for the artist.
+// Words the calendar, the forecast and the advice for the artist.
 import time
 import unicode
+import ./advice { Purpose, RecoveryAdvice, StatusAdvice }
 import ./break_lines { BreakLine }
-import ./breaks { Goal }
+import ./breaks { ShortestBreak }
 import ./calendar { Conflict, Content, RecordedTitle, Update }
 import ./comic { Comic, Unfinished }
 import ./days { Day, Span }
+import ./drawing { Pace }
 import ./forecast { Forecast, Row, Spare }
-import ./pace
 import ./recovery { Recovery }
 import ./story { Chapter, max_count }
 
@@ -70,12 +71,9 @@ fn readiness(row: Row) -> Text {
 
 fn due_and_ready(row: Row) -> Text { "{dated(row.update)}, {readiness(row)}" }
 
-pub fn summary(comic: Comic, outlook: Forecast, today: Day) -> Text {
-  proved require comic.has_forecast(outlook)
-
+pub fn summary(comic: Comic, outlook: Forecast, today: Day, advised: StatusAdvice) -> Text {
   buffer = outlook.buffer_on(today).map(pages => pages.with_noun("page", "pages"))
     else "not known before {days.label(outlook.counted_on)}"
-  miss = outlook.first_miss()
   lines: List<List<Text>> = [
     ["Today", days.label(today)],
     ["Archive", archive_status(comic, outlook, today)],
@@ -84,18 +82,10 @@ pub fn summary(comic: Comic, outlook: Forecast, today: Day) -> Text {
       "Runs out",
       outlook.runs_out(today).map(row => dated(row.update)) else "not in the updates to come",
     ],
-    ["First miss", miss.map(row => due_and_ready(row)) else "none"],
+    ["First miss", outlook.first_miss().map(row => due_and_ready(row)) else "none"],
   ]
 
-  var text = unicode.format_table(lines, [])
-  if miss is some(row) {
-    text.add("\n")
-    text.add(
-      if row.update.day < today { past_miss_help } else { break_table(comic, outlook, today, row) }
-    )
-  }
-
-  text
+  unicode.format_table(lines, []) + status_advice(advised)
 }
 
 fn archive_status(comic: Comic, outlook: Forecast, today: Day) -> Text {
@@ -112,62 +102,57 @@ const past_miss_help = """
 
 const old_progress_help = "Bring the plan's `finished` line up to date to see the breaks.\n"
 
-// The break that prevents the first miss may only put the trouble off, so two longer ones follow.
-fn break_table(comic: Comic, outlook: Forecast, today: Day, miss: Row) -> Text {
-  proved require comic.has_forecast(outlook)
-
-  var goals: List<(Text, Goal)> = [("to make that update", breaks.goal_of_making(miss))]
-  if miss.update.installment() is some(part) {
-    last_page = comic.plan.chapters[..part.chapter].sum(chapter => chapter.pages)
-    goals.push(("to finish chapter {part.chapter}", :page(last_page)))
+// Any advice comes after a blank line.
+fn status_advice(advised: StatusAdvice) -> Text {
+  match advised {
+    :nothing_missed => ""
+    :already_missed => "\n{past_miss_help}"
+    :no_break_helps => "\nNo break between chapters can prevent it. Try `buffer recover`.\n"
+    :withheld => "\n{old_progress_help}"
+    :offered(offers, out_of_reach) => "\n{break_table(offers, out_of_reach)}"
   }
+}
 
-  goals.push(("to miss nothing", :everything))
-
+fn break_table(offers: [(Purpose, ShortestBreak)], out_of_reach: Purpose?) -> Text {
   var lines: List<List<Text>> = [["Shortest break", "Skip", "After", "Back on", "Next miss"]]
-  for (purpose, goal) in goals {
-    // Each goal includes the one before it, so if one is out of reach, so are the rest.
-    suggestion = breaks.shortest(comic, outlook, today, goal) else {
-      if lines.size == 1 {
-        return "No break between chapters can prevent it. Try `buffer recover`.\n"
-      }
-
-      lines.push([purpose, "no break is enough"])
-      break
-    }
-
-    :offered(advice) = suggestion else return old_progress_help
-
+  for (purpose, found) in offers {
     lines.push([
-      purpose,
-      as_in_plan(advice.chapter_break.updates, "update"),
-      "chapter {advice.chapter_break.after_chapter}",
-      days.label(advice.resumes),
-      advice.next_miss.map(update => dated(update)) else "none",
+      purpose_label(purpose),
+      as_in_plan(found.chapter_break.updates, "update"),
+      "chapter {found.chapter_break.after_chapter}",
+      days.label(found.resumes),
+      found.next_miss.map(update => dated(update)) else "none",
     ])
-    if advice.next_miss is none { break }
   }
+
+  if out_of_reach is some(purpose) { lines.push([purpose_label(purpose), "no break is enough"]) }
 
   unicode.format_table(lines, [])
     + "To take one, add a line such as `break 2 updates` below that chapter.\n"
 }
 
-pub fn ways_to_recover(comic: Comic, outlook: Forecast, today: Day, spare: Spare) -> Text {
-  proved require comic.has_forecast(outlook)
-  proved require every i in 0..comic.history.published.size { not outlook.rows[i].is_late() }
-
-  if outlook.first_miss() is some(miss) and miss.update.day < today {
-    return "First miss  {due_and_ready(miss)}\n\n{past_miss_help}"
+fn purpose_label(purpose: Purpose) -> Text {
+  match purpose {
+    :make_update => "to make that update"
+    :finish_chapter(chapter) => "to finish chapter {chapter}"
+    :miss_nothing => "to miss nothing"
   }
+}
 
-  tight = comic.first_tight(outlook, today, spare) else return "Nothing is tight.\n"
-  faster = pace.needed(comic, outlook, today, spare).map(found => {
-    "Draw faster from {days.label(outlook.counted_on + 1)}: "
-      + "draw {as_in_plan(found.pages, "page")} every {as_in_plan(found.days, "day")}"
-  })
+pub fn ways_to_recover(outlook: Forecast, advised: RecoveryAdvice) -> Text {
+  match advised {
+    :nothing_tight => "Nothing is tight.\n"
+    :already_missed(miss) => "First miss  {due_and_ready(miss)}\n\n{past_miss_help}"
+    :tight(first, faster, by_breaks) =>
+      "First tight  {due_and_ready(first)}\n\n{new_pace(outlook, faster)}\n\n"
+        + breaks_instead(by_breaks)
+  }
+}
 
-  "First tight  {due_and_ready(tight)}\n\n{faster else "No pace is enough."}\n\n"
-    + breaks_instead(recovery.by_breaks(comic, outlook, today, spare))
+fn new_pace(outlook: Forecast, faster: Pace?) -> Text {
+  pace = faster else return "No pace is enough."
+  "Draw faster from {days.label(outlook.counted_on + 1)}: "
+    + "draw {as_in_plan(pace.pages, "page")} every {as_in_plan(pace.days, "day")}"
 }
 
 fn breaks_instead(found: Recovery) -> Text {
@@ -240,12 +225,12 @@ pub fn unfinished(problem: Unfinished) -> Text {
     :special(_) => (" and mark the special `finished`", "move it")
   }
 
-  advice = match problem {
+  remedy = match problem {
     :published(_) => "It's published, so bring the `finished` line up to date{also}"
     :due(_) => "Bring the `finished` line up to date{also}, or {put_off} if it didn't go out"
   }
 
-  "by the plan, the update for {dated(row.update)} is only {readiness(row)}. {advice}"
+  "by the plan, the update for {dated(row.update)} is only {readiness(row)}. {remedy}"
 }
 
 pub fn receipt(added: [Update]) -> Text {

@@ -4,6 +4,18 @@ import ./model { Post, Sketch }
 import ./plan
 import ./printout
 
+// Returns the lines that `status` prints, with one space between words.
+pub fn printed_status(webcomic: Comic, today: Day) -> List<Text> {
+  outlook = webcomic.forecast()
+  printout.squeezed(summary(webcomic, outlook, today, advice.for_status(webcomic, outlook, today)))
+}
+
+// Returns the lines that `recover` prints, with one space between words.
+pub fn printed_recovery(webcomic: Comic, today: Day, spare: Spare) -> List<Text> {
+  outlook = webcomic.forecast()
+  printout.squeezed(ways_to_recover(outlook, advice.for_recovery(webcomic, outlook, today, spare)))
+}
+
 // Returns what `publish` would say against recording the post, if that's the one that it refuses.
 fn objection_to(post: Post, plan_text: Str) -> Text? {
   day = model.date(post.day).day_number()
@@ -17,14 +29,14 @@ fn objection_to(post: Post, plan_text: Str) -> Text? {
 }
 
 // The plan of an artist who did post it, and follows the advice that morning.
-fn after_posting(sketch: Sketch, post: Post, advice: Str) -> Text {
+fn after_posting(sketch: Sketch, post: Post, objection: Str) -> Text {
   var text = sketch.text()
-  if advice.contains("the `finished` line up to date") {
+  if objection.contains("the `finished` line up to date") {
     pages = sketch.play().posts.filter(each => each.day <= post.day).sum(each => each.pages.size)
     text = replace_line(text, "finished", "finished {pages} pages by {model.date(post.day - 1)}")
   }
 
-  if advice.contains("mark the special `finished`") {
+  if objection.contains("mark the special `finished`") {
     special = "special {model.date(post.day)}"
     text = replace_line(text, special, "{special} finished: Card")
   }
@@ -33,10 +45,10 @@ fn after_posting(sketch: Sketch, post: Post, advice: Str) -> Text {
 }
 
 // The plan of one who didn't.
-fn after_missing(sketch: Sketch, post: Post, advice: Str) -> Text {
+fn after_missing(sketch: Sketch, post: Post, objection: Str) -> Text {
   var text = sketch.text()
-  if advice.contains("add a `break`") { text.add("break {model.date(post.day)}\n") }
-  if advice.contains("move it") {
+  if objection.contains("add a `break`") { text.add("break {model.date(post.day)}\n") }
+  if objection.contains("move it") {
     text = text.replace("special {model.date(post.day)}", "special 2030-01-01")
   }
 
@@ -51,11 +63,11 @@ test "following the advice on an unfinished update lifts its refusal" (seed: u32
     miss = sketch.play().first_miss() else continue
     if (miss.chapter == 0) != is_special { continue }
 
-    advice = objection_to(miss, sketch.text()) else panic("the first miss is refused")
+    objection = objection_to(miss, sketch.text()) else panic("the first miss is refused")
     mended = if went_out {
-      after_posting(sketch, miss, advice)
+      after_posting(sketch, miss, objection)
     } else {
-      after_missing(sketch, miss, advice)
+      after_missing(sketch, miss, objection)
     }
 
     expect objection_to(miss, mended) is none
@@ -79,13 +91,11 @@ fn daily_comic(lines: Str) -> Comic {
 }
 
 fn recovery_lines(lines: Str) -> List<Text> {
-  webcomic = daily_comic(lines)
-  printout.squeezed(ways_to_recover(webcomic, webcomic.forecast(), helpers.day("2000-01-01"), 0))
+  printed_recovery(daily_comic(lines), helpers.day("2000-01-01"), 0)
 }
 
 fn status_lines(lines: Str) -> List<Text> {
-  webcomic = daily_comic(lines)
-  printout.squeezed(summary(webcomic, webcomic.forecast(), helpers.day("2000-01-01")))
+  printed_status(daily_comic(lines), helpers.day("2000-01-01"))
 }
 
 test "copying a Skip of any length into the plan prevents the miss" (more_days: u16) {
