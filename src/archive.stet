@@ -3,7 +3,7 @@
 import csv
 import time
 import ./calendar { Content, History, RecordedTitle, Update }
-import ./days { Day }
+import ./days { DateLimit, Day }
 import ./story { Chapter, Count, Installment }
 
 // A story update has the three numbers, and a special has only its title. A row with neither is
@@ -31,11 +31,11 @@ pub fn text_of(contents: [u8]?) -> Str {
   (contents else blank.bytes).utf8() else fail Damaged { message: "it isn't UTF-8" }
 }
 
-// No row can be dated after today, if that's given.
-pub fn parse(text: Str, today: Day? = none) -> History {
+// No row can be dated after the limit.
+pub fn parse(text: Str, limit: DateLimit) -> History {
   claim if succeeds { calendar.is_in_order(result.published) }
   claim if succeeds and result.published.is_empty() { result.open_from == days.earliest }
-  claim if succeeds and today is some(now) { result.open_from <= now + 1 }
+  claim if succeeds and limit is :real_today(now) { result.open_from <= now + 1 }
 
   // New rows are written in this order of columns.
   if text.trim_prefix("\u{feff}").lines().first() != blank.trim() {
@@ -48,7 +48,7 @@ pub fn parse(text: Str, today: Day? = none) -> History {
     invariant every update in published { update.day < open_from }
 
     day = entry.date.day_number()
-    if today is some(now) and day > now {
+    if not limit.allows(day) {
       fail Damaged { message: "the row for {entry.date} is dated after today" }
     }
 

@@ -11,7 +11,10 @@ fn offered_break(comic: Comic, today: Day, goal: Goal) -> ShortestBreak? {
 
 // She posts on Mondays from January 4, and draws a page in two weeks.
 fn advice_for(lines: Str, today: Str = "2027-01-04", goal: Goal? = none) -> ShortestBreak? {
-  comic = Comic { plan: plan.parse("post mon from 2027-01-04\ndraw 1 page every 10 days\n{lines}") }
+  comic = Comic {
+    plan: plan.parse("post mon from 2027-01-04\ndraw 1 page every 10 days\n{lines}", :any_date),
+  }
+
   outlook = comic.forecast()
   miss = outlook.first_miss() else panic("the test's plan has no miss")
   offered_break(comic, day(today), goal else goal_of_making(miss))
@@ -65,7 +68,10 @@ test "a break that would run past 9999 isn't offered" {
 
 test "a break can follow a published chapter, but can't move a published page" {
   draft = Comic {
-    plan: plan.parse("post mon from 2027-01-04\ndraw 1 page every 10 days\n{two_chapters}"),
+    plan: plan.parse(
+      "post mon from 2027-01-04\ndraw 1 page every 10 days\n{two_chapters}",
+      :any_date,
+    ),
   }
 
   today = day("2027-01-18")
@@ -98,7 +104,7 @@ test "a break is offered if the story then ends on the last posting day of 9999"
 // Chapter 1 ended on January 4, and the next three Mondays are closed.
 fn advice_after_weeks_off(lines: Str) -> ShortestBreak? {
   start = "post mon from 2027-01-04\ndraw 1 page every 10 days\nchapter 1 page"
-  draft = Comic { plan: plan.parse("{start}\n{lines} pages by 2027-01-31") }
+  draft = Comic { plan: plan.parse("{start}\n{lines} pages by 2027-01-31", :any_date) }
   today = day("2027-02-01")
   history = History { published: draft.unrecorded(day("2027-01-04")), open_from: today }
   comic = Comic { ..draft, history }

@@ -26,12 +26,16 @@ fn post_of(sketch: Sketch, update: Update) -> Post {
 data Running { comic: Comic, sketch: Sketch, archive: Archive }
 
 fn unpublished(sketch: Sketch) -> Running {
-  Running { comic: Comic { plan: plan.parse(sketch.text()) }, sketch, archive: Archive {} }
+  Running {
+    comic: Comic { plan: plan.parse(sketch.text(), :any_date) },
+    sketch,
+    archive: Archive {},
+  }
 }
 
 // Publishes up to this day or the first miss, and then changes the plan.
 fn running(original: Sketch, through: Int, sketch: Sketch) -> Running {
-  outlook = Comic { plan: plan.parse(original.text()) }.forecast()
+  outlook = Comic { plan: plan.parse(original.text(), :any_date) }.forecast()
   end = outlook.rows.find_where(row => row.is_late() or row.post().day > through)
   rows = outlook.rows[..end else outlook.rows.size]
   latest = rows.last() else return unpublished(sketch)
@@ -47,7 +51,7 @@ fn running(original: Sketch, through: Int, sketch: Sketch) -> Running {
   }
 
   Running {
-    comic: Comic { plan: plan.parse(sketch.text()), history },
+    comic: Comic { plan: plan.parse(sketch.text(), :any_date), history },
     sketch,
     archive: Archive { posts: rows.map(row => row.post()), through: last_day },
   }
@@ -68,7 +72,7 @@ fn compare_forecast(outlook: Forecast, expected: Outcome) {
 }
 
 test "dates, misses, ready dates and each day's buffer match the model" (sketch: Sketch) {
-  compare_forecast(Comic { plan: plan.parse(sketch.text()) }.forecast(), sketch.play())
+  compare_forecast(Comic { plan: plan.parse(sketch.text(), :any_date) }.forecast(), sketch.play())
 }
 
 // Returns how many of the goals had a break.
@@ -131,7 +135,7 @@ test "publishing moves no date, and a new schedule moves no published one" (
   other: Sketch,
   through: Offset,
 ) {
-  draft = Comic { plan: plan.parse(sketch.text()) }
+  draft = Comic { plan: plan.parse(sketch.text(), :any_date) }
   due = draft.unrecorded(day_of(through)) catch Unfinished(_) {
     outcome = sketch.play()
     expect outcome.late.find(true) is some(miss) and outcome.posts[miss].day <= through
@@ -140,11 +144,13 @@ test "publishing moves no date, and a new schedule moves no published one" (
 
   expect due.size == sketch.play().posts.count(post => post.day <= through)
   empty_day = draft.history.empty_day_to_close(due, day_of(through))
-  history = archive.parse(archive.extended(archive.blank, draft.plan.chapters, due, empty_day))
+  history =
+    archive.parse(archive.extended(archive.blank, draft.plan.chapters, due, empty_day), :any_date)
   expect Comic { ..draft, history }.forecast().rows == draft.forecast().rows
 
   edited = plan.parse(
-    Sketch { ..sketch, posting: other.posting, changes: other.changes, pause: other.pause }.text()
+    Sketch { ..sketch, posting: other.posting, changes: other.changes, pause: other.pause }.text(),
+    :any_date,
   )
   dated = calendar.updates(edited.chapters, edited.schedule, history)
   expect dated[..due.size] == due
@@ -319,7 +325,7 @@ test "copying recover's lines leaves nothing tight or late, and moves nothing pa
 
     past = comic.past_updates(outlook, today)
     for text in mended {
-      after = Comic { ..comic, plan: plan.parse(text) }.forecast()
+      after = Comic { ..comic, plan: plan.parse(text, :any_date) }.forecast()
       expect after.first_miss() is none and comic.first_tight(after, today, spare) is none
       expect after.rows[..comic.past_updates(after, today)].map(row => row.update)
         == outlook.rows[..past].map(row => row.update)

@@ -27,6 +27,17 @@ pub data Span { first: Day, last: Day } where first <= last
 // The work would run past the end of the year 9999.
 pub data OffCalendar {}
 
+// How late the `finished` line and the archive's rows may be dated. They tell of what has happened,
+// so that's the real today, unless she has chosen another day to look from.
+pub type DateLimit = real_today(Day) | any_date
+
+pub fn DateLimit.allows(self, day: Day) -> Bool {
+  match self {
+    :real_today(real_today) => day <= real_today
+    :any_date => true
+  }
+}
+
 pub fn Span.has(self, day: Int) -> Bool { @first <= day <= @last }
 
 // Day 0 was a Thursday.

@@ -2,7 +2,7 @@ import ./helpers { day }
 
 // She posts twice a week from Monday, January 4, and draws a page in two working days.
 fn forecast_of(lines: Str) -> Forecast {
-  comic = plan.parse("post mon thu from 2027-01-04\ndraw 1 page every 2 days\n{lines}")
+  comic = plan.parse("post mon thu from 2027-01-04\ndraw 1 page every 2 days\n{lines}", :any_date)
   Forecast(comic, calendar.updates(comic.chapters, comic.schedule))
 }
 
@@ -100,7 +100,8 @@ test "writing down what's left, on any day, moves no ready date" (
     comic = plan.parse(
       start
         + "special 2028-01-04 {if left == 0 { "finished" } else { pages_text(left, per_days) }}: Poster\n"
-        + "finished {pages_text(drawn - on_poster, per_days)} by {days.label(today).last_bytes(10)}"
+        + "finished {pages_text(drawn - on_poster, per_days)} by {days.label(today).last_bytes(10)}",
+      :any_date,
     )
 
     outlook = Forecast(comic, calendar.updates(comic.chapters, comic.schedule))

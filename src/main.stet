@@ -8,7 +8,7 @@ import ./advice
 import ./archive
 import ./calendar { Update }
 import ./comic { Comic }
-import ./days { Day, OffCalendar }
+import ./days { DateLimit, Day, OffCalendar }
 import ./forecast { Spare }
 import ./plan { Mistake }
 import ./report
@@ -52,12 +52,18 @@ fn local_today() -> Day {
   zone.local(system.time_zone()).to_local(Clock.now()).date.day_number()
 }
 
-fn View.day(self) -> Day { @today?.day_number() else local_today() }
+// Returns the day to look from, and how late the plan and the archive may be dated.
+fn viewpoint(chosen_date: time.Date?) -> (Day, DateLimit) {
+  if chosen_date is some(date) { return (date.day_number(), :any_date) }
+
+  real_today = local_today()
+  (real_today, :real_today(real_today))
+}
 
 fn folder_path(folder: cli.File?) -> Path { folder?.path() else "." }
 
-fn read_plan(folder: Path, real_today: Day?) -> plan.Plan {
-  plan.parse(io.read_text("{folder}/plan.txt"), real_today)
+fn read_plan(folder: Path, limit: DateLimit) -> plan.Plan {
+  plan.parse(io.read_text("{folder}/plan.txt"), limit)
 }
 
 // Reading a broken link fails just as if there were no archive yet, so one is refused here.
@@ -68,19 +74,18 @@ fn archive_path(folder: Path) -> Path {
 }
 
 // Returns the comic, and the day to look at it from.
-fn read_comic(folder: Path, view: View) -> (Comic, Day) {
-  today = view.day()
+fn read_comic(folder: Path, chosen_date: time.Date?) -> (Comic, Day) {
+  (today, limit) = viewpoint(chosen_date)
   saved: List<u8>? = io.read(archive_path(folder)) catch io.Error { reason: :missing, .. } { none }
 
-  real_today: Day? = if view.today is none { today } else { none }
-  current_plan = read_plan(folder, real_today)
-  (Comic { plan: current_plan, history: archive.parse(archive.text_of(saved), real_today) }, today)
+  current_plan = read_plan(folder, limit)
+  (Comic { plan: current_plan, history: archive.parse(archive.text_of(saved), limit) }, today)
 }
 
 fn show(folder: Path, view: View, with_listing: Bool) -> Text {
   claim never uses files except [files.read]
 
-  (webcomic, today) = read_comic(folder, view)
+  (webcomic, today) = read_comic(folder, view.today)
   outlook = webcomic.forecast()
   listing = if with_listing { report.listing(webcomic, outlook, today) } else { "" }
   listing + report.summary(webcomic, outlook, today, advice.for_status(webcomic, outlook, today))
@@ -89,7 +94,7 @@ fn show(folder: Path, view: View, with_listing: Bool) -> Text {
 fn recover(folder: Path, options: Recover) -> Text {
   claim never uses files except [files.read]
 
-  (webcomic, today) = read_comic(folder, View { today: options.today })
+  (webcomic, today) = read_comic(folder, options.today)
   outlook = webcomic.forecast()
   report.ways_to_recover(outlook, advice.for_recovery(webcomic, outlook, today, options.spare))
 }
@@ -106,12 +111,13 @@ fn publish(folder: Path, options: Publish) -> Text {
   claim succeeds == (io.update returned _)
   claim never uses files except [files.read, io.update]
 
-  today = local_today()
-  through = options.through?.day_number() else today
-  if through > today { fail NotYet { day: through } }
+  real_today = local_today()
+  through = options.through?.day_number() else real_today
+  if through > real_today { fail NotYet { day: through } }
 
   path = archive_path(folder)
-  current_plan = read_plan(folder, today)
+  limit = DateLimit.real_today(real_today)
+  current_plan = read_plan(folder, limit)
   var added = List<Update>()
   io.update(path, contents => {
     // What's saved is the archive that was found, a line for each update that it lacks, and one
@@ -119,17 +125,17 @@ fn publish(folder: Path, options: Publish) -> Text {
     claim if succeeds {
       (contents else archive.blank.bytes).utf8() is some(text)
         and added
-          == Comic { plan: current_plan, history: archive.parse(text, today) }.unrecorded(through)
+          == Comic { plan: current_plan, history: archive.parse(text, limit) }.unrecorded(through)
         and result == archive.with_lines(
           text,
           current_plan.chapters,
           added,
-          archive.parse(text, today).empty_day_to_close(added, through),
+          archive.parse(text, limit).empty_day_to_close(added, through),
         )
     }
 
     saved = archive.text_of(contents)
-    webcomic = Comic { plan: current_plan, history: archive.parse(saved, today) }
+    webcomic = Comic { plan: current_plan, history: archive.parse(saved, limit) }
     added = webcomic.unrecorded(through)
     empty_day = webcomic.history.empty_day_to_close(added, through)
     archive.extended(saved, current_plan.chapters, added, empty_day).into_bytes()

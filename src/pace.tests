@@ -3,7 +3,7 @@ import ./plan
 
 // She posts on Mondays from January 11, so she has five working days for her first update.
 fn pace_for(lines: Str, spare: Spare = 0) -> Pace? {
-  comic = Comic { plan: plan.parse("post mon from 2027-01-11\n{lines}") }
+  comic = Comic { plan: plan.parse("post mon from 2027-01-11\n{lines}", :any_date) }
   (outlook, today) = (comic.forecast(), day("2027-01-04"))
   if comic.first_tight(outlook, today, spare) is none { panic("the test's plan isn't tight") }
   needed(comic, outlook, today, spare)

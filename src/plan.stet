@@ -1,7 +1,7 @@
 // Reads the plan, which is the text file that the artist keeps. README.md describes its lines.
 import unicode
 import ./calendar { Routine, Schedule, Special }
-import ./days { Day, Span, Weekday, Weekdays }
+import ./days { DateLimit, Day, Span, Weekday, Weekdays }
 import ./drawing {
   Artist, Fraction, Pace, Progress, SpecialSize, max_special_denominator, no_fraction,
 }
@@ -39,16 +39,13 @@ type Draft {
   progress: Progress? = none,
 }
 
-// The `finished` line can't be dated after today, if that's given.
-pub fn parse(text: Str, today: Day? = none) -> Plan {
-  claim if succeeds and today is some(day) { result.artist.progress.day <= day }
+// The `finished` line can't be dated after the limit.
+pub fn parse(text: Str, limit: DateLimit) -> Plan {
+  claim if succeeds and limit is :real_today(now) { result.artist.progress.day <= now }
 
   var draft = Draft {}
   for index, line in text.trim_prefix("\u{feff}").lines() {
-    draft.add_line(line) catch e { fail Mistake { line: index + 1, message: e.message } }
-    if draft.progress?.day is some(counted_on) and today is some(day) and counted_on > day {
-      fail Mistake { line: index + 1, message: "{days.label(counted_on)} hasn't come yet" }
-    }
+    draft.add_line(line, limit) catch e { fail Mistake { line: index + 1, message: e.message } }
   }
 
   draft.finish()
@@ -82,7 +79,11 @@ fn ChapterDraft.finish(self) -> Chapter {
   }
 }
 
-fn Draft.add_line(edit self, line: Str) {
+fn Draft.add_line(edit self, line: Str, limit: DateLimit) {
+  claim if succeeds and @progress is some(progress) {
+    @progress == old @progress or limit.allows(progress.day)
+  }
+
   (words, title) = split_line(line)
   match words {
     [] if title.is_empty() => {}
@@ -103,7 +104,7 @@ fn Draft.add_line(edit self, line: Str) {
     ["work", ..] => set_once(edit @workdays, "work", read_weekdays(words[1..]))
     ["away", ..] => @away.push(read_span("away", words[1..]))
     ["finished", .., "page" | "pages", "by", date] =>
-      set_once(edit @progress, "finished", read_progress(words[1..words.size - 3], read_day(date)))
+      @set_progress(read_progress(words[1..words.size - 3], read_day(date)), limit)
     else => fail malformed(words.first() else "")
   }
 }
@@ -168,6 +169,11 @@ fn Draft.add_chapter_break(edit self, updates: Count) {
 fn Draft.add_special(edit self, day: Day, special: Special) {
   if @specials.has(day) { fail bad("that day already has a special") }
   @specials[day] = special
+}
+
+fn Draft.set_progress(edit self, progress: Progress, limit: DateLimit) {
+  set_once(edit @progress, "finished", progress)
+  if not limit.allows(progress.day) { fail bad("{days.label(progress.day)} hasn't come yet") }
 }
 
 fn set_once<T>(edit slot: T?, keyword: Str, take value: T) {

@@ -23,7 +23,7 @@ const every_line = """
   """
 
 test "every kind of line is read" {
-  plan = parse(every_line)
+  plan = parse(every_line, :any_date)
   expect plan.chapters == [
     Chapter { pages: 6, title: "Issue #1: Salt", spreads: Set.of([5]), break_after: 3 },
     Chapter { pages: 1 },
@@ -54,16 +54,17 @@ test "every kind of line is read" {
 }
 
 test "she works from Monday to Friday unless the plan says otherwise" {
-  expect parse(every_line.replace("work tue sat", "")).artist.workdays
+  expect parse(every_line.replace("work tue sat", ""), :any_date).artist.workdays
     == [:mon, :tue, :wed, :thu, :fri]
 }
 
 test "a file from Windows reads the same" {
-  expect parse("\u{feff}" + every_line.replace("\n", "\r\n")) == parse(every_line)
+  expect parse("\u{feff}" + every_line.replace("\n", "\r\n"), :any_date)
+    == parse(every_line, :any_date)
 }
 
 fn mistake_in(text: Str) -> Text {
-  _ = parse(text) catch e { return "{e.line else 0}: {e.message}" }
+  _ = parse(text, :any_date) catch e { return "{e.line else 0}: {e.message}" }
   "no mistake"
 }
 
@@ -95,7 +96,7 @@ test "a spread has to fit its chapter" {
 test "an opening belongs to the chapter above it" {
   (count, noun) = (each(1..=4), each("page", "pages"))
   text = every_line.replace("chapter 1 page", "chapter 4 pages\nopen with {count} {noun}")
-  expect parse(text).chapters.map(chapter => chapter.opens_with) == [none, count]
+  expect parse(text, :any_date).chapters.map(chapter => chapter.opens_with) == [none, count]
 }
 
 test "an opening has to fit its chapter, which has only one" {
@@ -149,7 +150,7 @@ test "a special's fraction is between 0 and 1, and its bottom is at most 12" {
     for denominator in 0..=14 {
       text = every_line.replace("3 pages:", "{whole}{numerator}/{denominator} {noun}:")
       if 0 < numerator < denominator <= 12 {
-        expect parse(text).schedule.specials[day("2027-10-31")].size
+        expect parse(text, :any_date).schedule.specials[day("2027-10-31")].size
           == SpecialSize { pages, partial: Fraction { numerator, denominator } }
       } else {
         expect mistake_in(text).starts_with("14: ")

@@ -19,7 +19,7 @@ pub fn printed_recovery(webcomic: Comic, today: Day, spare: Spare) -> List<Text>
 // Returns what `publish` would say against recording the post, if that's the one that it refuses.
 fn objection_to(post: Post, plan_text: Str) -> Text? {
   day = model.date(post.day).day_number()
-  _ = Comic { plan: plan.parse(plan_text) }.unrecorded(day) catch Unfinished(problem) {
+  _ = Comic { plan: plan.parse(plan_text, :any_date) }.unrecorded(day) catch Unfinished(problem) {
     :due(Row { update, .. }) = problem else panic("nothing is published")
     is_post = update.day == day and (update.installment()?.chapter else 0) == post.chapter
     return if is_post { unfinished(problem) } else { none }
@@ -87,7 +87,7 @@ fn daily_comic(lines: Str) -> Comic {
     {lines}
     chapter 1 page
     """
-  Comic { plan: plan.parse(text) }
+  Comic { plan: plan.parse(text, :any_date) }
 }
 
 fn recovery_lines(lines: Str) -> List<Text> {

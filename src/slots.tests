@@ -5,7 +5,7 @@ import ./plan
 // She posts on Mondays from January 4, has two of five pages, and draws a page in two weeks.
 fn waits(lines: Str = "", spare: Spare = 0) -> List<Int> {
   start = "post mon from 2027-01-04\ndraw 1 page every 10 days\nchapter 5 pages"
-  comic = Comic { plan: plan.parse("{start}\nfinished 2 pages by 2027-01-03\n{lines}") }
+  comic = Comic { plan: plan.parse("{start}\nfinished 2 pages by 2027-01-03\n{lines}", :any_date) }
   slots = Slots(comic.plan, spare, day("2027-01-04"), 5)
   comic.forecast().rows
     .filter(row => row.update.content is :story(_))
