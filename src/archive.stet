@@ -47,30 +47,38 @@ pub fn parse(text: Str, limit: DateLimit) -> History {
   for entry in entries {
     invariant every update in published { update.day < open_from }
 
-    day = entry.date.day_number()
-    if not limit.allows(day) {
-      fail Damaged { message: "the row for {entry.date} is dated after today" }
+    if entry.fault(limit, published, open_from) is some(fault) {
+      fail Damaged { message: "the row for {entry.date} {fault}" }
     }
 
+    day = entry.date.day_number()
     if entry.content() is some(content) {
       published.push(Update { day, content })
       if content is :story(part) and entry.special is some(title) {
         titles.push(RecordedTitle { day, chapter: part.chapter, title })
       }
-    } else if not entry.is_empty_day() {
-      fail Damaged { message: "the row for {entry.date} isn't a page, a spread or a special" }
-    } else if published.is_empty() {
-      fail Damaged { message: "the row for {entry.date} is empty, and no update is above it" }
-    }
-
-    if day < open_from {
-      fail Damaged { message: "the row for {entry.date} isn't later than the one above it" }
     }
 
     open_from = day + 1
   }
 
   History { published, titles, open_from }
+}
+
+// Returns why this row is refused, given the updates above it and the first day that's still open.
+fn Entry.fault(self, limit: DateLimit, published: [Update], open_from: Int) -> Str? {
+  day = @date.day_number()
+  if not limit.allows(day) {
+    "is dated after today"
+  } else if @is_empty_day() and published.is_empty() {
+    "is empty, and no update is above it"
+  } else if not @is_empty_day() and @content() is none {
+    "isn't a page, a spread or a special"
+  } else if day < open_from {
+    "isn't later than the one above it"
+  } else {
+    none
+  }
 }
 
 fn Entry.is_empty_day(self) -> Bool {
@@ -80,7 +88,7 @@ fn Entry.is_empty_day(self) -> Bool {
 fn Entry.content(self) -> Content? {
   match (@chapter, @first_page, @last_page, @special) {
     (none, none, none, some(title)) => :special(title)
-    (some(chapter), some(first), some(last), _) if first == 1 or first <= last <= first + 1 =>
+    (some(chapter), some(first), some(last), _) if story.fits_one_update(first, last) =>
       :story(Installment { chapter, first, last })
     else => none
   }

@@ -17,7 +17,13 @@ pub data Chapter {
 
 // What one update adds to the story: a page, both halves of a spread, or a chapter's opening.
 pub data Installment { chapter: Count, first: Count, last: Count }
-  where first == 1 or first <= last <= first + 1
+  where fits_one_update(first, last)
+
+// An update has a single page or a spread, unless it's an opening. That begins at page 1, and may
+// have any number of pages.
+pub fn fits_one_update(first: Count, last: Count) -> Bool {
+  first == 1 or first <= last <= first + 1
+}
 
 pub fn Installment.pages(self) -> Int { @last - @first + 1 }
 
