@@ -95,7 +95,7 @@ fn Entry.content(self) -> Content? {
 }
 
 // An update's line in the archive.
-pub spec fn line_for(chapters: [Chapter], update: Update) -> [u8] {
+pub spec fn csv_line_for(chapters: [Chapter], update: Update) -> [u8] {
   date = "{time.Date.from_day_number(update.day)}"
   cells: List<Text> = match update.content {
     :story(part) => {
@@ -108,14 +108,14 @@ pub spec fn line_for(chapters: [Chapter], update: Update) -> [u8] {
   csv.format_row(cells, 5, ',') + "\n"
 }
 
-spec fn line_for_empty(day: Day) -> [u8] {
+spec fn csv_line_for_empty(day: Day) -> [u8] {
   cells: List<Text> = ["{time.Date.from_day_number(day)}", "", "", "", ""]
   csv.format_row(cells, 5, ',') + "\n"
 }
 
 // The text followed by a line for each of these updates, and one for any empty day. An editor may
 // have left its last line open.
-pub spec fn with_lines(
+pub spec fn with_csv_lines(
   text: [u8],
   chapters: [Chapter],
   updates: [Update],
@@ -124,21 +124,21 @@ pub spec fn with_lines(
   if updates.is_empty() and empty_day is none { return text }
 
   ended = if text.last() == '\n' { text } else { text + "\n" }
-  lines = updates.flat_map(update => line_for(chapters, update))
-  if empty_day is some(day) { ended + (lines + line_for_empty(day)) } else { ended + lines }
+  lines = updates.flat_map(update => csv_line_for(chapters, update))
+  if empty_day is some(day) { ended + (lines + csv_line_for_empty(day)) } else { ended + lines }
 }
 
 // Returns the archive's text with these updates added, and then any empty day.
 pub fn extended(text: Str, chapters: [Chapter], updates: [Update], empty_day: Day? = none) -> Text {
   // Not a byte of what's already recorded is changed.
   claim result.starts_with(text)
-  claim result == with_lines(text, chapters, updates, empty_day)
+  claim result == with_csv_lines(text, chapters, updates, empty_day)
 
   if updates.is_empty() and empty_day is none { return text }
 
   var rows = csv.Writer.for_programs(',', line_ending: :lf)
   for at, update in updates {
-    invariant rows.pending_text() == updates[..at].flat_map(each => line_for(chapters, each))
+    invariant rows.pending_text() == updates[..at].flat_map(each => csv_line_for(chapters, each))
     invariant not rows.escapes_formulas()
       and rows.separator_byte() == ','
       and rows.row_ending() == :lf

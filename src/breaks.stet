@@ -67,7 +67,7 @@ pub fn break_for(comic: Comic, after_chapter: Int, delay: Size) -> ChapterBreak 
   ChapterBreak { after_chapter, updates: taken + delay }
 }
 
-// Whether the chapter after this one opens on this row.
+// Whether the chapter after this one begins on this row.
 spec fn follows(row: Row, chapter: Int) -> Bool {
   chapter >= 1
     and row.update.content is :story(part)
@@ -185,7 +185,7 @@ fn open_places(comic: Comic, outlook: Forecast, today: Day) -> List<Int> {
     every i in 0..j { result[i] < result[j] }
   }
 
-  proof chapters_open_in_order(comic, outlook)
+  proof chapters_begin_in_order(comic, outlook)
   outlook.rows[comic.past_updates(outlook, today)..].filter_map(row => chapter_before(row))
 }
 

@@ -215,8 +215,9 @@ pub spec fn is_calendar(
   published = history.published
   (parts, dates) = (story_in(dated), story_dates(dated))
   is_in_order(dated)
-    // Story pages appear once and in order, and both halves of a spread appear together.
+    // Story pages appear once and in order.
     and story.tells_in_order(chapters, parts)
+    // An opening's pages appear together, as do both halves of a spread. Other pages appear alone.
     and (every part in parts { story.is_whole(chapters, part) })
     // Published dates never change.
     and dated.size >= published.size

@@ -149,7 +149,12 @@ test "publishing moves no date, and a new schedule moves no published one" (
   expect Comic { ..draft, history }.forecast().rows == draft.forecast().rows
 
   edited = plan.parse(
-    Sketch { ..sketch, posting: other.posting, changes: other.changes, pause: other.pause }.text(),
+    Sketch {
+      ..sketch,
+      posting: other.posting,
+      changes: other.changes,
+      dated_break: other.dated_break,
+    }.text(),
     :any_date,
   )
   dated = calendar.updates(edited.chapters, edited.schedule, history)
@@ -194,7 +199,7 @@ test "each kind of edit to a comic that starts well is dated or refused as in th
 
   // The comparison would show little if these plans were all refused, or none were.
   expect verdicts.count(verdict => verdict == :accepted) >= 50
-  if part is :opening | :later_chapters | :specials { expect verdicts.has(:conflict) }
+  if part is :first_chapter | :later_chapters | :specials { expect verdicts.has(:conflict) }
   if part is :drawing { expect verdicts.has(:unfinished) }
 }
 

@@ -101,16 +101,17 @@ pub type Desk {
   pub readonly artist: Artist,
   pub readonly assigned: ProofOnly<i128>,  // The work in all of the jobs so far.
   morning: Int,                            // The first day that no job has used.
-  spare: i128,                             // What's left of the day before that.
+  leftover: i128,                          // The work that's left in the day before that.
 }
   claim @morning > @artist.progress.day
-  claim @artist.work_before(@morning) == @assigned + @spare and 0 <= @spare < @artist.work_per_day()
+  claim @artist.work_before(@morning) == @assigned + @leftover
+    and 0 <= @leftover < @artist.work_per_day()
   claim @assigned == 0 or @artist.work_before(@morning - 1) < @assigned
 
 pub fn Desk.new(artist: Artist) -> Desk {
   claim result.artist == artist and result.assigned == 0
 
-  Desk { artist, assigned: proof_only(0), morning: artist.progress.day + 1, spare: 0 }
+  Desk { artist, assigned: proof_only(0), morning: artist.progress.day + 1, leftover: 0 }
 }
 
 // Does the next job, and returns the first day on which it can be posted, or none if there was
@@ -125,7 +126,7 @@ pub fn Desk.finish(edit self, work: Work) -> Day? {
 
   if work == 0 { return none }
 
-  var morning = @morning, available = @spare
+  var morning = @morning, available = @leftover
   while available < work {
     invariant @artist.work_before(morning) == @assigned + available
     invariant @artist.work_before(morning - 1) < @assigned + work
@@ -136,7 +137,7 @@ pub fn Desk.finish(edit self, work: Work) -> Day? {
   }
 
   ready = Day.of(morning) else fail OffCalendar {}
-  (@morning, @spare) = (morning, available - work)
+  (@morning, @leftover) = (morning, available - work)
   @assigned = proof_only(@assigned + work)
   ready
 }

@@ -239,7 +239,9 @@ pub fn Forecast.buffer_on(self, day: Day) -> Int? {
   if day < @counted_on and in_hand > 0 { none } else { in_hand }
 }
 
-// The plan may differ from the forecast's own in its breaks.
+// Returns the work that she's taken to have done on the story after her progress was counted, and
+// before this day. A forecast keeps its plan only for proofs, so her pace, her working days and the
+// specials' sizes come from `plan`. That may differ from the forecast's own in its breaks.
 pub fn Forecast.count_story_drawn(self, plan: Plan, day: Day) -> Work {
   proved require plan.artist == @plan.artist
   proved require identical(plan.schedule.specials, @plan.schedule.specials)

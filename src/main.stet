@@ -126,7 +126,7 @@ fn publish(folder: Path, options: Publish) -> Text {
       (contents else archive.blank.bytes).utf8() is some(text)
         and added
           == Comic { plan: current_plan, history: archive.parse(text, limit) }.unrecorded(through)
-        and result == archive.with_lines(
+        and result == archive.with_csv_lines(
           text,
           current_plan.chapters,
           added,

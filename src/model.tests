@@ -14,7 +14,7 @@ pub data ChapterSketch {
   others_are_spreads: [Bool; 3],
   others: Few,
   opens_with: Pieces?,  // The `open with` line takes in up to this many single pages and spreads.
-  pause: Few,
+  break_after: Few,
 }
 
 pub type Bottom = Int where 1 <= it <= 12
@@ -24,11 +24,11 @@ pub data SpecialSketch { day: Offset, pages: Few, top: Offset, bottom: Bottom }
 
 // Every value of this is a valid plan.
 pub data Sketch {
-  opening: ChapterSketch,
+  first_chapter: ChapterSketch,
   chapters: [ChapterSketch?; 3],
   posting: WeekdayBits,
   changes: [(Offset, WeekdayBits)?; 2],
-  pause: (Offset, Few)?,
+  dated_break: (Offset, Few)?,
   specials: [SpecialSketch?; 3],
   pace: (Few, Few),
   working: WeekdayBits,
@@ -110,7 +110,7 @@ fn ChapterSketch.update_sizes(self) -> List<Int> {
 }
 
 pub fn Sketch.story(self) -> List<ChapterSketch> {
-  var story: List<ChapterSketch> = [@opening]
+  var story: List<ChapterSketch> = [@first_chapter]
   story.append(@chapters.filter_map(chapter => chapter))
   story
 }
@@ -125,7 +125,7 @@ fn random_chapter(edit rng: random.Rng) -> ChapterSketch {
     others_are_spreads: [rng.below(4) == 0, rng.below(4) == 0, rng.below(4) == 0],
     others: rng.below(4),
     opens_with: if rng.below(3) == 0 { 1 + rng.below(4) } else { none },
-    pause: rng.below(2),
+    break_after: rng.below(2),
   }
 }
 
@@ -136,30 +136,30 @@ fn random_special(edit rng: random.Rng) -> SpecialSketch {
 
 // Returns a plan whose first chapter is finished, and whose artist is slow.
 pub fn falling_behind(edit rng: random.Rng) -> Sketch {
-  opening = random_chapter(edit rng)
+  first_chapter = random_chapter(edit rng)
   Sketch {
-    opening,
+    first_chapter,
     chapters: [random_chapter(edit rng), random_chapter(edit rng), random_chapter(edit rng)],
     posting: 1 + rng.below(127),
     changes: [(rng.below(41), 1 + rng.below(127)), none],
-    pause: (rng.below(41), rng.below(4)),
+    dated_break: (rng.below(41), rng.below(4)),
     specials: [random_special(edit rng), random_special(edit rng), none],
     pace: (rng.below(2), 1 + rng.below(3)),
     working: 1 + rng.below(127),
     away: (rng.below(41), rng.below(4)),
     counted_on: rng.below(4),
-    finished: opening.sizes().sum() + rng.below(3),
+    finished: first_chapter.sizes().sum() + rng.below(3),
     quarters: rng.below(4),
   }
 }
 
 // The part of a plan that she rewrites.
-pub type Edit = schedule | chapter_breaks | opening | later_chapters | specials | drawing
+pub type Edit = schedule | chapter_breaks | first_chapter | later_chapters | specials | drawing
 
 fn Sketch.with_breaks_of(take self, updates: Few) -> Sketch {
-  @opening.pause = updates
+  @first_chapter.break_after = updates
   for edit slot in @chapters {
-    if edit slot is some(chapter) { chapter.pause = updates }
+    if edit slot is some(chapter) { chapter.break_after = updates }
   }
 
   self
@@ -172,10 +172,10 @@ pub fn Sketch.edited(self, part: Edit, other: Sketch) -> Sketch {
       ..self,
       posting: other.posting,
       changes: other.changes,
-      pause: other.pause,
+      dated_break: other.dated_break,
     }
-    :chapter_breaks => @with_breaks_of(other.opening.pause)
-    :opening => Sketch { ..self, opening: other.opening }
+    :chapter_breaks => @with_breaks_of(other.first_chapter.break_after)
+    :first_chapter => Sketch { ..self, first_chapter: other.first_chapter }
     :later_chapters => Sketch { ..self, chapters: other.chapters }
     :specials => Sketch { ..self, specials: [@specials[0], other.specials[1], other.specials[2]] }
     :drawing => Sketch {
@@ -225,7 +225,10 @@ pub fn Sketch.text(self, change: Change = Change {}) -> Text {
   partial = if @quarters > 0 { "{@quarters}/4" } else { "" }
   text.add("finished {@finished_pages()} {partial} pages by {date(@counted_on - 1)}\n")
   for day, bits in @routines() { text.add("post{names(bits)} from {date(day)}\n") }
-  if @pause is some((first, more)) { text.add("break {date(first)} to {date(first + more)}\n") }
+  if @dated_break is some((first, more)) {
+    text.add("break {date(first)} to {date(first + more)}\n")
+  }
+
   if change.dated is some((first, more)) {
     text.add("break {date(first)} to {date(first + more)}\n")
   }
@@ -244,7 +247,7 @@ pub fn Sketch.text(self, change: Change = Change {}) -> Text {
       page += size
     }
 
-    if chapter.pause > 0 { text.add("break {chapter.pause} updates\n") }
+    if chapter.break_after > 0 { text.add("break {chapter.break_after} updates\n") }
     extra = change.extra_after(index + 1)
     if extra > 0 { text.add("break {extra} updates\n") }
   }
@@ -262,7 +265,7 @@ fn Sketch.posts(self, archive: Archive, change: Change) -> List<Post> {
       page += size
     }
 
-    for _ in 0..chapter.pause + change.extra_after(index + 1) { queue.push_back(none) }
+    for _ in 0..chapter.break_after + change.extra_after(index + 1) { queue.push_back(none) }
   }
 
   // The first of them have the archive's dates, whatever was skipped between those.
@@ -282,7 +285,7 @@ fn Sketch.posts(self, archive: Archive, change: Change) -> List<Post> {
       posts.push(Post { day, chapter: 0, pages: [] })
     } else if day >= resumes
         and has_day(posting, day)
-        and not covers(@pause, day)
+        and not covers(@dated_break, day)
         and not covers(change.dated, day) {
       has_to_wait = archive.is_closed(day) and queue.first() is some(some(_))
       if not has_to_wait and queue.pop_front() is some(some(post)) {
@@ -459,7 +462,7 @@ fn Sketch.skipping(self, first: Int, updates: Int) -> (Int, Int) {
   while skipped < updates {
     day += 1
     posting = routines.get(day) else posting
-    is_free = not specials.has(day) and not covers(@pause, day)
+    is_free = not specials.has(day) and not covers(@dated_break, day)
     if day >= first and has_day(posting, day) and is_free { skipped += 1 }
   }
 

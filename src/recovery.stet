@@ -141,7 +141,7 @@ fn shortest_breaks(comic: Comic, outlook: Forecast, today: Day, spare: Spare) ->
   last_page = outlook.rows[outlook.rows.size - 1].pages_out
   open_slots = Slots(comic.plan, spare, outlook.rows[past].update.day, last_page)
   waits = waits_needed(proof_only(comic), outlook, past, open_slots)
-  lines = waits.map(wait => line_for(comic, outlook.rows[wait.row], wait.delay, open_slots))
+  lines = waits.map(wait => break_line_for(comic, outlook.rows[wait.row], wait.delay, open_slots))
   proof needed_waits_are_shortest(comic, outlook, today, spare, past, waits, lines)
 
   // The dates come from the plan with those lines in it, which also shows that they work.
@@ -187,7 +187,7 @@ fn waits_needed(
   claim are_placed(outlook, result) and are_needed(outlook, open_slots.spare, past, result)
 
   rows = outlook.rows
-  var waits = List<ChapterWait>(), total_delay = 0, opening: Size? = none
+  var waits = List<ChapterWait>(), total_delay = 0, chapter_start: Size? = none
   for at in past..rows.size {
     spec running = chapter_after(outlook.updates[..at])
 
@@ -197,18 +197,18 @@ fn waits_needed(
 
     invariant are_needed(outlook, open_slots.spare, past, waits)
     invariant total_delay == waits.sum(wait => wait.delay) and total_delay >= 0
-    invariant if opening is some(first) {
+    invariant if chapter_start is some(first) {
       past <= first < at
-        and rows[first].update.content is :story(opener)
-        and opener.chapter == running
-        and opener.first == 1
+        and rows[first].update.content is :story(first_part)
+        and first_part.chapter == running
+        and first_part.first == 1
     } else {
       every wait in waits { wait.chapter == running }
     }
 
-    proof chapters_open_with_page_one(comic, outlook, at)
+    proof chapters_begin_at_page_one(comic, outlook, at)
     part = rows[at].update.installment() else continue
-    if part.first == 1 { opening = at }
+    if part.first == 1 { chapter_start = at }
 
     delay = open_slots.wait_of(rows[at]) - total_delay
     if delay <= 0 { continue }
@@ -219,17 +219,17 @@ fn waits_needed(
       wait.delay += delay
     } else {
       // The chapter that has begun runs on until a page has to wait.
-      waits.push(ChapterWait { row: opening else at, chapter: part.chapter, delay })
+      waits.push(ChapterWait { row: chapter_start else at, chapter: part.chapter, delay })
     }
   }
 
   waits
 }
 
-fn line_for(comic: Comic, held: Row, delay: Size, open_slots: Slots) -> BreakLine {
+fn break_line_for(comic: Comic, held: Row, delay: Size, open_slots: Slots) -> BreakLine {
   proved require held.update.day >= open_slots.start and delay > 0
   proved require identical(open_slots.plan, comic.plan)
-  claim is_line_for(comic, held, delay, result)
+  claim is_break_line_for(comic, held, delay, result)
 
   part = held.update.installment() else panic("a break holds back only the story")
   if part.first == 1 and part.chapter > 1 {

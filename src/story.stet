@@ -54,9 +54,9 @@ spec fn comes_next(chapters: [Chapter], earlier: Installment, chapter: Int, page
 // Whether these installments run from the story's first page to its last, with no gap or repeat.
 pub spec fn tells_in_order(chapters: [Chapter], told: [Installment]) -> Bool {
   final = chapters.last() else return told.is_empty()
-  told.first() is some(opening)
-    and opening.chapter == 1
-    and opening.first == 1
+  told.first() is some(beginning)
+    and beginning.chapter == 1
+    and beginning.first == 1
     and (every i in 1..told.size {
       comes_next(chapters, told[i - 1], told[i].chapter, told[i].first)
     })

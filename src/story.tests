@@ -7,7 +7,7 @@ test "each chapter's pages are numbered from 1" {
   expect outline([Chapter { pages: 2 }, Chapter { pages: 1 }]) == "1:1-1 1:2-2 2:1-1"
 }
 
-test "a spread may open a chapter, close it or follow another" {
+test "a spread may begin a chapter, end it or follow another" {
   chapters = [
     Chapter { pages: 5, spreads: Set.of([1, 4]) },
     Chapter { pages: 4, spreads: Set.of([3, 1]) },

@@ -175,8 +175,8 @@ proof fn trial_settles_it(
   }
 }
 
-// The story is back when the next chapter opens.
-proof fn opening_splits_story(
+// The story is back when the next chapter begins.
+proof fn resumption_splits_story(
   comic: Comic,
   outlook: Forecast,
   chapter_break: ChapterBreak,
@@ -281,8 +281,8 @@ proof fn late_row_rules_out(
 
   require is_trial(comic, outlook, chapter_break, trial)
   require trial.rows.has(row) and row.is_late() and goal.includes(trial, row.update.day)
-  require any opening in trial.rows {
-    follows(opening, chapter_break.after_chapter) and opening.update.day == resumes
+  require any chapter_start in trial.rows {
+    follows(chapter_start, chapter_break.after_chapter) and chapter_start.update.day == resumes
   }
 
   require longer >= delay_of(comic, chapter_break)
@@ -294,7 +294,7 @@ proof fn late_row_rules_out(
   (after, skipped, day) =
     (chapter_break.after_chapter, delay_of(comic, chapter_break), row.update.day)
   late_row_slips(comic, outlook, goal, chapter_break, trial, row)
-  opening_splits_story(comic, outlook, chapter_break, trial, resumes)
+  resumption_splits_story(comic, outlook, chapter_break, trial, resumes)
   if day < resumes {
     trial_has_those_dates(comic, outlook, chapter_break, trial, day)
     slip_stays(outlook, goal, after, skipped, longer, day)
@@ -525,7 +525,7 @@ proof fn open_is_past_archive(comic: Comic, outlook: Forecast, today: Day, after
   }
 }
 
-proof fn chapters_open_in_order(comic: Comic, outlook: Forecast) {
+proof fn chapters_begin_in_order(comic: Comic, outlook: Forecast) {
   require comic.has_forecast(outlook)
   claim every j in 0..outlook.rows.size {
     every i in 0..j {

@@ -8,7 +8,7 @@ spec fn chapter_after(updates: [Update]) -> Int {
   calendar.story_in(updates).last()?.chapter else 0
 }
 
-proof fn chapters_open_with_page_one(comic: Comic, outlook: Forecast, at: Int) {
+proof fn chapters_begin_at_page_one(comic: Comic, outlook: Forecast, at: Int) {
   spec before = chapter_after(outlook.updates[..at])
 
   require comic.has_forecast(outlook) and 0 <= at < outlook.rows.size
@@ -24,7 +24,7 @@ proof fn chapters_open_with_page_one(comic: Comic, outlook: Forecast, at: Int) {
   calendar.place_in_story(outlook.updates, at)
 }
 
-// Whether each wait is in a later chapter than the last, and all but the first are at an opening.
+// Whether each wait is in a later chapter than the last, and all but the first are at its page 1.
 spec fn are_placed(outlook: Forecast, waits: [ChapterWait]) -> Bool {
   every j, wait in waits {
     outlook.rows.get(wait.row) is some(row)
@@ -50,7 +50,7 @@ spec fn are_needed(outlook: Forecast, spare: Spare, past: Int, waits: [ChapterWa
   }
 }
 
-spec fn is_line_for(comic: Comic, held: Row, delay: Int, line: BreakLine) -> Bool {
+spec fn is_break_line_for(comic: Comic, held: Row, delay: Int, line: BreakLine) -> Bool {
   held.update.content is :story(part)
     and line.chapter() == part.chapter
     and skips(comic, line) == delay
@@ -312,7 +312,7 @@ proof fn needed_waits_are_shortest(
   require every wait in waits { past <= wait.row < outlook.rows.size and wait.delay > 0 }
   require are_placed(outlook, waits) and are_needed(outlook, spare, past, waits)
   require lines.size == waits.size and every i, wait in waits {
-    is_line_for(comic, outlook.rows[wait.row], wait.delay, lines[i])
+    is_break_line_for(comic, outlook.rows[wait.row], wait.delay, lines[i])
   }
 
   claim are_shortest(comic, today, spare, lines)
