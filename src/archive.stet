@@ -47,12 +47,8 @@ pub fn parse(text: Str, limit: DateLimit) -> History {
   for entry in entries {
     invariant every update in published { update.day < open_from }
 
-    if entry.fault(limit, published, open_from) is some(fault) {
-      fail Damaged { message: "the row for {entry.date} {fault}" }
-    }
-
     day = entry.date.day_number()
-    if entry.content() is some(content) {
+    if entry.checked_content(limit, published, open_from) is some(content) {
       published.push(Update { day, content })
       if content is :story(part) and entry.special is some(title) {
         titles.push(RecordedTitle { day, chapter: part.chapter, title })
@@ -65,21 +61,23 @@ pub fn parse(text: Str, limit: DateLimit) -> History {
   History { published, titles, open_from }
 }
 
-// Returns why this row is refused, given the updates above it and the first day that's still open.
-fn Entry.fault(self, limit: DateLimit, published: [Update], open_from: Int) -> Str? {
+// Returns what went out, or none for an empty day. It refuses a row that's damaged, or that can't
+// follow the updates and closed days above it.
+fn Entry.checked_content(self, limit: DateLimit, published: [Update], open_from: Int) -> Content? {
   day = @date.day_number()
-  if not limit.allows(day) {
-    "is dated after today"
-  } else if @is_empty_day() and published.is_empty() {
-    "is empty, and no update is above it"
-  } else if not @is_empty_day() and @content() is none {
-    "isn't a page, a spread or a special"
-  } else if day < open_from {
-    "isn't later than the one above it"
-  } else {
-    none
+  if not limit.allows(day) { fail @damage("is dated after today") }
+
+  content = @content()
+  if content is none {
+    if not @is_empty_day() { fail @damage("isn't a page, a spread or a special") }
+    if published.is_empty() { fail @damage("is empty, and no update is above it") }
   }
+
+  if day < open_from { fail @damage("isn't later than the one above it") }
+  content
 }
+
+fn Entry.damage(self, fault: Str) -> Damaged { Damaged { message: "the row for {@date} {fault}" } }
 
 fn Entry.is_empty_day(self) -> Bool {
   (@chapter, @first_page, @last_page, @special) is (none, none, none, none)
