@@ -58,7 +58,7 @@ break. Here, skipping three updates is enough to miss nothing, so add that line 
     break 3 updates
     chapter 12 pages: Salt
 
-Now there's no miss.
+Now there's no miss. Your buffer still runs out near the end, but each page is ready in time.
 
     $ out/buffer status comic --today 2024-01-01
     Today       Mon 2024-01-01
@@ -227,7 +227,8 @@ give an answer, so they don't rule out a crash. They also rely on the jobs under
 - Closed days keep the archive's specials and its chapter and page numbers, and gain nothing else.
 - A plan is accepted only if each chapter still has any title that was read for it from the archive.
 - An unpublished page takes the first open posting day after the page before it that has no dated break
-  or special. Between chapters, it first waits for exactly as many updates as the plan says to skip.
+  or special. Between chapters, it first waits for exactly as many such days, open or closed, as the
+  plan says to skip.
 - Running `publish` moves no page, even in the middle of a break.
 
 **Misses and the buffer** (src/forecast.stet and src/drawing.stet)
@@ -243,7 +244,8 @@ give an answer, so they don't rule out a crash. They also rely on the jobs under
 - The break comes before a chapter that hasn't begun, and no shorter one before any such chapter would do.
 - With it, nothing is late up to the update that it's for, and "Back on" and "Next miss" are what you get.
 - If a break is needed and none is found, either none would do, or the search gave up.
-- It's classed as withheld exactly when it would change how much of the story you're taken to have drawn.
+- It's classed as withheld exactly when it would change how much of the story you're taken to have drawn
+  before today.
 
 **Recovering** (src/comic.stet, src/pace.stet and src/recovery.stet)
 - The first tight update is the earliest one, and is found whenever there is one.
@@ -261,7 +263,8 @@ give an answer, so they don't rule out a crash. They also rely on the jobs under
 
 ### Checked on every run
 Before `recover` lists any breaks, it tries them all together. It checks that nothing is tight or late,
-that no recorded or past update moves, and that you're taken to have drawn just as much of the story.
+that no recorded or past update moves, and that you're taken to have drawn just as much of the story
+before today.
 
 ### Only tested
 - **Reading and printing.** The options, the plan and the archive are read correctly, including the
