@@ -10,9 +10,11 @@ import ./recovery { Recovery }
 // What a break in the status is for.
 pub type Purpose = make_update | finish_chapter(Int) | miss_nothing
 
-// What to do about the first miss. `out_of_reach` is the first purpose that no break is enough for.
-pub type StatusAdvice =
-  | nothing_missed
+// The first update that she'd miss, and what to do about it.
+pub data StatusAdvice { miss: Row, remedy: Remedy }
+
+// `out_of_reach` is the first purpose that no break is enough for.
+pub type Remedy =
   | already_missed
   | no_break_helps
   | withheld
@@ -25,17 +27,21 @@ pub type RecoveryAdvice =
   | tight(first: Row, faster: Pace?, by_breaks: Recovery)
 
 // No break or pace can prevent a miss before today, so she has to mend the plan instead.
-fn past_miss(outlook: Forecast, today: Day) -> Row? {
-  miss = try outlook.first_miss()
-  if miss.update.day < today { miss } else { none }
-}
+fn has_passed(miss: Row, today: Day) -> Bool { miss.update.day < today }
 
-pub fn for_status(comic: Comic, outlook: Forecast, today: Day) -> StatusAdvice {
+// Returns none if she would miss nothing.
+pub fn for_status(comic: Comic, outlook: Forecast, today: Day) -> StatusAdvice? {
   proved require comic.has_forecast(outlook)
 
-  if past_miss(outlook, today) is not none { return :already_missed }
+  miss = try outlook.first_miss()
+  StatusAdvice { miss, remedy: remedy_for(comic, outlook, today, miss) }
+}
 
-  miss = outlook.first_miss() else return :nothing_missed
+fn remedy_for(comic: Comic, outlook: Forecast, today: Day, miss: Row) -> Remedy {
+  proved require comic.has_forecast(outlook)
+
+  if has_passed(miss, today) { return :already_missed }
+
   var offers = List<(Purpose, ShortestBreak)>()
   for (purpose, goal) in goals_for(comic, miss) {
     match breaks.shortest(comic, outlook, today, goal) {
@@ -69,7 +75,7 @@ pub fn for_recovery(comic: Comic, outlook: Forecast, today: Day, spare: Spare) -
   proved require comic.has_forecast(outlook)
   proved require every i in 0..comic.history.published.size { not outlook.rows[i].is_late() }
 
-  if past_miss(outlook, today) is some(miss) { return :already_missed(miss) }
+  if outlook.first_miss() is some(miss) and has_passed(miss, today) { return :already_missed(miss) }
 
   first = comic.first_tight(outlook, today, spare) else return :nothing_tight
   faster = pace.needed(comic, outlook, today, spare)

@@ -1,7 +1,7 @@
 // Words the calendar, the forecast and the advice for the artist.
 import time
 import unicode
-import ./advice { Purpose, RecoveryAdvice, StatusAdvice }
+import ./advice { Purpose, RecoveryAdvice, Remedy, StatusAdvice }
 import ./break_lines { BreakLine }
 import ./breaks { ShortestBreak }
 import ./calendar { Conflict, Content, RecordedTitle, Update }
@@ -71,7 +71,7 @@ fn readiness(row: Row) -> Text {
 
 fn due_and_ready(row: Row) -> Text { "{dated(row.update)}, {readiness(row)}" }
 
-pub fn summary(comic: Comic, outlook: Forecast, today: Day, advised: StatusAdvice) -> Text {
+pub fn summary(comic: Comic, outlook: Forecast, today: Day, advised: StatusAdvice?) -> Text {
   buffer = outlook.buffer_on(today).map(pages => pages.with_noun("page", "pages"))
     else "not known before {days.label(outlook.counted_on)}"
   lines: List<List<Text>> = [
@@ -82,10 +82,11 @@ pub fn summary(comic: Comic, outlook: Forecast, today: Day, advised: StatusAdvic
       "Runs out",
       outlook.runs_out(today).map(row => dated(row.update)) else "not in the updates to come",
     ],
-    ["First miss", outlook.first_miss().map(row => due_and_ready(row)) else "none"],
+    ["First miss", advised.map(first => due_and_ready(first.miss)) else "none"],
   ]
 
-  unicode.format_table(lines, []) + status_advice(advised)
+  facts = unicode.format_table(lines, [])
+  if advised is some(first) { "{facts}\n{remedy_text(first.remedy)}" } else { facts }
 }
 
 fn archive_status(comic: Comic, outlook: Forecast, today: Day) -> Text {
@@ -102,14 +103,12 @@ const past_miss_help = """
 
 const old_progress_help = "Bring the plan's `finished` line up to date to see the breaks.\n"
 
-// Any advice comes after a blank line.
-fn status_advice(advised: StatusAdvice) -> Text {
-  match advised {
-    :nothing_missed => ""
-    :already_missed => "\n{past_miss_help}"
-    :no_break_helps => "\nNo break between chapters can prevent it. Try `buffer recover`.\n"
-    :withheld => "\n{old_progress_help}"
-    :offered(offers, out_of_reach) => "\n{break_table(offers, out_of_reach)}"
+fn remedy_text(remedy: Remedy) -> Text {
+  match remedy {
+    :already_missed => past_miss_help
+    :no_break_helps => "No break between chapters can prevent it. Try `buffer recover`.\n"
+    :withheld => old_progress_help
+    :offered(offers, out_of_reach) => break_table(offers, out_of_reach)
   }
 }
 
